@@ -1,0 +1,97 @@
+// Who may be offered which book.
+import json { Json }
+import time { Date }
+import ./books { Book, Catalog }
+import ./ids { BookId, HouseholdId }
+import ./languages { Language, Skill }
+
+pub type Appetite = Int where 1 <= it <= 10, "Choose from 1 to 10 books a visit."
+
+pub data Reader {
+  name: Text,
+  household: HouseholdId,
+  skills: List<Skill>,
+  // How many unread books they'd like at each visit.
+  appetite: Appetite = 2,
+  // Every book that they've had, with the days on which it was lent, where those are known.
+  had: Map<BookId, List<Date>> = Map(),
+  // The books that they've asked to have once more.
+  asked_again: List<BookId> = [],
+}
+
+pub Reader is Json
+
+// Why a reader can't be offered a book.
+pub type Obstacle = other_language | other_level | earlier_part(Int) | already_had
+
+pub fn Reader.reads(self, language: Language) -> Bool {
+  @skills.any(skill => skill.language == language)
+}
+
+pub fn Reader.is_suited_by(self, book: Book) -> Bool {
+  @skills.any(skill => skill.covers(book.language, book.level))
+}
+
+pub fn Reader.has_had_part(
+  self,
+  catalog: Catalog,
+  language: Language,
+  series: Str,
+  number: Int,
+) -> Bool {
+  @had.any((id, _) => catalog.get(id) is some(book) and book.is_part(language, series, number))
+}
+
+// Returns the first part of the book's series that the reader would be skipping. A part that the
+// library lacks counts too, since a gap spoils the story just as much.
+pub fn Reader.skipped_part(self, catalog: Catalog, book: Book) -> Int? {
+  part = try book.part
+  for number in 1..part.number {
+    if not @has_had_part(catalog, book.language, part.series, number) { return number }
+  }
+
+  none
+}
+
+// A favorite that's asked for again needn't be at the reader's level any more.
+pub fn Reader.obstacle(self, catalog: Catalog, id: BookId, book: Book) -> Obstacle? {
+  if not @reads(book.language) { return :other_language }
+  if @had.has(id) {
+    return if @asked_again.has(id) { none } else { :already_had }
+  }
+
+  if not @is_suited_by(book) { return :other_level }
+  :earlier_part(try @skipped_part(catalog, book))
+}
+
+pub fn Reader.may_have(self, catalog: Catalog, id: BookId) -> Bool {
+  claim result == (catalog.get(id) is some(book) and is_fair_offer(self, catalog, id, book))
+
+  book = catalog.get(id) else return false
+  @obstacle(catalog, id, book) is none
+}
+
+// These say what the brief asks for, without any of the helpers above.
+spec fn is_fair_offer(reader: Reader, catalog: Catalog, id: BookId, book: Book) -> Bool {
+  if reader.had.has(id) {
+    reader.asked_again.has(id) and any skill in reader.skills { skill.language == book.language }
+  } else {
+    is_in_order(reader, catalog, book) and any skill in reader.skills {
+      skill.language == book.language
+        and Int(skill.easiest) <= Int(book.level) <= Int(skill.hardest)
+    }
+  }
+}
+
+pub spec fn is_in_order(reader: Reader, catalog: Catalog, book: Book) -> Bool {
+  part = book.part else return true
+  every number in 1..part.number {
+    any id, _ in reader.had {
+      catalog.get(id) is some(earlier)
+        and earlier.language == book.language
+        and earlier.part is some(it)
+        and it.series == part.series
+        and it.number == number
+    }
+  }
+}
