@@ -1,0 +1,59 @@
+// When the bus visits a household, which may move with the seasons.
+import json { Json }
+import time { Date }
+import ./ids { StopId }
+import ./stops { Season, Stop }
+
+// A loan lasts at least this many days, and then until the bus next comes.
+pub const shortest_loan = 21
+
+// A household that the bus doesn't visit within two years counts as never being visited.
+pub const days_searched = 731
+
+pub type Timetable = Map<StopId, Stop>
+
+// A part of the year that's spent by another stop, such as the summer pasture.
+pub data Stay { stop: StopId, season: Season }
+
+// What happened when the bus came.
+pub type Outcome = handed_over | nobody_home
+
+pub data Household {
+  name: Text,
+  home: StopId,
+  away: Stay? = none,
+  outcomes: Map<Date, Outcome> = Map(),
+}
+
+pub Stay is Json
+pub Outcome is Json
+pub Household is Json
+
+pub fn Household.stop_in(self, month: Int) -> StopId {
+  if @away is some(stay) and stay.season.has(month) { stay.stop } else { @home }
+}
+
+pub fn Household.uses(self, stop: StopId) -> Bool { @home == stop or @away?.stop == stop }
+
+pub fn Household.is_visited(self, timetable: Timetable, day: Date) -> Bool {
+  timetable.get(@stop_in(day.month)) is some(stop) and stop.is_served(day)
+}
+
+// Returns the first visit that's at least `wait` days after `day`.
+pub fn Household.next_visit(self, timetable: Timetable, day: Date, wait: u16 = 0) -> Date? {
+  claim if result is some(visit) {
+    @is_visited(timetable, visit) and visit.day_number() >= day.day_number() + wait
+  }
+
+  for ahead in 0..days_searched {
+    candidate = try day.plus_days(wait + ahead)
+    if @is_visited(timetable, candidate) { return candidate }
+  }
+
+  none
+}
+
+// Returns when a book that's lent on `day` is due back.
+pub fn Household.due_date(self, timetable: Timetable, day: Date) -> Date? {
+  @next_visit(timetable, day, wait: shortest_loan)
+}
