@@ -1,0 +1,88 @@
+// Where a copy is, and where it's allowed to be.
+import json { Json }
+import time { Date }
+import ./ids { BookId, ReaderId }
+import ./records { Records }
+
+// `day` is that of the visit at which the copy is handed over.
+pub data Loan { reader: ReaderId, day: Date, due: Date } where day < due
+
+// A copy has just one place, so it can't be in two bags, or in a bag while it's at someone's home.
+pub type Place = aboard | bagged(Loan) | lent(Loan)
+
+pub data BookCopy { book: BookId, place: Place = :aboard }
+
+pub Loan is Json
+pub Place is Json
+pub BookCopy is Json
+
+pub fn BookCopy.loan(self) -> Loan? {
+  match @place {
+    :aboard => none
+    :bagged(loan) | :lent(loan) => loan
+  }
+}
+
+// Returns the due date, or today if that has passed.
+pub fn Loan.due_or(self, today: Date) -> Date {
+  if today < @due { @due } else { today }
+}
+
+pub fn BookCopy.is_well_placed(self, records: Records) -> Bool {
+  match @place {
+    :aboard => true
+    :bagged(loan) => records.bus_visits(loan.reader, loan.due)
+      and records.bus_visits(loan.reader, loan.day)
+      and records.may_have(loan.reader, @book)
+    :lent(loan) => records.bus_visits(loan.reader, loan.due) and records.has_had(loan.reader, @book)
+  }
+}
+
+// Returns the place of a book that's packed for a reader on that day, if the rules allow that.
+pub fn bag_for(records: Records, book: BookId, reader: ReaderId, day: Date) -> Place? {
+  claim if result is some(place) {
+    place is :bagged(loan)
+      and loan.reader == reader
+      and loan.day == day
+      and BookCopy { book, place }.is_well_placed(records)
+  }
+
+  if not records.may_have(reader, book) or not records.bus_visits(reader, day) { return none }
+  household = try records.household_of(reader)
+  :bagged(Loan { reader, day, due: try household.due_date(records.stops, day) })
+}
+
+// Returns where the copy belongs once the records have changed. A packed one may go back on the
+// shelf, and a lent one may be due later. It's none if a lent one could never be collected.
+pub fn BookCopy.mended(self, records: Records, today: Date) -> BookCopy? {
+  claim if result is some(now) {
+    now.is_well_placed(records) and now.is_same_or_unpacked(self)
+  }
+
+  match @place {
+    :aboard => self
+    :bagged(loan) => BookCopy {
+      ..self,
+      place: bag_for(records, @book, loan.reader, loan.day) else :aboard,
+    }
+    :lent(loan) => {
+      if not records.has_had(loan.reader, @book) { return none }
+      if records.bus_visits(loan.reader, loan.due) { return self }
+      household = try records.household_of(loan.reader)
+      due = try household.next_visit(records.stops, loan.due_or(today))
+      BookCopy { ..self, place: :lent(Loan { ..loan, due }) }
+    }
+  }
+}
+
+pub spec fn BookCopy.is_same_or_unpacked(self, before: BookCopy) -> Bool {
+  @book == before.book and match before.place {
+    :aboard => @place is :aboard
+    :bagged(was) => @place is :aboard
+      or @place is :bagged(now) and now.reader == was.reader and now.day == was.day
+    :lent(was) => @place is :lent(now)
+      and now.reader == was.reader
+      and now.day == was.day
+      and now.due >= was.due
+  }
+}

@@ -1,0 +1,34 @@
+// What no reader will ever find, in any register. These follow from the claim on Register, and are
+// worded from the reader's side, so that a slip in its helpers can't hide one.
+import ./ids { CopyId }
+import ./readers { is_in_order }
+import ./register { Register }
+
+pub proof fn what_a_bag_holds(register: Register, id: CopyId) {
+  spec records = register.records
+
+  claim if register.copies.get(id) is some(item) and item.place is :bagged(loan) {
+    records.readers.get(loan.reader) is some(reader)
+      and records.books.get(item.book) is some(book)
+      // It isn't in a language that they don't read.
+      and (any skill in reader.skills { skill.language == book.language })
+      // It isn't a repeat that they didn't ask for.
+      and (not reader.had.has(item.book) or reader.asked_again.has(item.book))
+      // It doesn't give away a part of a series that they haven't had.
+      and (reader.had.has(item.book) or is_in_order(reader, records.books, book))
+  }
+}
+
+// Nobody waits at the roadside with a book that's due, on a day when the bus isn't coming.
+pub proof fn when_a_copy_is_due(register: Register, id: CopyId) {
+  spec records = register.records
+
+  claim if register.copies.get(id) is some(item) and item.loan() is some(loan) {
+    records.readers.get(loan.reader) is some(reader)
+      and records.households.get(reader.household) is some(household)
+      and records.stops.get(household.stop_in(loan.due.month)) is some(stop)
+      and stop.is_scheduled(loan.due)
+      and not stop.canceled.has(loan.due)
+      and loan.day < loan.due
+  }
+}

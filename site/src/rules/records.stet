@@ -1,0 +1,52 @@
+// All that the librarian writes down, apart from where each copy is.
+import json { Json }
+import time { Date }
+import ./books { Catalog }
+import ./households { Household, Timetable }
+import ./ids { BookId, HouseholdId, ReaderId }
+import ./readers { Reader }
+
+pub data Records {
+  stops: Timetable = Map(),
+  households: Map<HouseholdId, Household> = Map(),
+  readers: Map<ReaderId, Reader> = Map(),
+  books: Catalog = Map(),
+  last_id: Int = 0,
+}
+
+pub Records is Json
+
+// An id is never used twice, so an old link can't lead to someone else.
+pub fn Records.new_id(edit self) -> Int {
+  @last_id += 1
+  @last_id
+}
+
+pub fn Records.household_of(self, reader: ReaderId) -> read Household? {
+  @households.get(try @readers.get(reader)?.household)
+}
+
+pub fn Records.members(self, household: HouseholdId) -> List<ReaderId> {
+  var members = List<ReaderId>()
+  for id, reader in @readers {
+    if reader.household == household { members.push(id) }
+  }
+
+  members
+}
+
+pub fn Records.lives_in(self, reader: ReaderId, household: HouseholdId) -> Bool {
+  @readers.get(reader)?.household == household
+}
+
+pub fn Records.bus_visits(self, reader: ReaderId, day: Date) -> Bool {
+  @household_of(reader) is some(household) and household.is_visited(@stops, day)
+}
+
+pub fn Records.may_have(self, reader: ReaderId, book: BookId) -> Bool {
+  @readers.get(reader) is some(found) and found.may_have(@books, book)
+}
+
+pub fn Records.has_had(self, reader: ReaderId, book: BookId) -> Bool {
+  @readers.get(reader) is some(found) and found.had.has(book)
+}

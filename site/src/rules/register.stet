@@ -1,0 +1,117 @@
+// The register holds the records and the copies together, and keeps them true to each other.
+import json { Json }
+import time { Date }
+import ./copies { BookCopy, Loan, bag_for }
+import ./ids { BookId, CopyId, ReaderId }
+import ./records { Records }
+import ./refusals { Refusal }
+
+// Other files can't write these fields, so only the methods here have to keep the claim true.
+pub type Register {
+  pub readonly records: Records = Records {},
+  pub readonly copies: Map<CopyId, BookCopy> = Map(),
+}
+  claim every _, item in @copies { item.is_well_placed(@records) }
+
+pub Register is Json
+
+pub fn Register.new() -> Register { Register {} }
+
+// Every change to the records comes through here, so that the bags and due dates follow it.
+pub fn Register.amend(edit self, take records: Records, today: Date) {
+  claim if fails { identical(self, old self) } else { identical(@records, records) }
+  claim if succeeds {
+    every id, before in old @copies {
+      @copies.get(id) is some(now) and now.is_same_or_unpacked(before)
+    }
+  }
+
+  copies = mend_all(@copies, records, today) else fail Refusal.strands_a_loan
+  self = Register { records, copies }
+}
+
+fn mend_all(
+  copies: Map<CopyId, BookCopy>,
+  records: Records,
+  today: Date,
+) -> Map<CopyId, BookCopy>? {
+  claim if result is some(mended) {
+    every id, before in copies {
+      mended.get(id) is some(now) and now.is_same_or_unpacked(before)
+    }
+  }
+
+  claim if result is some(mended) {
+    every _, now in mended { now.is_well_placed(records) }
+  }
+
+  var mended = Map<CopyId, BookCopy>()
+  for id, item in copies { mended[id] = try item.mended(records, today) }
+  mended
+}
+
+pub fn Register.add_copy(edit self, book: BookId) {
+  if not @records.books.has(book) { fail Refusal.gone }
+  @records.last_id += 1
+  @copies[CopyId(@records.last_id)] = BookCopy { book }
+}
+
+// Takes a lost or worn-out copy off the register. Those who have had the book stay on record.
+pub fn Register.withdraw(edit self, id: CopyId) { @copies.retain((other, _) => other != id) }
+
+pub fn Register.pack(edit self, id: CopyId, reader: ReaderId, day: Date) {
+  // A copy that's due back, or that's in another bag, is never counted on.
+  claim if succeeds { (old @copies).get(id)?.place == :aboard }
+  claim if succeeds {
+    @copies.get(id)?.place is some(:bagged(loan)) and loan.reader == reader and loan.day == day
+  }
+
+  claim if fails { identical(self, old self) }
+  claim every other, item in old @copies { other == id or @copies.get(other) == item }
+
+  item = @copies.get(id) else fail Refusal.gone
+  if item.place is not :aboard { fail Refusal.not_aboard }
+  place = bag_for(@records, item.book, reader, day) else fail Refusal.not_allowed
+  @copies[id] = BookCopy { book: item.book, place }
+}
+
+// Puts a copy back on the shelf, whether it's taken out of a bag or has been returned.
+pub fn Register.shelve(edit self, id: CopyId) {
+  item = @copies.get(id) else fail Refusal.gone
+  @copies[id] = BookCopy { book: item.book }
+}
+
+// Hands over a packed copy. The reader has now had the book, which uses up any request for it.
+pub fn Register.lend(edit self, id: CopyId) {
+  claim if fails { identical(self, old self) }
+  claim if succeeds {
+    (old @copies).get(id) is some(item)
+      and item.place is :bagged(loan)
+      and (old @records).may_have(loan.reader, item.book)
+      and not @records.may_have(loan.reader, item.book)
+      and @copies.get(id)?.place is some(:lent(now))
+      and now.reader == loan.reader
+  }
+
+  item = @copies.get(id) else fail Refusal.gone
+  :bagged(loan) = item.place else fail Refusal.gone
+
+  var records = copy @records, copies = copy @copies
+  edit reader = records.readers.get(loan.reader) else fail Refusal.gone
+  reader.had.get_or_insert(item.book, []).push(loan.day)
+  reader.asked_again.retain(book => book != item.book)
+  copies[id] = BookCopy { book: item.book, place: :lent(loan) }
+
+  mended = mend_all(copies, records, loan.day) else fail Refusal.strands_a_loan
+  self = Register { records, copies: mended }
+}
+
+// Lets a reader keep a copy until the visit after its due date, or after today if it's overdue.
+pub fn Register.renew(edit self, id: CopyId, today: Date) {
+  item = @copies.get(id) else fail Refusal.gone
+  :lent(loan) = item.place else fail Refusal.gone
+  household = @records.household_of(loan.reader) else fail Refusal.gone
+  due = household.next_visit(@records.stops, loan.due_or(today), wait: 1)
+    else fail Refusal.no_later_visit
+  @copies[id] = BookCopy { book: item.book, place: :lent(Loan { ..loan, due }) }
+}
