@@ -17,6 +17,8 @@ pub data Reader {
   had: Map<BookId, List<Date>> = Map(),
   // The books that they've asked to have once more.
   asked_again: List<BookId> = [],
+  // The books that were taken out of their bag, each with the day of that visit.
+  declined: List<(BookId, Date)> = [],
 }
 
 pub Reader is Json
@@ -27,6 +29,8 @@ pub type Obstacle = other_language | other_level | earlier_part(Int) | already_h
 pub fn Reader.reads(self, language: Language) -> Bool {
   @skills.any(skill => skill.language == language)
 }
+
+pub fn Reader.has_declined(self, book: BookId, day: Date) -> Bool { @declined.has((book, day)) }
 
 pub fn Reader.is_suited_by(self, book: Book) -> Bool {
   @skills.any(skill => skill.covers(book.language, book.level))

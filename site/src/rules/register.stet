@@ -17,6 +17,15 @@ pub Register is Json
 
 pub fn Register.new() -> Register { Register {} }
 
+pub fn Register.copies_where(self, is_wanted: fn(BookCopy) -> Bool) -> List<CopyId> {
+  var found = List<CopyId>()
+  for id, item in @copies {
+    if is_wanted(item) { found.push(id) }
+  }
+
+  found
+}
+
 // Every change to the records comes through here, so that the bags and due dates follow it.
 pub fn Register.amend(edit self, take records: Records, today: Date) {
   claim if fails { identical(self, old self) } else { identical(@records, records) }
