@@ -1,0 +1,155 @@
+// Chooses what goes in each bag. This only proposes, and Register.pack decides.
+import time { Date }
+import ./ids { BookId, CopyId, HouseholdId, ReaderId }
+import ./register { Register }
+import ./sharing
+import ./turns
+
+pub data Pick { item: CopyId, reader: ReaderId }
+
+// A reader on this trip. `options` are the copies aboard that they may have, and `unread` are the
+// books that are in their bag so far, apart from repeats.
+type Member { id: ReaderId, appetite: Int, options: List<CopyId>, unread: List<BookId> }
+
+// `titles` are those that are in the bag or at home, so that a household never holds two of one.
+type Bag { members: List<Member>, titles: Set<BookId> }
+
+type Packer {
+  register: read Register,
+  bags: List<Bag>,
+  // How many of the trip's readers could have each copy.
+  demand: Map<CopyId, Int> = Map(),
+  taken: Set<CopyId> = Set(),
+  picks: List<Pick> = [],
+}
+
+// Fills the bags for the trip on `day`, and returns how many books it added.
+pub fn pack_trip(edit register: Register, day: Date) -> Int {
+  picks = plan(register, day)
+  for pick in picks { register.pack(pick.item, pick.reader, day) }
+  picks.size
+}
+
+// Returns what could be added to the bags. What's in them already stays there.
+pub fn plan(register: Register, day: Date) -> List<Pick> {
+  var packer = Packer.new(register, day)
+  for turn in turns.turns(register, day) {
+    if turn.visit == day { packer.add(Pick { item: turn.item, reader: turn.reader }) }
+    packer.taken.add(turn.item)
+  }
+
+  // Every household gets something before any gets a second book, and then so does every reader.
+  _ = packer.add_round((bag, _) => bag.members.all(member => member.unread.is_empty()))
+  packer.fill_to(1)
+  packer.add_repeats()
+  most = packer.bags.flat_map(bag => bag.members.map(member => member.appetite)).max() else 0
+  for size in 2..=most { packer.fill_to(size) }
+  packer.picks
+}
+
+// Returns the copies aboard that a reader may have at this visit.
+pub fn options(register: Register, reader: ReaderId, day: Date) -> List<CopyId> {
+  register.copies_where(
+    item => item.place is :aboard
+      and register.records.may_have(reader, item.book)
+      and not register.records.readers[reader].has_declined(item.book, day)
+  )
+}
+
+// Returns the titles that a household has at home or in a bag.
+pub fn titles_held(register: Register, household: HouseholdId) -> Set<BookId> {
+  held = register.copies_where(
+    item => item.loan() is some(loan) and register.records.lives_in(loan.reader, household)
+  )
+  Set.of(held.map(id => register.copies[id].book))
+}
+
+fn Member.new(register: Register, id: ReaderId, day: Date) -> Member {
+  reader = register.records.readers[id]
+  packed = register.copies_where(
+    item => item.place is :bagged(loan) and loan.reader == id and loan.day == day
+  )
+  unread = packed.map(item => register.copies[item].book).filter(book => not reader.had.has(book))
+  Member { id, appetite: reader.appetite, options: options(register, id, day), unread }
+}
+
+fn Packer.new(register: Register, day: Date) -> Packer {
+  records = register.records
+  var bags = List<Bag>(), demand = Map<CopyId, Int>()
+  for waiting in turns.line(records, day) {
+    if waiting.visit != day or records.households[waiting.household].outcomes.has(day) { continue }
+    members = records.members(waiting.household).map(id => Member.new(register, id, day))
+    for item in members.flat_map(member => member.options) { demand.get_or_insert(item, 0) += 1 }
+    bags.push(Bag { members, titles: titles_held(register, waiting.household) })
+  }
+
+  Packer { register, bags, demand }
+}
+
+fn Packer.book_of(self, item: CopyId) -> BookId { @register.copies[item].book }
+
+fn Packer.is_repeat(self, pick: Pick) -> Bool {
+  @register.records.has_had(pick.reader, @book_of(pick.item))
+}
+
+fn Packer.is_free(self, bag: Bag, item: CopyId) -> Bool {
+  not @taken.has(item) and not bag.titles.has(@book_of(item))
+}
+
+fn Packer.add(edit self, pick: Pick) {
+  (book, is_repeat) = (@book_of(pick.item), @is_repeat(pick))
+  for edit bag in @bags {
+    edit member = bag.members.first_where(it => it.id == pick.reader) else continue
+    if not is_repeat { member.unread.push(book) }
+    bag.titles.add(book)
+  }
+
+  @taken.add(pick.item)
+  @picks.push(pick)
+}
+
+// A repeat goes on top of the unread books, and never takes their place.
+fn Packer.add_repeats(edit self) {
+  for i in 0..@bags.size {
+    for member in copy @bags[i].members {
+      for item in member.options {
+        pick = Pick { item, reader: member.id }
+        if @is_repeat(pick) and @is_free(@bags[i], item) { @add(pick) }
+      }
+    }
+  }
+}
+
+fn Packer.fill_to(edit self, size: Int) {
+  while @add_round((_, member) => member.unread.size < min(size, member.appetite)) {}
+}
+
+// Adds at most one unread book to each bag, and returns whether there was any to add.
+fn Packer.add_round(edit self, has_room: fn(Bag, Member) -> Bool) -> Bool {
+  wishes = @bags.map(
+    bag => bag.members
+      .filter(member => has_room(bag, member))
+      .flat_map(member => @wishes_of(bag, member))
+  )
+  shares = sharing.spread(wishes.map(picks => picks.map(pick => pick.item)))
+  for i, share in shares {
+    if wishes[i].first_where(pick => pick.item == share) is some(pick) { @add(pick) }
+  }
+
+  shares.any(share => share is not none)
+}
+
+// A reader's languages take turns. Within one, the next part of a series comes first, and then the
+// books that fewest others on the trip could use.
+fn Packer.wishes_of(self, bag: Bag, member: Member) -> List<Pick> {
+  books = @register.records.books
+  member.options
+    .map(item => Pick { item, reader: member.id })
+    .filter(pick => @is_free(bag, pick.item) and not @is_repeat(pick))
+    .sorted_by(pick => {
+      book = books[@book_of(pick.item)]
+      in_same_language = member.unread.count(id => books[id].language == book.language)
+      is_sequel = book.part is some(part) and part.number > 1
+      (in_same_language, not is_sequel, @demand[pick.item])
+    })
+}

@@ -1,0 +1,112 @@
+import ./books { Part }
+import ./helpers { add_book, add_reader, date, mark_had, stocked, trip_day, two_stops }
+
+// Packs the trip, and returns each packed copy as (reader, book).
+fn packed(take register: Register) -> List<(Int, Int)> {
+  _ = pack_trip(edit register, trip_day())
+  register.copies.values()
+    .filter_map(item => if item.place is :bagged(loan) {
+      (Int(loan.reader), Int(item.book))
+    } else {
+      none
+    })
+    .sorted()
+}
+
+test "every household gets a book before any gets two" {
+  var records = two_stops()
+  add_reader(edit records, 1, household: 1, appetite: 3)
+  add_reader(edit records, 2, household: 1)
+  add_reader(edit records, 3, household: 2)
+  for book in 1..=2 { add_book(edit records, book) }
+  expect packed(stocked(records)) == [(1, 1), (3, 2)]
+
+  add_book(edit records, 3)
+  expect packed(stocked(records)) == [(1, 1), (2, 3), (3, 2)]
+}
+
+test "a household gives up its first choice if that's all another can read" {
+  var records = two_stops()
+  add_reader(edit records, 1, household: 1)
+  add_reader(edit records, 2, household: 2)
+  for number in 1..=2 {
+    add_book(edit records, number, part: Part { series: "Fox", number })
+  }
+
+  add_book(edit records, 3)
+  mark_had(edit records, 1, [1])
+  mark_had(edit records, 2, [1, 3])
+  expect packed(stocked(records)) == [(1, 3), (2, 2)]
+}
+
+test "a bag stays empty sooner than take another language" {
+  var records = two_stops()
+  add_reader(edit records, 1, household: 1, languages: [:skolt])
+  add_book(edit records, 1, language: :inari)
+  expect packed(stocked(records)).is_empty()
+}
+
+test "a reader of two languages gets some of each" {
+  var records = two_stops()
+  add_reader(edit records, 1, household: 1, languages: [:north, :inari], appetite: 2)
+  for book in 1..=2 { add_book(edit records, book) }
+  add_book(edit records, 3, language: :inari)
+  expect packed(stocked(records)) == [(1, 1), (1, 3)]
+}
+
+test "a series goes on one part at a time, ahead of other books" {
+  var records = two_stops()
+  add_reader(edit records, 1, household: 1)
+  add_book(edit records, 9)
+  for number in 1..=3 {
+    add_book(edit records, number, part: Part { series: "Fox", number })
+  }
+
+  mark_had(edit records, 1, [1])
+  expect packed(stocked(records)) == [(1, 2)]
+
+  records.readers[ReaderId(1)].appetite = 3
+  expect packed(stocked(records)) == [(1, 2), (1, 9)]
+}
+
+test "a repeat goes on top, unless it's another household's only unread book" {
+  var records = two_stops()
+  add_reader(edit records, 1, household: 1)
+  for book in 1..=2 { add_book(edit records, book) }
+  mark_had(edit records, 1, [1])
+  records.readers[ReaderId(1)].asked_again = [BookId(1)]
+  expect packed(stocked(records)) == [(1, 1), (1, 2)]
+
+  add_reader(edit records, 2, household: 2)
+  expect packed(stocked(records)) == [(1, 2), (2, 1)]
+}
+
+test "a household doesn't get two copies of one title" {
+  var records = two_stops()
+  add_reader(edit records, 1, household: 1)
+  add_reader(edit records, 2, household: 1)
+  add_book(edit records, 1)
+  expect packed(stocked(records, spares: [1])) == [(1, 1)]
+}
+
+test "a book that's due back on this trip is packed only once it's aboard" {
+  var records = two_stops()
+  add_reader(edit records, 1, household: 1)
+  add_reader(edit records, 2, household: 2)
+  add_book(edit records, 1)
+  var register = stocked(records)
+  register.pack(CopyId(1001), ReaderId(1), date("2026-12-08"))
+  register.lend(CopyId(1001))
+  expect packed(register).is_empty()
+  register.shelve(CopyId(1001))
+  expect packed(register) == [(2, 1)]
+}
+
+test "a new title that's kept for a later trip isn't used to fill a bag" {
+  var records = two_stops()
+  add_reader(edit records, 1, household: 1, at_stop: 2)
+  add_reader(edit records, 2, household: 2)
+  add_book(edit records, 1, is_new: true)
+  expect packed(stocked(records)).is_empty()
+  expect packed(stocked(records, spares: [1])) == [(2, 1)]
+}
