@@ -7,15 +7,12 @@ import ./records { Records }
 import ./refusals { Refusal }
 
 // Other files can't write these fields, so only the methods here have to keep the claim true.
-pub type Register {
-  pub readonly records: Records = Records {},
-  pub readonly copies: Map<CopyId, BookCopy> = Map(),
-}
+pub type Register { pub readonly records: Records, pub readonly copies: Map<CopyId, BookCopy> }
   claim every _, item in @copies { item.is_well_placed(@records) }
 
 pub Register is Json
 
-pub fn Register.new() -> Register { Register {} }
+pub fn Register.new() -> Register { Register { records: Records {}, copies: Map() } }
 
 pub fn Register.copies_where(self, is_wanted: fn(BookCopy) -> Bool) -> List<CopyId> {
   var found = List<CopyId>()
@@ -37,6 +34,13 @@ pub fn Register.amend(edit self, take records: Records, today: Date) {
 
   copies = mend_all(@copies, records, today) else fail Refusal.strands_a_loan
   self = Register { records, copies }
+}
+
+pub fn Register.revise<E>(edit self, today: Date, change: fn(edit Records) fails E)
+    fails E | Refusal {
+  var records = copy @records
+  change(edit records)
+  @amend(records, today)
 }
 
 fn mend_all(
@@ -68,6 +72,13 @@ pub fn Register.add_copy(edit self, book: BookId) {
 // Takes a lost or worn-out copy off the register. Those who have had the book stay on record.
 pub fn Register.withdraw(edit self, id: CopyId) { @copies.retain((other, _) => other != id) }
 
+// A second copy of a book that's waiting in one of the reader's bags would be a repeat.
+pub fn Register.has_packed(self, book: BookId, reader: ReaderId) -> Bool {
+  @copies.any(
+    (_, item) => item.book == book and item.place is :bagged(loan) and loan.reader == reader
+  )
+}
+
 pub fn Register.pack(edit self, id: CopyId, reader: ReaderId, day: Date) {
   // A copy that's due back, or that's in another bag, is never counted on.
   claim if succeeds { (old @copies).get(id)?.place == :aboard }
@@ -80,6 +91,7 @@ pub fn Register.pack(edit self, id: CopyId, reader: ReaderId, day: Date) {
 
   item = @copies.get(id) else fail Refusal.gone
   if item.place is not :aboard { fail Refusal.not_aboard }
+  if @has_packed(item.book, reader) { fail Refusal.not_allowed }
   place = bag_for(@records, item.book, reader, day) else fail Refusal.not_allowed
   @copies[id] = BookCopy { book: item.book, place }
 }

@@ -24,12 +24,6 @@ fn lent() -> Register {
   register
 }
 
-fn change(edit register: Register, today: Str, make_change: fn(edit Records)) {
-  var records = copy register.records
-  make_change(edit records)
-  register.amend(records, date(today))
-}
-
 fn due(register: Register) -> Text { "{register.copies[first_copy].loan()?.due else trip_day()}" }
 
 test "a copy can't be packed while it's in a bag or lent" {
@@ -50,40 +44,40 @@ test "a copy can't be packed for a day with no visit" {
 test "one request is good for one repeat" {
   var register = lent()
   expect register.pack(second_copy, ann, date("2027-02-09")) fails Refusal.not_allowed
-  change(edit register, "2027-01-12", it => it.readers[ann].asked_again = [BookId(1)])
+  register.revise(date("2027-01-12"), it => it.readers[ann].asked_again = [BookId(1)])
   register.shelve(first_copy)
   register.pack(first_copy, ann, date("2027-02-09"))
-  register.pack(second_copy, ann, date("2027-03-09"))
+  expect register.pack(second_copy, ann, date("2027-03-09")) fails Refusal.not_allowed
   register.lend(first_copy)
-  expect register.copies[second_copy].place == Place.aboard
+  expect register.pack(second_copy, ann, date("2027-03-09")) fails Refusal.not_allowed
 }
 
 test "a bag is unpacked when its book stops suiting, or its visit is canceled" {
   var register = packed()
-  change(edit register, "2027-01-10", it => it.books[BookId(1)].language = :lule)
+  register.revise(date("2027-01-10"), it => it.books[BookId(1)].language = :lule)
   expect register.copies[first_copy].place == Place.aboard
 
   register = packed()
-  change(edit register, "2027-01-10", it => it.stops[StopId(1)].canceled = [trip_day()])
+  register.revise(date("2027-01-10"), it => it.stops[StopId(1)].canceled = [trip_day()])
   expect register.copies[first_copy].place == Place.aboard
 }
 
 test "a due date follows the timetable and the household" {
   var register = lent()
   expect due(register) == "2027-02-09"
-  change(edit register, "2027-01-20", it => it.stops[StopId(1)].canceled = [date("2027-02-09")])
+  register.revise(date("2027-01-20"), it => it.stops[StopId(1)].canceled = [date("2027-02-09")])
   expect due(register) == "2027-03-09"
-  change(edit register, "2027-01-20", it => it.households[HouseholdId(1)].home = StopId(2))
+  register.revise(date("2027-01-20"), it => it.households[HouseholdId(1)].home = StopId(2))
   expect due(register) == "2027-03-25"
 
   // An overdue book is never given another date that has already passed.
-  change(edit register, "2027-05-01", it => it.households[HouseholdId(1)].home = StopId(1))
+  register.revise(date("2027-05-01"), it => it.households[HouseholdId(1)].home = StopId(1))
   expect due(register) == "2027-05-11"
 }
 
 test "a change that would strand a lent book is refused" {
   var register = lent()
-  expect change(edit register, "2027-01-20", it => it.stops.clear()) fails Refusal.strands_a_loan
+  expect register.revise(date("2027-01-20"), it => it.stops.clear()) fails Refusal.strands_a_loan
   expect register == lent()
 }
 

@@ -1,0 +1,71 @@
+import ./copies { Place }
+import ./helpers { add_book, add_reader, date, stocked, trip_day, two_stops }
+import ./ids { BookId }
+import ./packing { pack_trip }
+
+const house = HouseholdId(1)
+const ann = ReaderId(1)
+const first_copy = CopyId(1001)
+const second_copy = CopyId(1002)
+
+// Ann's bag has the first of two books.
+fn packed() -> Register {
+  var records = two_stops()
+  add_reader(edit records, 1, household: 1)
+  for book in 1..=2 { add_book(edit records, book) }
+  var register = stocked(records)
+  _ = pack_trip(edit register, trip_day())
+  register
+}
+
+test "a bag is handed over once, and not before the day" {
+  var register = packed()
+  expect finish(
+    edit register,
+    house,
+    trip_day(),
+    :handed_over,
+    date("2027-01-11"),
+  ) fails Refusal.too_early
+  finish(edit register, house, trip_day(), :handed_over, trip_day())
+  expect at_home(register, house) == [first_copy]
+  expect register.records.readers[ann].had[BookId(1)] == [trip_day()]
+  expect finish(
+    edit register,
+    house,
+    trip_day(),
+    :nobody_home,
+    trip_day(),
+  ) fails Refusal.visit_is_over
+  expect pack_trip(edit register, trip_day()) == 0
+}
+
+test "a bag that nobody took is unpacked, and its books stay unread" {
+  var register = packed()
+  finish(edit register, house, trip_day(), :nobody_home, trip_day())
+  expect register.copies[first_copy].place == Place.aboard
+  expect put_in(edit register, first_copy, ann, trip_day()) fails Refusal.visit_is_over
+  reopen(edit register, house, trip_day(), trip_day())
+  expect pack_trip(edit register, trip_day()) == 1
+    and bag(register, house, trip_day()) == [first_copy]
+}
+
+test "a book that's taken out isn't packed again for that visit" {
+  var register = packed()
+  take_out(edit register, first_copy, trip_day())
+  for day in [trip_day(), date("2027-02-09")] { _ = pack_trip(edit register, day) }
+  expect bag(register, house, trip_day()) == [second_copy]
+  expect bag(register, house, date("2027-02-09")) == [first_copy]
+}
+
+test "a book that's added at the door is lent at once" {
+  var register = packed()
+  finish(edit register, house, trip_day(), :handed_over, trip_day())
+  put_in(edit register, second_copy, ann, trip_day())
+  expect at_home(register, house) == [first_copy, second_copy]
+}
+
+test "a copy that's in a bag can't be returned" {
+  var register = packed()
+  expect take_back(edit register, first_copy) fails Refusal.gone
+}
