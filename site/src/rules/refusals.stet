@@ -6,5 +6,15 @@ pub table Refusal | message: Str {
   not_aboard      | "That copy isn't aboard, so it can't go in a bag."
   not_allowed     | "That book can't go to this reader at this visit."
   no_later_visit  | "The bus has no later visit to this household, so there's no day for the book to be due."
-  strands_a_loan  | "A book is still out there, and the bus would never come to collect it."
+  strands_a_loan  | "A book is still on loan, and the bus would have no day to collect it. Bring it aboard first."
+  no_name         | "A name or a title can't be blank."
+  name_taken      | "That name is already in use. Add something to tell the two apart."
+  no_weeks        | "Tick at least one week of the month."
+  no_language     | "Add at least one language."
+  language_twice  | "A language is listed twice."
+  not_past        | "A past loan can't be dated after today."
+  part_taken      | "Another book is already that part of the series."
+  book_exists     | "That book is already in the register. Open it to add a copy."
+  stop_in_use     | "A household uses this stop. Move it to another one first."
+  book_in_use     | "Someone has had this book, so it stays on record. Withdraw its copies instead."
 }

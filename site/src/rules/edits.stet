@@ -1,0 +1,182 @@
+// Adding, changing and removing records. A function that saves takes the id of the record to
+// change, or none to add one, and leaves alone whatever isn't on that record's form.
+import time { Date }
+import unicode
+import ./books { Book }
+import ./households { Household }
+import ./ids { BookId, HouseholdId, ReaderId, StopId }
+import ./readers { Reader }
+import ./records { Records }
+import ./refusals { Refusal }
+import ./register { Register }
+import ./stops { Stop }
+
+fn tidy(name: Str) -> Text {
+  trimmed = unicode.trim(name)
+  if trimmed.is_empty() { fail Refusal.no_name }
+  trimmed
+}
+
+fn is_same(a: Str, b: Str) -> Bool { unicode.name_key(a) == unicode.name_key(b) }
+
+pub fn save_stop(edit records: Records, id: StopId?, stop: Stop) -> StopId {
+  name = tidy(stop.name)
+  if records.stops.any((other, it) => other != id and is_same(it.name, name)) {
+    fail Refusal.name_taken
+  }
+
+  if stop.weeks.is_empty() { fail Refusal.no_weeks }
+
+  was = if id is some(known) { records.stops.get(known) else fail Refusal.gone } else { stop }
+  saved = Stop {
+    ..stop,
+    name,
+    weeks: stop.weeks.sorted(),
+    canceled: was.canceled,
+    extra: was.extra,
+  }
+
+  stop_id = id else StopId(records.new_id())
+  records.stops[stop_id] = saved
+  stop_id
+}
+
+pub fn remove_stop(edit records: Records, id: StopId) {
+  if records.households.any((_, household) => household.uses(id)) { fail Refusal.stop_in_use }
+  records.stops.retain((other, _) => other != id)
+}
+
+// Calls off a visit, puts one back, or adds one that isn't in the timetable.
+pub fn set_served(edit records: Records, id: StopId, day: Date, is_served: Bool) {
+  if not is_served
+      and records.households.any((_, it) => it.stop_in(day.month) == id and it.outcomes.has(day)) {
+    fail Refusal.visit_is_over
+  }
+
+  edit stop = records.stops.get(id) else fail Refusal.gone
+  stop.canceled.retain(other => other != day)
+  stop.extra.retain(other => other != day)
+  if is_served and not stop.is_scheduled(day) { stop.extra.push(day) }
+  if not is_served and stop.is_scheduled(day) { stop.canceled.push(day) }
+}
+
+pub fn save_household(
+  edit records: Records,
+  id: HouseholdId?,
+  household: Household,
+) -> HouseholdId {
+  name = tidy(household.name)
+  if records.households.any((other, it) => other != id and is_same(it.name, name)) {
+    fail Refusal.name_taken
+  }
+
+  if not records.stops.has(household.home) { fail Refusal.gone }
+  if household.away is some(stay) and not records.stops.has(stay.stop) { fail Refusal.gone }
+
+  was = if id is some(known) {
+    records.households.get(known) else fail Refusal.gone
+  } else {
+    household
+  }
+
+  saved = Household { ..household, name, outcomes: was.outcomes }
+  household_id = id else HouseholdId(records.new_id())
+  records.households[household_id] = saved
+  household_id
+}
+
+pub fn remove_household(edit records: Records, id: HouseholdId) {
+  records.readers.retain((_, reader) => reader.household != id)
+  records.households.retain((other, _) => other != id)
+}
+
+pub fn save_reader(edit records: Records, id: ReaderId?, reader: Reader) -> ReaderId {
+  name = tidy(reader.name)
+  if records.readers.any(
+    (other, it) => other != id and it.household == reader.household and is_same(it.name, name)
+  ) {
+    fail Refusal.name_taken
+  }
+
+  if reader.skills.is_empty() { fail Refusal.no_language }
+  if Set.of(reader.skills.map(skill => skill.language)).size < reader.skills.size {
+    fail Refusal.language_twice
+  }
+
+  if not records.households.has(reader.household) { fail Refusal.gone }
+
+  was = if id is some(known) { records.readers.get(known) else fail Refusal.gone } else { reader }
+  saved = Reader {
+    ..was,
+    name,
+    household: reader.household,
+    skills: reader.skills,
+    appetite: reader.appetite,
+  }
+
+  reader_id = id else ReaderId(records.new_id())
+  records.readers[reader_id] = saved
+  reader_id
+}
+
+pub fn remove_reader(edit records: Records, id: ReaderId) {
+  records.readers.retain((other, _) => other != id)
+}
+
+// Records a loan from before this register was kept, or a book that was read elsewhere.
+pub fn add_past_loan(edit records: Records, id: ReaderId, book: BookId, day: Date?, today: Date) {
+  if not records.books.has(book) { fail Refusal.gone }
+  if day is some(lent_on) and today < lent_on { fail Refusal.not_past }
+  edit reader = records.readers.get(id) else fail Refusal.gone
+  edit days = reader.had.get_or_insert(book, [])
+  if day is some(lent_on) and not days.has(lent_on) { days.push(lent_on) }
+}
+
+pub fn mark_unread(edit records: Records, id: ReaderId, book: BookId) {
+  edit reader = records.readers.get(id) else fail Refusal.gone
+  reader.had.retain((other, _) => other != book)
+  reader.asked_again.retain(other => other != book)
+}
+
+pub fn set_asked_again(edit records: Records, id: ReaderId, book: BookId, is_asked: Bool) {
+  edit reader = records.readers.get(id) else fail Refusal.gone
+  if not reader.had.has(book) { fail Refusal.gone }
+  reader.asked_again.retain(other => other != book)
+  if is_asked { reader.asked_again.push(book) }
+}
+
+// A book that was entered twice could be lent twice to one reader, so that's refused.
+pub fn save_book(edit records: Records, id: BookId?, book: Book) -> BookId {
+  if id is some(known) and not records.books.has(known) { fail Refusal.gone }
+  var saved = Book { ..book, title: tidy(book.title), byline: unicode.trim(book.byline) }
+  others = records.books.keys()
+    .filter(other => other != id and records.books[other].language == book.language)
+    .map(other => records.books[other])
+  if edit saved.part is some(part) {
+    part.series = spelling_of(tidy(part.series), others)
+    if others.any(other => other.part == part) { fail Refusal.part_taken }
+  }
+
+  if others.any(
+    other => is_same(other.title, saved.title) and is_same(other.byline, saved.byline)
+  ) {
+    fail Refusal.book_exists
+  }
+
+  book_id = id else BookId(records.new_id())
+  records.books[book_id] = saved
+  book_id
+}
+
+// "rieban" joins the series "Rieban", instead of starting another.
+fn spelling_of(series: Str, books: [Book]) -> Text {
+  books.filter_map(book => book.part?.series).first_where(known => is_same(known, series))
+    else series
+}
+
+// A book that someone has had stays on record, so that a replacement isn't taken for a new title.
+pub fn remove_book(edit register: Register, id: BookId, today: Date) {
+  if register.records.readers.any((_, reader) => reader.had.has(id)) { fail Refusal.book_in_use }
+  for item in register.copies_where(it => it.book == id) { register.withdraw(item) }
+  register.revise(today, (edit records) => records.books.retain((other, _) => other != id))
+}

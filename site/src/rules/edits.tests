@@ -1,0 +1,102 @@
+import ./books { Part }
+import ./helpers { add_book, add_reader, date, mark_had, stocked, stop, trip_day, two_stops }
+import ./ids { CopyId }
+
+const ann = ReaderId(1)
+
+// Ann has had book 1, which begins a series. Nobody has had book 2.
+fn known() -> Records {
+  var records = two_stops()
+  add_reader(edit records, 1, household: 1)
+  add_book(edit records, 1, part: Part { series: "Čakča", number: 1 })
+  add_book(edit records, 2)
+  mark_had(edit records, 1, [1])
+  records
+}
+
+test "a name is trimmed, and can't be blank or taken" {
+  var records = known()
+  expect save_stop(edit records, none, stop(" \u{a0}", 1, [1])) fails Refusal.no_name
+  expect save_stop(edit records, none, stop("áŋŋel", 1, [1])) fails Refusal.name_taken
+  expect save_stop(edit records, none, stop("Leammi", 1, [])) fails Refusal.no_weeks
+  id = save_stop(edit records, none, stop(" Leammi ", 1, [3, 1]))
+  expect records.stops[id] == stop("Leammi", 1, [1, 3])
+}
+
+test "saving a form keeps what isn't on it" {
+  var records = known()
+  form = Reader { ..records.readers[ann], name: "Ánne", had: Map() }
+  _ = save_reader(edit records, ann, form)
+  expect records.readers[ann].name == "Ánne" and records.has_had(ann, BookId(1))
+
+  set_served(edit records, StopId(1), trip_day(), false)
+  _ = save_stop(edit records, StopId(1), stop("Njellim", 2, [2, 4]))
+  expect not records.bus_visits(ann, trip_day()) and records.bus_visits(ann, date("2027-01-26"))
+}
+
+test "a record that has been removed isn't brought back by an open form" {
+  var records = known()
+  form = copy records.readers[ann]
+  remove_reader(edit records, ann)
+  expect save_reader(edit records, ann, form) fails Refusal.gone
+}
+
+test "calling a visit off and on again leaves no trace" {
+  var records = known()
+  for is_served in [false, true] { set_served(edit records, StopId(1), trip_day(), is_served) }
+  for is_served in [true, false] {
+    set_served(edit records, StopId(1), date("2027-01-13"), is_served)
+  }
+
+  expect records == known()
+}
+
+test "a series is found however it's typed, and has each part once" {
+  var records = known()
+  sequel = Book {
+    title: "Next",
+    language: :north,
+    level: :easy,
+    part: Part { series: "čakča ", number: 2 },
+  }
+
+  id = save_book(edit records, none, sequel)
+  expect records.may_have(ann, id)
+  expect save_book(edit records, none, Book { ..sequel, title: "Other" }) fails Refusal.part_taken
+}
+
+test "a book is entered once in each language" {
+  var records = known()
+  twin = Book { title: "BOOK 2", language: :north, level: :picture }
+  expect save_book(edit records, none, twin) fails Refusal.book_exists
+  _ = save_book(edit records, none, Book { ..twin, language: :lule })
+}
+
+test "nothing is removed while something depends on it" {
+  var register = stocked(known())
+  today = trip_day()
+  expect register.revise(today, it => remove_stop(edit it, StopId(1))) fails Refusal.stop_in_use
+  expect remove_book(edit register, BookId(1), today) fails Refusal.book_in_use
+
+  register.pack(CopyId(1002), ann, today)
+  register.lend(CopyId(1002))
+  expect register.revise(
+    today,
+    it => remove_household(edit it, HouseholdId(1)),
+  ) fails Refusal.strands_a_loan
+  expect register.revise(
+    today,
+    it => mark_unread(edit it, ann, BookId(2)),
+  ) fails Refusal.strands_a_loan
+}
+
+test "a past loan can't be in the future" {
+  var records = known()
+  expect add_past_loan(
+    edit records,
+    ann,
+    BookId(2),
+    date("2027-01-13"),
+    trip_day(),
+  ) fails Refusal.not_past
+}
