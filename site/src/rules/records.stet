@@ -12,6 +12,7 @@ pub data Records {
   readers: Map<ReaderId, Reader> = Map(),
   books: Catalog = Map(),
   last_id: Int = 0,
+  is_sample: Bool = false,
 }
 
 pub Records is Json
