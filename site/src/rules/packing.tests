@@ -1,5 +1,6 @@
 import ./books { Part }
 import ./helpers { add_book, add_reader, date, mark_had, stocked, trip_day, two_stops }
+import ./languages { Language }
 
 // Packs the trip, and returns each packed copy as (reader, book).
 fn packed(take register: Register) -> List<(Int, Int)> {
@@ -109,4 +110,68 @@ test "a new title that's kept for a later trip isn't used to fill a bag" {
   add_book(edit records, 1, is_new: true)
   expect packed(stocked(records)).is_empty()
   expect packed(stocked(records, spares: [1])) == [(2, 1)]
+}
+
+type Few = Int where 0 <= it <= 3
+data ReaderSketch { household: Few, is_inari: Bool, is_north: Bool, appetite: Few, had: [Bool; 8] }
+data BookSketch { is_inari: Bool, is_new: Bool, in_series: Bool, has_spare: Bool }
+
+// Household 3 is on another trip.
+fn sketched(readers: [ReaderSketch], books: [BookSketch]) -> Register {
+  var records = two_stops(), spares = List<Int>()
+  for id, book in books {
+    language: Language = if book.is_inari { :inari } else { :north }
+    earlier = books[..id].count(it => it.in_series and it.is_inari == book.is_inari)
+    part: Part? = if book.in_series { Part { series: "Fox", number: earlier + 1 } } else { none }
+    add_book(edit records, id, language: language, part: part, is_new: book.is_new)
+    if book.has_spare { spares.push(id) }
+  }
+
+  for id, reader in readers {
+    var languages = List<Language>()
+    if reader.is_inari { languages.push(:inari) }
+    if reader.is_north or not reader.is_inari { languages.push(:north) }
+    at_stop = if reader.household == 3 { 2 } else { 1 }
+    add_reader(
+      edit records,
+      id,
+      household: reader.household,
+      languages: languages,
+      at_stop: at_stop,
+      appetite: reader.appetite + 1,
+    )
+    mark_had(edit records, id, List.filled_by(8, book => book).filter(book => reader.had[book]))
+  }
+
+  stocked(records, spares: spares)
+}
+
+test "nobody is left short while a book for them is free" (
+  readers: [ReaderSketch; 6],
+  books: [BookSketch; 8],
+) {
+  var register = sketched(readers, books)
+  bags = packed(register)
+  _ = pack_trip(edit register, trip_day())
+  kept = turns.turns(register, trip_day()).map(turn => turn.item)
+
+  for id, reader in readers {
+    mine = bags.filter(((who, _)) => who == id).map(((_, book)) => book)
+    expect mine.size <= if reader.household == 3 { 0 } else { reader.appetite + 1 }
+    if reader.household == 3 or mine.size == reader.appetite + 1 { continue }
+
+    for copy_id, item in register.copies {
+      in_household = bags.any(
+        ((who, book)) => readers[who].household == reader.household and book == Int(item.book)
+      )
+      is_free = item.place is :aboard and not kept.has(copy_id) and not in_household
+      expect not (is_free and register.records.may_have(ReaderId(id), item.book))
+    }
+  }
+}
+
+test "packing twice adds nothing" (readers: [ReaderSketch; 6], books: [BookSketch; 8]) {
+  var register = sketched(readers, books)
+  _ = pack_trip(edit register, trip_day())
+  expect plan(register, trip_day()).is_empty()
 }
