@@ -1,0 +1,115 @@
+// A trip is a day on which the bus visits someone. This lays one out, stop by stop and bag by bag.
+import time { Date }
+import ./copies { BookCopy }
+import ./households { Outcome }
+import ./ids { BookId, CopyId, HouseholdId, ReaderId, StopId }
+import ./records { Records }
+import ./register { Register }
+import ./visits
+
+// `item` is the copy while it's still in the bag, and none once it has been handed over.
+pub data Packed { key book: BookId, item: CopyId?, is_repeat: Bool }
+
+pub data Portion { key reader: ReaderId, books: List<Packed> }
+
+pub data Bag {
+  key household: HouseholdId,
+  outcome: Outcome?,
+  portions: List<Portion>,
+  due: Date?,
+  // What the household has at home from earlier visits.
+  to_collect: List<CopyId>,
+}
+
+pub data Call { key stop: StopId, bags: List<Bag> }
+
+pub fn Bag.size(self) -> Int { @portions.sum(portion => portion.books.size) }
+
+pub fn Call.is_done(self) -> Bool { @bags.all(bag => bag.outcome is not none) }
+
+// Returns the stops of the trip on `day`, in the order that the bus reaches them.
+pub fn calls(register: Register, day: Date) -> List<Call> {
+  records = register.records
+  var by_stop = Map<StopId, List<Bag>>()
+  for id, household in records.households {
+    if household.is_visited(records.stops, day) or household.outcomes.has(day) {
+      by_stop.get_or_insert(household.stop_in(day.month), []).push(bag(register, id, day))
+    }
+  }
+
+  by_stop.keys()
+    .sorted_by(stop => (records.stops[stop].time.hour, records.stops[stop].time.minute))
+    .map(stop => Call { stop, bags: by_stop[stop] })
+}
+
+fn bag(register: Register, household: HouseholdId, day: Date) -> Bag {
+  packed = visits.bag(register, household, day)
+  at_home = visits.at_home(register, household)
+  loans = (packed + at_home).filter_map(id => register.copies[id].loan())
+  Bag {
+    household,
+    outcome: register.records.households[household].outcomes.get(day),
+    portions: register.records.members(household)
+      .map(reader => portion(register, reader, packed, day)),
+    due: loans.filter(loan => loan.day == day).map(loan => loan.due).min(),
+    to_collect: at_home.filter(id => register.copies[id].loan() is some(loan) and loan.day < day),
+  }
+}
+
+fn portion(register: Register, reader: ReaderId, packed: [CopyId], day: Date) -> Portion {
+  had = register.records.readers[reader].had
+  var books = List<Packed>()
+  for item in packed {
+    BookCopy { book, place } = register.copies[item]
+    if place is :bagged(loan) and loan.reader == reader {
+      books.push(Packed { book, item, is_repeat: had.has(book) })
+    }
+  }
+
+  for book, days in had {
+    if days.has(day) and not books.any(it => it.book == book) {
+      books.push(Packed { book, item: none, is_repeat: days.any(other => other < day) })
+    }
+  }
+
+  Portion { reader, books }
+}
+
+// Returns the first trip on or after `day`.
+pub fn next_trip(records: Records, day: Date) -> Date? {
+  records.households.values()
+    .filter_map(household => household.next_visit(records.stops, day))
+    .min()
+}
+
+// Returns the days before `today` whose bags are still packed, and so are holding up their copies.
+pub fn unfinished(register: Register, today: Date) -> List<Date> {
+  var days = Set<Date>()
+  for _, item in register.copies {
+    if item.place is :bagged(loan) and loan.day < today { days.add(loan.day) }
+  }
+
+  days.keys().sorted()
+}
+
+// Returns `count` trips around `day`, up to two of them before it. The trips before today are those
+// that really took place, whatever the timetable now says.
+pub fn nearby(register: Register, day: Date, today: Date, count: Size) -> List<Date> {
+  var days = Set.of(unfinished(register, today))
+  for _, household in register.records.households {
+    for visited, _ in household.outcomes { days.add(visited) }
+  }
+
+  // Starting five weeks back finds the trips that lead up to a day that's far ahead.
+  var next = next_trip(register.records, [today, day.plus_days(-35) else day].max() else today)
+  var found_after = 0
+  while next is some(trip) and found_after < count {
+    days.add(trip)
+    if trip > day { found_after += 1 }
+    next = next_trip(register.records, trip.plus_days(1) else break)
+  }
+
+  sorted = days.keys().sorted()
+  first = max(0, sorted.count(trip => trip < day) - 2)
+  copy sorted[first..min(first + count, sorted.size)]
+}
