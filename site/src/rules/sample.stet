@@ -17,6 +17,10 @@ const days_of_history = 65
 
 // The timetable is fitted to `today`, so that the page always opens on the morning of a trip.
 pub fn sample(today: Date) -> Register {
+  build(today) catch _ { panic("the sample keeps the register's rules") }
+}
+
+fn build(today: Date) -> Register {
   var records = Records { is_sample: true }
   add_people(edit records, today)
   var register = Register()

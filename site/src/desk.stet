@@ -1,0 +1,77 @@
+// The page's state: the register, today's date, and the one way in which the register is changed.
+import locale
+import storage
+import time { Date }
+import extra/undo
+import widgets/toasts
+import ./rules/backup { read_register }
+import ./rules/records { Records }
+import ./rules/refusals { Refusal }
+import ./rules/register { Register }
+import ./rules/sample { sample }
+
+pub var today = local_today()
+
+var history = undo.History<Register>.new(max_steps: 30)
+
+// Undo is forgotten when another tab saves, since it would erase that tab's work.
+live saved = storage.slot(
+  "register",
+  Register(),
+  from_text: read_register,
+  area: :unsent,
+  on.outside_change: @history.clear(),
+)
+
+// Someone who has saved nothing sees the sample, but it never hides a register that's damaged.
+pub live register = @saved.found else if @saved.is_unreadable { Register() } else { sample(@today) }
+pub live records = @register.records
+pub live is_unreadable = @saved.is_unreadable
+pub live can_undo = @history.can_undo()
+pub live can_redo = @history.can_redo()
+
+fn local_today() -> Date { locale.local_date(Clock.now()) else time.date(Clock.now()) }
+
+// The page may stay open on the bus for days.
+task follow_the_date {
+  loop {
+    await sleep(1m)
+    @today = local_today()
+  }
+}
+
+// Makes a change as one step and saves it, or else fails and changes nothing.
+pub fn change(done: Str, make_change: fn(edit Register) fails Refusal) {
+  @saved.read_again()
+  before = copy @register
+  var after = copy before
+  make_change(edit after)
+  @saved.set(after)
+  @history.record(before)
+  if not done.is_empty() { toasts.show(done, kind: :success) }
+}
+
+pub fn revise(done: Str, make_change: fn(edit Records) fails Refusal) {
+  change(done, (edit it) => it.revise(@today, make_change))
+}
+
+// These two are for a button, which has no form to show a refusal in.
+pub fn try_change(done: Str, make_change: fn(edit Register) fails Refusal) {
+  change(done, make_change) catch refusal { toasts.show(refusal.message, kind: :error) }
+}
+
+pub fn try_revise(done: Str, make_change: fn(edit Records) fails Refusal) {
+  try_change(done, (edit it) => it.revise(@today, make_change))
+}
+
+pub fn step_back() {
+  @saved.read_again()
+  var shown = copy @register
+  if @history.undo(edit shown) { @saved.set(shown) }
+}
+
+pub fn step_forward() {
+  @saved.read_again()
+  var shown = copy @register
+  if @history.redo(edit shown) { @saved.set(shown) }
+}

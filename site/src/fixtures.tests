@@ -1,0 +1,73 @@
+// A small register for page tests, whose clock starts on Monday, March 1, 2027.
+import json
+import test_tabs { BrowserTab, css, open_tab }
+import ./rules/books { Book, Part }
+import ./rules/helpers { add_reader, date, stocked, stop }
+import ./rules/ids { BookId, CopyId, HouseholdId, ReaderId, StopId }
+import ./rules/languages { Language }
+import ./rules/packing { pack_trip }
+import ./rules/records { Records }
+import ./rules/register { Register }
+import ./rules/visits
+
+fn add_book(edit records: Records, id: Int, title: Str, language: Language, part: Part? = none) {
+  records.books[BookId(id)] = Book { title, language, level: :easy, part }
+}
+
+// Njellim is served on first Mondays (February 1, March 1, April 5, May 3), and Áŋŋel on second
+// Wednesdays (March 10, April 14). Every book has one copy, whose id is 1000 more than the book's.
+//
+//   Njellim  Aikio    Áile reads North Sámi, and Uulá reads Inari Sámi.
+//   Njellim  Feodoroff  Näskk reads Skolt Sámi, and Piera reads North Sámi.
+//   Áŋŋel    Magga    Risten reads North Sámi, two books at a time.
+pub fn village_records() -> Records {
+  var records = Records { last_id: 1000 }
+  records.stops[StopId(1)] = stop("Njellim", 1, [1])
+  records.stops[StopId(2)] = stop("Áŋŋel", 3, [2])
+  add_reader(edit records, 1, household: 1)
+  add_reader(edit records, 2, household: 1, languages: [:inari])
+  add_reader(edit records, 3, household: 2, languages: [:skolt])
+  add_reader(edit records, 4, household: 2)
+  add_reader(edit records, 5, household: 3, at_stop: 2, appetite: 2)
+  for i, name in ["Áile", "Uulá", "Näskk", "Piera", "Risten"] {
+    records.readers[ReaderId(i + 1)].name = name
+  }
+
+  for i, name in ["Aikio", "Feodoroff", "Magga"] {
+    records.households[HouseholdId(i + 1)].name = name
+  }
+
+  add_book(edit records, 1, "Giđđa", :north, Part { series: "Jahki", number: 1 })
+  add_book(edit records, 2, "Geassi", :north, Part { series: "Jahki", number: 2 })
+  add_book(edit records, 3, "Puásui", :inari)
+  add_book(edit records, 4, "Tullâ", :inari)
+  records
+}
+
+// Áile has had Giđđa since February 1, and it's due today. Nothing is packed.
+pub fn village(records: Records = village_records()) -> Register {
+  var register = stocked(records)
+  last_trip = date("2027-02-01")
+  register.pack(CopyId(1001), ReaderId(1), last_trip)
+  visits.finish(edit register, HouseholdId(1), last_trip, :handed_over, last_trip)
+  register
+}
+
+// Today's bags have Geassi for Áile and Puásui for Uulá, and nothing for the Feodoroffs.
+pub fn packed_village() -> Register {
+  var register = village()
+  _ = pack_trip(edit register, date("2027-03-01"))
+  register
+}
+
+pub fn open(register: Register, address: Str = "/") -> BrowserTab {
+  tab = open_tab("/")
+  tab.store(:unsent, "register", json.encode(register))
+  tab.visit(address)
+  tab
+}
+
+// Returns the titles in a household's bag, on the trip that's shown.
+pub fn bag(tab: BrowserTab, household: Str) -> List<Text> {
+  tab.texts(css("[aria-label=\"{household}'s bag\"] .portion .title"))
+}

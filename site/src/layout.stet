@@ -1,0 +1,51 @@
+import icons { Icon }
+import router
+import widgets/dialog
+import widgets/toasts
+import ./desk
+
+pub view Layout(children: view()) {
+  live section = router.segments().first() else "trips"
+
+  <div class="shell">
+    <header>
+      <a class="brand" href="/"><Icon name={icons.bus}/>"Reader Book"</a>
+      <nav>
+        <a href="/" aria-current={if @section == "trips" { "page" }}>
+          <Icon name={icons.route}/>"Trip"
+        </a>
+      </nav>
+      <div class="row tools">
+        <button
+          class="ghost icon"
+          aria-label="Undo"
+          title="Undo"
+          disabled={not desk.can_undo}
+          on.click={desk.step_back()}
+        >
+          <Icon name={icons.undo_2}/>
+        </button>
+        <button
+          class="ghost icon"
+          aria-label="Redo"
+          title="Redo"
+          disabled={not desk.can_redo}
+          on.click={desk.step_forward()}
+        >
+          <Icon name={icons.redo_2}/>
+        </button>
+      </div>
+    </header>
+    <main class="flow">children()</main>
+    <dialog.ConfirmDialog/>
+    <toasts.ToastList/>
+  </div>
+}
+
+pub view NotFound(what: Str) {
+  <title>"Not found · Reader Book"</title>
+  <div class="empty">
+    <h1>"There's no such {what}"</h1>
+    <p>"It may have been removed. " <a href="/">"Go to the next trip"</a></p>
+  </div>
+}

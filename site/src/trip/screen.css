@@ -1,0 +1,24 @@
+.summary::first-letter { text-transform: uppercase; }
+
+.trip-links { display: flex; gap: 0.5rem; padding: 2px; overflow-x: auto; }
+
+.trip-links a {
+  flex: 1 0 4.5rem;
+  max-width: 9rem;
+  padding: 0.35rem 0.5rem;
+  border: 1px solid var(--border);
+  border-radius: var(--radius);
+  background: var(--card);
+  color: inherit;
+  font-weight: 600;
+  text-align: center;
+  text-decoration: none;
+}
+
+.trip-links small { display: block; color: inherit; font-weight: 400; }
+.trip-links a:hover { border-color: var(--primary); }
+.trip-links .past { background: none; color: var(--muted-foreground); }
+.trip-links a[aria-current] { background: var(--primary); color: var(--primary-foreground); }
+
+.call h2 { margin-bottom: 0.75rem; }
+.call h2 small { color: var(--muted-foreground); font: 0.9rem var(--font-sans); }

@@ -1,0 +1,70 @@
+import locale
+import time { Date }
+import ../desk
+import ../layout { Layout }
+import ../rules/trips { Call }
+import ./bag_card { BagCard }
+import ./landscape { Landscape }
+
+view NextTrip() at "/" in Layout {
+  if trips.next_trip(desk.records, desk.today) is some(day) { <Trip day={day} key={day}/> }
+}
+
+view ChosenTrip(day: Date) at "/trips/{day}" in Layout { <Trip day={day}/> }
+
+view Trip(day: Date) {
+  live calls = trips.calls(desk.register, day)
+
+  <title>"Trip on {locale.date(day)} · Reader Book"</title>
+  <header>
+    <hgroup>
+      <h1>{locale.date(day, :full)}</h1>
+      <p class="summary">{summary(@calls, day)}</p>
+    </hgroup>
+  </header>
+  <TripLinks day={day}/>
+  if @calls.is_empty() {
+    <p class="empty">"The bus visits nobody on this day."</p>
+  } else {
+    <Landscape day={day} calls={@calls}/>
+    for call in @calls { <StopSection call={call} day={day}/> }
+  }
+}
+
+fn summary(calls: [Call], day: Date) -> Text {
+  bags = calls.flat_map(call => call.bags)
+  [
+    locale.relative_date(day, desk.today),
+    calls.size.with_noun("stop", "stops"),
+    bags.size.with_noun("household", "households"),
+    "{bags.sum(bag => bag.size()).with_noun("book", "books")} packed",
+  ].join(" · ")
+}
+
+view TripLinks(day: Date) {
+  <nav class="trip-links" aria-label="Trips">
+    for trip in trips.nearby(desk.register, day, desk.today, 8) key trip {
+      <a
+        href="/trips/{trip}"
+        class.past={trip < desk.today}
+        aria-current={if trip == day { "date" }}
+      >
+        <small>
+          if trip == desk.today { "Today" } else { {locale.date(trip, :short_weekday)} }
+        </small>
+        " {locale.date(trip, :month_and_day)}"
+      </a>
+    }
+  </nav>
+}
+
+view StopSection(call: Call, day: Date) {
+  stop = desk.records.stops.get(call.stop) else return
+
+  <div class="call">
+    <h2>{stop.name} " " <small>{locale.time(stop.time)}</small></h2>
+    <div class="cards">
+      for bag in call.bags { <BagCard bag={bag} day={day}/> }
+    </div>
+  </div>
+}

@@ -1,0 +1,36 @@
+import test_tabs { css, open_tab, wait }
+import ../fixtures { bag, open, packed_village }
+
+with test_tabs
+
+test "the page opens on today's trip, with each bag and its due date" {
+  tab = open(packed_village())
+  expect tab.texts(css("h1")) == ["Monday, March 1, 2027"]
+  expect tab.texts(css(".summary")) == ["today · 1 stop · 2 households · 2 books packed"]
+  expect bag(tab, "Aikio") == ["Geassi", "Puásui"] and bag(tab, "Feodoroff").is_empty()
+  expect tab.texts(css(".portion .book-line small"))
+    == ["North Sámi · Jahki, part 2", "Inari Sámi · Easy readers"]
+  expect tab.texts(css(".due")) == ["Due back Mon, Apr 5"]
+}
+
+test "the other trips are a click away" {
+  tab = open(packed_village())
+  expect tab.texts(css(".trip-links a"))[..4]
+    == ["Mon Feb 1", "Today Mar 1", "Wed Mar 10", "Mon Apr 5"]
+  tab.click("Wed Mar 10")
+  expect tab.texts(css(".landscape b")) == ["Áŋŋel"] and tab.texts(css(".bag h3")) == ["Magga"]
+  tab.click("Mon Feb 1")
+  expect bag(tab, "Aikio") == ["Giđđa"]
+  tab.visit("/trips/2027-03-02")
+  expect tab.is_visible("The bus visits nobody on this day.")
+}
+
+test "a page that's left open overnight moves on to the next trip" {
+  tab = open(packed_village())
+  wait(16h)
+  expect tab.texts(css("h1")) == ["Wednesday, March 10, 2027"]
+}
+
+test "a first visit shows the sample" {
+  expect open_tab("/").texts(css(".bag h3")) == ["Morottaja", "Länsman", "Saijets", "Semenoff"]
+}
