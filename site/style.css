@@ -38,6 +38,7 @@
 .tools { --gap: 0.25rem; }
 h1 { font-size: clamp(1.6rem, 4vw, 2.2rem); }
 h2 { font-size: 1.4rem; }
+h2, h3 { font-family: var(--font-heading); }
 
 h4 {
   margin: 0;
@@ -58,7 +59,12 @@ h4 {
 .book-line { display: flex; align-items: center; gap: 0.7rem; margin: 0; }
 .book-line .about { flex: 1; min-width: 0; line-height: 1.3; overflow-wrap: anywhere; }
 .book-line small { display: block; color: var(--muted-foreground); }
+.book-line .late { color: var(--destructive); font-weight: 600; }
 .book-line .actions { display: flex; flex-wrap: wrap; align-items: center; justify-content: end; gap: 0.25rem; }
 
 .title { color: inherit; font: 700 1.08rem var(--font-heading); text-decoration: none; }
 a.title:hover { text-decoration: underline; }
+
+@media print {
+  main button { display: none; }
+}

@@ -4,7 +4,7 @@ import ./cover { Cover, LanguageTag }
 import ./words
 
 // A book in a list. `children` are the badges and buttons at the end of its line.
-pub view BookLine(id: BookId, note: Str = "", children: view()) {
+pub view BookLine(id: BookId, note: Str = "", is_late: Bool = false, children: view()) {
   book = desk.records.books.get(id) else return
 
   <li class="book-line">
@@ -16,7 +16,7 @@ pub view BookLine(id: BookId, note: Str = "", children: view()) {
         <LanguageTag language={book.language}/>
         " · {words.part(book) else book.level.label}"
       </small>
-      if not note.is_empty() { <small class="note">{note}</small> }
+      if not note.is_empty() { <small class="note" class.late={is_late}>{note}</small> }
     </div>
     <div class="actions">children()</div>
   </li>

@@ -20,5 +20,19 @@
 .trip-links .past { background: none; color: var(--muted-foreground); }
 .trip-links a[aria-current] { background: var(--primary); color: var(--primary-foreground); }
 
-.call h2 { margin-bottom: 0.75rem; }
+.trip { display: grid; grid-template-columns: minmax(0, 1fr) 19rem; align-items: start; gap: 1.5rem; }
+.calls { display: grid; gap: 1.75rem; }
+.call { display: grid; gap: 0.75rem; }
+.call h2 { margin: 0; }
 .call h2 small { color: var(--muted-foreground); font: 0.9rem var(--font-sans); }
+
+aside { position: sticky; top: 4.5rem; display: grid; gap: 1rem; margin-top: 2.55rem; }
+
+@media (max-width: 62rem) {
+  .trip { grid-template-columns: minmax(0, 1fr); }
+  aside { display: contents; }
+}
+
+@media print {
+  aside { display: none; }
+}

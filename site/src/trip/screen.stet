@@ -1,10 +1,14 @@
+import icons { Icon }
 import locale
 import time { Date }
 import ../desk
 import ../layout { Layout }
+import ../parts/words
+import ../rules/packing { Pick }
 import ../rules/trips { Call }
 import ./bag_card { BagCard }
 import ./landscape { Landscape }
+import ./panels { PackingPanel, TurnsPanel }
 
 view NextTrip() at "/" in Layout {
   if trips.next_trip(desk.records, desk.today) is some(day) { <Trip day={day} key={day}/> }
@@ -14,6 +18,7 @@ view ChosenTrip(day: Date) at "/trips/{day}" in Layout { <Trip day={day}/> }
 
 view Trip(day: Date) {
   live calls = trips.calls(desk.register, day)
+  live plan = if day < desk.today { [] } else { packing.plan(desk.register, day) }
 
   <title>"Trip on {locale.date(day)} · Reader Book"</title>
   <header>
@@ -21,13 +26,33 @@ view Trip(day: Date) {
       <h1>{locale.date(day, :full)}</h1>
       <p class="summary">{summary(@calls, day)}</p>
     </hgroup>
+    if not @calls.is_empty() {
+      <button on.click={Window.print()}><Icon name={icons.printer}/>"Print the slips"</button>
+    }
   </header>
+  for missed in trips.unfinished(desk.register, desk.today) if missed != day key missed {
+    <p class="alert warning">
+      <span>
+        "Bags are still packed for "
+        <a href="/trips/{missed}">{words.weekday_and_day(missed, desk.today)}</a>
+        ". Record what happened, so that their books can go out again."
+      </span>
+    </p>
+  }
   <TripLinks day={day}/>
   if @calls.is_empty() {
     <p class="empty">"The bus visits nobody on this day."</p>
   } else {
     <Landscape day={day} calls={@calls}/>
-    for call in @calls { <StopSection call={call} day={day}/> }
+    <div class="trip">
+      <div class="calls">
+        for call in @calls { <StopSection call={call} day={day} plan={@plan}/> }
+      </div>
+      <aside>
+        if day >= desk.today { <PackingPanel day={day} calls={@calls} plan={@plan}/> }
+        <TurnsPanel day={day}/>
+      </aside>
+    </div>
   }
 }
 
@@ -58,13 +83,11 @@ view TripLinks(day: Date) {
   </nav>
 }
 
-view StopSection(call: Call, day: Date) {
+view StopSection(call: Call, day: Date, plan: [Pick]) {
   stop = desk.records.stops.get(call.stop) else return
 
   <div class="call">
     <h2>{stop.name} " " <small>{locale.time(stop.time)}</small></h2>
-    <div class="cards">
-      for bag in call.bags { <BagCard bag={bag} day={day}/> }
-    </div>
+    for bag in call.bags { <BagCard bag={bag} day={day} plan={plan}/> }
   </div>
 }

@@ -1,0 +1,43 @@
+import icons { Icon }
+import time { Date }
+import ../desk
+import ../rules/ids { CopyId }
+import ../rules/visits
+import ./book_line { BookLine }
+import ./words
+
+// A book that's at someone's home, as it stands on `day`.
+pub view LoanLine(id: CopyId, day: Date) {
+  item = desk.register.copies.get(id) else return
+  loan = item.loan() else return
+  reader = desk.records.readers.get(loan.reader) else return
+  book = desk.records.books.get(item.book) else return
+  due = words.day(loan.due, desk.today)
+  note = if loan.due < desk.today {
+    "overdue since {due}"
+  } else if loan.due == desk.today {
+    "due today"
+  } else if loan.due <= day {
+    "due {due}"
+  } else {
+    "not due until {due}"
+  }
+
+  <BookLine id={item.book} note="{reader.name}, {note}" is_late={loan.due < desk.today}>
+    <button
+      class="ghost icon small"
+      aria-label="Renew {book.title}"
+      title="Renew until the next visit"
+      on.click={desk.try_change("{book.title} is renewed.", (edit it) => it.renew(id, desk.today))}
+    >
+      <Icon name={icons.calendar_plus}/>
+    </button>
+    <button
+      class="small"
+      aria-label="{book.title} is aboard"
+      on.click={desk.try_change("", (edit it) => visits.take_back(edit it, id))}
+    >
+      <Icon name={icons.check}/>"Aboard"
+    </button>
+  </BookLine>
+}

@@ -1,0 +1,82 @@
+import test_tabs { css, wait }
+import ../fixtures { bag, open, packed_village, village, village_records }
+import ../rules/helpers { add_book }
+
+with test_tabs
+
+test "a return goes into a later bag only once it's aboard" {
+  tab = open(village())
+  expect tab.is_visible("2 books from the shelves can go in the bags.")
+  tab.click("Pack the bags")
+  expect bag(tab, "Aikio") == ["Geassi", "Puásui"] and bag(tab, "Feodoroff").is_empty()
+  expect tab.texts(css(".gap"))
+    == ["The library has nothing unread that suits.", "Nothing suitable is free just now."]
+  expect tab.texts(css(".coming .note")) == ["Áile, due today"]
+
+  tab.click("Giđđa is aboard")
+  tab.click("Top up the bags")
+  expect bag(tab, "Feodoroff") == ["Giđđa"] and tab.is_visible("The bags are packed")
+}
+
+test "handing over moves the bus on, and lasts through a reload" {
+  tab = open(packed_village())
+  expect tab.count(css(".landscape .done")) == 0
+  tab.double_click("Hand over to Aikio")
+  tab.click("Hand over to Feodoroff")
+  tab.reload()
+  expect tab.texts(css(".bag footer")) == ["Handed over", "Visited"]
+  expect tab.is_visible("2 books went out.") and tab.count(css(".landscape .done")) == 1
+
+  tab.click("Mon Apr 5")
+  expect tab.texts(css(".coming .note"))
+    == ["Áile, due today", "Áile, due Apr 5", "Uulá, due Apr 5"]
+  expect not tab.is_visible("Hand over to Aikio")
+}
+
+test "a bag that nobody takes is unpacked, and can be packed again" {
+  tab = open(packed_village())
+  tab.click("Nobody home at Aikio")
+  expect bag(tab, "Aikio").is_empty() and tab.has_text(css(".summary"), "· 0 books packed")
+  tab.click("They came after all")
+  tab.click("Pack the bags")
+  expect bag(tab, "Aikio") == ["Geassi", "Puásui"]
+}
+
+test "a book that's taken out makes room for another, and Undo brings it back" {
+  tab = open(packed_village())
+  tab.click("Take out Puásui")
+  tab.click("Top up the bags")
+  expect bag(tab, "Aikio") == ["Geassi", "Tullâ"]
+  for _ in 0..2 { tab.click("Undo") }
+  expect bag(tab, "Aikio") == ["Geassi", "Puásui"] and tab.is_disabled("Undo")
+  tab.click("Redo")
+  expect bag(tab, "Aikio") == ["Geassi"]
+}
+
+test "a renewal moves the due date to the next visit" {
+  tab = open(village())
+  tab.click("Renew Giđđa")
+  expect tab.texts(css(".coming .note")) == ["Áile, not due until Apr 5"]
+}
+
+test "bags that were never handed over are pointed out the next day" {
+  tab = open(packed_village())
+  wait(16h)
+  tab.click("Mon, Mar 1")
+  expect tab.texts(css(".late")) == ["Áile, overdue since Mar 1"]
+  tab.click("Hand over to Aikio")
+  tab.click("Trip")
+  expect not tab.is_visible("Mon, Mar 1")
+}
+
+test "a new title is kept for the household whose turn it is" {
+  var records = village_records()
+  add_book(edit records, 5, is_new: true)
+  add_book(edit records, 6, is_new: true)
+  add_book(edit records, 7, is_new: true)
+  tab = open(village(records))
+  tab.click("Pack the bags")
+  expect bag(tab, "Aikio") == ["Book 5", "Puásui"] and bag(tab, "Feodoroff") == ["Book 6"]
+  expect tab.texts(css(".kept .title")) == ["Book 7"]
+  expect tab.texts(css(".kept .note")) == ["Kept for Magga, Mar 10"]
+}

@@ -1,0 +1,69 @@
+import icons { Icon }
+import time { Date }
+import ../desk
+import ../parts/book_line { BookLine }
+import ../parts/words
+import ../rules/packing { Pick }
+import ../rules/trips { Call }
+import ../rules/turns { Turn }
+
+pub view PackingPanel(day: Date, calls: [Call], plan: [Pick]) {
+  bags = calls.flat_map(call => call.bags)
+  books = plan.size.with_noun("book", "books")
+  is_begun = bags.any(bag => bag.size() > 0)
+
+  <div class="card packing" class.ready={not plan.is_empty()} tabindex="-1">
+    if calls.all(call => call.is_done()) {
+      <h2>"The trip is done"</h2>
+      <p>"{bags.sum(bag => bag.size()).with_noun("book", "books")} went out."</p>
+    } else if plan.is_empty() {
+      <h2>
+        if is_begun { "The bags are packed" } else { "Nothing to pack" }
+      </h2>
+      <p>
+        "A book that's due back counts only once it's aboard. Mark returns as they come, and you can top up the bags that are still to go."
+      </p>
+    } else {
+      <h2>
+        if is_begun { "Room for more" } else { "Ready to pack" }
+      </h2>
+      <p>"{books} from the shelves can go in the bags."</p>
+      <button
+        class="primary"
+        on.click={desk.try_change(
+          "Packed {books}.",
+          (edit it) => _ = packing.pack_trip(edit it, day),
+        )}
+      >
+        <Icon name={icons.package_plus}/>
+        if is_begun { "Top up the bags" } else { "Pack the bags" }
+      </button>
+    }
+  </div>
+}
+
+// The new titles that are aboard, but are waiting for a household on a later trip.
+pub view TurnsPanel(day: Date) {
+  live kept = if day < desk.today {
+    []
+  } else {
+    turns.turns(desk.register, day).filter(turn => turn.visit != day)
+  }
+
+  if not @kept.is_empty() {
+    <div class="card kept">
+      <h2>"Kept for their turn"</h2>
+      <p>
+        "A new title goes to the household that has waited longest for one, even if it's on a later trip."
+      </p>
+      <ul class="books">
+        for turn in @kept { <BookLine id={turn.book} note={kept_for(turn)}/> }
+      </ul>
+    </div>
+  }
+}
+
+pub fn kept_for(turn: Turn) -> Text {
+  household = desk.records.household_of(turn.reader)?.name else ""
+  "Kept for {household}, {words.day(turn.visit, desk.today)}"
+}
