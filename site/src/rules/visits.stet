@@ -1,7 +1,7 @@
 // What the librarian does with one household's bag.
 import time { Date }
 import ./households { Outcome }
-import ./ids { CopyId, HouseholdId, ReaderId }
+import ./ids { BookId, CopyId, HouseholdId, ReaderId }
 import ./refusals { Refusal }
 import ./register { Register }
 
@@ -54,8 +54,13 @@ pub fn reopen(edit register: Register, household: HouseholdId, day: Date, today:
   })
 }
 
-// If the bag has already been handed over, the copy is lent straight away.
-pub fn put_in(edit register: Register, id: CopyId, reader: ReaderId, day: Date) {
+pub fn copies_aboard(register: Register, book: BookId) -> List<CopyId> {
+  register.copies_where(item => item.book == book and item.place is :aboard)
+}
+
+// Adds a copy of a book to a bag. If that's already been handed over, the copy is lent at once.
+pub fn put_in(edit register: Register, book: BookId, reader: ReaderId, day: Date) {
+  id = copy (copies_aboard(register, book).first() else fail Refusal.not_aboard)
   household = register.records.household_of(reader) else fail Refusal.gone
   outcome = copy household.outcomes.get(day)
   if outcome == :nobody_home { fail Refusal.visit_is_over }

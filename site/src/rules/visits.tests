@@ -1,6 +1,5 @@
 import ./copies { Place }
 import ./helpers { add_book, add_reader, date, stocked, trip_day, two_stops }
-import ./ids { BookId }
 import ./packing { pack_trip }
 
 const house = HouseholdId(1)
@@ -44,7 +43,7 @@ test "a bag that nobody took is unpacked, and its books stay unread" {
   var register = packed()
   finish(edit register, house, trip_day(), :nobody_home, trip_day())
   expect register.copies[first_copy].place == Place.aboard
-  expect put_in(edit register, first_copy, ann, trip_day()) fails Refusal.visit_is_over
+  expect put_in(edit register, BookId(1), ann, trip_day()) fails Refusal.visit_is_over
   reopen(edit register, house, trip_day(), trip_day())
   expect pack_trip(edit register, trip_day()) == 1
     and bag(register, house, trip_day()) == [first_copy]
@@ -61,7 +60,7 @@ test "a book that's taken out isn't packed again for that visit" {
 test "a book that's added at the door is lent at once" {
   var register = packed()
   finish(edit register, house, trip_day(), :handed_over, trip_day())
-  put_in(edit register, second_copy, ann, trip_day())
+  put_in(edit register, BookId(2), ann, trip_day())
   expect at_home(register, house) == [first_copy, second_copy]
 }
 

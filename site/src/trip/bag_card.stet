@@ -9,6 +9,7 @@ import ../rules/ids { ReaderId }
 import ../rules/packing { Pick }
 import ../rules/trips { Bag, Packed, Portion }
 import ../rules/visits
+import ./add_book { AddBookDialog }
 
 // `plan` is what packing would add to the trip's bags now.
 pub view BagCard(bag: Bag, day: Date, plan: [Pick]) {
@@ -91,10 +92,24 @@ view Roadside(bag: Bag, name: Str, day: Date) {
 }
 
 view PortionList(portion: Portion, day: Date, is_open: Bool, is_planned: Bool) {
+  var is_adding = false
+
   reader = desk.records.readers.get(portion.reader) else return
 
   <div class="portion">
-    <h4>"For {reader.name}"</h4>
+    <div class="row">
+      <h4>"For {reader.name}"</h4>
+      <button
+        class="ghost small end"
+        aria-label="Add a book for {reader.name}"
+        on.click={@is_adding = true}
+      >
+        <Icon name={icons.plus}/>"Add"
+      </button>
+    </div>
+    if @is_adding {
+      <AddBookDialog id={portion.reader} day={day} on.close={@is_adding = false}/>
+    }
     <ul class="books">
       for packed in portion.books { <PackedLine packed={packed} day={day}/> }
     </ul>

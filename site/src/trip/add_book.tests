@@ -1,0 +1,55 @@
+import test_tabs { css }
+import ../fixtures { bag, open, packed_village, village, village_records }
+import ../rules/helpers { add_book }
+
+with test_tabs
+
+const offered = "[role=option] .title"
+
+test "only what the rules allow can be added by hand" {
+  tab = open(village())
+  tab.click("Add a book for Piera")
+  expect tab.is_visible("Nothing unread that suits them is aboard.")
+  tab.click("Cancel")
+
+  tab.click("Add a book for Uulá")
+  expect tab.texts(css(offered)) == ["Puásui", "Tullâ"]
+  tab.type("Find a book", "tulla")
+  tab.press("enter")
+  expect bag(tab, "Aikio") == ["Tullâ"]
+}
+
+test "a repeat is offered only when the reader has asked" {
+  tab = open(village())
+  tab.click("Giđđa is aboard")
+  tab.click("Add a book for Áile")
+  expect tab.texts(css(offered)) == ["Geassi"]
+  tab.click("Áile has asked to have one again")
+  tab.click(css(offered, text: "Giđđa"))
+  expect bag(tab, "Aikio") == ["Giđđa"] and tab.is_visible("Asked again")
+}
+
+test "a book that's added at the door is on loan at once" {
+  tab = open(packed_village())
+  tab.click("Hand over to Aikio")
+  tab.click("Add a book for Uulá")
+  tab.click(css(offered, text: "Tullâ"))
+  tab.click("Mon Apr 5")
+  expect tab.texts(css(".coming .title")) == ["Giđđa", "Geassi", "Puásui", "Tullâ"]
+}
+
+test "the list says whose turn a new title is" {
+  var records = village_records()
+  add_book(edit records, 5, is_new: true)
+  tab = open(village(records))
+  tab.click("Add a book for Piera")
+  expect tab.texts(css("[role=option] .badge")) == ["Kept for Aikio, Mar 1"]
+}
+
+test "a double click on Aboard doesn't bring the next book aboard too" {
+  tab = open(packed_village())
+  tab.click("Hand over to Aikio")
+  tab.click("Mon Apr 5")
+  tab.double_click("Giđđa is aboard")
+  expect tab.texts(css(".coming .title")) == ["Geassi", "Puásui"]
+}
