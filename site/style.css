@@ -68,3 +68,10 @@ a.title:hover { text-decoration: underline; }
 @media print {
   main button { display: none; }
 }
+
+/* Cards and forms */
+
+.heading { display: flex; align-items: start; gap: 0.25rem; }
+.heading > hgroup { flex: 1; min-width: 0; overflow-wrap: anywhere; }
+.pair { display: grid; grid-template-columns: 1fr 1fr; align-items: start; gap: 0.75rem; }
+.pair > * { min-width: 0; }

@@ -1,4 +1,5 @@
 import ./layout { Layout, NotFound }
-import ./trip/screen
+import ./stops/stops_screen
+import ./trip/trip_screen
 
 view UnknownAddress() at else in Layout { <NotFound what="page"/> }

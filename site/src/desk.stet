@@ -9,6 +9,7 @@ import ./rules/records { Records }
 import ./rules/refusals { Refusal }
 import ./rules/register { Register }
 import ./rules/sample { sample }
+import ./rules/upsets { Upsets, upsets }
 
 pub var today = local_today()
 
@@ -51,8 +52,29 @@ pub fn change(done: Str, make_change: fn(edit Register) fails Refusal) {
   if not done.is_empty() { toasts.show(done, kind: :success) }
 }
 
+// Changes the records, and says what that did to the bags and the loans.
 pub fn revise(done: Str, make_change: fn(edit Records) fails Refusal) {
-  change(done, (edit it) => it.revise(@today, make_change))
+  change(done, (edit it) => {
+    before = copy it
+    it.revise(@today, make_change)
+    report(upsets(before, it))
+  })
+}
+
+fn report(found: Upsets) {
+  if found.unpacked > 0 {
+    books = found.unpacked.with_noun("book", "books")
+    toasts.show(
+      "Take {books} out of the bags and back to the shelf.",
+      kind: :warning,
+      duration: 15s,
+    )
+  }
+
+  if found.due_dates_moved > 0 {
+    dates = found.due_dates_moved.with_noun("due date", "due dates")
+    toasts.show("Moved {dates} to a day when the bus comes.", kind: :warning, duration: 15s)
+  }
 }
 
 // These two are for a button, which has no form to show a refusal in.
@@ -61,7 +83,7 @@ pub fn try_change(done: Str, make_change: fn(edit Register) fails Refusal) {
 }
 
 pub fn try_revise(done: Str, make_change: fn(edit Records) fails Refusal) {
-  try_change(done, (edit it) => it.revise(@today, make_change))
+  revise(done, make_change) catch refusal { toasts.show(refusal.message, kind: :error) }
 }
 
 pub fn step_back() {

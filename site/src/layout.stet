@@ -5,15 +5,12 @@ import widgets/toasts
 import ./desk
 
 pub view Layout(children: view()) {
-  live section = router.segments().first() else "trips"
-
   <div class="shell">
     <header>
       <a class="brand" href="/"><Icon name={icons.bus}/>"Reader Book"</a>
       <nav>
-        <a href="/" aria-current={if @section == "trips" { "page" }}>
-          <Icon name={icons.route}/>"Trip"
-        </a>
+        <SectionLink to="/" name="trips"><Icon name={icons.route}/>"Trip"</SectionLink>
+        <SectionLink to="/stops" name="stops"><Icon name={icons.signpost}/>"Stops"</SectionLink>
       </nav>
       <div class="row tools">
         <button
@@ -40,6 +37,15 @@ pub view Layout(children: view()) {
     <dialog.ConfirmDialog/>
     <toasts.ToastList/>
   </div>
+}
+
+// `name` is the first segment of the addresses in that section.
+view SectionLink(to: Href, name: Str, children: view()) {
+  section = router.segments().first() else "trips"
+
+  <a href={to} aria-current={if section == name { "page" }}>
+    children()
+  </a>
 }
 
 pub view NotFound(what: Str) {

@@ -3,6 +3,7 @@ import locale
 import time { Date }
 import ../rules/books { Book }
 import ../rules/languages { Skill }
+import ../rules/stops { Season, Stop, Week }
 
 // The year is left out if it's the current one.
 pub fn day(date: Date, today: Date) -> Text {
@@ -19,3 +20,21 @@ pub fn levels(skill: Skill) -> Text {
 }
 
 pub fn part(book: Book) -> Text? { book.part.map(it => "{it.series}, part {it.number}") }
+
+pub table ordinal(week: Week) -> Str {
+  1    => "1st"
+  2    => "2nd"
+  3    => "3rd"
+  else => "4th"
+}
+
+pub fn season(months: Season) -> Text {
+  if months.is_all_year() { return "all year" }
+  if months.first == months.last { return "in {locale.month_name(months.first)}" }
+  "{locale.month_name(months.first)} to {locale.month_name(months.last)}"
+}
+
+pub fn schedule(stop: Stop) -> Text {
+  weeks = locale.list(stop.weeks.map(week => "{ordinal(week)}"))
+  "{weeks} {locale.weekday_name(stop.weekday)} at {locale.time(stop.time)}, {season(stop.season)}"
+}

@@ -44,3 +44,11 @@ pub fn Stop.is_scheduled(self, day: Date) -> Bool {
 }
 
 pub fn Stop.is_served(self, day: Date) -> Bool { @is_scheduled(day) and not @canceled.has(day) }
+
+// Returns the next `count` days in the timetable, and any extra or canceled ones after those.
+pub fn Stop.coming_days(self, today: Date, count: Size) -> List<Date> {
+  var days = today.through(today.plus_days(366) else today).filter(day => @is_scheduled(day))
+  days.truncate(count)
+  exceptions = (@extra + @canceled).filter(day => day >= today and @is_scheduled(day))
+  Set.of(days + exceptions).keys().sorted()
+}
