@@ -52,6 +52,8 @@ h4 {
   gap: 1rem;
 }
 
+.cards.roomy { grid-template-columns: repeat(auto-fill, minmax(min(27rem, 100%), 1fr)); align-items: start; }
+
 /* Lists of books */
 
 .books { display: grid; gap: 0.55rem; margin: 0.4rem 0 0; padding: 0; list-style: none; }
@@ -73,5 +75,6 @@ a.title:hover { text-decoration: underline; }
 
 .heading { display: flex; align-items: start; gap: 0.25rem; }
 .heading > hgroup { flex: 1; min-width: 0; overflow-wrap: anywhere; }
+.heading > .avatar { margin-right: 0.5rem; }
 .pair { display: grid; grid-template-columns: 1fr 1fr; align-items: start; gap: 0.75rem; }
 .pair > * { min-width: 0; }

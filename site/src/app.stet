@@ -1,3 +1,5 @@
+import ./households/household_screen
+import ./households/households_screen
 import ./layout { Layout, NotFound }
 import ./stops/stops_screen
 import ./trip/trip_screen

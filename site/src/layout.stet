@@ -10,6 +10,9 @@ pub view Layout(children: view()) {
       <a class="brand" href="/"><Icon name={icons.bus}/>"Reader Book"</a>
       <nav>
         <SectionLink to="/" name="trips"><Icon name={icons.route}/>"Trip"</SectionLink>
+        <SectionLink to="/households" name="households">
+          <Icon name={icons.users}/>"Readers"
+        </SectionLink>
         <SectionLink to="/stops" name="stops"><Icon name={icons.signpost}/>"Stops"</SectionLink>
       </nav>
       <div class="row tools">

@@ -31,7 +31,7 @@ pub table ordinal(week: Week) -> Str {
 pub fn season(months: Season) -> Text {
   if months.is_all_year() { return "all year" }
   if months.first == months.last { return "in {locale.month_name(months.first)}" }
-  "{locale.month_name(months.first)} to {locale.month_name(months.last)}"
+  "from {locale.month_name(months.first)} to {locale.month_name(months.last)}"
 }
 
 pub fn schedule(stop: Stop) -> Text {

@@ -57,3 +57,8 @@ pub fn Household.next_visit(self, timetable: Timetable, day: Date, wait: u16 = 0
 pub fn Household.due_date(self, timetable: Timetable, day: Date) -> Date? {
   @next_visit(timetable, day, wait: shortest_loan)
 }
+
+// Returns the first visit from `day` on that hasn't been recorded yet.
+pub fn Household.next_open_visit(self, timetable: Timetable, day: Date) -> Date? {
+  @next_visit(timetable, day, wait: if @outcomes.has(day) { 1 } else { 0 })
+}

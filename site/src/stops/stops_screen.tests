@@ -17,7 +17,7 @@ test "a winter stop is added, and lists its days" {
   tab.type("Season starts in", "November")
   tab.type("Season ends after", "March")
   tab.click("Save")
-  expect tab.texts(css(".schedule"))[2] == "1st and 3rd Friday at 1:15 PM, November to March"
+  expect tab.texts(css(".schedule"))[2] == "1st and 3rd Friday at 1:15 PM, from November to March"
   expect visits(tab, "Leammi") == ["Fri, Mar 5", "Fri, Mar 19", "Fri, Nov 5", "Fri, Nov 19"]
   expect tab.texts(css("[aria-label=Leammi] .open")) == ["Jan", "Feb", "Mar", "Nov", "Dec"]
   expect tab.texts(css(".users"))

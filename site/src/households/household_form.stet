@@ -1,0 +1,72 @@
+import router
+import ../desk
+import ../parts/forms { FormDialog, MonthField }
+import ../rules/edits
+import ../rules/households { Household, Stay }
+import ../rules/ids { HouseholdId, StopId }
+import ../rules/stops { Season }
+
+fn starting_values(id: HouseholdId?) -> Household {
+  if id is some(known) and desk.records.households.get(known) is some(household) {
+    return household
+  }
+
+  Household { name: "", home: desk.records.stops.keys().first() else StopId(0) }
+}
+
+fn starting_stay(household: Household) -> Stay {
+  other_stop = desk.records.stops.keys().first_where(stop => stop != household.home)
+  household.away
+    else Stay { stop: other_stop else household.home, season: Season { first: 6, last: 8 } }
+}
+
+pub view HouseholdForm(id: HouseholdId?, on.close) {
+  var household = starting_values(id)
+  var moves = @household.away is not none
+  var stay = starting_stay(@household)
+  var problem = ""
+
+  fn save() {
+    entered = Household { ..@household, away: if @moves { @stay } else { none } }
+    var saved = HouseholdId(0)
+    desk.revise(
+      "{entered.name.trim()} is saved.",
+      (edit records) => saved = edits.save_household(edit records, id, entered),
+    ) catch refusal {
+      @problem = refusal.message
+      return
+    }
+
+    on.close()
+    if id is none { router.push("/households/{Int(saved)}") }
+  }
+
+  <FormDialog
+    title={if id is none { "Add a household" } else { "Edit the household" }}
+    problem={@problem}
+    on.save={save()}
+    on.close={on.close()}
+  >
+    <label>"Name" <input value={edit @household.name} autofocus/></label>
+    <StopField label="Stop" stop={edit @household.home}/>
+    <label>
+      <input type="checkbox" checked={edit @moves}/>"Spends part of the year by another stop"
+    </label>
+    if @moves {
+      <StopField label="Other stop" stop={edit @stay.stop}/>
+      <div class="pair">
+        <MonthField label="From the start of" month={edit @stay.season.first}/>
+        <MonthField label="To the end of" month={edit @stay.season.last}/>
+      </div>
+    }
+  </FormDialog>
+}
+
+view StopField(label: Str, edit stop: StopId) {
+  <label>
+    {label}
+    <select value={Int(@stop)} on.change={@stop = StopId(value)}>
+      for id, choice in desk.records.stops { <option value="{Int(id)}">{choice.name}</option> }
+    </select>
+  </label>
+}

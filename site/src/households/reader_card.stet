@@ -1,0 +1,49 @@
+import avatar { Avatar }
+import icons { Icon }
+import ../desk
+import ../parts/cover { LanguageTag }
+import ../parts/words
+import ../rules/edits
+import ../rules/ids { ReaderId }
+import ./reader_form { ReaderForm }
+
+pub view ReaderCard(id: ReaderId) {
+  var is_editing = false
+
+  reader = desk.records.readers.get(id) else return
+
+  <article class="card stack reader" aria-label={reader.name} tabindex="-1">
+    <div class="heading">
+      <Avatar name={reader.name}/>
+      <hgroup>
+        <h2>{reader.name}</h2>
+        <p class="appetite">"{reader.appetite.with_noun("book", "books")} a visit"</p>
+      </hgroup>
+      <button
+        class="ghost icon"
+        aria-label="Edit {reader.name}"
+        title="Edit"
+        on.click={@is_editing = true}
+      >
+        <Icon name={icons.pencil}/>
+      </button>
+      <button
+        class="ghost icon"
+        aria-label="Remove {reader.name}"
+        title="Remove"
+        on.click={desk.try_revise(
+          "{reader.name} is removed.",
+          (edit it) => edits.remove_reader(edit it, id),
+        )}
+      >
+        <Icon name={icons.trash_2}/>
+      </button>
+    </div>
+    for skill in reader.skills key skill.language {
+      <p class="skill"><LanguageTag language={skill.language}/> " · {words.levels(skill)}"</p>
+    }
+    if @is_editing {
+      <ReaderForm id={id} household={reader.household} on.close={@is_editing = false}/>
+    }
+  </article>
+}
