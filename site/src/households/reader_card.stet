@@ -5,6 +5,7 @@ import ../parts/cover { LanguageTag }
 import ../parts/words
 import ../rules/edits
 import ../rules/ids { ReaderId }
+import ./history { History }
 import ./reader_form { ReaderForm }
 
 pub view ReaderCard(id: ReaderId) {
@@ -42,6 +43,7 @@ pub view ReaderCard(id: ReaderId) {
     for skill in reader.skills key skill.language {
       <p class="skill"><LanguageTag language={skill.language}/> " · {words.levels(skill)}"</p>
     }
+    <History id={id} reader={reader}/>
     if @is_editing {
       <ReaderForm id={id} household={reader.household} on.close={@is_editing = false}/>
     }

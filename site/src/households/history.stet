@@ -1,0 +1,122 @@
+// The books that a reader has had, and the ways to put that record right.
+import icons { Icon }
+import time { Date }
+import widgets/dialog
+import ../desk
+import ../parts/book_line { BookLine }
+import ../parts/book_picker { BookPicker, Choice }
+import ../parts/words
+import ../rules/edits
+import ../rules/ids { BookId, ReaderId }
+import ../rules/readers { Reader }
+
+const shown_at_first = 5
+
+pub view History(id: ReaderId, reader: Reader) {
+  var shows_all = false
+  var is_adding = false
+  live books =
+    reader.had.keys().sorted_by(book => -(reader.had[book].max()?.day_number() else -1_000_000))
+
+  <div>
+    <div class="row">
+      <h4>"Has had {@books.size.with_noun("book", "books")}"</h4>
+      <button
+        class="ghost small end"
+        aria-label="Record past loans for {reader.name}"
+        on.click={@is_adding = true}
+      >
+        <Icon name={icons.plus}/>"Past loans"
+      </button>
+    </div>
+    <ul class="books history">
+      for i, book in @books key book {
+        if @shows_all or i < shown_at_first { <HistoryLine id={id} reader={reader} book={book}/> }
+      }
+    </ul>
+  </div>
+  if @books.size > shown_at_first {
+    <button class="ghost" on.click={@shows_all = not @shows_all}>
+      if @shows_all { "Show fewer" } else { "Show all {@books.size}" }
+    </button>
+  }
+  if @is_adding {
+    <PastLoansDialog id={id} reader={reader} on.close={@is_adding = false}/>
+  }
+}
+
+view HistoryLine(id: ReaderId, reader: Reader, book: BookId) {
+  fn ask(is_asked: Bool) {
+    desk.try_revise("", (edit records) => edits.set_asked_again(edit records, id, book, is_asked))
+  }
+
+  title = desk.records.books.get(book)?.title else return
+  days = reader.had.get(book) else return
+  is_asked = reader.asked_again.has(book)
+
+  <BookLine id={book} note={when_had(days)}>
+    <button
+      class="small ask"
+      class.ghost={not is_asked}
+      aria-label="{reader.name} asks for {title} again"
+      aria-pressed={is_asked}
+      on.click={ask(not is_asked)}
+    >
+      <Icon name={if is_asked { icons.check } else { icons.repeat }}/>
+      if is_asked { "Asked again" } else { "Ask again" }
+    </button>
+    <button
+      class="ghost icon small"
+      aria-label="Mark {title} as unread by {reader.name}"
+      title="Mark as unread"
+      on.click={desk.try_revise(
+        "{title} is marked as unread.",
+        (edit it) => edits.mark_unread(edit it, id, book),
+      )}
+    >
+      <Icon name={icons.x}/>
+    </button>
+  </BookLine>
+}
+
+fn when_had(days: [Date]) -> Text {
+  if days.is_empty() { return "Date unknown" }
+  "Lent {days.sorted().map(day => words.day(day, desk.today)).join(" and ")}"
+}
+
+// It stays open, since an old card usually lists several books.
+view PastLoansDialog(id: ReaderId, reader: Reader, on.close) {
+  var day: Date? = none
+  var recorded = 0
+  live choices = desk.records.books.keys()
+    .filter(book => reader.reads(desk.records.books[book].language) and not reader.had.has(book))
+    .map(book => Choice { book })
+
+  fn record(book: BookId) {
+    title = copy (desk.records.books.get(book)?.title else return)
+    desk.try_revise(
+      "{reader.name} has had {title}.",
+      (edit records) => edits.add_past_loan(edit records, id, book, @day, desk.today),
+    )
+    @recorded += 1
+  }
+
+  <dialog.Dialog aria-label="Past loans" on.close={on.close()}>
+    <div class="stack">
+      <hgroup>
+        <h2>"Past loans"</h2>
+        <p>
+          "Pick each book that {reader.name} has already had, so that it isn't packed for them."
+        </p>
+      </hgroup>
+      <label>"Lent on, if known" <input type="date" max="{desk.today}" value={edit @day}/></label>
+      <BookPicker
+        key={@recorded}
+        choices={@choices}
+        when_empty="There are no more books in their languages."
+        on.pick={record(value.book)}
+      />
+      <div class="row"><button class="end" on.click={on.close()}>"Done"</button></div>
+    </div>
+  </dialog.Dialog>
+}

@@ -1,0 +1,54 @@
+import test_tabs { css }
+import ../fixtures { bag, open, packed_village, village }
+
+with test_tabs
+
+const offered = "[role=option] .title"
+
+test "past loans are listed with the latest first, and aren't packed" {
+  tab = open(village(), "/households/3")
+  tab.click("Record past loans for Risten")
+  expect tab.texts(css(offered)) == ["Geassi", "Giđđa"]
+  tab.click(css(offered, text: "Giđđa"))
+  tab.type("Lent on, if known", "2026-05-06")
+  tab.click(css(offered, text: "Geassi"))
+  expect tab.is_visible("There are no more books in their languages.")
+  tab.click("Done")
+  expect tab.texts(css(".history .note")) == ["Lent May 6, 2026", "Date unknown"]
+  expect tab.is_visible("Has had 2 books")
+
+  tab.click("Wed, Mar 10")
+  expect tab.is_visible("The library has nothing unread that suits.")
+}
+
+test "a past loan that's dated in the future is refused" {
+  tab = open(village(), "/households/3")
+  tab.click("Record past loans for Risten")
+  tab.type("Lent on, if known", "2027-03-02")
+  tab.click(css(offered, text: "Giđđa"))
+  expect tab.is_visible("A past loan can't be dated after today.")
+    and tab.is_visible("Has had 0 books")
+}
+
+test "a book that's asked for again is packed on top, until the request is dropped" {
+  tab = open(packed_village(), "/households/1")
+  tab.click("Giđđa is aboard")
+  tab.click("Áile asks for Giđđa again")
+  tab.click("Mon, Mar 1")
+  tab.click("Nobody home at Feodoroff")
+  tab.click("Top up the bags")
+  expect bag(tab, "Aikio") == ["Giđđa", "Geassi", "Puásui"]
+
+  tab.click("Aikio")
+  tab.click("Áile asks for Giđđa again")
+  tab.click("Mon, Mar 1")
+  expect bag(tab, "Aikio") == ["Geassi", "Puásui"]
+}
+
+test "marking a first part as unread takes its sequel out of the bag" {
+  tab = open(packed_village(), "/households/1")
+  tab.click("Giđđa is aboard")
+  tab.click("Mark Giđđa as unread by Áile")
+  tab.click("Mon, Mar 1")
+  expect bag(tab, "Aikio") == ["Puásui"]
+}
