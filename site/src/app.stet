@@ -1,3 +1,4 @@
+import ./books/books_screen
 import ./households/household_screen
 import ./households/households_screen
 import ./layout { Layout, NotFound }

@@ -13,6 +13,7 @@ pub view Layout(children: view()) {
         <SectionLink to="/households" name="households">
           <Icon name={icons.users}/>"Readers"
         </SectionLink>
+        <SectionLink to="/books" name="books"><Icon name={icons.library}/>"Books"</SectionLink>
         <SectionLink to="/stops" name="stops"><Icon name={icons.signpost}/>"Stops"</SectionLink>
       </nav>
       <div class="row tools">

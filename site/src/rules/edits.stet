@@ -168,6 +168,12 @@ pub fn save_book(edit records: Records, id: BookId?, book: Book) -> BookId {
   book_id
 }
 
+pub fn add_book(edit register: Register, book: Book, copies: Int, today: Date) {
+  var id = BookId(0)
+  register.revise(today, (edit records) => id = save_book(edit records, none, book))
+  for _ in 0..copies { register.add_copy(id) }
+}
+
 // "rieban" joins the series "Rieban", instead of starting another.
 fn spelling_of(series: Str, books: [Book]) -> Text {
   books.filter_map(book => book.part?.series).first_where(known => is_same(known, series))

@@ -1,5 +1,5 @@
 import ./books { Part }
-import ./helpers { add_book, add_reader, date, mark_had, stocked, stop, trip_day, two_stops }
+import ./helpers { add_reader, date, mark_had, stocked, stop, trip_day, two_stops }
 import ./ids { CopyId }
 
 const ann = ReaderId(1)
@@ -8,8 +8,8 @@ const ann = ReaderId(1)
 fn known() -> Records {
   var records = two_stops()
   add_reader(edit records, 1, household: 1)
-  add_book(edit records, 1, part: Part { series: "Čakča", number: 1 })
-  add_book(edit records, 2)
+  helpers.add_book(edit records, 1, part: Part { series: "Čakča", number: 1 })
+  helpers.add_book(edit records, 2)
   mark_had(edit records, 1, [1])
   records
 }

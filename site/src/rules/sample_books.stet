@@ -2,7 +2,6 @@
 import time { Date }
 import ./books { Book, Part }
 import ./edits
-import ./ids { BookId }
 import ./languages { Language, Level }
 import ./register { Register }
 
@@ -65,10 +64,8 @@ fn books_in(language: Language, level: Level, shelf: Str) -> List<Book> {
 }
 
 fn add(edit register: Register, book: Book, today: Date) {
-  var id = BookId(0)
-  register.revise(today, (edit records) => id = edits.save_book(edit records, none, book))
   copies = if book.title == lost_title { 0 } else if book.part is none { 1 } else { 2 }
-  for _ in 0..copies { register.add_copy(id) }
+  edits.add_book(edit register, book, copies, today)
 }
 
 pub fn add_backlist(edit register: Register, today: Date) {
