@@ -1,3 +1,4 @@
+import ./books/book_screen
 import ./books/books_screen
 import ./households/household_screen
 import ./households/households_screen

@@ -35,3 +35,16 @@ pub fn Book.is_part(self, language: Language, series: Str, number: Int) -> Bool 
   part = @part else return false
   @language == language and part.series == series and part.number == number
 }
+
+// Returns each part of a series up to its last known one, with none for a part that's missing.
+pub fn series_of(catalog: Catalog, language: Language, series: Str) -> List<BookId?> {
+  var parts = List<BookId?>()
+  for id, book in catalog {
+    part = book.part else continue
+    if book.language != language or part.series != series { continue }
+    while parts.size < part.number { parts.push(none) }
+    parts[part.number - 1] = id
+  }
+
+  parts
+}

@@ -77,7 +77,7 @@ fn Packer.new(register: Register, day: Date) -> Packer {
   records = register.records
   var bags = List<Bag>(), demand = Map<CopyId, Int>()
   for waiting in turns.line(records, day) {
-    if waiting.visit != day or records.households[waiting.household].outcomes.has(day) { continue }
+    if waiting.visit != day { continue }
     members = records.members(waiting.household).map(id => Member.new(register, id, day))
     for item in members.flat_map(member => member.options) { demand.get_or_insert(item, 0) += 1 }
     bags.push(Bag { members, titles: titles_held(register, waiting.household) })

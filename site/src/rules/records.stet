@@ -51,3 +51,7 @@ pub fn Records.may_have(self, reader: ReaderId, book: BookId) -> Bool {
 pub fn Records.has_had(self, reader: ReaderId, book: BookId) -> Bool {
   @readers.get(reader) is some(found) and found.had.has(book)
 }
+
+pub fn Records.full_name(self, reader: Reader) -> Text {
+  "{reader.name} {@households.get(reader.household)?.name else ""}"
+}

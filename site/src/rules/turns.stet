@@ -37,7 +37,7 @@ fn rank(last_turn: Date?) -> Int {
 pub fn line(records: Records, day: Date) -> List<Waiting> {
   var waiting = List<Waiting>()
   for id, household in records.households {
-    visit = household.next_visit(records.stops, day) else continue
+    visit = household.next_open_visit(records.stops, day) else continue
     turns =
       records.members(id).filter_map(member => last_turn(records.readers[member], records.books))
     waiting.push(Waiting { household: id, visit, last_turn: turns.max() })
@@ -55,6 +55,15 @@ pub fn taker(records: Records, members: [ReaderId], book: BookId, visit: Date) -
         and not records.readers[member].has_declined(book, visit)
     )
     .min_by(member => rank(last_turn(records.readers[member], records.books)))
+}
+
+// Returns the households that could have a title, and haven't had it or had it packed.
+pub fn line_for(register: Register, book: BookId, day: Date) -> List<Waiting> {
+  line(register.records, day).filter(waiting => {
+    members = register.records.members(waiting.household)
+    taker(register.records, members, book, waiting.visit) is not none
+      and not members.any(member => register.has_packed(book, member))
+  })
 }
 
 // Deals the new titles that are aboard, one to a household, going down the line.
@@ -80,11 +89,12 @@ fn new_copies_aboard(register: Register, day: Date) -> List<CopyId> {
     .sorted_by(id => rank(books[register.copies[id].book].arrived))
 }
 
-// A household is passed over if it's too far off, if its visit is over, or if its turn is packed.
+// A household is passed over if it's too far off, if its visit on `day` is over, or if its turn is
+// packed.
 fn is_ready(register: Register, waiting: Waiting, day: Date) -> Bool {
   records = register.records
   waiting.visit.day_number() - day.day_number() <= longest_hold
-    and not records.households[waiting.household].outcomes.has(waiting.visit)
+    and not records.households[waiting.household].outcomes.has(day)
     and not register.copies.any(
       (_, item) => item.place is :bagged(loan)
         and records.lives_in(loan.reader, waiting.household)
