@@ -3,6 +3,7 @@ import ./books/books_screen
 import ./households/household_screen
 import ./households/households_screen
 import ./layout { Layout, NotFound }
+import ./outlook/outlook_screen
 import ./stops/stops_screen
 import ./trip/trip_screen
 

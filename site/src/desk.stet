@@ -5,6 +5,7 @@ import time { Date }
 import extra/undo
 import widgets/toasts
 import ./rules/backup { read_register }
+import ./rules/outlook { outlook }
 import ./rules/records { Records }
 import ./rules/refusals { Refusal }
 import ./rules/register { Register }
@@ -27,6 +28,7 @@ live saved = storage.slot(
 // Someone who has saved nothing sees the sample, but it never hides a register that's damaged.
 pub live register = @saved.found else if @saved.is_unreadable { Register() } else { sample(@today) }
 pub live records = @register.records
+pub live prospects = outlook(@register, @today)
 pub live is_unreadable = @saved.is_unreadable
 pub live can_undo = @history.can_undo()
 pub live can_redo = @history.can_redo()

@@ -15,6 +15,9 @@ pub view Layout(children: view()) {
         </SectionLink>
         <SectionLink to="/books" name="books"><Icon name={icons.library}/>"Books"</SectionLink>
         <SectionLink to="/stops" name="stops"><Icon name={icons.signpost}/>"Stops"</SectionLink>
+        <SectionLink to="/outlook" name="outlook">
+          <Icon name={icons.hourglass}/>"Running low"
+        </SectionLink>
       </nav>
       <div class="row tools">
         <button

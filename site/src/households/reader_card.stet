@@ -2,6 +2,7 @@ import avatar { Avatar }
 import icons { Icon }
 import ../desk
 import ../parts/cover { LanguageTag }
+import ../parts/supply { SupplyBadge }
 import ../parts/words
 import ../rules/edits
 import ../rules/ids { ReaderId }
@@ -41,7 +42,14 @@ pub view ReaderCard(id: ReaderId) {
       </button>
     </div>
     for skill in reader.skills key skill.language {
-      <p class="skill"><LanguageTag language={skill.language}/> " · {words.levels(skill)}"</p>
+      <div class="row">
+        <p class="skill"><LanguageTag language={skill.language}/> " · {words.levels(skill)}"</p>
+        if desk.prospects.first_where(it => it.reader == id and it.skill == skill)
+            is some(prospect) {
+          <span class="end left">"{prospect.left} left"</span>
+          if prospect.supply != :enough { <SupplyBadge supply={prospect.supply}/> }
+        }
+      </div>
     }
     <History id={id} reader={reader}/>
     if @is_editing {

@@ -3,6 +3,7 @@ import locale
 import time { Date }
 import ../rules/books { Book }
 import ../rules/languages { Skill }
+import ../rules/outlook { Supply }
 import ../rules/stops { Season, Stop, Week }
 
 // The year is left out if it's the current one.
@@ -37,4 +38,10 @@ pub fn season(months: Season) -> Text {
 pub fn schedule(stop: Stop) -> Text {
   weeks = locale.list(stop.weeks.map(week => "{ordinal(week)}"))
   "{weeks} {locale.weekday_name(stop.weekday)} at {locale.time(stop.time)}, {season(stop.season)}"
+}
+
+pub fn running_out(supply: Supply, last_visit: Date?, today: Date) -> Text {
+  if supply == :used_up { return "Already" }
+  visit = last_visit else return "Not within a year"
+  if visit == today { "Today" } else { day(visit, today) }
 }

@@ -4,7 +4,7 @@ import time { Date }
 import ./books { Book, Part }
 import ./households { Household, Timetable }
 import ./ids { BookId, ReaderId }
-import ./languages { Language, Skill }
+import ./languages { Language, Level, Skill }
 import ./readers { Reader }
 import ./register { Register }
 
@@ -116,4 +116,27 @@ fn supply_of(left: Int, last_visit: Date?, today: Date) -> Supply {
   if left == 0 { return :used_up }
   day = last_visit else return :enough
   if day.day_number() - today.day_number() <= days_that_are_soon { :running_low } else { :enough }
+}
+
+// What the library should look for in one language.
+pub data Need {
+  key language: Language,
+  readers: Int,
+  by_level: List<(Level, Int)>,
+  gaps: List<Part>,
+}
+
+// Counts the readers who are short of books, and how many of them a book at each level would suit.
+pub fn needs(prospects: [Prospect]) -> List<Need> {
+  Language.all
+    .map(language => {
+      own = prospects.filter(it => it.skill.language == language)
+      short = own.filter(it => it.supply != :enough)
+      by_level =
+        Level.all.map(level => (level, short.count(it => it.skill.covers(language, level))))
+      gaps = Set.of(own.flat_map(it => it.gaps)).keys()
+      Need { language, readers: short.size, by_level, gaps }
+    })
+    .filter(need => need.readers > 0 or not need.gaps.is_empty())
+    .sorted_by(need => -need.readers)
 }

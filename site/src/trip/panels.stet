@@ -2,10 +2,13 @@ import icons { Icon }
 import time { Date }
 import ../desk
 import ../parts/book_line { BookLine }
+import ../parts/cover { LanguageTag }
 import ../parts/words
 import ../rules/packing { Pick }
 import ../rules/trips { Call }
 import ../rules/turns { Turn }
+
+const most_listed = 5
 
 pub view PackingPanel(day: Date, calls: [Call], plan: [Pick]) {
   bags = calls.flat_map(call => call.bags)
@@ -66,4 +69,29 @@ pub view TurnsPanel(day: Date) {
 pub fn kept_for(turn: Turn) -> Text {
   household = desk.records.household_of(turn.reader)?.name else ""
   "Kept for {household}, {words.day(turn.visit, desk.today)}"
+}
+
+// The readers on this trip who are short of books.
+pub view ShortagePanel(day: Date) {
+  live short =
+    desk.prospects.filter(it => it.supply != :enough and desk.records.bus_visits(it.reader, day))
+
+  if not @short.is_empty() {
+    <div class="card short">
+      <h2><a href="/outlook">"Running low on this trip"</a></h2>
+      <ul>
+        for i, it in @short key i {
+          reader = desk.records.readers.get(it.reader) else continue
+          if i < most_listed {
+            <li>
+              <b>{reader.name}</b> " "
+              <LanguageTag language={it.skill.language}/> " "
+              <span>"{it.left} left"</span>
+            </li>
+          }
+        }
+      </ul>
+      if @short.size > most_listed { <p>"And {@short.size - most_listed} more."</p> }
+    </div>
+  }
 }

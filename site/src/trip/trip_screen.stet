@@ -8,7 +8,7 @@ import ../rules/packing { Pick }
 import ../rules/trips { Call }
 import ./bag_card { BagCard }
 import ./landscape { Landscape }
-import ./panels { PackingPanel, TurnsPanel }
+import ./panels { PackingPanel, ShortagePanel, TurnsPanel }
 
 view NextTrip() at "/" in Layout {
   if trips.next_trip(desk.records, desk.today) is some(day) { <Trip day={day} key={day}/> }
@@ -51,6 +51,7 @@ view Trip(day: Date) {
       <aside>
         if day >= desk.today { <PackingPanel day={day} calls={@calls} plan={@plan}/> }
         <TurnsPanel day={day}/>
+        <ShortagePanel day={day}/>
       </aside>
     </div>
   }
