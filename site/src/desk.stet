@@ -12,13 +12,15 @@ import ./rules/register { Register }
 import ./rules/sample { sample }
 import ./rules/upsets { Upsets, upsets }
 
+const storage_key = "register"
+
 pub var today = local_today()
 
 var history = undo.History<Register>.new(max_steps: 30)
 
 // Undo is forgotten when another tab saves, since it would erase that tab's work.
 live saved = storage.slot(
-  "register",
+  storage_key,
   Register(),
   from_text: read_register,
   area: :unsent,
@@ -32,6 +34,8 @@ pub live prospects = outlook(@register, @today)
 pub live is_unreadable = @saved.is_unreadable
 pub live can_undo = @history.can_undo()
 pub live can_redo = @history.can_redo()
+
+pub fn saved_text() -> Text { Storage.get(:unsent, storage_key) else "" }
 
 fn local_today() -> Date { locale.local_date(Clock.now()) else time.date(Clock.now()) }
 

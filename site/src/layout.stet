@@ -3,6 +3,7 @@ import router
 import widgets/dialog
 import widgets/toasts
 import ./desk
+import ./safekeeping { RegisterMenu, RegisterNotice }
 
 pub view Layout(children: view()) {
   <div class="shell">
@@ -38,9 +39,10 @@ pub view Layout(children: view()) {
         >
           <Icon name={icons.redo_2}/>
         </button>
+        <RegisterMenu/>
       </div>
     </header>
-    <main class="flow">children()</main>
+    <main class="flow"><RegisterNotice/> children()</main>
     <dialog.ConfirmDialog/>
     <toasts.ToastList/>
   </div>

@@ -30,6 +30,7 @@
 
 ol {
   display: flex;
+  min-height: 1.5rem;
   margin: -1px 0 0;
   padding: 0;
   border-top: 4px solid #44506a;

@@ -12,7 +12,13 @@ table season_of(month: Int) -> Literal {
 // The day's road, with the bus at the first stop that isn't done, or past the last one.
 pub view Landscape(day: Date, calls: [Call]) {
   reached = calls.find_where(call => not call.is_done())
-  percent = if reached is some(at) { (2 * at + 1) * 50 / calls.size } else { 94 }
+  percent = if reached is some(at) {
+    (2 * at + 1) * 50 / calls.size
+  } else if calls.is_empty() {
+    15
+  } else {
+    94
+  }
 
   <div class="landscape {season_of(day.month)}">
     <Fells/>

@@ -9,9 +9,14 @@ import ../rules/trips { Call }
 import ./bag_card { BagCard }
 import ./landscape { Landscape }
 import ./panels { PackingPanel, ShortagePanel, TurnsPanel }
+import ./welcome { Welcome }
 
 view NextTrip() at "/" in Layout {
-  if trips.next_trip(desk.records, desk.today) is some(day) { <Trip day={day} key={day}/> }
+  if trips.next_trip(desk.records, desk.today) is some(day) {
+    <Trip day={day} key={day}/>
+  } else {
+    <Welcome/>
+  }
 }
 
 view ChosenTrip(day: Date) at "/trips/{day}" in Layout { <Trip day={day}/> }

@@ -1,0 +1,111 @@
+import json
+import test_tabs { BrowserTab, css, open_tab }
+import ./fixtures { bag, open, packed_village, village }
+
+with test_tabs
+
+fn restore(tab: BrowserTab, contents: [u8]) {
+  tab.add_file("backup.json", "application/json", contents)
+  tab.click("Backups")
+  tab.click("Restore a backup…")
+  tab.drop_files("Choose a file", ["backup.json"])
+}
+
+test "a librarian goes from nothing to a first bag" {
+  tab = open_tab("/")
+  tab.click("Start your own register")
+  tab.click("Replace it")
+  expect tab.is_visible("No trips yet") and not tab.is_visible("Start your own register")
+
+  tab.click("1. Add the stops")
+  tab.click("Add a stop")
+  tab.type("Name", "Jåhkåmåhkke")
+  tab.click("Save")
+  tab.click("Readers")
+  tab.click("Add a household")
+  tab.type("Name", "Kuoljok")
+  tab.click("Save")
+  tab.click("Add a reader")
+  tab.type("Name", "Nilá")
+  tab.type("Language 1", "lule")
+  tab.click("Save")
+  tab.click("Books")
+  tab.click("Add a book")
+  tab.type("Title", "Boatsoj")
+  tab.type(css("dialog select", showing: "Choose one"), "Lule Sámi")
+  tab.click("Save")
+
+  tab.click("Trip")
+  tab.click("Pack the bags")
+  tab.reload()
+  expect bag(tab, "Kuoljok") == ["Boatsoj"] and tab.is_visible("Due back Mon, Apr 5")
+}
+
+test "a backup brings the register to another device" {
+  tab = open(packed_village())
+  tab.click("Backups")
+  tab.click("Download a backup")
+  backup = tab.downloads()[0]
+  expect backup.name == "reader-book-2027-03-01.json"
+
+  phone = open_tab("/", browser: "phone")
+  restore(phone, backup.body)
+  expect phone.is_visible("Restore 5 readers and 4 titles?")
+  phone.click("Replace it")
+  expect bag(phone, "Aikio") == ["Geassi", "Puásui"]
+}
+
+test "a bad file, or a change of mind, leaves the register alone" {
+  tab = open(packed_village())
+  restore(tab, json.encode(packed_village()).replace("inari\",\"level", "skolt\",\"level").bytes)
+  expect tab.has_text(css(".toasts"), "Nothing was changed.")
+  restore(tab, json.encode(village()).bytes)
+  tab.click("Cancel")
+  expect bag(tab, "Aikio") == ["Geassi", "Puásui"]
+}
+
+test "a damaged register isn't hidden by the sample, and can be downloaded" {
+  tab = open_tab("/")
+  tab.store(:unsent, "register", "half a regis")
+  tab.reload()
+  expect tab.count(css(".bag")) == 0
+  tab.click("Download it")
+  expect tab.downloads()[0].text() == "half a regis"
+}
+
+test "two tabs keep each other's work, and can't pack one copy twice" {
+  first = open(village())
+  second = open_tab("/trips/2027-03-10")
+  first.click("Giđđa is aboard")
+  first.click("Add a book for Piera")
+  second.click("Pack the bags")
+  expect bag(second, "Magga") == ["Giđđa"]
+  expect first.is_visible("Nothing unread that suits them is aboard.")
+  first.click("Cancel")
+  expect first.is_disabled("Undo")
+}
+
+test "a tab that missed another's change is refused, and catches up" {
+  tab = open(village())
+  tab.click("Add a book for Uulá")
+  tab.store(:unsent, "register", json.encode(packed_village()), is_heard: false)
+  tab.click(css("[role=option] .title", text: "Puásui"))
+  expect tab.is_visible("That copy isn't aboard, so it can't go in a bag.")
+  expect bag(tab, "Aikio") == ["Geassi", "Puásui"]
+}
+
+test "no screen is too wide for a phone" {
+  tab = open_tab("/")
+  tab.resize(360, 740)
+  for address in [
+    "/", "/households", "/households/6", "/books", "/books/30", "/stops", "/outlook",
+  ] {
+    tab.visit(address)
+    expect not tab.has_text(css("h1"), "no such") and not tab.overflows_horizontally(css("html"))
+  }
+}
+
+test "clicking about at random never panics" {
+  set_time_limit(3m)
+  open(packed_village()).run_random_steps(200)
+}
