@@ -1,15 +1,26 @@
 // Chooses what goes in each bag. This only proposes, and Register.pack decides.
 import time { Date }
-import ./ids { BookId, CopyId, HouseholdId, ReaderId }
+import ./books { Catalog }
+import ./ids { BookId, CopyId, ReaderId }
+import ./languages { Language }
+import ./readers { Reader }
 import ./register { Register }
 import ./sharing
 import ./turns
+import ./visits
 
 pub data Pick { item: CopyId, reader: ReaderId }
 
 // A reader on this trip. `options` are the copies aboard that they may have, and `unread` are the
-// books that are in their bag so far, apart from repeats.
-type Member { id: ReaderId, appetite: Int, options: List<CopyId>, unread: List<BookId> }
+// books that are in their bag so far, apart from repeats. `last_read` has the number of the day
+// when they last got a book in each language.
+type Member {
+  id: ReaderId,
+  appetite: Int,
+  options: List<CopyId>,
+  unread: List<BookId>,
+  last_read: Map<Language, Int>,
+}
 
 // `titles` are those that are in the bag or at home, so that a household never holds two of one.
 type Bag { members: List<Member>, titles: Set<BookId> }
@@ -48,20 +59,12 @@ pub fn plan(register: Register, day: Date) -> List<Pick> {
 }
 
 // Returns the copies aboard that a reader may have at this visit.
-pub fn options(register: Register, reader: ReaderId, day: Date) -> List<CopyId> {
+fn options(register: Register, reader: ReaderId, day: Date) -> List<CopyId> {
   register.copies_where(
     item => item.place is :aboard
       and register.records.may_have(reader, item.book)
       and not register.records.readers[reader].has_declined(item.book, day)
   )
-}
-
-// Returns the titles that a household has at home or in a bag.
-pub fn titles_held(register: Register, household: HouseholdId) -> Set<BookId> {
-  held = register.copies_where(
-    item => item.loan() is some(loan) and register.records.lives_in(loan.reader, household)
-  )
-  Set.of(held.map(id => register.copies[id].book))
 }
 
 fn Member.new(register: Register, id: ReaderId, day: Date) -> Member {
@@ -70,7 +73,19 @@ fn Member.new(register: Register, id: ReaderId, day: Date) -> Member {
     item => item.place is :bagged(loan) and loan.reader == id and loan.day == day
   )
   unread = packed.map(item => register.copies[item].book).filter(book => not reader.had.has(book))
-  Member { id, appetite: reader.appetite, options: options(register, id, day), unread }
+  last_read = last_read_by_language(reader, register.records.books)
+  Member { id, appetite: reader.appetite, options: options(register, id, day), unread, last_read }
+}
+
+fn last_read_by_language(reader: Reader, catalog: Catalog) -> Map<Language, Int> {
+  var latest = Map<Language, Int>()
+  for book, days in reader.had {
+    day = days.max()?.day_number() else continue
+    edit so_far = latest.get_or_insert(catalog[book].language, day)
+    so_far = max(so_far, day)
+  }
+
+  latest
 }
 
 fn Packer.new(register: Register, day: Date) -> Packer {
@@ -80,7 +95,7 @@ fn Packer.new(register: Register, day: Date) -> Packer {
     if waiting.visit != day { continue }
     members = records.members(waiting.household).map(id => Member.new(register, id, day))
     for item in members.flat_map(member => member.options) { demand.get_or_insert(item, 0) += 1 }
-    bags.push(Bag { members, titles: titles_held(register, waiting.household) })
+    bags.push(Bag { members, titles: visits.titles_held(register, waiting.household) })
   }
 
   Packer { register, bags, demand }
@@ -150,6 +165,7 @@ fn Packer.wishes_of(self, bag: Bag, member: Member) -> List<Pick> {
       book = books[@book_of(pick.item)]
       in_same_language = member.unread.count(id => books[id].language == book.language)
       is_sequel = book.part is some(part) and part.number > 1
-      (in_same_language, not is_sequel, @demand[pick.item])
+      last_read = member.last_read.get(book.language) else Int.min_value()
+      (in_same_language, last_read, not is_sequel, @demand[pick.item])
     })
 }

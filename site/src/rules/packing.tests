@@ -1,5 +1,6 @@
 import ./books { Part }
 import ./helpers { add_book, add_reader, date, mark_had, stocked, trip_day, two_stops }
+import ./ids { StopId }
 import ./languages { Language }
 
 // Packs the trip, and returns each packed copy as (reader, book).
@@ -174,4 +175,33 @@ test "packing twice adds nothing" (readers: [ReaderSketch; 6], books: [BookSketc
   var register = sketched(readers, books)
   _ = pack_trip(edit register, trip_day())
   expect plan(register, trip_day()).is_empty()
+}
+
+test "a reader of two languages who takes one book gets each in turn" {
+  var records = two_stops()
+  add_reader(edit records, 1, household: 1, languages: [:north, :inari])
+  for book in 1..=2 { add_book(edit records, book) }
+  add_book(edit records, 3, language: :inari)
+  mark_had(edit records, 1, [1], days: [date("2026-12-08")])
+  expect packed(stocked(records)) == [(1, 3)]
+}
+
+test "a household that the bus will never visit again gets no bag, and doesn't hold up the rest" {
+  var records = two_stops()
+  add_reader(edit records, 1, household: 1, at_stop: 2)
+  add_reader(edit records, 2, household: 2)
+  add_book(edit records, 1, is_new: true)
+  add_book(edit records, 2)
+  records.stops[StopId(2)].weeks = []
+  records.stops[StopId(2)].extra = [trip_day()]
+  expect packed(stocked(records)) == [(2, 1)]
+}
+
+test "a new title that's packed for a much later visit isn't packed again now" {
+  var records = two_stops()
+  add_reader(edit records, 1, household: 1)
+  add_book(edit records, 1, is_new: true)
+  var register = stocked(records, spares: [1])
+  register.pack(CopyId(1001), ReaderId(1), date("2027-12-14"))
+  expect pack_trip(edit register, trip_day()) == 0
 }

@@ -6,6 +6,7 @@ import ./readers { Reader }
 import ./records { Records }
 import ./register { Register }
 import ./sharing
+import ./visits
 
 // A copy is kept aboard for a household that the bus will reach within this many days, which takes
 // in every monthly stop. Otherwise the stops that it calls at most often would get everything
@@ -34,10 +35,12 @@ fn rank(last_turn: Date?) -> Int {
 }
 
 // Returns the households that the bus will visit from `day` on, with the longest waiting first.
+// One that it won't visit again after that is left out, since a book there could never be due.
 pub fn line(records: Records, day: Date) -> List<Waiting> {
   var waiting = List<Waiting>()
   for id, household in records.households {
     visit = household.next_open_visit(records.stops, day) else continue
+    if household.due_date(records.stops, visit) is none { continue }
     turns =
       records.members(id).filter_map(member => last_turn(records.readers[member], records.books))
     waiting.push(Waiting { household: id, visit, last_turn: turns.max() })
@@ -62,7 +65,7 @@ pub fn line_for(register: Register, book: BookId, day: Date) -> List<Waiting> {
   line(register.records, day).filter(waiting => {
     members = register.records.members(waiting.household)
     taker(register.records, members, book, waiting.visit) is not none
-      and not members.any(member => register.has_packed(book, member))
+      and not visits.titles_held(register, waiting.household).has(book)
   })
 }
 
@@ -105,8 +108,10 @@ fn is_ready(register: Register, waiting: Waiting, day: Date) -> Bool {
 
 fn offers_to(register: Register, waiting: Waiting, copies: [CopyId]) -> List<Turn> {
   members = register.records.members(waiting.household)
+  held = visits.titles_held(register, waiting.household)
   copies.filter_map(item => {
     book = register.copies[item].book
+    if held.has(book) { return none }
     reader = try taker(register.records, members, book, waiting.visit)
     Turn { item, book, reader, visit: waiting.visit }
   })

@@ -22,6 +22,14 @@ pub fn at_home(register: Register, household: HouseholdId) -> List<CopyId> {
     .sorted_by(id => register.copies[id].loan()?.due.day_number() else 0)
 }
 
+// Returns the titles that a household has at home or in a bag.
+pub fn titles_held(register: Register, household: HouseholdId) -> Set<BookId> {
+  held = register.copies_where(
+    item => item.loan() is some(loan) and register.records.lives_in(loan.reader, household)
+  )
+  Set.of(held.map(id => register.copies[id].book))
+}
+
 // Lends the bag's books, or puts them back on the shelf if nobody was there to take them.
 pub fn finish(
   edit register: Register,
