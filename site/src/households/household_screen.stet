@@ -1,5 +1,6 @@
 import icons { Icon }
 import router
+import widgets/dialog
 import ../desk
 import ../layout { Layout, NotFound }
 import ../parts/loan_line { LoanLine }
@@ -28,6 +29,16 @@ view Details(id: HouseholdId, household: Household) {
   live at_home = visits.at_home(desk.register, id)
 
   fn remove() {
+    detail = "Its readers go too, with the record of which books they've had."
+    if not await dialog.confirm(
+      "Remove {household.name}?",
+      detail: detail,
+      accept: "Remove them",
+      is_destructive: true,
+    ) {
+      return
+    }
+
     desk.try_revise(
       "{household.name} is removed.",
       (edit records) => edits.remove_household(edit records, id),
@@ -43,7 +54,7 @@ view Details(id: HouseholdId, household: Household) {
     </hgroup>
     <div class="row">
       <button class="ghost" on.click={@is_editing = true}><Icon name={icons.pencil}/>"Edit"</button>
-      <button class="ghost" on.click={remove()}><Icon name={icons.trash_2}/>"Remove"</button>
+      <button class="ghost" on.click={await remove()}><Icon name={icons.trash_2}/>"Remove"</button>
       <button class="primary" on.click={@is_adding_reader = true}>
         <Icon name={icons.plus}/>"Add a reader"
       </button>

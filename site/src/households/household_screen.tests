@@ -64,13 +64,24 @@ test "correcting a reader's language takes the wrong book out of their bag" {
 test "a household is removed only once its books are back, and that can be undone" {
   tab = open(village(), "/households/1")
   tab.click("Remove")
+  tab.click("Remove them")
   expect tab.has_text(css(".toasts"), "A book is still on loan")
     and tab.address() == "/households/1"
   tab.click("Giđđa is aboard")
   tab.click("Remove")
+  tab.click("Remove them")
   expect tab.is_visible("3 readers in 2 households")
   tab.click("Undo")
   expect tab.is_visible("5 readers in 3 households")
   tab.visit("/households/99")
   expect tab.is_visible("There's no such household")
+}
+
+test "a reader is removed only after a yes" {
+  tab = open(village(), "/households/1")
+  for (answer, left) in [("Cancel", 2), ("Remove them", 1)] {
+    tab.click("Remove Uulá")
+    tab.click(answer)
+    expect tab.count(css(".reader")) == left
+  }
 }

@@ -1,5 +1,6 @@
 import avatar { Avatar }
 import icons { Icon }
+import widgets/dialog
 import ../desk
 import ../parts/cover { LanguageTag }
 import ../parts/supply { SupplyBadge }
@@ -11,6 +12,20 @@ import ./reader_form { ReaderForm }
 
 pub view ReaderCard(id: ReaderId) {
   var is_editing = false
+
+  fn remove(name: Text) {
+    detail = "The record of which books they've had goes too."
+    if not await dialog.confirm(
+      "Remove {name}?",
+      detail: detail,
+      accept: "Remove them",
+      is_destructive: true,
+    ) {
+      return
+    }
+
+    desk.try_revise("{name} is removed.", (edit records) => edits.remove_reader(edit records, id))
+  }
 
   reader = desk.records.readers.get(id) else return
 
@@ -33,10 +48,7 @@ pub view ReaderCard(id: ReaderId) {
         class="ghost icon"
         aria-label="Remove {reader.name}"
         title="Remove"
-        on.click={desk.try_revise(
-          "{reader.name} is removed.",
-          (edit it) => edits.remove_reader(edit it, id),
-        )}
+        on.click={await remove(reader.name)}
       >
         <Icon name={icons.trash_2}/>
       </button>
