@@ -9,7 +9,7 @@
 }
 
 @media screen and (prefers-color-scheme: dark) {
-  :root { --paper: #16171b; --language-fade: #fff 55%; }
+  :root { --paper: #121110; --language-fade: #fff 55%; }
 }
 
 /* Each language has its own color of book cloth. */
@@ -58,21 +58,29 @@ h4 {
 
 .books { display: grid; gap: 0.55rem; margin: 0.4rem 0 0; padding: 0; list-style: none; }
 .books:empty { display: none; }
-.book-line { display: flex; align-items: center; gap: 0.7rem; margin: 0; }
-.book-line .about { flex: 1; min-width: 0; line-height: 1.3; overflow-wrap: anywhere; }
+.book-line { display: flex; flex-wrap: wrap; align-items: center; gap: 0.15rem 0.7rem; margin: 0; }
+.book-line .about { flex: 1 1 10.5rem; min-width: 0; line-height: 1.3; overflow-wrap: anywhere; }
 .book-line small { display: block; color: var(--muted-foreground); }
 .book-line .late { color: var(--destructive); font-weight: 600; }
-.book-line .actions { display: flex; flex-wrap: wrap; align-items: center; justify-content: end; gap: 0.25rem; }
+.book-line .actions { display: flex; flex-wrap: wrap; align-items: center; gap: 0.25rem; margin-left: auto; }
+.book-line .actions:empty { display: none; }
+td .book-line { flex-wrap: nowrap; }
+
+/* Where a line's buttons drop below it, a rule shows which book they belong to. */
+@media (max-width: 30rem) {
+  .book-line + .book-line { padding-top: 0.55rem; border-top: 1px solid var(--border); }
+}
 
 .title { color: inherit; font: 700 1.08rem var(--font-heading); text-decoration: none; }
 a.title:hover { text-decoration: underline; }
 
 @media print {
-  main button { display: none; }
+  .shell > header, main button { display: none; }
 }
 
 /* Cards and forms */
 
+.card.stack > p { margin-block: 0; }
 .heading { display: flex; align-items: start; gap: 0.25rem; }
 .heading > hgroup { flex: 1; min-width: 0; overflow-wrap: anywhere; }
 .heading > .avatar { margin-right: 0.5rem; }

@@ -97,8 +97,15 @@ test "a tab that missed another's change is refused, and catches up" {
 test "no screen is too wide for a phone" {
   tab = open_tab("/")
   tab.resize(360, 740)
+  book_address = tab.attribute(css(".portion .title", text: "Guovssahas"), "href") else "/none"
   for address in [
-    "/", "/households", "/households/6", "/books", "/books/30", "/stops", "/outlook",
+    "/",
+    "/households",
+    "/households/6",
+    "/books",
+    book_address,
+    "/stops",
+    "/outlook",
   ] {
     tab.visit(address)
     expect not tab.has_text(css("h1"), "no such") and not tab.overflows_horizontally(css("html"))

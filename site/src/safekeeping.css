@@ -1,4 +1,11 @@
-.sample { margin-block: -1rem 0; color: var(--muted-foreground); font-size: 0.9rem; }
+.sample {
+  max-width: none;
+  margin-block: -0.75rem 1rem;
+  padding: 0.4rem 0.75rem;
+  border-radius: var(--radius);
+  background: color-mix(in srgb, #f2c230 18%, var(--paper));
+  font-size: 0.9rem;
+}
 
 @media print {
   .sample { display: none; }

@@ -55,8 +55,10 @@ action restore(file: File) {
 pub view RegisterMenu() {
   var is_restoring = false
 
-  <menus.Menu class="ghost icon" aria-label="Backups" title="Backups">
-    view label() { <Icon name={icons.archive}/> }
+  <menus.Menu class="ghost" aria-label="Backups">
+    view label() {
+      <Icon name={icons.archive}/><span class="wide-only">"Backups"</span>
+    }
     <menus.MenuItem on.click={download_backup()}>"Download a backup"</menus.MenuItem>
     <menus.MenuItem on.click={@is_restoring = true}>"Restore a backup…"</menus.MenuItem>
     <menus.MenuItem on.click={start_empty()}>"Start an empty register…"</menus.MenuItem>

@@ -63,7 +63,7 @@ view HistoryLine(id: ReaderId, reader: Reader, book: BookId) {
       on.click={ask(not is_asked)}
     >
       <Icon name={if is_asked { icons.check } else { icons.repeat }}/>
-      if is_asked { "Asked again" } else { "Ask again" }
+      if is_asked { "Asked again" } else { "Wants it again" }
     </button>
     <button
       class="ghost icon small"

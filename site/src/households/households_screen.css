@@ -2,4 +2,4 @@
 .household:hover { border-color: var(--primary); }
 .member { display: flex; align-items: start; gap: 0.7rem; line-height: 1.35; }
 .member small { display: block; color: var(--muted-foreground); }
-input[type="search"] { max-width: 22rem; }
+input[type="search"] { width: min(22rem, 100%); }

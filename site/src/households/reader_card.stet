@@ -58,8 +58,10 @@ pub view ReaderCard(id: ReaderId) {
         <p class="skill"><LanguageTag language={skill.language}/> " · {words.levels(skill)}"</p>
         if desk.prospects.first_where(it => it.reader == id and it.skill == skill)
             is some(prospect) {
-          <span class="end left">"{prospect.left} left"</span>
-          if prospect.supply != :enough { <SupplyBadge supply={prospect.supply}/> }
+          <span class="row end">
+            <span class="left">"{prospect.left} left"</span>
+            if prospect.supply != :enough { <SupplyBadge supply={prospect.supply}/> }
+          </span>
         }
       </div>
     }

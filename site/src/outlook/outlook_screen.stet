@@ -103,6 +103,7 @@ view NeedCard(need: Need) {
       <h2><LanguageTag language={need.language}/></h2>
       <p>"{need.readers.with_noun("reader is", "readers are")} short of books"</p>
     </hgroup>
+    <h4>"How many of them another title would help"</h4>
     <dl>
       for (level, readers) in need.by_level key level {
         <dt>{level.label}</dt>

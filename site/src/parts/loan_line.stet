@@ -35,7 +35,10 @@ pub view LoanLine(id: CopyId, day: Date) {
     <button
       class="small"
       aria-label="{book.title} is aboard"
-      on.click={desk.try_change("", (edit it) => visits.take_back(edit it, id))}
+      on.click={desk.try_change(
+        "{book.title} is aboard.",
+        (edit it) => visits.take_back(edit it, id),
+      )}
     >
       <Icon name={icons.check}/>"Aboard"
     </button>

@@ -64,19 +64,19 @@ fn books_in(language: Language, level: Level, shelf: Str) -> List<Book> {
 }
 
 fn add(edit register: Register, book: Book, today: Date) {
-  copies = if book.title == lost_title { 0 } else if book.part is none { 1 } else { 2 }
+  copies = if book.title == lost_title { 0 } else if book.part?.number == 1 { 2 } else { 1 }
   edits.add_book(edit register, book, copies, today)
 }
 
 pub fn add_backlist(edit register: Register, today: Date) {
-  for (language, level, shelf) in shelves {
-    for book in books_in(language, level, shelf) { add(edit register, book, today) }
-  }
-
   for (language, level, name, shelf) in series {
     for i, book in books_in(language, level, shelf) {
       add(edit register, Book { ..book, part: Part { series: name, number: i + 1 } }, today)
     }
+  }
+
+  for (language, level, shelf) in shelves {
+    for book in books_in(language, level, shelf) { add(edit register, book, today) }
   }
 }
 

@@ -18,6 +18,8 @@ h3 a:hover { text-decoration: underline; }
 .going { display: grid; align-content: start; gap: 0.9rem; }
 .coming { border-left: 1px dashed var(--border); background: color-mix(in srgb, var(--paper) 45%, var(--card)); }
 
+h4 { line-height: 1.75rem; }
+
 .gap {
   margin: 0.4rem 0 0;
   padding: 0.6rem 0.75rem;

@@ -24,7 +24,9 @@ pub view BagCard(bag: Bag, day: Date, plan: [Pick]) {
       }
     </header>
     <div class="going">
-      if bag.outcome != :nobody_home {
+      if bag.outcome == :nobody_home {
+        <p class="gap">"The bag's books are back on the shelf."</p>
+      } else {
         for portion in bag.portions {
           <PortionList
             portion={portion}
@@ -74,9 +76,7 @@ view Roadside(bag: Bag, name: Str, day: Date) {
         if bag.size() == 0 { "Visited" } else { "Handed over" }
       </span>
       some(:nobody_home) => {
-        <span class="status warning" role="status">
-          "Nobody was home, so the bag was unpacked."
-        </span>
+        <span class="status warning" role="status">"Nobody was home"</span>
         <button
           class="ghost"
           on.click={desk.try_change(

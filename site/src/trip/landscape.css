@@ -62,6 +62,10 @@ li::before {
 .done::before { background: #2f9e63; }
 small { color: #44506a; white-space: nowrap; }
 
+@media (max-width: 44rem) {
+  small { display: block; }
+}
+
 @media print {
   .landscape { display: none; }
 }

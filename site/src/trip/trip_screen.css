@@ -26,7 +26,16 @@
 .call h2 { margin: 0; }
 .call h2 small { color: var(--muted-foreground); font: 0.9rem var(--font-sans); }
 
-aside { position: sticky; top: 4.5rem; display: grid; gap: 1rem; margin-top: 2.55rem; }
+aside {
+  position: sticky;
+  top: 4.5rem;
+  display: grid;
+  gap: 1rem;
+  max-height: calc(100dvh - 5rem);
+  margin: 2.35rem -3px 0;
+  padding: 3px;
+  overflow-y: auto;
+}
 
 @media (max-width: 62rem) {
   .trip { grid-template-columns: minmax(0, 1fr); }
@@ -34,5 +43,7 @@ aside { position: sticky; top: 4.5rem; display: grid; gap: 1rem; margin-top: 2.5
 }
 
 @media print {
-  aside { display: none; }
+  .trip { display: block; }
+  .trip-links, aside { display: none; }
+  .call h2 { break-after: avoid; }
 }
