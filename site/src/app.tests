@@ -116,3 +116,18 @@ test "clicking about at random never panics" {
   set_time_limit(3m)
   open(packed_village()).run_random_steps(200)
 }
+
+test "saving each form as it opens changes nothing" {
+  tab = open(packed_village())
+  forms = [
+    ("/books/2", "Edit"), ("/households/1", "Edit"), ("/households/1", "Edit Áile"),
+    ("/stops", "Edit Áŋŋel"),
+  ]
+  for (address, button) in forms {
+    tab.visit(address)
+    tab.click(button)
+    tab.click("Save")
+    expect tab.is_enabled("Undo")
+      and tab.stored(:unsent, "register") == json.encode(packed_village())
+  }
+}

@@ -100,3 +100,11 @@ test "a past loan can't be in the future" {
     trip_day(),
   ) fails Refusal.not_past
 }
+
+test "saving a household keeps a visit that was recorded while its form was open" {
+  var records = known()
+  form = copy records.households[HouseholdId(1)]
+  records.households[HouseholdId(1)].outcomes[trip_day()] = :handed_over
+  _ = save_household(edit records, HouseholdId(1), form)
+  expect records.households[HouseholdId(1)].outcomes.has(trip_day())
+}

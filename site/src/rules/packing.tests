@@ -205,3 +205,13 @@ test "a new title that's packed for a much later visit isn't packed again now" {
   register.pack(CopyId(1001), ReaderId(1), date("2027-12-14"))
   expect pack_trip(edit register, trip_day()) == 0
 }
+
+test "a household that has a new title waits until one with nothing has a book" {
+  var records = two_stops()
+  add_reader(edit records, 1, household: 1)
+  add_reader(edit records, 2, household: 1)
+  add_reader(edit records, 3, household: 2)
+  add_book(edit records, 1, is_new: true)
+  add_book(edit records, 2)
+  expect packed(stocked(records)) == [(1, 1), (3, 2)]
+}

@@ -58,3 +58,24 @@ test "within a household, the turn goes to whoever has waited longest" {
   add_reader(edit records, 4, household: 1)
   expect taker(records, [ReaderId(1), ReaderId(4)], BookId(1), trip_day()) == ReaderId(4)
 }
+
+test "a copy is kept for five weeks, and not a day more" {
+  var records = three_households()
+  records.stops[StopId(2)].season = Season { first: 6, last: 8 }
+  for (extra, turn) in [("2027-02-16", "3 on 2027-02-16"), ("2027-02-17", "2 on 2027-01-12")] {
+    records.stops[StopId(2)].extra = [date(extra)]
+    expect dealt(stocked(records)) == [turn]
+  }
+}
+
+test "a title is new for a year" {
+  book = three_households().books[BookId(1)]
+  expect book.is_new(date("2027-11-30")) and not book.is_new(date("2027-12-01"))
+}
+
+test "a household's last turn is the latest that anyone there has had" {
+  var records = three_households()
+  add_reader(edit records, 4, household: 2)
+  mark_had(edit records, 4, [2], days: [date("2026-12-15")])
+  expect line(records, trip_day()).map(it => Int(it.household)) == [3, 1, 2]
+}

@@ -53,3 +53,15 @@ test "a double click on Aboard doesn't bring the next book aboard too" {
   tab.double_click("Giđđa is aboard")
   expect tab.texts(css(".coming .title")) == ["Geassi", "Puásui"]
 }
+
+test "a repeat is still marked once it's been handed over" {
+  tab = open(village())
+  tab.click("Giđđa is aboard")
+  tab.click("Add a book for Áile")
+  tab.click("Áile has asked to have one again")
+  tab.click(css(offered, text: "Giđđa"))
+  tab.click("Hand over to Aikio")
+  expect tab.texts(css(".portion .badge")) == ["Asked again"]
+  tab.click("Mon Feb 1")
+  expect bag(tab, "Aikio") == ["Giđđa"] and tab.count(css(".portion .badge")) == 0
+}

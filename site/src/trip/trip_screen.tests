@@ -34,3 +34,15 @@ test "a page that's left open overnight moves on to the next trip" {
 test "a first visit shows the sample" {
   expect open_tab("/").texts(css(".bag h3")) == ["Morottaja", "Länsman", "Saijets", "Semenoff"]
 }
+
+test "the bus is drawn at the first stop that isn't done" {
+  tab = open_tab("/")
+  for (household, place, stop) in [
+    ("Morottaja", "16%", "Aanaar"), ("Länsman", "50%", "Njellim"),
+    ("Saijets", "83%", "Čeʹvetjäuʹrr"),
+  ] {
+    tab.click("Hand over to {household}")
+    expect tab.attribute(css(".bus"), "style")?.contains(place) == true
+    expect tab.texts(css(".landscape [aria-current] b")) == [stop]
+  }
+}
