@@ -131,3 +131,11 @@ test "saving each form as it opens changes nothing" {
       and tab.stored(:unsent, "register") == json.encode(packed_village())
   }
 }
+
+test "Undo doesn't erase another tab's change that this one missed" {
+  tab = open(village())
+  tab.click("Renew Giđđa")
+  tab.store(:unsent, "register", json.encode(packed_village()), is_heard: false)
+  tab.click("Undo")
+  expect bag(tab, "Aikio") == ["Geassi", "Puásui"]
+}

@@ -68,13 +68,9 @@ pub fn revise(done: Str, make_change: fn(edit Records) fails Refusal) {
 }
 
 fn report(found: Upsets) {
-  if found.unpacked > 0 {
-    books = found.unpacked.with_noun("book", "books")
-    toasts.show(
-      "Take {books} out of the bags and back to the shelf.",
-      kind: :warning,
-      duration: 15s,
-    )
+  // The real bags have to be repacked to match, so this one stays until it's dismissed.
+  if not found.unpacked.is_empty() {
+    toasts.show("Put back on the shelf: {found.unpacked.join(", ")}.", kind: :warning, duration: 0s)
   }
 
   if found.due_dates_moved > 0 {

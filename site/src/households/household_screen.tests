@@ -56,7 +56,7 @@ test "correcting a reader's language takes the wrong book out of their bag" {
   tab.click("Edit Uulá")
   tab.type("Language 1", "skolt")
   tab.click("Save")
-  expect tab.is_visible("Take 1 book out of the bags and back to the shelf.")
+  expect tab.is_visible("Put back on the shelf: Puásui.")
   tab.click("Trip")
   expect bag(tab, "Aikio") == ["Geassi"]
 }

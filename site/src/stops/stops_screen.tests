@@ -38,7 +38,7 @@ test "a form that's wrong says why, and one that's canceled changes nothing" {
 test "calling off a visit moves its due dates and unpacks its bags" {
   tab = open(packed_village(), "/stops")
   tab.click("Call off Njellim on Mon, Mar 1")
-  expect tab.is_visible("Take 2 books out of the bags and back to the shelf.")
+  expect tab.is_visible("Put back on the shelf: Geassi, Puásui.")
   expect tab.is_visible("Moved 1 due date to a day when the bus comes.")
   expect visits(tab, "Njellim")[..2] == ["Mon, Mar 1 Called off", "Mon, Apr 5"]
   tab.visit("/trips/2027-04-05")
