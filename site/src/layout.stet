@@ -2,6 +2,7 @@ import icons { Icon }
 import router
 import widgets/dialog
 import widgets/toasts
+import widgets/tooltips
 import ./desk
 import ./safekeeping { RegisterMenu, RegisterNotice }
 
@@ -24,7 +25,7 @@ pub view Layout(children: view()) {
         <button
           class="ghost icon"
           aria-label="Undo"
-          title="Undo"
+          data-tip="Undo"
           disabled={not desk.can_undo}
           on.click={desk.step_back()}
         >
@@ -33,7 +34,7 @@ pub view Layout(children: view()) {
         <button
           class="ghost icon"
           aria-label="Redo"
-          title="Redo"
+          data-tip="Redo"
           disabled={not desk.can_redo}
           on.click={desk.step_forward()}
         >
@@ -45,6 +46,7 @@ pub view Layout(children: view()) {
     <main class="flow"><RegisterNotice/> children()</main>
     <dialog.ConfirmDialog/>
     <toasts.ToastList/>
+    <tooltips.Tooltips/>
   </div>
 }
 

@@ -51,7 +51,7 @@ view CopyRow(id: CopyId, number: Int) {
     <button
       class="ghost small"
       aria-label="Withdraw copy {number}"
-      title="For a copy that's lost or worn out"
+      data-tip="For a copy that's lost or worn out"
       on.click={desk.try_change("The copy is withdrawn.", (edit it) => it.withdraw(id))}
     >
       "Withdraw"

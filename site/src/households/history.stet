@@ -68,7 +68,7 @@ view HistoryLine(id: ReaderId, reader: Reader, book: BookId) {
     <button
       class="ghost icon small"
       aria-label="Mark {title} as unread by {reader.name}"
-      title="Mark as unread"
+      data-tip="Mark as unread"
       on.click={desk.try_revise(
         "{title} is marked as unread.",
         (edit it) => edits.mark_unread(edit it, id, book),

@@ -39,7 +39,7 @@ pub view ReaderCard(id: ReaderId) {
       <button
         class="ghost icon"
         aria-label="Edit {reader.name}"
-        title="Edit"
+        data-tip="Edit"
         on.click={@is_editing = true}
       >
         <Icon name={icons.pencil}/>
@@ -47,7 +47,7 @@ pub view ReaderCard(id: ReaderId) {
       <button
         class="ghost icon"
         aria-label="Remove {reader.name}"
-        title="Remove"
+        data-tip="Remove"
         on.click={await remove(reader.name)}
       >
         <Icon name={icons.trash_2}/>

@@ -27,7 +27,7 @@ pub view LoanLine(id: CopyId, day: Date) {
     <button
       class="ghost icon small"
       aria-label="Renew {book.title}"
-      title="Renew until the next visit"
+      data-tip="Renew until the next visit"
       on.click={desk.try_change("{book.title} is renewed.", (edit it) => it.renew(id, desk.today))}
     >
       <Icon name={icons.calendar_plus}/>

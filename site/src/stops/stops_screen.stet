@@ -48,7 +48,7 @@ view StopCard(id: StopId, stop: Stop) {
       <button
         class="ghost icon"
         aria-label="Edit {stop.name}"
-        title="Edit"
+        data-tip="Edit"
         on.click={@is_editing = true}
       >
         <Icon name={icons.pencil}/>
@@ -56,7 +56,7 @@ view StopCard(id: StopId, stop: Stop) {
       <button
         class="ghost icon"
         aria-label="Remove {stop.name}"
-        title="Remove"
+        data-tip="Remove"
         on.click={desk.try_revise(
           "{stop.name} is removed.",
           (edit it) => edits.remove_stop(edit it, id),

@@ -148,7 +148,7 @@ view PackedLine(packed: Packed, day: Date) {
       <button
         class="ghost icon small"
         aria-label="Take out {book.title}"
-        title="Take it out of the bag"
+        data-tip="Take it out of the bag"
         on.click={desk.try_change("", (edit it) => visits.take_out(edit it, item, desk.today))}
       >
         <Icon name={icons.x}/>

@@ -80,3 +80,10 @@ test "a new title is kept for the household whose turn it is" {
   expect tab.texts(css(".kept .title")) == ["Book 7"]
   expect tab.texts(css(".kept .note")) == ["Kept for Magga, Mar 10"]
 }
+
+test "a button that's only an icon says what it does" {
+  tab = open(village())
+  tab.hover("Renew Giđđa")
+  wait(1s)
+  expect tab.is_visible("Renew until the next visit")
+}
