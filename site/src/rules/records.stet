@@ -23,6 +23,25 @@ pub fn Records.new_id(edit self) -> Int {
   @last_id
 }
 
+pub fn Records.has_no_loose_ends(self) -> Bool {
+  @readers.all(
+    (_, reader) => @households.has(reader.household)
+      and reader.had.all((book, _) => @books.has(book))
+  )
+    and @households.all(
+      (_, household) => @stops.has(household.home)
+        and @stops.has(household.away?.stop else household.home)
+    )
+}
+
+// A record that's added later would take the place of one whose id hasn't been given out yet.
+pub fn Records.has_no_future_ids(self) -> Bool {
+  @books.all((id, _) => Int(id) <= @last_id)
+    and @readers.all((id, _) => Int(id) <= @last_id)
+    and @households.all((id, _) => Int(id) <= @last_id)
+    and @stops.all((id, _) => Int(id) <= @last_id)
+}
+
 pub fn Records.household_of(self, reader: ReaderId) -> read Household? {
   @households.get(try @readers.get(reader)?.household)
 }

@@ -6,11 +6,19 @@ import ./ids { BookId, CopyId, ReaderId }
 import ./records { Records }
 import ./refusals { Refusal }
 
-// Other files can't write these fields, so only the methods here have to keep the claim true.
+// Other files can't write these fields, so only the methods here have to keep the claims true.
 pub type Register { pub readonly records: Records, pub readonly copies: Map<CopyId, BookCopy> }
   claim every _, item in @copies { item.is_well_placed(@records) }
+  claim is_whole(@records, @copies)
 
 pub Register is Json
+
+// Nothing refers to a record that's missing, and the next id is free.
+fn is_whole(records: Records, copies: Map<CopyId, BookCopy>) -> Bool {
+  records.has_no_loose_ends()
+    and records.has_no_future_ids()
+    and copies.all((id, item) => records.books.has(item.book) and Int(id) <= records.last_id)
+}
 
 pub fn Register.new() -> Register { Register { records: Records {}, copies: Map() } }
 
@@ -33,6 +41,7 @@ pub fn Register.amend(edit self, take records: Records, today: Date) {
   }
 
   copies = mend_all(@copies, records, today) else fail Refusal.strands_a_loan
+  if not is_whole(records, copies) { fail Refusal.gone }
   self = Register { records, copies }
 }
 
@@ -55,7 +64,7 @@ fn mend_all(
   }
 
   claim if result is some(mended) {
-    every _, now in mended { now.is_well_placed(records) }
+    every id, now in mended { copies.has(id) and now.is_well_placed(records) }
   }
 
   var mended = Map<CopyId, BookCopy>()

@@ -81,6 +81,20 @@ test "a change that would strand a lent book is refused" {
   expect register == lent()
 }
 
+test "a change that would leave a loose end, or reuse an id, is refused" {
+  var register = packed()
+  today = trip_day()
+  expect register.revise(today, it => it.books.clear()) fails Refusal.gone
+  expect register.revise(today, it => it.households.clear()) fails Refusal.gone
+  expect register.revise(today, it => it.stops.clear()) fails Refusal.gone
+  expect register.revise(today, it => it.readers[bo].had[BookId(7)] = []) fails Refusal.gone
+  expect register.revise(today, it => it.last_id -= 1) fails Refusal.gone
+  expect register.revise(today, it => add_reader(edit it, 2000, household: 1)) fails Refusal.gone
+  expect register.revise(today, it => add_reader(edit it, 3, household: 2000)) fails Refusal.gone
+  expect register.revise(today, it => add_book(edit it, 2000)) fails Refusal.gone
+  expect register == packed()
+}
+
 test "a renewal runs to the next visit that's still to come" {
   var register = lent()
   register.renew(first_copy, date("2027-02-09"))
