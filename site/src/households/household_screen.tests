@@ -85,3 +85,15 @@ test "a reader is removed only after a yes" {
     expect tab.count(css(".reader")) == left
   }
 }
+
+test "a reader who moves to a household that's been visited has their book put back" {
+  tab = open(packed_village())
+  tab.click("Hand over to Feodoroff")
+  tab.click("Aikio")
+  tab.click("Edit Uulá")
+  tab.type("Household", "Feodoroff")
+  tab.click("Save")
+  expect tab.is_visible("Put back on the shelf: Puásui.")
+  tab.click("Trip")
+  expect bag(tab, "Feodoroff").is_empty() and bag(tab, "Aikio") == ["Geassi"]
+}

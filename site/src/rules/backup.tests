@@ -1,4 +1,6 @@
 import ./helpers { add_reader, stocked, trip_day, two_stops }
+import ./copies { Place }
+import ./ids { CopyId }
 import ./sample { sample }
 
 test "a register reads back as it was written" {
@@ -22,4 +24,36 @@ test "a register with a missing record or a wrong counter is refused" {
   ] {
     expect read_register(text.replace(right, wrong)) is none
   }
+}
+
+// The first version saved this. Copy 1001 is packed for a visit that's over, copy 1002 is packed
+// for the next, and copy 1003 is lent.
+const first_version = """
+  \{"records":\{
+    "stops":[[1,\{"name":"Njellim","weekday":2,"weeks":[2],"time":"10:00:00"}]],
+    "households":[[1,\{"name":"Aikio","home":1,"outcomes":\{"2027-01-12":"handed_over"}}]],
+    "readers":[[1,\{"name":"Áile","household":1,"had":[[3,["2027-01-12"]]],
+      "skills":[\{"language":"north","easiest":"easy","hardest":"easy"}]}]],
+    "books":[[1,\{"title":"Dolla","language":"north","level":"easy"}],
+      [2,\{"title":"Beana","language":"north","level":"easy"}],
+      [3,\{"title":"Fanas","language":"north","level":"easy"}]],
+    "last_id":1003},
+  "copies":[
+    [1001,\{"book":1,"place":\{"bagged":\{"reader":1,"day":"2027-01-12","due":"2027-02-09"}}}],
+    [1002,\{"book":2,"place":\{"bagged":\{"reader":1,"day":"2027-02-09","due":"2027-03-09"}}}],
+    [1003,\{"book":3,"place":\{"lent":\{"reader":1,"day":"2027-01-12","due":"2027-02-09"}}}]]}
+  """
+
+test "a register from the first version is read, with a book that was left in a bag unpacked" {
+  register = read_register(first_version) else panic("it's read")
+  expect register.copies[CopyId(1001)].place == Place.aboard
+  expect register.copies[CopyId(1002)].place is :bagged(_)
+  expect register.copies[CopyId(1003)].place is :lent(_)
+  expect read_register(json.encode(register)) == register
+}
+
+test "a book that's left in a bag is all that's forgiven, and only in the first version" {
+  expect read_register(first_version.replace("2027-03-09", "2027-03-10")) is none
+  expect read_register(first_version.replace(`"last_id":1003`, `"last_id":1002`)) is none
+  expect read_register(first_version.replace(`{"records"`, `{"stet_version":2,"records"`)) is none
 }

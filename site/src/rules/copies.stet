@@ -33,9 +33,17 @@ pub fn BookCopy.is_well_placed(self, records: Records) -> Bool {
     :aboard => true
     :bagged(loan) => records.bus_visits(loan.reader, loan.due)
       and records.bus_visits(loan.reader, loan.day)
+      and not records.visit_is_over(loan.reader, loan.day)
       and records.may_have(loan.reader, @book)
     :lent(loan) => records.bus_visits(loan.reader, loan.due) and records.has_had(loan.reader, @book)
   }
+}
+
+// Returns the loan of a book to a reader on that day, if the rules allow that.
+pub fn loan_for(records: Records, book: BookId, reader: ReaderId, day: Date) -> Loan? {
+  if not records.may_have(reader, book) or not records.bus_visits(reader, day) { return none }
+  household = try records.household_of(reader)
+  Loan { reader, day, due: try household.due_date(records.stops, day) }
 }
 
 // Returns the place of a book that's packed for a reader on that day, if the rules allow that.
@@ -47,9 +55,8 @@ pub fn bag_for(records: Records, book: BookId, reader: ReaderId, day: Date) -> P
       and BookCopy { book, place }.is_well_placed(records)
   }
 
-  if not records.may_have(reader, book) or not records.bus_visits(reader, day) { return none }
-  household = try records.household_of(reader)
-  :bagged(Loan { reader, day, due: try household.due_date(records.stops, day) })
+  if records.visit_is_over(reader, day) { return none }
+  :bagged(try loan_for(records, book, reader, day))
 }
 
 // Returns where the copy belongs once the records have changed. A packed one may go back on the

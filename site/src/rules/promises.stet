@@ -19,6 +19,18 @@ pub proof fn what_a_bag_holds(register: Register, id: CopyId) {
   }
 }
 
+// No book is left in a bag that nobody will hand over.
+pub proof fn whose_bag_it_is(register: Register, id: CopyId) {
+  spec records = register.records
+
+  claim if register.copies.get(id)?.place is some(:bagged(loan)) {
+    records.readers.get(loan.reader) is some(reader)
+      and records.households.get(reader.household) is some(household)
+      and household.is_visited(records.stops, loan.day)
+      and not household.outcomes.has(loan.day)
+  }
+}
+
 // Nobody waits at the roadside with a book that's due, on a day when the bus isn't coming.
 pub proof fn when_a_copy_is_due(register: Register, id: CopyId) {
   spec records = register.records

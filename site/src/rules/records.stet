@@ -63,6 +63,11 @@ pub fn Records.bus_visits(self, reader: ReaderId, day: Date) -> Bool {
   @household_of(reader) is some(household) and household.is_visited(@stops, day)
 }
 
+// Whether the bus's visit to the reader on that day has been recorded.
+pub fn Records.visit_is_over(self, reader: ReaderId, day: Date) -> Bool {
+  @household_of(reader) is some(household) and household.outcomes.has(day)
+}
+
 pub fn Records.may_have(self, reader: ReaderId, book: BookId) -> Bool {
   @readers.get(reader) is some(found) and found.may_have(@books, book)
 }

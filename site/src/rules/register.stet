@@ -1,7 +1,7 @@
 // The register holds the records and the copies together, and keeps them true to each other.
 import json { Json }
 import time { Date }
-import ./copies { BookCopy, Loan, bag_for }
+import ./copies { BookCopy, Loan, bag_for, loan_for }
 import ./ids { BookId, CopyId, ReaderId }
 import ./records { Records }
 import ./refusals { Refusal }
@@ -11,7 +11,34 @@ pub type Register { pub readonly records: Records, pub readonly copies: Map<Copy
   claim every _, item in @copies { item.is_well_placed(@records) }
   claim is_whole(@records, @copies)
 
-pub Register is Json
+pub Register is Json {
+  is_saved = true
+  version = 2
+
+  // The first version could leave a book in a bag whose visit was over. It goes back on the shelf.
+  fn upgrade(take old: RegisterV1) -> Register {
+    var copies = Map<CopyId, BookCopy>()
+    for id, item in old.copies {
+      is_left = item.place is :bagged(loan) and old.records.visit_is_over(loan.reader, loan.day)
+      copies[id] = if is_left { BookCopy { book: item.book } } else { item }
+    }
+
+    Register { records: old.records, copies }
+  }
+}
+
+type RegisterV1 { records: Records, copies: Map<CopyId, BookCopy> }
+  claim every _, item in @copies {
+    match item.place {
+      :bagged(loan) => @records.bus_visits(loan.reader, loan.due)
+        and @records.bus_visits(loan.reader, loan.day)
+        and @records.may_have(loan.reader, item.book)
+      else => item.is_well_placed(@records)
+    }
+  }
+  claim is_whole(@records, @copies)
+
+pub RegisterV1 is Json
 
 // Nothing refers to a record that's missing, and the next id is free.
 fn is_whole(records: Records, copies: Map<CopyId, BookCopy>) -> Bool {
@@ -98,11 +125,17 @@ pub fn Register.pack(edit self, id: CopyId, reader: ReaderId, day: Date) {
   claim if fails { identical(self, old self) }
   claim every other, item in old @copies { other == id or @copies.get(other) == item }
 
+  book = @free_book(id, reader)
+  place = bag_for(@records, book, reader, day) else fail Refusal.not_allowed
+  @copies[id] = BookCopy { book, place }
+}
+
+// Returns which book a copy is, or fails if it can't be taken off the shelf for this reader.
+fn Register.free_book(self, id: CopyId, reader: ReaderId) -> BookId {
   item = @copies.get(id) else fail Refusal.gone
   if item.place is not :aboard { fail Refusal.not_aboard }
   if @has_packed(item.book, reader) { fail Refusal.not_allowed }
-  place = bag_for(@records, item.book, reader, day) else fail Refusal.not_allowed
-  @copies[id] = BookCopy { book: item.book, place }
+  item.book
 }
 
 // Puts a copy back on the shelf, whether it's taken out of a bag or has been returned.
@@ -111,7 +144,7 @@ pub fn Register.shelve(edit self, id: CopyId) {
   @copies[id] = BookCopy { book: item.book }
 }
 
-// Hands over a packed copy. The reader has now had the book, which uses up any request for it.
+// Hands over a packed copy.
 pub fn Register.lend(edit self, id: CopyId) {
   claim if fails { identical(self, old self) }
   claim if succeeds {
@@ -125,12 +158,34 @@ pub fn Register.lend(edit self, id: CopyId) {
 
   item = @copies.get(id) else fail Refusal.gone
   :bagged(loan) = item.place else fail Refusal.gone
+  @record_loan(id, item.book, loan)
+}
+
+// Lends a copy straight from the shelf, to a reader whose bag has already been handed over.
+pub fn Register.lend_at_door(edit self, id: CopyId, reader: ReaderId, day: Date) {
+  claim if fails { identical(self, old self) }
+  claim if succeeds {
+    (old @copies).get(id) is some(item)
+      and item.place is :aboard
+      and (old @records).may_have(reader, item.book)
+      and not @records.may_have(reader, item.book)
+      and @copies.get(id)?.place is some(:lent(now))
+      and now.reader == reader
+  }
+
+  book = @free_book(id, reader)
+  @record_loan(id, book, loan_for(@records, book, reader, day) else fail Refusal.not_allowed)
+}
+
+// The reader has now had the book, which uses up any request for it.
+fn Register.record_loan(edit self, id: CopyId, book: BookId, loan: Loan) {
+  proved require @copies.get(id)?.book == book
 
   var records = copy @records, copies = copy @copies
   edit reader = records.readers.get(loan.reader) else fail Refusal.gone
-  reader.had.get_or_insert(item.book, []).push(loan.day)
-  reader.asked_again.retain(book => book != item.book)
-  copies[id] = BookCopy { book: item.book, place: :lent(loan) }
+  reader.had.get_or_insert(book, []).push(loan.day)
+  reader.asked_again.retain(other => other != book)
+  copies[id] = BookCopy { book, place: :lent(loan) }
 
   mended = mend_all(copies, records, loan.day) else fail Refusal.strands_a_loan
   self = Register { records, copies: mended }

@@ -39,19 +39,16 @@ pub fn finish(
   today: Date,
 ) {
   if today < day { fail Refusal.too_early }
-  register.revise(today, (edit records) => {
-    edit visited = records.households.get(household) else fail Refusal.gone
-    if not visited.is_visited(records.stops, day) { fail Refusal.gone }
-    if visited.outcomes.has(day) { fail Refusal.visit_is_over }
-    visited.outcomes[day] = outcome
-  })
+  visited = register.records.households.get(household) else fail Refusal.gone
+  if not visited.is_visited(register.records.stops, day) { fail Refusal.gone }
+  if visited.outcomes.has(day) { fail Refusal.visit_is_over }
 
-  for id in bag(register, household, day) {
-    match outcome {
-      :handed_over => register.lend(id)
-      :nobody_home => register.shelve(id)
-    }
+  if outcome is :handed_over {
+    for id in bag(register, household, day) { register.lend(id) }
   }
+
+  // Closing the visit unpacks whatever is still in its bag.
+  register.revise(today, (edit records) => records.households[household].outcomes[day] = outcome)
 }
 
 // For a household that turns up after all.
@@ -70,10 +67,11 @@ pub fn copies_aboard(register: Register, book: BookId) -> List<CopyId> {
 pub fn put_in(edit register: Register, book: BookId, reader: ReaderId, day: Date) {
   id = copy (copies_aboard(register, book).first() else fail Refusal.not_aboard)
   household = register.records.household_of(reader) else fail Refusal.gone
-  outcome = copy household.outcomes.get(day)
-  if outcome == :nobody_home { fail Refusal.visit_is_over }
-  register.pack(id, reader, day)
-  if outcome == :handed_over { register.lend(id) }
+  match copy household.outcomes.get(day) {
+    none => register.pack(id, reader, day)
+    some(:handed_over) => register.lend_at_door(id, reader, day)
+    some(:nobody_home) => fail Refusal.visit_is_over
+  }
 }
 
 // The title is remembered, so that topping up the bag doesn't put it straight back.

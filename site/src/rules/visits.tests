@@ -68,3 +68,27 @@ test "a copy that's in a bag can't be returned" {
   var register = packed()
   expect take_back(edit register, first_copy) fails Refusal.gone
 }
+
+test "a reader who moves to a household whose visit is over leaves no book in its bag" (
+  outcome: Outcome,
+) {
+  var register = packed()
+  register.revise(trip_day(), it => add_reader(edit it, 2, household: 2))
+  finish(edit register, HouseholdId(2), trip_day(), outcome, trip_day())
+  register.revise(trip_day(), it => it.readers[ann].household = HouseholdId(2))
+  expect register.copies[first_copy].place == Place.aboard
+  expect not register.records.has_had(ann, BookId(1))
+}
+
+test "a reader who moves to a household that's still to be visited takes their books along" {
+  var register = packed()
+  register.revise(trip_day(), it => add_reader(edit it, 2, household: 2))
+  register.revise(trip_day(), it => it.readers[ann].household = HouseholdId(2))
+  expect bag(register, HouseholdId(2), trip_day()) == [first_copy]
+}
+
+test "nothing is packed for a visit that's over" (outcome: Outcome) {
+  var register = packed()
+  finish(edit register, house, trip_day(), outcome, trip_day())
+  expect register.pack(second_copy, ann, trip_day()) fails Refusal.not_allowed
+}
