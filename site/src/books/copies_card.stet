@@ -6,7 +6,7 @@ import ../rules/ids { BookId, CopyId }
 import ../rules/visits
 
 pub view CopiesCard(id: BookId) {
-  live copies = desk.register.copies_where(item => item.book == id)
+  live copies = desk.register.copies_of(id)
 
   <div class="card stack copies" tabindex="-1">
     <div class="row">

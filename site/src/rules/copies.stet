@@ -63,7 +63,9 @@ pub fn bag_for(records: Records, book: BookId, reader: ReaderId, day: Date) -> P
 // shelf, and a lent one may be due later. It's none if a lent one could never be collected.
 pub fn BookCopy.mended(self, records: Records, today: Date) -> BookCopy? {
   claim if result is some(now) {
-    now.is_well_placed(records) and now.is_same_or_unpacked(self)
+    now.is_well_placed(records)
+      and now.is_same_or_unpacked(self)
+      and now.keeps_a_good_loan(self, records)
   }
 
   match @place {
@@ -91,5 +93,14 @@ pub spec fn BookCopy.is_same_or_unpacked(self, before: BookCopy) -> Bool {
       and now.reader == was.reader
       and now.day == was.day
       and now.due >= was.due
+  }
+}
+
+// A lent copy's due date moves only if the bus no longer comes on that day.
+pub spec fn BookCopy.keeps_a_good_loan(self, before: BookCopy, records: Records) -> Bool {
+  if before.place is :lent(loan) and records.bus_visits(loan.reader, loan.due) {
+    self == before
+  } else {
+    true
   }
 }

@@ -3,6 +3,7 @@
 import time { Date }
 import unicode
 import ./books { Book }
+import ./histories { changes_only, keeps_histories }
 import ./households { Household }
 import ./ids { BookId, HouseholdId, ReaderId, StopId }
 import ./readers { Reader }
@@ -20,6 +21,8 @@ fn tidy(name: Str) -> Text {
 fn is_same(a: Str, b: Str) -> Bool { unicode.name_key(a) == unicode.name_key(b) }
 
 pub fn save_stop(edit records: Records, id: StopId?, stop: Stop) -> StopId {
+  claim keeps_histories(old records, records)
+
   name = tidy(stop.name)
   if records.stops.any((other, it) => other != id and is_same(it.name, name)) {
     fail Refusal.name_taken
@@ -42,12 +45,16 @@ pub fn save_stop(edit records: Records, id: StopId?, stop: Stop) -> StopId {
 }
 
 pub fn remove_stop(edit records: Records, id: StopId) {
+  claim keeps_histories(old records, records)
+
   if records.households.any((_, household) => household.uses(id)) { fail Refusal.stop_in_use }
   records.stops.retain((other, _) => other != id)
 }
 
 // Calls off a visit, puts one back, or adds one that isn't in the timetable.
 pub fn set_served(edit records: Records, id: StopId, day: Date, is_served: Bool) {
+  claim keeps_histories(old records, records)
+
   if not is_served
       and records.households.any((_, it) => it.stop_in(day.month) == id and it.outcomes.has(day)) {
     fail Refusal.visit_is_over
@@ -65,6 +72,8 @@ pub fn save_household(
   id: HouseholdId?,
   household: Household,
 ) -> HouseholdId {
+  claim keeps_histories(old records, records)
+
   name = tidy(household.name)
   if records.households.any((other, it) => other != id and is_same(it.name, name)) {
     fail Refusal.name_taken
@@ -86,11 +95,21 @@ pub fn save_household(
 }
 
 pub fn remove_household(edit records: Records, id: HouseholdId) {
+  claim every reader, was in old records.readers {
+    if was.household == id {
+      not records.readers.has(reader)
+    } else {
+      records.readers.get(reader) == was
+    }
+  }
+
   records.readers.retain((_, reader) => reader.household != id)
   records.households.retain((other, _) => other != id)
 }
 
 pub fn save_reader(edit records: Records, id: ReaderId?, reader: Reader) -> ReaderId {
+  claim if old records.has_no_future_ids() { keeps_histories(old records, records) }
+
   name = tidy(reader.name)
   if records.readers.any(
     (other, it) => other != id and it.household == reader.household and is_same(it.name, name)
@@ -120,11 +139,29 @@ pub fn save_reader(edit records: Records, id: ReaderId?, reader: Reader) -> Read
 }
 
 pub fn remove_reader(edit records: Records, id: ReaderId) {
+  claim not records.readers.has(id)
+  claim every other, was in old records.readers { other == id or records.readers.get(other) == was }
+
   records.readers.retain((other, _) => other != id)
 }
 
 // Records a loan from before this register was kept, or a book that was read elsewhere.
 pub fn add_past_loan(edit records: Records, id: ReaderId, book: BookId, day: Date?, today: Date) {
+  claim if fails {
+    identical(records, old records)
+  } else {
+    changes_only(id, book, old records, records)
+  }
+
+  claim if succeeds {
+    spec was = old records.readers[id]
+    records.readers[id].asked_again == was.asked_again
+      and records.readers[id].had.get(book) is some(days)
+      and every lent_on: Date {
+        days.has(lent_on) == (lent_on == day or (was.had.get(book) else []).has(lent_on))
+      }
+  }
+
   if not records.books.has(book) { fail Refusal.gone }
   if day is some(lent_on) and today < lent_on { fail Refusal.not_past }
   edit reader = records.readers.get(id) else fail Refusal.gone
@@ -133,12 +170,35 @@ pub fn add_past_loan(edit records: Records, id: ReaderId, book: BookId, day: Dat
 }
 
 pub fn mark_unread(edit records: Records, id: ReaderId, book: BookId) {
+  claim succeeds == (old records.readers.has(id))
+  claim if fails {
+    identical(records, old records)
+  } else {
+    changes_only(id, book, old records, records)
+  }
+
+  claim if succeeds {
+    not records.readers[id].had.has(book) and not records.readers[id].asked_again.has(book)
+  }
+
   edit reader = records.readers.get(id) else fail Refusal.gone
   reader.had.retain((other, _) => other != book)
   reader.asked_again.retain(other => other != book)
 }
 
 pub fn set_asked_again(edit records: Records, id: ReaderId, book: BookId, is_asked: Bool) {
+  claim succeeds == (old records.has_had(id, book))
+  claim if fails {
+    identical(records, old records)
+  } else {
+    changes_only(id, book, old records, records)
+  }
+
+  claim if succeeds {
+    records.readers[id].asked_again.has(book) == is_asked
+      and records.readers[id].had == old records.readers[id].had
+  }
+
   edit reader = records.readers.get(id) else fail Refusal.gone
   if not reader.had.has(book) { fail Refusal.gone }
   reader.asked_again.retain(other => other != book)
@@ -147,6 +207,13 @@ pub fn set_asked_again(edit records: Records, id: ReaderId, book: BookId, is_ask
 
 // A book that was entered twice could be lent twice to one reader, so that's refused.
 pub fn save_book(edit records: Records, id: BookId?, book: Book) -> BookId {
+  claim keeps_histories(old records, records)
+
+  // A new book never takes the place of one that someone has had.
+  claim if old records.has_no_future_ids() {
+    every other, was in old records.books { other == id or records.books.get(other) == was }
+  }
+
   if id is some(known) and not records.books.has(known) { fail Refusal.gone }
   var saved = Book { ..book, title: tidy(book.title), byline: unicode.trim(book.byline) }
   others = records.books.keys()
@@ -169,6 +236,8 @@ pub fn save_book(edit records: Records, id: BookId?, book: Book) -> BookId {
 }
 
 pub fn add_book(edit register: Register, book: Book, copies: Int, today: Date) {
+  claim keeps_histories(old register.records, register.records)
+
   var id = BookId(0)
   register.revise(today, (edit records) => id = save_book(edit records, none, book))
   for _ in 0..copies { register.add_copy(id) }
@@ -182,7 +251,9 @@ fn spelling_of(series: Str, books: [Book]) -> Text {
 
 // A book that someone has had stays on record, so that a replacement isn't taken for a new title.
 pub fn remove_book(edit register: Register, id: BookId, today: Date) {
+  claim keeps_histories(old register.records, register.records)
+
   if register.records.readers.any((_, reader) => reader.had.has(id)) { fail Refusal.book_in_use }
-  for item in register.copies_where(it => it.book == id) { register.withdraw(item) }
+  for item in register.copies_of(id) { register.withdraw(item) }
   register.revise(today, (edit records) => records.books.retain((other, _) => other != id))
 }

@@ -90,6 +90,35 @@ test "nothing is removed while something depends on it" {
   ) fails Refusal.strands_a_loan
 }
 
+// Ann has had books 1 and 2, and has asked for both again. So has Bo, who lives with her.
+fn two_histories() -> Records {
+  var records = known()
+  add_reader(edit records, 2, household: 1)
+  for reader in 1..=2 {
+    mark_had(edit records, reader, [1, 2], days: [date("2026-11-10")])
+    records.readers[ReaderId(reader)].asked_again = [BookId(1), BookId(2)]
+  }
+
+  records
+}
+
+test "marking a book as unread forgets that book, for that reader" {
+  var records = two_histories(), expected = two_histories()
+  mark_unread(edit records, ann, BookId(1))
+  _ = expected.readers[ann].had.swap_remove(BookId(1))
+  expected.readers[ann].asked_again = [BookId(2)]
+  expect records == expected
+}
+
+test "a loan adds its day, and uses up one request" {
+  var register = stocked(two_histories()), expected = copy register.records
+  register.pack(CopyId(1001), ann, trip_day())
+  register.lend(CopyId(1001))
+  expected.readers[ann].had[BookId(1)] = [date("2026-11-10"), trip_day()]
+  expected.readers[ann].asked_again = [BookId(2)]
+  expect register.records == expected
+}
+
 test "a past loan can't be in the future" {
   var records = known()
   expect add_past_loan(

@@ -36,6 +36,8 @@ type Packer {
 
 // Fills the bags for the trip on `day`, and returns how many books it added.
 pub fn pack_trip(edit register: Register, day: Date) -> Int {
+  claim identical(register.records, old register.records)
+
   picks = plan(register, day)
   for pick in picks { register.pack(pick.item, pick.reader, day) }
   picks.size

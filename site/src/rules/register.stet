@@ -2,6 +2,7 @@
 import json { Json }
 import time { Date }
 import ./copies { BookCopy, Loan, bag_for, loan_for }
+import ./histories { records_loan }
 import ./ids { BookId, CopyId, ReaderId }
 import ./records { Records }
 import ./refusals { Refusal }
@@ -10,6 +11,10 @@ import ./refusals { Refusal }
 pub type Register { pub readonly records: Records, pub readonly copies: Map<CopyId, BookCopy> }
   claim every _, item in @copies { item.is_well_placed(@records) }
   claim is_whole(@records, @copies)
+  // Only an edit or a loan touches the readers.
+  claim every pub method except [amend, revise, lend, lend_at_door] {
+    identical(@records.readers, old @records.readers)
+  }
 
 pub Register is Json {
   is_saved = true
@@ -49,7 +54,11 @@ fn is_whole(records: Records, copies: Map<CopyId, BookCopy>) -> Bool {
 
 pub fn Register.new() -> Register { Register { records: Records {}, copies: Map() } }
 
-pub fn Register.copies_where(self, is_wanted: fn(BookCopy) -> Bool) -> List<CopyId> {
+pub fn Register.copies_where(self, is_wanted: pure fn(BookCopy) -> Bool) -> List<CopyId> {
+  claim every id: CopyId {
+    result.has(id) == (@copies.get(id) is some(item) and is_wanted(item))
+  }
+
   var found = List<CopyId>()
   for id, item in @copies {
     if is_wanted(item) { found.push(id) }
@@ -58,12 +67,18 @@ pub fn Register.copies_where(self, is_wanted: fn(BookCopy) -> Bool) -> List<Copy
   found
 }
 
+pub fn Register.copies_of(self, book: BookId) -> List<CopyId> {
+  @copies_where(item => item.book == book)
+}
+
 // Every change to the records comes through here, so that the bags and due dates follow it.
 pub fn Register.amend(edit self, take records: Records, today: Date) {
   claim if fails { identical(self, old self) } else { identical(@records, records) }
   claim if succeeds {
     every id, before in old @copies {
-      @copies.get(id) is some(now) and now.is_same_or_unpacked(before)
+      @copies.get(id) is some(now)
+        and now.is_same_or_unpacked(before)
+        and now.keeps_a_good_loan(before, records)
     }
   }
 
@@ -86,7 +101,9 @@ fn mend_all(
 ) -> Map<CopyId, BookCopy>? {
   claim if result is some(mended) {
     every id, before in copies {
-      mended.get(id) is some(now) and now.is_same_or_unpacked(before)
+      mended.get(id) is some(now)
+        and now.is_same_or_unpacked(before)
+        and now.keeps_a_good_loan(before, records)
     }
   }
 
@@ -152,8 +169,13 @@ pub fn Register.lend(edit self, id: CopyId) {
       and item.place is :bagged(loan)
       and (old @records).may_have(loan.reader, item.book)
       and not @records.may_have(loan.reader, item.book)
-      and @copies.get(id)?.place is some(:lent(now))
-      and now.reader == loan.reader
+      and records_loan(loan.reader, item.book, loan.day, old @records, @records)
+      and @copies.get(id) == BookCopy { book: item.book, place: :lent(loan) }
+  }
+
+  claim every other: CopyId { @copies.has(other) == old @copies.has(other) }
+  claim every other, was in old @copies {
+    other == id or @copies.get(other) is some(now) and now.is_same_or_unpacked(was)
   }
 
   item = @copies.get(id) else fail Refusal.gone
@@ -169,6 +191,7 @@ pub fn Register.lend_at_door(edit self, id: CopyId, reader: ReaderId, day: Date)
       and item.place is :aboard
       and (old @records).may_have(reader, item.book)
       and not @records.may_have(reader, item.book)
+      and records_loan(reader, item.book, day, old @records, @records)
       and @copies.get(id)?.place is some(:lent(now))
       and now.reader == reader
   }

@@ -1,9 +1,12 @@
 // What the librarian does with one household's bag.
 import time { Date }
+import ./copies { BookCopy }
+import ./histories { is_same_about, keeps_histories, records_loan }
 import ./households { Outcome }
 import ./ids { BookId, CopyId, HouseholdId, ReaderId }
 import ./refusals { Refusal }
 import ./register { Register }
+import ./records { Records }
 
 pub fn bag(register: Register, household: HouseholdId, day: Date) -> List<CopyId> {
   register.copies_where(
@@ -38,21 +41,86 @@ pub fn finish(
   outcome: Outcome,
   today: Date,
 ) {
+  // Each book in the bag ends up lent to its reader, or else on the shelf.
+  claim if succeeds {
+    every id, was in old register.copies {
+      if is_in_bag(was, old register.records, household, day) {
+        register.copies.get(id) is some(now) and match outcome {
+          :handed_over => is_lent_as_packed(was, now)
+          :nobody_home => now.place is :aboard
+        }
+      }
+    }
+  }
+
+  claim if outcome is :nobody_home { keeps_histories(old register.records, register.records) }
+  claim changes_only_for(bag(old register, household, day), old register, register.records)
+
   if today < day { fail Refusal.too_early }
   visited = register.records.households.get(household) else fail Refusal.gone
   if not visited.is_visited(register.records.stops, day) { fail Refusal.gone }
   if visited.outcomes.has(day) { fail Refusal.visit_is_over }
 
-  if outcome is :handed_over {
-    for id in bag(register, household, day) { register.lend(id) }
-  }
+  if outcome is :handed_over { lend_all(edit register, bag(register, household, day)) }
 
   // Closing the visit unpacks whatever is still in its bag.
   register.revise(today, (edit records) => records.households[household].outcomes[day] = outcome)
 }
 
+fn lend_all(edit register: Register, packed: [CopyId]) {
+  spec before = old register
+  claim changes_only_for(packed, before, register.records)
+  claim if succeeds { are_lent(packed, before, register) }
+
+  for at, id in packed {
+    invariant changes_only_for(packed, before, register.records)
+    invariant are_lent(packed[..at], before, register)
+    invariant every other: CopyId { register.copies.has(other) == before.copies.has(other) }
+
+    spec was = register
+    register.lend(id)
+    prove was.copies[id].loan() is some(loan)
+      and holds_for(before.copies.get(id), was.copies[id].book, loan.reader)
+    prove is_lent_as_packed(before.copies[id], register.copies[id])
+  }
+}
+
+spec fn are_lent(lent: [CopyId], before: Register, after: Register) -> Bool {
+  every id, was in before.copies {
+    after.copies.get(id) is some(now)
+      and if lent.has(id) { is_lent_as_packed(was, now) } else { now.is_same_or_unpacked(was) }
+  }
+}
+
+spec fn is_in_bag(item: BookCopy, records: Records, household: HouseholdId, day: Date) -> Bool {
+  item.place is :bagged(loan) and loan.day == day and records.lives_in(loan.reader, household)
+}
+
+spec fn is_lent_as_packed(was: BookCopy, now: BookCopy) -> Bool {
+  now.book == was.book
+    and was.place is :bagged(packed)
+    and now.place is :lent(loan)
+    and loan.reader == packed.reader
+}
+
+// A reader's history changes only about the books of those copies that were packed for them.
+spec fn changes_only_for(packed: [CopyId], before: Register, after: Records) -> Bool {
+  every reader, was in before.records.readers {
+    after.readers.get(reader) is some(now) and every book: BookId {
+      is_same_about(book, was, now)
+        or any id in packed { holds_for(before.copies.get(id), book, reader) }
+    }
+  }
+}
+
+spec fn holds_for(item: BookCopy?, book: BookId, reader: ReaderId) -> Bool {
+  item is some(it) and it.book == book and it.place is :bagged(loan) and loan.reader == reader
+}
+
 // For a household that turns up after all.
 pub fn reopen(edit register: Register, household: HouseholdId, day: Date, today: Date) {
+  claim keeps_histories(old register.records, register.records)
+
   register.revise(today, (edit records) => {
     edit visited = records.households.get(household) else fail Refusal.gone
     visited.outcomes.retain((other, outcome) => other != day or outcome is :handed_over)
@@ -65,6 +133,13 @@ pub fn copies_aboard(register: Register, book: BookId) -> List<CopyId> {
 
 // Adds a copy of a book to a bag. If that's already been handed over, the copy is lent at once.
 pub fn put_in(edit register: Register, book: BookId, reader: ReaderId, day: Date) {
+  spec before = old register.records
+  claim if succeeds and before.visit_is_over(reader, day) {
+    records_loan(reader, book, day, before, register.records)
+  } else {
+    keeps_histories(before, register.records)
+  }
+
   id = copy (copies_aboard(register, book).first() else fail Refusal.not_aboard)
   household = register.records.household_of(reader) else fail Refusal.gone
   match copy household.outcomes.get(day) {
@@ -76,6 +151,8 @@ pub fn put_in(edit register: Register, book: BookId, reader: ReaderId, day: Date
 
 // The title is remembered, so that topping up the bag doesn't put it straight back.
 pub fn take_out(edit register: Register, id: CopyId, today: Date) {
+  claim keeps_histories(old register.records, register.records)
+
   item = copy (register.copies.get(id) else fail Refusal.gone)
   :bagged(loan) = item.place else fail Refusal.gone
   register.shelve(id)
@@ -88,6 +165,8 @@ pub fn take_out(edit register: Register, id: CopyId, today: Date) {
 
 // Only a copy that's lent comes aboard, so a second press can't take it out of its next bag.
 pub fn take_back(edit register: Register, id: CopyId) {
+  claim keeps_histories(old register.records, register.records)
+
   if register.copies.get(id)?.place is not some(:lent(_)) { fail Refusal.gone }
   register.shelve(id)
 }
