@@ -1,6 +1,7 @@
 // Where a copy is, and where it's allowed to be.
 import json { Json }
 import time { Date }
+import ./calendar { is_due_date }
 import ./ids { BookId, ReaderId }
 import ./records { Records }
 
@@ -39,6 +40,12 @@ pub fn BookCopy.is_well_placed(self, records: Records) -> Bool {
   }
 }
 
+pub spec fn has_usual_length(loan: Loan, records: Records) -> Bool {
+  records.readers.get(loan.reader) is some(reader)
+    and records.households.get(reader.household) is some(household)
+    and is_due_date(loan.due, household, records.stops, loan.day)
+}
+
 // Returns the loan of a book to a reader on that day, if the rules allow that.
 pub fn loan_for(records: Records, book: BookId, reader: ReaderId, day: Date) -> Loan? {
   if not records.may_have(reader, book) or not records.bus_visits(reader, day) { return none }
@@ -52,6 +59,7 @@ pub fn bag_for(records: Records, book: BookId, reader: ReaderId, day: Date) -> P
     place is :bagged(loan)
       and loan.reader == reader
       and loan.day == day
+      and has_usual_length(loan, records)
       and BookCopy { book, place }.is_well_placed(records)
   }
 

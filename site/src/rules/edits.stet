@@ -3,6 +3,7 @@
 import time { Date }
 import unicode
 import ./books { Book }
+import ./calendar { calls_at }
 import ./histories { changes_only, keeps_histories }
 import ./households { Household }
 import ./ids { BookId, HouseholdId, ReaderId, StopId }
@@ -54,6 +55,12 @@ pub fn remove_stop(edit records: Records, id: StopId) {
 // Calls off a visit, puts one back, or adds one that isn't in the timetable.
 pub fn set_served(edit records: Records, id: StopId, day: Date, is_served: Bool) {
   claim keeps_histories(old records, records)
+  claim if succeeds {
+    every other: Date {
+      calls_at(records.stops[id], other)
+        == if other == day { is_served } else { calls_at(old records.stops[id], other) }
+    }
+  }
 
   if not is_served
       and records.households.any((_, it) => it.stop_in(day.month) == id and it.outcomes.has(day)) {

@@ -1,6 +1,7 @@
 // When the bus visits a household, which may move with the seasons.
 import json { Json }
 import time { Date }
+import ./calendar { comes_to, is_due_date, stays_away }
 import ./ids { StopId }
 import ./stops { Season, Stop }
 
@@ -36,16 +37,24 @@ pub fn Household.stop_in(self, month: Int) -> StopId {
 pub fn Household.uses(self, stop: StopId) -> Bool { @home == stop or @away?.stop == stop }
 
 pub fn Household.is_visited(self, timetable: Timetable, day: Date) -> Bool {
+  claim result == comes_to(self, timetable, day)
+
   timetable.get(@stop_in(day.month)) is some(stop) and stop.is_served(day)
 }
 
 // Returns the first visit that's at least `wait` days after `day`.
 pub fn Household.next_visit(self, timetable: Timetable, day: Date, wait: u16 = 0) -> Date? {
-  claim if result is some(visit) {
-    @is_visited(timetable, visit) and visit.day_number() >= day.day_number() + wait
+  spec from = day.day_number() + wait
+  claim match result {
+    some(visit) => comes_to(self, timetable, visit)
+      and visit.day_number() >= from
+      and stays_away(self, timetable, from, visit.day_number())
+    none => stays_away(self, timetable, from, from + 731)
   }
 
   for ahead in 0..days_searched {
+    invariant stays_away(self, timetable, from, from + ahead)
+
     candidate = try day.plus_days(wait + ahead)
     if @is_visited(timetable, candidate) { return candidate }
   }
@@ -55,6 +64,8 @@ pub fn Household.next_visit(self, timetable: Timetable, day: Date, wait: u16 = 0
 
 // Returns when a book that's lent on `day` is due back.
 pub fn Household.due_date(self, timetable: Timetable, day: Date) -> Date? {
+  claim if result is some(due) { is_due_date(due, self, timetable, day) }
+
   @next_visit(timetable, day, wait: shortest_loan)
 }
 

@@ -1,4 +1,5 @@
 import ./helpers { date, stop }
+import ./stops { Week, Weekday }
 
 // The bus is in the village on the second Tuesday of each month, and at the pasture on the first
 // and third Fridays from June to August.
@@ -53,4 +54,78 @@ test "a canceled visit is skipped, and an extra one counts" {
 test "there's no due date if the bus never comes, or the calendar ends" {
   expect villagers().due_date(Timetable(), date("2027-01-12")) is none
   expect villagers().due_date(timetable(), date("9999-12-14")) is none
+}
+
+const all_weeks: List<Week> = [1, 2, 3, 4]
+
+type Offset = Int where 0 <= it <= 430
+
+data StopSketch {
+  weekday: Weekday,
+  weeks: [Bool; 4],
+  season: Season,
+  canceled: [Offset; 40],
+  extra: [Offset; 3],
+}
+
+// Walks through a season's months, over the New Year if need be.
+fn months_of(season: Season) -> List<Int> {
+  var months: List<Int> = [season.first]
+  while months[months.size - 1] != season.last { months.push(months[months.size - 1] % 12 + 1) }
+  months
+}
+
+// Goes through a wall calendar that starts on a Friday, counting each month's Mondays, Tuesdays and
+// so on.
+fn marked_days(days: [Date], sketch: StopSketch) -> List<Bool> {
+  var marks = List<Bool>(), seen = 0
+  for i, day in days {
+    if day.day == 1 { seen = 0 }
+    is_the_weekday = (i + 4) % 7 + 1 == sketch.weekday
+    if is_the_weekday { seen += 1 }
+    marks.push(
+      is_the_weekday
+        and seen <= 4
+        and sketch.weeks[seen - 1]
+        and months_of(sketch.season).has(day.month)
+    )
+  }
+
+  for i in sketch.extra { marks[i] = true }
+  for i in sketch.canceled { marks[i] = false }
+  marks
+}
+
+// The calendar takes in a leap day, and the proofs don't look inside Date's own arithmetic.
+test "visits and due dates agree with a wall calendar" (
+  sketches: [StopSketch; 2],
+  away: Season?,
+  lent_on: Offset,
+) {
+  days = date("2027-01-01").through(date("2030-06-30"))
+  var stops = Timetable()
+  for i, it in sketches {
+    weeks = all_weeks.filter(week => it.weeks[week - 1])
+    stops[StopId(i + 1)] = Stop {
+      ..stop("Stop", it.weekday, weeks, it.season),
+      canceled: it.canceled.map(offset => days[offset]),
+      extra: it.extra.map(offset => days[offset]),
+    }
+  }
+
+  household = Household {
+    ..villagers(),
+    away: away.map(season => Stay { stop: StopId(2), season }),
+  }
+
+  marks = sketches.map(it => marked_days(days, it))
+  months_away = away.map(months_of) else []
+  var visits = List<Date>()
+  for i, day in days {
+    if marks[if months_away.has(day.month) { 1 } else { 0 }][i] { visits.push(day) }
+  }
+
+  expect days.filter(day => household.is_visited(stops, day)) == visits
+  expect household.due_date(stops, days[lent_on])
+    == visits.first_where(day => days[lent_on + 21] <= day <= days[lent_on + 21 + 730])
 }

@@ -1,5 +1,6 @@
 // What no reader will ever find, in any register. These follow from the claim on Register, and are
 // worded from the reader's side, so that a slip in its helpers can't hide one.
+import ./calendar { comes_to }
 import ./ids { CopyId }
 import ./readers { is_in_order }
 import ./register { Register }
@@ -26,7 +27,7 @@ pub proof fn whose_bag_it_is(register: Register, id: CopyId) {
   claim if register.copies.get(id)?.place is some(:bagged(loan)) {
     records.readers.get(loan.reader) is some(reader)
       and records.households.get(reader.household) is some(household)
-      and household.is_visited(records.stops, loan.day)
+      and comes_to(household, records.stops, loan.day)
       and not household.outcomes.has(loan.day)
   }
 }
@@ -38,9 +39,7 @@ pub proof fn when_a_copy_is_due(register: Register, id: CopyId) {
   claim if register.copies.get(id) is some(item) and item.loan() is some(loan) {
     records.readers.get(loan.reader) is some(reader)
       and records.households.get(reader.household) is some(household)
-      and records.stops.get(household.stop_in(loan.due.month)) is some(stop)
-      and stop.is_scheduled(loan.due)
-      and not stop.canceled.has(loan.due)
+      and comes_to(household, records.stops, loan.due)
       and loan.day < loan.due
   }
 }

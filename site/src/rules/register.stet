@@ -1,7 +1,7 @@
 // The register holds the records and the copies together, and keeps them true to each other.
 import json { Json }
 import time { Date }
-import ./copies { BookCopy, Loan, bag_for, loan_for }
+import ./copies { BookCopy, Loan, bag_for, has_usual_length, loan_for }
 import ./histories { records_loan }
 import ./ids { BookId, CopyId, ReaderId }
 import ./records { Records }
@@ -136,7 +136,10 @@ pub fn Register.pack(edit self, id: CopyId, reader: ReaderId, day: Date) {
   // A copy that's due back, or that's in another bag, is never counted on.
   claim if succeeds { (old @copies).get(id)?.place == :aboard }
   claim if succeeds {
-    @copies.get(id)?.place is some(:bagged(loan)) and loan.reader == reader and loan.day == day
+    @copies.get(id)?.place is some(:bagged(loan))
+      and loan.reader == reader
+      and loan.day == day
+      and has_usual_length(loan, @records)
   }
 
   claim if fails { identical(self, old self) }
@@ -194,6 +197,8 @@ pub fn Register.lend_at_door(edit self, id: CopyId, reader: ReaderId, day: Date)
       and records_loan(reader, item.book, day, old @records, @records)
       and @copies.get(id)?.place is some(:lent(now))
       and now.reader == reader
+      and now.day == day
+      and has_usual_length(now, old @records)
   }
 
   book = @free_book(id, reader)
