@@ -46,3 +46,29 @@ pub spec fn is_due_date(
     and due.day_number() >= lent_on.day_number() + 21
     and stays_away(household, timetable, lent_on.day_number() + 21, due.day_number())
 }
+
+// Any visit in that stretch has already been recorded.
+pub spec fn has_no_open_visit(
+  household: Household,
+  timetable: Timetable,
+  from: Int,
+  to: Int,
+) -> Bool {
+  every day: Date {
+    if from <= day.day_number() < to and comes_to(household, timetable, day) {
+      household.outcomes.has(day)
+    }
+  }
+}
+
+pub spec fn is_next_open_visit(
+  visit: Date,
+  household: Household,
+  timetable: Timetable,
+  from: Date,
+) -> Bool {
+  comes_to(household, timetable, visit)
+    and not household.outcomes.has(visit)
+    and visit.day_number() >= from.day_number()
+    and has_no_open_visit(household, timetable, from.day_number(), visit.day_number())
+}

@@ -1,7 +1,7 @@
 // When the bus visits a household, which may move with the seasons.
 import json { Json }
 import time { Date }
-import ./calendar { comes_to, is_due_date, stays_away }
+import ./calendar { comes_to, has_no_open_visit, is_due_date, is_next_open_visit, stays_away }
 import ./ids { StopId }
 import ./stops { Season, Stop }
 
@@ -64,12 +64,27 @@ pub fn Household.next_visit(self, timetable: Timetable, day: Date, wait: u16 = 0
 
 // Returns when a book that's lent on `day` is due back.
 pub fn Household.due_date(self, timetable: Timetable, day: Date) -> Date? {
-  claim if result is some(due) { is_due_date(due, self, timetable, day) }
+  claim match result {
+    some(due) => is_due_date(due, self, timetable, day)
+    none => stays_away(self, timetable, day.day_number() + 21, day.day_number() + 21 + 731)
+  }
 
   @next_visit(timetable, day, wait: shortest_loan)
 }
 
 // Returns the first visit from `day` on that hasn't been recorded yet.
 pub fn Household.next_open_visit(self, timetable: Timetable, day: Date) -> Date? {
-  @next_visit(timetable, day, wait: if @outcomes.has(day) { 1 } else { 0 })
+  claim match result {
+    some(visit) => is_next_open_visit(visit, self, timetable, day)
+    none => has_no_open_visit(self, timetable, day.day_number(), day.day_number() + 731)
+  }
+
+  for ahead in 0..=days_searched {
+    invariant has_no_open_visit(self, timetable, day.day_number(), day.day_number() + ahead)
+
+    candidate = try day.plus_days(ahead)
+    if @is_visited(timetable, candidate) and not @outcomes.has(candidate) { return candidate }
+  }
+
+  none
 }

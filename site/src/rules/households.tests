@@ -51,6 +51,13 @@ test "a canceled visit is skipped, and an extra one counts" {
   expect villagers().due_date(stops, date("2027-01-12")) == date("2027-02-13")
 }
 
+test "the next open visit is past all those that have been recorded" {
+  var household = villagers()
+  for day in ["2027-01-12", "2027-02-09"] { household.outcomes[date(day)] = :handed_over }
+  expect household.next_open_visit(timetable(), date("2027-01-12")) == date("2027-03-09")
+  expect household.next_open_visit(timetable(), date("2027-01-13")) == date("2027-03-09")
+}
+
 test "there's no due date if the bus never comes, or the calendar ends" {
   expect villagers().due_date(Timetable(), date("2027-01-12")) is none
   expect villagers().due_date(timetable(), date("9999-12-14")) is none

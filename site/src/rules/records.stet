@@ -47,6 +47,8 @@ pub fn Records.household_of(self, reader: ReaderId) -> read Household? {
 }
 
 pub fn Records.members(self, household: HouseholdId) -> List<ReaderId> {
+  claim every id: ReaderId { result.has(id) == @lives_in(id, household) }
+
   var members = List<ReaderId>()
   for id, reader in @readers {
     if reader.household == household { members.push(id) }

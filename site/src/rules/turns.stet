@@ -1,6 +1,8 @@
 // Whose turn it is for a new title.
 import time { Date }
 import ./books { Catalog }
+import ./fairness { had_turn_on, is_ahead, is_last_turn, is_true_entry, is_turn }
+import ./households { Household }
 import ./ids { BookId, CopyId, HouseholdId, ReaderId }
 import ./readers { Reader }
 import ./records { Records }
@@ -20,10 +22,46 @@ pub data Waiting { key household: HouseholdId, visit: Date, last_turn: Date? }
 pub data Turn { key item: CopyId, book: BookId, reader: ReaderId, visit: Date }
 
 fn last_turn(reader: Reader, catalog: Catalog) -> Date? {
+  claim if result is some(last) { is_turn(last, reader, catalog) }
+  claim every day: Date {
+    if is_turn(day, reader, catalog) { result is some(last) and day <= last }
+  }
+
   var days = List<Date>()
   for id, lent_on in reader.had {
+    invariant every done, dates in reader.had {
+      if not _rest.has(done)
+          and dates.min() is some(first)
+          and catalog.get(done) is some(it)
+          and it.is_new(first) {
+        days.has(first)
+      }
+    }
+
     day = lent_on.min() else continue
     if catalog.get(id) is some(book) and book.is_new(day) { days.push(day) }
+  }
+
+  days.max()
+}
+
+fn last_turn_in(records: Records, household: HouseholdId) -> Date? {
+  claim is_last_turn(result, records, household)
+
+  var days = List<Date>()
+  for _, reader in records.readers {
+    invariant every day in days { had_turn_on(day, records, household) }
+    invariant every done, it in records.readers {
+      if not _rest.has(done)
+          and it.household == household
+          and last_turn(it, records.books) is some(day) {
+        days.has(day)
+      }
+    }
+
+    if reader.household == household and last_turn(reader, records.books) is some(day) {
+      days.push(day)
+    }
   }
 
   days.max()
@@ -37,16 +75,44 @@ fn rank(last_turn: Date?) -> Int {
 // Returns the households that the bus will visit from `day` on, with the longest waiting first.
 // One that it won't visit again after that is left out, since a book there could never be due.
 pub fn line(records: Records, day: Date) -> List<Waiting> {
+  claim every it in result { is_true_entry(it, records, day) }
+  claim every j in 0..result.size {
+    every i in 0..j { is_ahead(result[i], result[j]) }
+  }
+
+  claim every id, household in records.households {
+    if can_borrow(household, records, day) {
+      any it in result { it.household == id }
+    }
+  }
+
   var waiting = List<Waiting>()
   for id, household in records.households {
+    invariant every it in waiting {
+      is_true_entry(it, records, day) and not _rest.has(it.household)
+    }
+
+    invariant every j in 0..waiting.size {
+      every i in 0..j { waiting[i].household != waiting[j].household }
+    }
+
+    invariant every done, it in records.households {
+      if not _rest.has(done) and can_borrow(it, records, day) {
+        any entry in waiting { entry.household == done }
+      }
+    }
+
     visit = household.next_open_visit(records.stops, day) else continue
     if household.due_date(records.stops, visit) is none { continue }
-    turns =
-      records.members(id).filter_map(member => last_turn(records.readers[member], records.books))
-    waiting.push(Waiting { household: id, visit, last_turn: turns.max() })
+    waiting.push(Waiting { household: id, visit, last_turn: last_turn_in(records, id) })
   }
 
   waiting.sorted_by(it => (rank(it.last_turn), Int(it.household)))
+}
+
+spec fn can_borrow(household: Household, records: Records, day: Date) -> Bool {
+  household.next_open_visit(records.stops, day) is some(visit)
+    and household.due_date(records.stops, visit) is not none
 }
 
 // Returns who in a household would get this title. It's none if anyone there has already had it.
