@@ -3,10 +3,11 @@
 import time { Date }
 import ./books { Book, Catalog }
 import ./calendar { is_next_open_visit }
-import ./ids { BookId, HouseholdId }
+import ./ids { BookId, CopyId, HouseholdId, ReaderId }
 import ./readers { Reader }
 import ./records { Records }
-import ./turns { Waiting }
+import ./register { Register }
+import ./turns { Turn, Waiting }
 
 pub spec fn is_new_on(day: Date, book: Book) -> Bool {
   book.arrived is some(arrived) and day.day_number() < arrived.day_number() + 365
@@ -44,4 +45,76 @@ pub spec fn is_ahead(a: Waiting, b: Waiting) -> Bool {
   later = b.last_turn else return false
   earlier = a.last_turn else return true
   earlier < later
+}
+
+// The household's visit is within five weeks, the bus hasn't already been there on `day`, and no
+// new title is packed for it.
+pub spec fn is_owed_a_turn(waiting: Waiting, register: Register, day: Date) -> Bool {
+  records = register.records
+  waiting.visit.day_number() <= day.day_number() + 35
+    and records.households.get(waiting.household) is some(household)
+    and not household.outcomes.has(day)
+    and every _, item in register.copies {
+      if item.place is :bagged(loan) and records.lives_in(loan.reader, waiting.household) {
+        records.has_had(loan.reader, item.book) or not is_new_on(loan.day, records.books[item.book])
+      }
+    }
+}
+
+pub spec fn is_new_and_aboard(id: CopyId, register: Register, day: Date) -> Bool {
+  register.copies.get(id) is some(item)
+    and item.place is :aboard
+    and register.records.books.get(item.book) is some(book)
+    and is_new_on(day, book)
+}
+
+// Someone in the household may have the title and hasn't turned it down, and nobody there has had
+// it or has it packed.
+pub spec fn could_take(waiting: Waiting, book: BookId, register: Register) -> Bool {
+  records = register.records
+  (any id: ReaderId {
+    records.lives_in(id, waiting.household)
+      and records.may_have(id, book)
+      and not records.readers[id].declined.has((book, waiting.visit))
+  })
+    and (every id: ReaderId {
+      if records.lives_in(id, waiting.household) { not records.has_had(id, book) }
+    })
+    and not holds(waiting.household, book, register)
+}
+
+pub spec fn holds(household: HouseholdId, book: BookId, register: Register) -> Bool {
+  any _, item in register.copies {
+    item.book == book
+      and item.loan() is some(loan)
+      and register.records.lives_in(loan.reader, household)
+  }
+}
+
+// The turn gives the household a copy that it could take, at its next visit.
+pub spec fn is_offer(turn: Turn, waiting: Waiting, register: Register) -> Bool {
+  register.copies.get(turn.item)?.book == turn.book
+    and could_take(waiting, turn.book, register)
+    and register.records.lives_in(turn.reader, waiting.household)
+    and register.records.may_have(turn.reader, turn.book)
+    and turn.visit == waiting.visit
+}
+
+// Every new copy that the household could take has gone to one that's ahead of it in `line`.
+pub spec fn was_outranked(
+  waiting: Waiting,
+  line: [Waiting],
+  turns: [Turn],
+  register: Register,
+  day: Date,
+) -> Bool {
+  every id, item in register.copies {
+    if is_new_and_aboard(id, register, day) and could_take(waiting, item.book, register) {
+      any turn in turns {
+        turn.item == id and any other in line {
+          register.records.lives_in(turn.reader, other.household) and is_ahead(other, waiting)
+        }
+      }
+    }
+  }
 }

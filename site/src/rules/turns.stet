@@ -1,7 +1,10 @@
 // Whose turn it is for a new title.
 import time { Date }
 import ./books { Catalog }
-import ./fairness { had_turn_on, is_ahead, is_last_turn, is_true_entry, is_turn }
+import ./fairness {
+  could_take, had_turn_on, is_new_and_aboard, is_offer, is_owed_a_turn, is_ahead, is_last_turn,
+  is_true_entry, is_turn, was_outranked,
+}
 import ./households { Household }
 import ./ids { BookId, CopyId, HouseholdId, ReaderId }
 import ./readers { Reader }
@@ -117,6 +120,12 @@ spec fn can_borrow(household: Household, records: Records, day: Date) -> Bool {
 
 // Returns who in a household would get this title. It's none if anyone there has already had it.
 pub fn taker(records: Records, members: [ReaderId], book: BookId, visit: Date) -> ReaderId? {
+  claim if result is some(reader) { members.has(reader) and records.may_have(reader, book) }
+  claim (result is not none)
+    == ((every member in members { not records.has_had(member, book) }) and any member in members {
+      records.may_have(member, book) and not records.readers[member].declined.has((book, visit))
+    })
+
   if members.any(member => records.has_had(member, book)) { return none }
   members
     .filter(
@@ -128,6 +137,14 @@ pub fn taker(records: Records, members: [ReaderId], book: BookId, visit: Date) -
 
 // Returns the households that could have a title, and haven't had it or had it packed.
 pub fn line_for(register: Register, book: BookId, day: Date) -> List<Waiting> {
+  claim every it: Waiting {
+    result.has(it) == (line(register.records, day).has(it) and could_take(it, book, register))
+  }
+
+  claim every j in 0..result.size {
+    every i in 0..j { is_ahead(result[i], result[j]) }
+  }
+
   line(register.records, day).filter(waiting => {
     members = register.records.members(waiting.household)
     taker(register.records, members, book, waiting.visit) is not none
@@ -137,21 +154,121 @@ pub fn line_for(register: Register, book: BookId, day: Date) -> List<Waiting> {
 
 // Deals the new titles that are aboard, one to a household, going down the line.
 pub fn turns(register: Register, day: Date) -> List<Turn> {
+  spec records = register.records
+  spec all = line(records, day)
+  claim every turn in result {
+    is_new_and_aboard(turn.item, register, day) and any it in all {
+      is_owed_a_turn(it, register, day) and is_offer(turn, it, register)
+    }
+  }
+
+  // No copy is dealt twice, and no household gets two.
+  claim every j in 0..result.size {
+    every i in 0..j {
+      result[i].item != result[j].item
+        and records.readers[result[i].reader].household
+          != records.readers[result[j].reader].household
+    }
+  }
+
+  // Nobody jumps the line.
+  claim every it in all {
+    not is_owed_a_turn(it, register, day)
+      or (any turn in result { records.lives_in(turn.reader, it.household) })
+      or was_outranked(it, all, result, register, day)
+  }
+
+  ready = line(register.records, day).filter(waiting => is_ready(register, waiting, day))
   copies = new_copies_aboard(register, day)
-  offers = line(register.records, day)
-    .filter(waiting => is_ready(register, waiting, day))
-    .map(waiting => offers_to(register, waiting, copies))
+  dealt = deal_to(register, ready, copies)
+  prove every j in 0..ready.size {
+    every i in 0..j { is_ahead(ready[i], ready[j]) }
+  }
 
   var turns = List<Turn>()
-  for i, share in sharing.deal(offers.map(list => list.map(offer => offer.item))) {
-    if offers[i].first_where(offer => offer.item == share) is some(turn) { turns.push(turn) }
+  for at, share in dealt {
+    invariant every turn in turns {
+      any i in 0..at { dealt[i] == turn }
+    }
+
+    invariant every i in 0..at {
+      if dealt[i] is some(turn) { turns.has(turn) }
+    }
+
+    invariant every j in 0..turns.size {
+      every i in 0..j {
+        turns[i].item != turns[j].item
+          and records.readers[turns[i].reader].household
+            != records.readers[turns[j].reader].household
+      }
+    }
+
+    if share is some(turn) { turns.push(turn) }
+  }
+
+  prove every i in 0..ready.size { all.has(ready[i]) }
+  prove every j in 0..ready.size {
+    match dealt[j] {
+      some(turn) => turns.has(turn) and records.lives_in(turn.reader, ready[j].household)
+      none => was_outranked(ready[j], all, turns, register, day)
+    }
+  }
+
+  prove every it in all {
+    if is_owed_a_turn(it, register, day) { ready.has(it) }
   }
 
   turns
 }
 
+// Returns each household's turn, or none if it goes without.
+fn deal_to(register: Register, ready: [Waiting], copies: [CopyId]) -> List<Turn?> {
+  claim result.size == ready.size
+  claim every j in 0..ready.size {
+    match result[j] {
+      some(turn) => copies.has(turn.item)
+        and is_offer(turn, ready[j], register)
+        and every i in 0..j { result[i]?.item != turn.item }
+      none => every id in copies {
+        if could_take(ready[j], register.copies[id].book, register) {
+          any i in 0..j { result[i]?.item == id }
+        }
+      }
+    }
+  }
+
+  offers = ready.map(waiting => offers_to(register, waiting, copies))
+  wishes = offers.map(list => list.map(offer => offer.item))
+  shares = sharing.deal(wishes)
+  dealt = List.filled_by(ready.size, i => offers[i].first_where(offer => offer.item == shares[i]))
+  prove every i in 0..ready.size { dealt[i]?.item == shares[i] }
+  prove every j in 0..ready.size {
+    every id in copies {
+      if could_take(ready[j], register.copies[id].book, register) { wishes[j].has(id) }
+    }
+  }
+
+  prove every j in 0..ready.size {
+    if dealt[j] is none {
+      every id in wishes[j] { shares[..j].has(id) }
+    }
+  }
+
+  prove every j in 0..ready.size {
+    every id: CopyId {
+      if shares[..j].has(id) {
+        any i in 0..j { dealt[i]?.item == id }
+      }
+    }
+  }
+
+  dealt
+}
+
 // The titles that arrived first are dealt first.
 fn new_copies_aboard(register: Register, day: Date) -> List<CopyId> {
+  claim every id: CopyId { result.has(id) == is_new_and_aboard(id, register, day) }
+
   books = register.records.books
   register
     .copies_where(item => item.place is :aboard and books[item.book].is_new(day))
@@ -161,6 +278,8 @@ fn new_copies_aboard(register: Register, day: Date) -> List<CopyId> {
 // A household is passed over if it's too far off, if its visit on `day` is over, or if its turn is
 // packed.
 fn is_ready(register: Register, waiting: Waiting, day: Date) -> Bool {
+  claim result == is_owed_a_turn(waiting, register, day)
+
   records = register.records
   waiting.visit.day_number() - day.day_number() <= longest_hold
     and not records.households[waiting.household].outcomes.has(day)
@@ -173,6 +292,13 @@ fn is_ready(register: Register, waiting: Waiting, day: Date) -> Bool {
 }
 
 fn offers_to(register: Register, waiting: Waiting, copies: [CopyId]) -> List<Turn> {
+  claim every turn in result { copies.has(turn.item) and is_offer(turn, waiting, register) }
+  claim every id in copies {
+    if could_take(waiting, register.copies[id].book, register) {
+      any turn in result { turn.item == id }
+    }
+  }
+
   members = register.records.members(waiting.household)
   held = visits.titles_held(register, waiting.household)
   copies.filter_map(item => {

@@ -1,6 +1,7 @@
 // What the librarian does with one household's bag.
 import time { Date }
 import ./copies { BookCopy }
+import ./fairness { holds }
 import ./histories { is_same_about, keeps_histories, records_loan }
 import ./households { Outcome }
 import ./ids { BookId, CopyId, HouseholdId, ReaderId }
@@ -27,6 +28,8 @@ pub fn at_home(register: Register, household: HouseholdId) -> List<CopyId> {
 
 // Returns the titles that a household has at home or in a bag.
 pub fn titles_held(register: Register, household: HouseholdId) -> Set<BookId> {
+  claim every book: BookId { result.has(book) == holds(household, book, register) }
+
   held = register.copies_where(
     item => item.loan() is some(loan) and register.records.lives_in(loan.reader, household)
   )
