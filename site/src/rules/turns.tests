@@ -1,6 +1,8 @@
 import ./helpers { add_book, add_reader, date, mark_had, stocked, trip_day, two_stops }
 import ./ids { StopId }
+import ./packing { pack_trip }
 import ./stops { Season }
+import ./worlds { after, world }
 
 // Book 1 is new. Reader 1 had a new title in December, reader 2 in November, and reader 3, whose
 // stop is on another trip, has only had one that was no longer new.
@@ -78,4 +80,106 @@ test "a household's last turn is the latest that anyone there has had" {
   add_reader(edit records, 4, household: 2)
   mark_had(edit records, 4, [2], days: [date("2026-12-15")])
   expect line(records, trip_day()).map(it => Int(it.household)) == [3, 1, 2]
+}
+
+// The model below is written from README.md. It shares only `is_visited` and `may_have` with the
+// code, and those are proved.
+fn is_under_a_year_old(records: Records, book: BookId, day: Date) -> Bool {
+  records.books[book].arrived is some(arrived) and day < after(arrived, 365)
+}
+
+// Returns the day of their last turn, as text that sorts by date, or "" if they've had none.
+fn plain_last_turn(records: Records, readers: [ReaderId]) -> Text {
+  var last = ""
+  for reader in readers {
+    for book, days in records.readers[reader].had {
+      first = days.sorted().first() else continue
+      if is_under_a_year_old(records, book, first) and "{first}" > last { last = "{first}" }
+    }
+  }
+
+  last
+}
+
+fn family(records: Records, household: HouseholdId) -> List<ReaderId> {
+  records.readers.keys().filter(id => records.readers[id].household == household)
+}
+
+fn plain_line(records: Records, day: Date) -> List<(Text, Int, Date)> {
+  var found = List<(Text, Int, Date)>()
+  for id, household in records.households {
+    visit = day.through(after(day, 400)).first_where(
+      it => household.is_visited(records.stops, it) and not household.outcomes.has(it)
+    ) else continue
+    found.push((plain_last_turn(records, family(records, id)), Int(id), visit))
+  }
+
+  found.sorted()
+}
+
+fn plain_turns(register: Register, day: Date) -> List<Turn> {
+  records = register.records
+  var shelf = register.copies.keys()
+    .filter(id => register.copies[id].place is :aboard)
+    .filter(id => is_under_a_year_old(records, register.copies[id].book, day))
+    .sorted_by(id => "{records.books[register.copies[id].book].arrived else day}")
+
+  var found = List<Turn>()
+  for (_, number, visit) in plain_line(records, day) {
+    household = HouseholdId(number)
+    if visit > after(day, 35) or records.households[household].outcomes.has(day) { continue }
+    readers = family(records, household).sorted_by(id => plain_last_turn(records, [id]))
+    theirs =
+      register.copies.values().filter(it => it.loan() is some(loan) and readers.has(loan.reader))
+    has_one_packed = theirs.any(
+      it => it.place is :bagged(loan)
+        and is_under_a_year_old(records, it.book, loan.day)
+        and not records.readers[loan.reader].had.has(it.book)
+    )
+    if has_one_packed { continue }
+
+    for i, item in copy shelf {
+      book = register.copies[item].book
+      if theirs.any(it => it.book == book) or readers.any(id => records.readers[id].had.has(book)) {
+        continue
+      }
+
+      reader = readers.first_where(
+        id => records.may_have(id, book) and not records.readers[id].declined.has((book, visit))
+      ) else continue
+      found.push(Turn { item, book, reader, visit })
+      _ = shelf.remove(i)
+      break
+    }
+  }
+
+  found
+}
+
+test "the line and the turns agree with a plain model" (seed: u32) {
+  register = world(seed)
+  for day in [trip_day(), after(trip_day(), 16)] {
+    found = line(register.records, day)
+      .map(it => (it.last_turn.map(last => "{last}") else "", Int(it.household), it.visit))
+    expect found == plain_line(register.records, day)
+    expect turns(register, day) == plain_turns(register, day)
+  }
+}
+
+test "packing gives this trip's households their turns, and leaves the others' aboard" (seed: u32) {
+  var register = world(seed)
+  owed = plain_turns(register, trip_day())
+  _ = pack_trip(edit register, trip_day())
+  for turn in owed {
+    place = register.copies[turn.item].place
+    if turn.visit == trip_day() {
+      expect place is :bagged(loan) and loan.reader == turn.reader and loan.day == trip_day()
+    } else {
+      expect place is :aboard
+    }
+  }
+}
+
+test "the line and the turns of an empty register are empty" {
+  expect line(Records {}, trip_day()).is_empty() and turns(Register(), trip_day()).is_empty()
 }
