@@ -2,6 +2,7 @@ import ./books { Part }
 import ./helpers { add_book, add_reader, date, mark_had, stocked, trip_day, two_stops }
 import ./ids { StopId }
 import ./languages { Language }
+import ./worlds { world }
 
 // Packs the trip, and returns each packed copy as (reader, book).
 fn packed(take register: Register) -> List<(Int, Int)> {
@@ -214,4 +215,79 @@ test "a household that has a new title waits until one with nothing has a book" 
   add_book(edit records, 1, is_new: true)
   add_book(edit records, 2)
   expect packed(stocked(records)) == [(1, 1), (3, 2)]
+}
+
+// Returns the register with this trip's turns packed, and the copies that are kept for later gone.
+fn after_turns(take register: Register) -> Register {
+  for turn in turns.turns(register, trip_day()) {
+    if turn.visit == trip_day() {
+      register.pack(turn.item, turn.reader, trip_day())
+    } else {
+      register.withdraw(turn.item)
+    }
+  }
+
+  register
+}
+
+fn readers_on_trip(register: Register) -> List<ReaderId> {
+  register.records.readers.keys().filter(
+    id => register.records.bus_visits(id, trip_day())
+      and not register.records.visit_is_over(id, trip_day())
+  )
+}
+
+fn unread_in_bag(register: Register, reader: ReaderId) -> List<CopyId> {
+  register.copies_where(
+    item => item.place is :bagged(loan)
+      and loan.reader == reader
+      and loan.day == trip_day()
+      and not register.records.has_had(reader, item.book)
+  )
+}
+
+fn could_use(register: Register, id: ReaderId, book: BookId) -> Bool {
+  reader = register.records.readers[id]
+  register.records.may_have(id, book)
+    and not reader.had.has(book)
+    and not reader.declined.has((book, trip_day()))
+    and not visits.titles_held(register, reader.household).has(book)
+}
+
+test "as many empty bags get an unread book as in the best of all ways" (seed: u32) {
+  var register = world(seed)
+  before = after_turns(register)
+  _ = pack_trip(edit register, trip_day())
+
+  var wishes = List<List<CopyId>>(), served = 0
+  for household in before.records.households.keys() {
+    readers = readers_on_trip(before).filter(id => before.records.lives_in(id, household))
+    if readers.any(id => not unread_in_bag(before, id).is_empty()) { continue }
+    wishes.push(
+      before.copies_where(
+        item => item.place is :aboard and readers.any(id => could_use(before, id, item.book))
+      )
+    )
+    if readers.any(id => not unread_in_bag(register, id).is_empty()) { served += 1 }
+  }
+
+  expect served == sharing.most_served(wishes, [])
+}
+
+test "a reader who is short isn't passed over twice, and none gets too many" (seed: u32) {
+  var register = world(seed)
+  before = after_turns(register)
+  _ = pack_trip(edit register, trip_day())
+
+  for id in readers_on_trip(register) {
+    (got, appetite) = (unread_in_bag(register, id).size, register.records.readers[id].appetite)
+    expect got <= max(appetite, unread_in_bag(before, id).size)
+    if got >= appetite { continue }
+
+    free = before.copies_where(item => item.place is :aboard and could_use(register, id, item.book))
+    expect free.all(item => register.copies[item].place is not :aboard)
+    for other in readers_on_trip(register) {
+      expect unread_in_bag(register, other).count(item => free.has(item)) <= got + 1
+    }
+  }
 }

@@ -7,7 +7,7 @@ expect numbers(spread([ids([1, 2]), ids([1]), ids([2, 3])])) == [2, 1, 3]
 expect numbers(spread([ids([1]), ids([1]), ids([])])) == [1, 0, 0]
 
 // Tries every way of serving the households.
-fn most_served(wishes: [List<CopyId>], taken: List<CopyId>) -> Int {
+pub fn most_served(wishes: [List<CopyId>], taken: List<CopyId>) -> Int {
   wanted = wishes.first() else return 0
   var best = most_served(wishes[1..], taken)
   for id in wanted {
