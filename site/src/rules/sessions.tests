@@ -1,0 +1,246 @@
+// Long runs of all the changes that the page can make, in any order, beside a plain notebook of who
+// has had what. The claims are about one change at a time, and allow most of them to be refused.
+import json
+import random
+import time { Date }
+import ./backup { read_register }
+import ./edits
+import ./helpers { trip_day }
+import ./ids { BookId, CopyId, HouseholdId, ReaderId }
+import ./packing
+import ./readers { Reader }
+import ./records { Records }
+import ./refusals { Refusal }
+import ./register { Register }
+import ./stops { Stop }
+import ./visits
+import ./worlds { after, pick, some_book, some_household, some_reader, world }
+
+type Step =
+  | wait
+  | pack
+  | hand_over
+  | nobody_home
+  | reopen
+  | put_in
+  | take_out
+  | take_back
+  | renew
+  | withdraw
+  | add_copy
+  | add_book
+  | edit_book
+  | remove_book
+  | add_reader
+  | edit_reader
+  | move_reader
+  | remove_reader
+  | edit_household
+  | remove_household
+  | edit_stop
+  | call_off
+  | add_visit
+  | past_loan
+  | mark_unread
+  | ask_again
+  | drop_request
+
+// What a step is about. `day` is that of the household's next visit, open or not.
+data Subject { reader: ReaderId, household: HouseholdId, book: BookId, item: CopyId, day: Date }
+
+data Notebook { had: Set<(ReaderId, BookId)> = Set(), asked: Set<(ReaderId, BookId)> = Set() }
+
+fn notebook_of(register: Register) -> Notebook {
+  var notebook = Notebook {}
+  for id, reader in register.records.readers {
+    for book, _ in reader.had { notebook.had.add((id, book)) }
+    for book in reader.asked_again { notebook.asked.add((id, book)) }
+  }
+
+  notebook
+}
+
+fn some_subject(edit rng: random.Rng, register: Register, today: Date) -> Subject? {
+  records = register.records
+  reader = try rng.choice(records.readers.keys())
+  household = records.readers[reader].household
+  books = if rng.below(3) == 0 { records.readers[reader].had.keys() } else { records.books.keys() }
+  Subject {
+    reader,
+    household,
+    book: try rng.choice(books),
+    item: try rng.choice(register.copies.keys()),
+    day: try records.households[household].next_visit(records.stops, today),
+  }
+}
+
+fn take_step(
+  edit register: Register,
+  step: Step,
+  subject: Subject,
+  today: Date,
+  edit rng: random.Rng,
+) {
+  Subject { reader, household, book, item, day } = subject
+  match step {
+    :wait => {}
+    :pack => _ = packing.pack_trip(edit register, day)
+    :hand_over => visits.finish(edit register, household, day, :handed_over, today)
+    :nobody_home => visits.finish(edit register, household, day, :nobody_home, today)
+    :reopen => visits.reopen(edit register, household, day, today)
+    :put_in => visits.put_in(edit register, book, reader, day)
+    :take_out => visits.take_out(edit register, item, today)
+    :take_back => visits.take_back(edit register, item)
+    :renew => register.renew(item, today)
+    :withdraw => register.withdraw(item)
+    :add_copy => register.add_copy(book)
+    :add_book => edits.add_book(edit register, some_book(edit rng, "New on {today}"), 1, today)
+    :remove_book => edits.remove_book(edit register, book, today)
+    else => register.revise(
+      today,
+      (edit records) => edit_records(edit records, step, subject, today, edit rng),
+    )
+  }
+}
+
+fn edit_records(
+  edit records: Records,
+  step: Step,
+  subject: Subject,
+  today: Date,
+  edit rng: random.Rng,
+) {
+  Subject { reader, household, book, day, .. } = subject
+  name = "Name {rng.below(1000)}"
+  stop = records.households[household].stop_in(day.month)
+  match step {
+    :edit_book => _ = edits.save_book(edit records, book, some_book(edit rng, name))
+    :add_reader => _ = edits.save_reader(edit records, none, some_reader(edit rng, name, household))
+    :edit_reader =>
+      _ = edits.save_reader(edit records, reader, some_reader(edit rng, name, household))
+    :move_reader => {
+      moved = Reader {
+        ..records.readers[reader],
+        household: pick(edit rng, records.households.keys()),
+      }
+
+      _ = edits.save_reader(edit records, reader, moved)
+    }
+    :remove_reader => edits.remove_reader(edit records, reader)
+    :edit_household =>
+      _ = edits.save_household(edit records, household, some_household(edit rng, name))
+    :remove_household => edits.remove_household(edit records, household)
+    :edit_stop => {
+      changed = Stop { ..records.stops[stop], weekday: rng.below(7) + 1 }
+      _ = edits.save_stop(edit records, stop, changed)
+    }
+    :call_off => edits.set_served(edit records, stop, day, false)
+    :add_visit => edits.set_served(edit records, stop, after(today, rng.below(3)), true)
+    :past_loan =>
+      edits.add_past_loan(edit records, reader, book, after(today, -rng.below(60)), today)
+    :mark_unread => edits.mark_unread(edit records, reader, book)
+    :ask_again => edits.set_asked_again(edit records, reader, book, true)
+    :drop_request => edits.set_asked_again(edit records, reader, book, false)
+    else => panic("take_step does the rest")
+  }
+}
+
+// A book only goes in the notebook when it's seen to leave the bus, or the librarian says so.
+fn Notebook.note(edit self, step: Step, subject: Subject, before: Register, now: Register) {
+  entry = (subject.reader, subject.book)
+  if step is :past_loan { @had.add(entry) }
+  if step is :mark_unread { _ = @had.swap_remove(entry) }
+  if step is :ask_again { @asked.add(entry) }
+  if step is :mark_unread | :drop_request { _ = @asked.swap_remove(entry) }
+
+  for id, item in now.copies {
+    :lent(loan) = item.place else continue
+    if before.copies[id].place is :lent(_) { continue }
+    lent = (loan.reader, item.book)
+    expect not @had.has(lent) or @asked.has(lent)
+    @had.add(lent)
+    _ = @asked.swap_remove(lent)
+  }
+
+  @had.retain(((reader, _)) => now.records.readers.has(reader))
+  @asked.retain(((reader, _)) => now.records.readers.has(reader))
+}
+
+// A book stays in its bag, unless the step is meant to take it out or the rules no longer allow it.
+fn expect_bags_kept(step: Step, subject: Subject, before: Register, now: Register) {
+  for id, item in before.copies {
+    :bagged(loan) = item.place else continue
+    if step is :take_out | :withdraw and id == subject.item { continue }
+    is_allowed = now.records.may_have(loan.reader, item.book)
+      and now.records.bus_visits(loan.reader, loan.day)
+      and not now.records.visit_is_over(loan.reader, loan.day)
+    expect (now.copies.get(id)?.place is some(:bagged(_))) == is_allowed
+  }
+}
+
+// Says whether the librarian could be told this about a step whose records all exist.
+fn is_fair_refusal(refusal: Refusal, step: Step, subject: Subject, register: Register) -> Bool {
+  Subject { reader, household, book, item, day } = subject
+  records = register.records
+  place = register.copies[item].place
+  is_over = records.visit_is_over(reader, day)
+  match (step, refusal) {
+    (:hand_over | :nobody_home | :put_in, :visit_is_over) => is_over
+    (:put_in, :not_aboard) =>
+      not register.copies.any((_, it) => it.book == book and it.place is :aboard)
+    (:put_in, :not_allowed) =>
+      not records.may_have(reader, book) or register.has_packed(book, reader)
+    (:take_out, :gone) => place is not :bagged(_)
+    (:take_back | :renew, :gone) => place is not :lent(_)
+    (:ask_again | :drop_request, :gone) => not records.has_had(reader, book)
+    (:remove_book, :book_in_use) => records.readers.any((_, it) => it.had.has(book))
+    (:call_off, :visit_is_over) => records.households.any((_, it) => it.outcomes.has(day))
+    (_, :name_taken | :book_exists | :part_taken) => true
+    else => false
+  }
+}
+
+// With these records, some lent copy has no reader, isn't in their history or can't be collected.
+fn would_strand(records: Records, register: Register, today: Date) -> Bool {
+  register.copies.any((_, item) => {
+    :lent(loan) = item.place else return false
+    household = records.household_of(loan.reader) else return true
+    not records.has_had(loan.reader, item.book)
+      or household.next_visit(records.stops, loan.due_or(today)) is none
+  })
+}
+
+const usual_steps: List<Step> = [:wait, :pack, :pack, :hand_over, :hand_over, :put_in, :take_back]
+
+test "months of work keep every reader's history, and nothing fair is refused" (seed: u32) {
+  set_time_limit(2m)
+  var rng = random.new(seed), register = world(seed), today = trip_day()
+  var notebook = notebook_of(register)
+  for _ in 0..120 {
+    subject = some_subject(edit rng, register, today) else continue
+    step = if rng.below(2) == 0 { pick(edit rng, usual_steps) } else { pick(edit rng, Step.all) }
+    if step is :hand_over | :nobody_home | :wait { today = subject.day }
+    if step is :wait { today = after(today, 1) }
+
+    // As on the page, a change that's refused is thrown away.
+    var changed = copy register, same_draws = copy rng
+    take_step(edit changed, step, subject, today, edit rng) catch refusal {
+      if refusal is :strands_a_loan {
+        var proposed = copy register.records
+        edit_records(edit proposed, step, subject, today, edit same_draws)
+        expect would_strand(proposed, register, today)
+      } else {
+        expect is_fair_refusal(refusal, step, subject, register)
+      }
+
+      continue
+    }
+
+    notebook.note(step, subject, register, changed)
+    expect notebook_of(changed) == notebook
+    expect_bags_kept(step, subject, register, changed)
+    register = changed
+  }
+
+  expect read_register(json.encode(register)) == register
+}
