@@ -137,3 +137,33 @@ test "saving a household keeps a visit that was recorded while its form was open
   _ = save_household(edit records, HouseholdId(1), form)
   expect records.households[HouseholdId(1)].outcomes.has(trip_day())
 }
+
+test "saving a stop keeps a visit that was added while its form was open" {
+  var records = known()
+  form = copy records.stops[StopId(1)]
+  set_served(edit records, StopId(1), date("2027-01-13"), true)
+  _ = save_stop(edit records, StopId(1), form)
+  expect records.bus_visits(ann, date("2027-01-13"))
+}
+
+test "a visit that has been made can't be called off" {
+  var records = known()
+  records.households[HouseholdId(1)].outcomes[trip_day()] = :handed_over
+  expect set_served(edit records, StopId(1), trip_day(), false) fails Refusal.visit_is_over
+}
+
+test "two readers may share a name, unless they share a household" {
+  var records = known()
+  add_reader(edit records, 2, household: 2)
+  namesake = copy records.readers[ann]
+  expect save_reader(edit records, none, namesake) fails Refusal.name_taken
+  expect save_reader(edit records, none, Reader { ..namesake, household: HouseholdId(2) }) succeeds
+}
+
+test "a book is added with its copies, and takes only those when it's removed" {
+  var register = stocked(known())
+  add_book(edit register, Book { title: "Dolla", language: :north, level: :easy }, 3, trip_day())
+  expect register.copies.values().map(item => Int(item.book)) == [1, 2, 1003, 1003, 1003]
+  remove_book(edit register, BookId(1003), trip_day())
+  expect register.copies == stocked(known()).copies and register.records.books == known().books
+}

@@ -291,3 +291,13 @@ test "a reader who is short isn't passed over twice, and none gets too many" (se
     }
   }
 }
+
+test "every reader gets a second book before any gets a third" {
+  var records = two_stops()
+  for (id, household) in [(1, 1), (2, 1), (3, 2)] {
+    add_reader(edit records, id, household: household, appetite: 3)
+  }
+
+  for book in 1..=6 { add_book(edit records, book) }
+  expect packed(stocked(records)).map(((reader, _)) => reader) == [1, 1, 2, 2, 3, 3]
+}

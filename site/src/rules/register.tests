@@ -103,6 +103,13 @@ test "a renewal runs to the next visit that's still to come" {
   expect due(register) == "2027-06-08"
 }
 
+test "a renewal adds just one visit, even at a weekly stop" {
+  var register = lent()
+  register.revise(trip_day(), it => it.stops[StopId(1)].weeks = [1, 2, 3, 4])
+  register.renew(first_copy, trip_day())
+  expect due(register) == "2027-02-16"
+}
+
 test "saved text that breaks a rule isn't read" {
   text = json.encode(lent())
   expect json.try_decode<Register>(text) == lent()

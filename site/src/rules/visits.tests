@@ -92,3 +92,24 @@ test "nothing is packed for a visit that's over" (outcome: Outcome) {
   finish(edit register, house, trip_day(), outcome, trip_day())
   expect register.pack(second_copy, ann, trip_day()) fails Refusal.not_allowed
 }
+
+test "neither of two books that are taken out is packed again" {
+  var register = packed()
+  for item in [first_copy, second_copy] {
+    take_out(edit register, item, trip_day())
+    _ = pack_trip(edit register, trip_day())
+  }
+
+  expect bag(register, house, trip_day()).is_empty()
+}
+
+test "a visit that's recorded late is closed, and only one that nobody was home for reopens" {
+  var register = packed()
+  (february, march) = (date("2027-02-09"), date("2027-03-09"))
+  finish(edit register, house, trip_day(), :handed_over, march)
+  for day in [february, march] { finish(edit register, house, day, :nobody_home, march) }
+  for day in [trip_day(), march] { reopen(edit register, house, day, march) }
+  outcomes = register.records.households[house].outcomes
+  expect outcomes.map((day, outcome) => "{day} {outcome.name}")
+    == ["2027-01-12 handed_over", "2027-02-09 nobody_home"]
+}
