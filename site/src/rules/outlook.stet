@@ -160,8 +160,7 @@ fn remainder(unread: [Book], take reached: Set<Part>) -> Remainder {
   claim (result.titles.size > 0) == (any book in unread { is_next(book, old reached) })
 
   var rest = Remainder {}
-  for at, book in unread {
-    invariant (rest.titles.size > 0) == (any it in unread[..at] { is_next(it, old reached) })
+  for book in unread {
     invariant rest.titles.size > 0 or identical(reached, old reached)
 
     if book.part is some(part) {

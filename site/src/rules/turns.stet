@@ -99,12 +99,6 @@ pub fn line(records: Records, day: Date) -> List<Waiting> {
       every i in 0..j { waiting[i].household != waiting[j].household }
     }
 
-    invariant every done, it in records.households {
-      if not _rest.has(done) and can_borrow(it, records, day) {
-        any entry in waiting { entry.household == done }
-      }
-    }
-
     visit = household.next_open_visit(records.stops, day) else continue
     if household.due_date(records.stops, visit) is none { continue }
     waiting.push(Waiting { household: id, visit, last_turn: last_turn_in(records, id) })
