@@ -103,7 +103,7 @@ fn marked_days(days: [Date], sketch: StopSketch) -> List<Bool> {
   marks
 }
 
-// The calendar takes in a leap day, and the proofs don't look inside Date's own arithmetic.
+// The calendar takes in a leap day, and doesn't ask Date for the weekday, as the proofs do.
 test "visits and due dates agree with a wall calendar" (
   sketches: [StopSketch; 2],
   away: Season?,

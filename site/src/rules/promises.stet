@@ -36,7 +36,7 @@ pub proof fn whose_bag_it_is(register: Register, id: CopyId) {
 pub proof fn when_a_copy_is_due(register: Register, id: CopyId) {
   spec records = register.records
 
-  claim if register.copies.get(id) is some(item) and item.loan() is some(loan) {
+  claim if register.copies.get(id)?.place is some(:bagged(loan) | :lent(loan)) {
     records.readers.get(loan.reader) is some(reader)
       and records.households.get(reader.household) is some(household)
       and comes_to(household, records.stops, loan.due)

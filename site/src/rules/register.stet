@@ -32,6 +32,7 @@ pub Register is Json {
   }
 }
 
+// This is Register as the first version saved it. Backups of that age still have to be read.
 type RegisterV1 { records: Records, copies: Map<CopyId, BookCopy> }
   claim every _, item in @copies {
     match item.place {

@@ -2,7 +2,7 @@
 import time { Date }
 import ./books { Catalog }
 import ./fairness {
-  could_take, had_turn_on, is_new_and_aboard, is_offer, is_owed_a_turn, is_ahead, is_last_turn,
+  could_take, had_turn_on, is_ahead, is_last_turn, is_new_and_aboard, is_offer, is_owed_a_turn,
   is_true_entry, is_turn, was_outranked,
 }
 import ./households { Household }

@@ -10,6 +10,12 @@ import ./register { Register }
 import ./records { Records }
 
 pub fn bag(register: Register, household: HouseholdId, day: Date) -> List<CopyId> {
+  claim every id: CopyId {
+    result.has(id)
+      == (register.copies.get(id) is some(item)
+        and is_in_bag(item, register.records, household, day))
+  }
+
   register.copies_where(
     item => item.place is :bagged(loan)
       and loan.day == day
