@@ -73,6 +73,25 @@ test "a damaged register isn't hidden by the sample, and can be downloaded" {
   expect tab.downloads()[0].text() == "half a regis"
 }
 
+test "an edit doesn't overwrite a damaged register" {
+  tab = open_tab("/")
+  tab.store(:unsent, "register", "half a regis")
+  tab.visit("/stops")
+  tab.click("Add a stop")
+  tab.type("Name", "Leammi")
+  tab.click("Save")
+  expect tab.stored(:unsent, "register") == "half a regis"
+}
+
+test "a backup of a damaged register isn't an empty one" {
+  tab = open_tab("/")
+  tab.store(:unsent, "register", "half a regis")
+  tab.reload()
+  tab.click("Backups")
+  tab.click("Download a backup")
+  expect tab.downloads()[0].text() == "half a regis"
+}
+
 test "two tabs keep each other's work, and can't pack one copy twice" {
   first = open(village())
   second = open_tab("/trips/2027-03-10")
