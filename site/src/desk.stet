@@ -47,13 +47,21 @@ task follow_the_date {
   }
 }
 
+// Takes in whatever another tab has saved, and returns whether that could be read.
+pub fn catch_up() -> Bool {
+  @saved.read_again()
+  not @saved.is_unreadable
+}
+
+pub fn save(register: Register) { @saved.set(register) }
+
 // Makes a change as one step and saves it, or else fails and changes nothing.
 pub fn change(done: Str, make_change: fn(edit Register) fails Refusal) {
-  @saved.read_again()
+  _ = catch_up()
   before = copy @register
   var after = copy before
   make_change(edit after)
-  @saved.set(after)
+  save(after)
   @history.record(before)
   if not done.is_empty() { toasts.show(done, kind: :success) }
 }
@@ -89,13 +97,13 @@ pub fn try_revise(done: Str, make_change: fn(edit Records) fails Refusal) {
 }
 
 pub fn step_back() {
-  @saved.read_again()
+  _ = catch_up()
   var shown = copy @register
-  if @history.undo(edit shown) { @saved.set(shown) }
+  if @history.undo(edit shown) { save(shown) }
 }
 
 pub fn step_forward() {
-  @saved.read_again()
+  _ = catch_up()
   var shown = copy @register
-  if @history.redo(edit shown) { @saved.set(shown) }
+  if @history.redo(edit shown) { save(shown) }
 }

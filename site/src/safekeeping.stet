@@ -16,19 +16,15 @@ fn download_backup() {
   Files.download(File([json.encode(desk.register)], "reader-book-{desk.today}.json"))
 }
 
+pub fn agrees_to_replace(question: Str) -> Bool {
+  detail = "This takes the place of the register that's in this browser now."
+  await dialog.confirm(question, detail: detail, accept: "Replace it", is_destructive: true)
+}
+
 action replace_with(register: Register, question: Text) {
   skip if running
 
-  detail = "This takes the place of the register that's in this browser now."
-  if not await dialog.confirm(
-    question,
-    detail: detail,
-    accept: "Replace it",
-    is_destructive: true,
-  ) {
-    return
-  }
-
+  if not await agrees_to_replace(question) { return }
   desk.try_change("", (edit it) => it = copy register)
   router.push("/")
 }
