@@ -53,6 +53,8 @@ test "a backup brings the register to another device" {
   expect phone.is_visible("Restore 5 readers and 4 titles?")
   phone.click("Replace it")
   expect bag(phone, "Aikio") == ["Geassi", "Puásui"]
+  phone.click("Undo")
+  expect phone.is_visible("Start your own register")
 }
 
 test "a bad file, or a change of mind, leaves the register alone" {
@@ -81,6 +83,18 @@ test "an edit doesn't overwrite a damaged register" {
   tab.type("Name", "Leammi")
   tab.click("Save")
   expect tab.stored(:unsent, "register") == "half a regis"
+  expect tab.has_text(css("dialog"), "nothing can be changed until it's replaced")
+}
+
+test "a backup can take the place of a damaged register" {
+  tab = open(village())
+  tab.click("Renew Giđđa")
+  tab.store(:unsent, "register", "half a regis", is_heard: false)
+  tab.click("Undo")
+  expect tab.stored(:unsent, "register") == "half a regis"
+  restore(tab, json.encode(packed_village()).bytes)
+  tab.click("Replace it")
+  expect bag(tab, "Aikio") == ["Geassi", "Puásui"] and tab.is_disabled("Undo")
 }
 
 test "a backup of a damaged register isn't an empty one" {

@@ -53,17 +53,24 @@ pub fn catch_up() -> Bool {
   not @saved.is_unreadable
 }
 
+// The claims in app.stet say when this may be called.
 pub fn save(register: Register) { @saved.set(register) }
 
 // Makes a change as one step and saves it, or else fails and changes nothing.
 pub fn change(done: Str, make_change: fn(edit Register) fails Refusal) {
-  _ = catch_up()
+  if not catch_up() { fail Refusal.unreadable }
   before = copy @register
   var after = copy before
   make_change(edit after)
   save(after)
   @history.record(before)
   if not done.is_empty() { toasts.show(done, kind: :success) }
+}
+
+// Undo couldn't bring back a register that can't be read, so it starts afresh once that's replaced.
+pub fn replace(register: Register) {
+  if catch_up() { @history.record(copy @register) } else { @history.clear() }
+  save(register)
 }
 
 // Changes the records, and says what that did to the bags and the loans.
@@ -97,13 +104,13 @@ pub fn try_revise(done: Str, make_change: fn(edit Records) fails Refusal) {
 }
 
 pub fn step_back() {
-  _ = catch_up()
+  if not catch_up() { return }
   var shown = copy @register
   if @history.undo(edit shown) { save(shown) }
 }
 
 pub fn step_forward() {
-  _ = catch_up()
+  if not catch_up() { return }
   var shown = copy @register
   if @history.redo(edit shown) { save(shown) }
 }

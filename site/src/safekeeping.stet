@@ -13,7 +13,11 @@ import ./rules/register { Register }
 import ./rules/sample { sample }
 
 fn download_backup() {
-  Files.download(File([json.encode(desk.register)], "reader-book-{desk.today}.json"))
+  if desk.is_unreadable {
+    Files.download(File([desk.saved_text()], "reader-book-damaged.json"))
+  } else {
+    Files.download(File([json.encode(desk.register)], "reader-book-{desk.today}.json"))
+  }
 }
 
 pub fn agrees_to_replace(question: Str) -> Bool {
@@ -25,7 +29,7 @@ action replace_with(register: Register, question: Text) {
   skip if running
 
   if not await agrees_to_replace(question) { return }
-  desk.try_change("", (edit it) => it = copy register)
+  desk.replace(register)
   router.push("/")
 }
 
@@ -90,14 +94,9 @@ pub view RegisterNotice() {
   if desk.is_unreadable {
     <div class="alert danger">
       <span>
-        "The register that's saved in this browser can't be read. Keep a copy of it, and then restore a backup."
+        "The register that's saved in this browser can't be read. Reload, in case a newer version of the page saved it. If that doesn't help, keep a copy of it, and then restore a backup."
       </span>
-      <button
-        class="small"
-        on.click={Files.download(File([desk.saved_text()], "reader-book-damaged.json"))}
-      >
-        "Download it"
-      </button>
+      <button class="small" on.click={download_backup()}>"Download it"</button>
     </div>
   } else if desk.records.is_sample {
     <p class="sample">
