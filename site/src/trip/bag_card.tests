@@ -87,3 +87,28 @@ test "a button that's only an icon says what it does" {
   wait(1s)
   expect tab.is_visible("Renew until the next visit")
 }
+
+test "a past loan that's dated on the day of a trip isn't in that trip's bag" {
+  tab = open(packed_village(), "/households/1")
+  tab.click("Record past loans for Uulá")
+  tab.type("Lent on, if known", "2027-03-01")
+  tab.click(css("[role=option] .title", text: "Tullâ"))
+  tab.click("Done")
+  tab.click("Trip")
+  expect bag(tab, "Aikio") == ["Geassi", "Puásui"] and tab.is_visible("Hand over 2 books")
+  tab.click("Nobody home at Aikio")
+  tab.click("Hand over to Feodoroff")
+  expect tab.is_visible("0 books went out.")
+}
+
+test "a reader who moves after their hand-over adds nothing to their new household's bag" {
+  tab = open(packed_village())
+  tab.click("Hand over to Aikio")
+  tab.click("Aikio")
+  tab.click("Edit Uulá")
+  tab.type("Household", "Feodoroff")
+  tab.click("Save")
+  tab.click("Trip")
+  expect bag(tab, "Feodoroff").is_empty() and tab.is_visible("Mark as visited")
+  expect tab.count(css(".due")) == 1
+}
