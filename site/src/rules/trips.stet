@@ -43,6 +43,24 @@ pub fn calls(register: Register, day: Date) -> List<Call> {
 }
 
 fn bag(register: Register, household: HouseholdId, day: Date) -> Bag {
+  // Until it's handed over, a bag is shown with just the copies that are packed in it.
+  claim if result.outcome != :handed_over {
+    every portion in result.portions {
+      every it in portion.books { is_packed(it, portion.reader, day, register) }
+    }
+  }
+
+  claim every id in visits.bag(register, household, day) {
+    any portion in result.portions {
+      any it in portion.books { it.item == id }
+    }
+  }
+
+  // Its due date is that of a book in it.
+  claim if result.outcome != :handed_over and result.due is some(due) {
+    any id in visits.bag(register, household, day) { register.copies[id].loan()?.due == due }
+  }
+
   packed = visits.bag(register, household, day)
   at_home = visits.at_home(register, household)
   loans = (packed + at_home).filter_map(id => register.copies[id].loan())
@@ -54,6 +72,15 @@ fn bag(register: Register, household: HouseholdId, day: Date) -> Bag {
     due: loans.filter(loan => loan.day == day).map(loan => loan.due).min(),
     to_collect: at_home.filter(id => register.copies[id].loan() is some(loan) and loan.day < day),
   }
+}
+
+spec fn is_packed(it: Packed, reader: ReaderId, day: Date, register: Register) -> Bool {
+  it.item is some(id)
+    and register.copies.get(id) is some(item)
+    and item.book == it.book
+    and item.place is :bagged(loan)
+    and loan.reader == reader
+    and loan.day == day
 }
 
 fn portion(register: Register, reader: ReaderId, packed: [CopyId], day: Date) -> Portion {
