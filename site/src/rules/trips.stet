@@ -1,6 +1,5 @@
 // A trip is a day on which the bus visits someone. This lays one out, stop by stop and bag by bag.
 import time { Date }
-import ./copies { BookCopy }
 import ./households { Outcome }
 import ./ids { BookId, CopyId, HouseholdId, ReaderId, StopId }
 import ./records { Records }
@@ -61,17 +60,55 @@ fn bag(register: Register, household: HouseholdId, day: Date) -> Bag {
     any id in visits.bag(register, household, day) { register.copies[id].loan()?.due == due }
   }
 
+  outcome = copy register.records.households[household].outcomes.get(day)
   packed = visits.bag(register, household, day)
   at_home = visits.at_home(register, household)
-  loans = (packed + at_home).filter_map(id => register.copies[id].loan())
+  is_lent = outcome == :handed_over
+  members = register.records.members(household)
+  portions = members.map(reader => Portion {
+    reader,
+    books: if is_lent {
+      lent_to(register, reader, day)
+    } else {
+      packed_for(register, reader, packed)
+    },
+  })
+
+  // A visit that's over has nothing left in its bag.
+  prove packed.is_empty() or not is_lent
+  prove every i in 0..members.size {
+    every id in packed {
+      if register.copies[id].loan()?.reader == members[i] {
+        any it in portions[i].books { it.item == id }
+      }
+    }
+  }
+
   Bag {
     household,
-    outcome: register.records.households[household].outcomes.get(day),
-    portions: register.records.members(household)
-      .map(reader => portion(register, reader, packed, day)),
-    due: loans.filter(loan => loan.day == day).map(loan => loan.due).min(),
+    outcome,
+    portions,
+    due: first_due(register, if is_lent { at_home } else { packed }, day),
     to_collect: at_home.filter(id => register.copies[id].loan() is some(loan) and loan.day < day),
   }
+}
+
+// Returns the first due date among those of the copies that go out on `day`.
+fn first_due(register: Register, copies: [CopyId], day: Date) -> Date? {
+  claim if result is some(due) {
+    any id in copies { register.copies.get(id)?.loan()?.due == due }
+  }
+
+  var days = List<Date>()
+  for id in copies {
+    invariant every due in days {
+      any other in copies { register.copies.get(other)?.loan()?.due == due }
+    }
+
+    if register.copies[id].loan() is some(loan) and loan.day == day { days.push(loan.due) }
+  }
+
+  days.min()
 }
 
 spec fn is_packed(it: Packed, reader: ReaderId, day: Date, register: Register) -> Bool {
@@ -83,23 +120,23 @@ spec fn is_packed(it: Packed, reader: ReaderId, day: Date, register: Register) -
     and loan.day == day
 }
 
-fn portion(register: Register, reader: ReaderId, packed: [CopyId], day: Date) -> Portion {
-  had = register.records.readers[reader].had
-  var books = List<Packed>()
-  for item in packed {
-    BookCopy { book, place } = register.copies[item]
-    if place is :bagged(loan) and loan.reader == reader {
-      books.push(Packed { book, item, is_repeat: had.has(book) })
-    }
-  }
+fn packed_for(register: Register, reader: ReaderId, packed: [CopyId]) -> List<Packed> {
+  packed.filter(item => register.copies[item].loan()?.reader == reader).map(item => {
+    book = register.copies[item].book
+    Packed { book, item, is_repeat: register.records.has_had(reader, book) }
+  })
+}
 
-  for book, days in had {
-    if days.has(day) and not books.any(it => it.book == book) {
+// The copies may have moved on since, so this goes by the reader's record.
+fn lent_to(register: Register, reader: ReaderId, day: Date) -> List<Packed> {
+  var books = List<Packed>()
+  for book, days in register.records.readers[reader].had {
+    if days.has(day) {
       books.push(Packed { book, item: none, is_repeat: days.any(other => other < day) })
     }
   }
 
-  Portion { reader, books }
+  books
 }
 
 // Returns the first trip on or after `day`.
