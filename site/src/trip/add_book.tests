@@ -46,6 +46,14 @@ test "the list says whose turn a new title is" {
   expect tab.texts(css("[role=option] .badge")) == ["Kept for Aikio, Mar 1"]
 }
 
+test "on a past trip, the list says whose turn it is now" {
+  var records = village_records()
+  add_book(edit records, 5, is_new: true)
+  tab = open(village(records), "/trips/2027-02-01")
+  tab.click("Add a book for Piera")
+  expect tab.texts(css("[role=option] .badge")) == ["Kept for Aikio, Mar 1"]
+}
+
 test "a double click on Aboard doesn't bring the next book aboard too" {
   tab = open(packed_village())
   tab.click("Hand over to Aikio")

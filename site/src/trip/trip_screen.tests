@@ -1,5 +1,8 @@
 import test_tabs { css, open_tab, wait }
-import ../fixtures { bag, open, packed_village }
+import ../fixtures { bag, open, packed_village, village, village_records }
+import ../rules/helpers { add_book }
+import ../rules/ids { StopId }
+import ../rules/stops { Season }
 
 with test_tabs
 
@@ -45,4 +48,14 @@ test "the bus is drawn at the first stop that isn't done" {
     expect tab.attribute(css(".bus"), "style")?.contains(place) == true
     expect tab.texts(css(".landscape [aria-current] b")) == [stop]
   }
+}
+
+// Today's visit to Njellim, where Aikio is first in line, is the last until November.
+test "packing a later trip first doesn't take the new title of a household on an earlier one" {
+  var records = village_records()
+  add_book(edit records, 5, is_new: true)
+  records.stops[StopId(1)].season = Season { first: 11, last: 3 }
+  tab = open(village(records), "/trips/2027-03-10")
+  expect tab.texts(css(".kept .note")) == ["Kept for Aikio, Mar 1"]
+  expect tab.is_visible("Nothing to pack")
 }
