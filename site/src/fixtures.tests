@@ -56,7 +56,8 @@ pub fn village(records: Records = village_records()) -> Register {
 // Today's bags have Geassi for Áile and Puásui for Uulá, and nothing for the Feodoroffs.
 pub fn packed_village() -> Register {
   var register = village()
-  _ = pack_trip(edit register, date("2027-03-01"))
+  today = date("2027-03-01")
+  _ = pack_trip(edit register, today, today)
   register
 }
 

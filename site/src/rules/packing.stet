@@ -35,18 +35,18 @@ type Packer {
 }
 
 // Fills the bags for the trip on `day`, and returns how many books it added.
-pub fn pack_trip(edit register: Register, day: Date) -> Int {
+pub fn pack_trip(edit register: Register, day: Date, today: Date) -> Int {
   claim identical(register.records, old register.records)
 
-  picks = plan(register, day)
+  picks = plan(register, day, today)
   for pick in picks { register.pack(pick.item, pick.reader, day) }
   picks.size
 }
 
 // Returns what could be added to the bags. What's in them already stays there.
-pub fn plan(register: Register, day: Date) -> List<Pick> {
+pub fn plan(register: Register, day: Date, today: Date) -> List<Pick> {
   var packer = Packer.new(register, day)
-  for turn in turns.turns(register, day) {
+  for turn in turns.turns(register, day, today) {
     if turn.visit == day { packer.add(Pick { item: turn.item, reader: turn.reader }) }
     packer.taken.add(turn.item)
   }

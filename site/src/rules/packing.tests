@@ -6,7 +6,7 @@ import ./worlds { world }
 
 // Packs the trip, and returns each packed copy as (reader, book).
 fn packed(take register: Register) -> List<(Int, Int)> {
-  _ = pack_trip(edit register, trip_day())
+  _ = pack_trip(edit register, trip_day(), trip_day())
   register.copies.values()
     .filter_map(item => if item.place is :bagged(loan) {
       (Int(loan.reader), Int(item.book))
@@ -154,8 +154,8 @@ test "nobody is left short while a book for them is free" (
 ) {
   var register = sketched(readers, books)
   bags = packed(register)
-  _ = pack_trip(edit register, trip_day())
-  kept = turns.turns(register, trip_day()).map(turn => turn.item)
+  _ = pack_trip(edit register, trip_day(), trip_day())
+  kept = turns.turns(register, trip_day(), trip_day()).map(turn => turn.item)
 
   for id, reader in readers {
     mine = bags.filter(((who, _)) => who == id).map(((_, book)) => book)
@@ -174,8 +174,8 @@ test "nobody is left short while a book for them is free" (
 
 test "packing twice adds nothing" (readers: [ReaderSketch; 6], books: [BookSketch; 8]) {
   var register = sketched(readers, books)
-  _ = pack_trip(edit register, trip_day())
-  expect plan(register, trip_day()).is_empty()
+  _ = pack_trip(edit register, trip_day(), trip_day())
+  expect plan(register, trip_day(), trip_day()).is_empty()
 }
 
 test "a reader of two languages who takes one book gets each in turn" {
@@ -204,7 +204,7 @@ test "a new title that's packed for a much later visit isn't packed again now" {
   add_book(edit records, 1, is_new: true)
   var register = stocked(records, spares: [1])
   register.pack(CopyId(1001), ReaderId(1), date("2027-12-14"))
-  expect pack_trip(edit register, trip_day()) == 0
+  expect pack_trip(edit register, trip_day(), trip_day()) == 0
 }
 
 test "a household that has a new title waits until one with nothing has a book" {
@@ -219,7 +219,7 @@ test "a household that has a new title waits until one with nothing has a book" 
 
 // Returns the register with this trip's turns packed, and the copies that are kept for later gone.
 fn after_turns(take register: Register) -> Register {
-  for turn in turns.turns(register, trip_day()) {
+  for turn in turns.turns(register, trip_day(), trip_day()) {
     if turn.visit == trip_day() {
       register.pack(turn.item, turn.reader, trip_day())
     } else {
@@ -257,7 +257,7 @@ fn could_use(register: Register, id: ReaderId, book: BookId) -> Bool {
 test "as many empty bags get an unread book as in the best of all ways" (seed: u32) {
   var register = world(seed)
   before = after_turns(register)
-  _ = pack_trip(edit register, trip_day())
+  _ = pack_trip(edit register, trip_day(), trip_day())
 
   var wishes = List<List<CopyId>>(), served = 0
   for household in before.records.households.keys() {
@@ -277,7 +277,7 @@ test "as many empty bags get an unread book as in the best of all ways" (seed: u
 test "a reader who is short isn't passed over twice, and none gets too many" (seed: u32) {
   var register = world(seed)
   before = after_turns(register)
-  _ = pack_trip(edit register, trip_day())
+  _ = pack_trip(edit register, trip_day(), trip_day())
 
   for id in readers_on_trip(register) {
     (got, appetite) = (unread_in_bag(register, id).size, register.records.readers[id].appetite)

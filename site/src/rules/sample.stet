@@ -31,7 +31,7 @@ fn build(today: Date) -> Register {
   }
 
   sample_books.add_new_arrivals(edit register, today)
-  _ = packing.pack_trip(edit register, today)
+  _ = packing.pack_trip(edit register, today, today)
   register
 }
 
@@ -42,7 +42,7 @@ fn drive(edit register: Register, day: Date) {
   visited = register.records.households.keys()
     .filter(id => register.records.households[id].is_visited(register.records.stops, day))
   if visited.is_empty() { return }
-  _ = packing.pack_trip(edit register, day)
+  _ = packing.pack_trip(edit register, day, day)
   for id in register.copies_where(item => item.place is :lent(loan) and loan.due <= day) {
     visits.take_back(edit register, id)
   }

@@ -84,7 +84,7 @@ fn take_step(
   Subject { reader, household, book, item, day } = subject
   match step {
     :wait => {}
-    :pack => _ = packing.pack_trip(edit register, day)
+    :pack => _ = packing.pack_trip(edit register, day, today)
     :hand_over => visits.finish(edit register, household, day, :handed_over, today)
     :nobody_home => visits.finish(edit register, household, day, :nobody_home, today)
     :reopen => visits.reopen(edit register, household, day, today)

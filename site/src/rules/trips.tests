@@ -10,7 +10,7 @@ fn two_households() -> Register {
   add_reader(edit records, 2, household: 2, at_stop: 2)
   for book in 1..=2 { add_book(edit records, book) }
   var register = stocked(records)
-  _ = pack_trip(edit register, trip_day())
+  _ = pack_trip(edit register, trip_day(), trip_day())
   register
 }
 

@@ -146,10 +146,11 @@ pub fn line_for(register: Register, book: BookId, day: Date) -> List<Waiting> {
   })
 }
 
-// Deals the new titles that are aboard, one to a household, going down the line.
-pub fn turns(register: Register, day: Date) -> List<Turn> {
+// Deals the new titles that are aboard for the trip on `day`, one to a household, going down the
+// line. That's the line as it stands today, since trips may be packed in any order.
+pub fn turns(register: Register, day: Date, today: Date) -> List<Turn> {
   spec records = register.records
-  spec all = line(records, day)
+  spec all = line(records, today)
   claim every turn in result {
     is_new_and_aboard(turn.item, register, day) and any it in all {
       is_owed_a_turn(it, register, day) and is_offer(turn, it, register)

@@ -21,7 +21,7 @@ fn three_households() -> Records {
 }
 
 fn dealt(register: Register) -> List<Text> {
-  turns(register, trip_day()).map(turn => "{Int(turn.reader)} on {turn.visit}")
+  turns(register, trip_day(), trip_day()).map(turn => "{Int(turn.reader)} on {turn.visit}")
 }
 
 test "the household that has waited longest is first in line" {
@@ -117,7 +117,7 @@ fn plain_line(records: Records, day: Date) -> List<(Text, Int, Date)> {
   found.sorted()
 }
 
-fn plain_turns(register: Register, day: Date) -> List<Turn> {
+fn plain_turns(register: Register, day: Date, today: Date) -> List<Turn> {
   records = register.records
   var shelf = register.copies.keys()
     .filter(id => register.copies[id].place is :aboard)
@@ -125,7 +125,7 @@ fn plain_turns(register: Register, day: Date) -> List<Turn> {
     .sorted_by(id => "{records.books[register.copies[id].book].arrived else day}")
 
   var found = List<Turn>()
-  for (_, number, visit) in plain_line(records, day) {
+  for (_, number, visit) in plain_line(records, today) {
     household = HouseholdId(number)
     if visit > after(day, 35) or records.households[household].outcomes.has(day) { continue }
     readers = family(records, household).sorted_by(id => plain_last_turn(records, [id]))
@@ -162,14 +162,16 @@ test "the line and the turns agree with a plain model" (seed: u32) {
     found = line(register.records, day)
       .map(it => (it.last_turn.map(last => "{last}") else "", Int(it.household), it.visit))
     expect found == plain_line(register.records, day)
-    expect turns(register, day) == plain_turns(register, day)
+    for today in [trip_day(), day] {
+      expect turns(register, day, today) == plain_turns(register, day, today)
+    }
   }
 }
 
 test "packing gives this trip's households their turns, and leaves the others' aboard" (seed: u32) {
   var register = world(seed)
-  owed = plain_turns(register, trip_day())
-  _ = pack_trip(edit register, trip_day())
+  owed = plain_turns(register, trip_day(), trip_day())
+  _ = pack_trip(edit register, trip_day(), trip_day())
   for turn in owed {
     place = register.copies[turn.item].place
     if turn.visit == trip_day() {
@@ -181,5 +183,6 @@ test "packing gives this trip's households their turns, and leaves the others' a
 }
 
 test "the line and the turns of an empty register are empty" {
-  expect line(Records {}, trip_day()).is_empty() and turns(Register(), trip_day()).is_empty()
+  expect line(Records {}, trip_day()).is_empty()
+    and turns(Register(), trip_day(), trip_day()).is_empty()
 }

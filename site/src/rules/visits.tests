@@ -13,7 +13,7 @@ fn packed() -> Register {
   add_reader(edit records, 1, household: 1)
   for book in 1..=2 { add_book(edit records, book) }
   var register = stocked(records)
-  _ = pack_trip(edit register, trip_day())
+  _ = pack_trip(edit register, trip_day(), trip_day())
   register
 }
 
@@ -36,7 +36,7 @@ test "a bag is handed over once, and not before the day" {
     :nobody_home,
     trip_day(),
   ) fails Refusal.visit_is_over
-  expect pack_trip(edit register, trip_day()) == 0
+  expect pack_trip(edit register, trip_day(), trip_day()) == 0
 }
 
 test "a bag that nobody took is unpacked, and its books stay unread" {
@@ -45,14 +45,14 @@ test "a bag that nobody took is unpacked, and its books stay unread" {
   expect register.copies[first_copy].place == Place.aboard
   expect put_in(edit register, BookId(1), ann, trip_day()) fails Refusal.visit_is_over
   reopen(edit register, house, trip_day(), trip_day())
-  expect pack_trip(edit register, trip_day()) == 1
+  expect pack_trip(edit register, trip_day(), trip_day()) == 1
     and bag(register, house, trip_day()) == [first_copy]
 }
 
 test "a book that's taken out isn't packed again for that visit" {
   var register = packed()
   take_out(edit register, first_copy, trip_day())
-  for day in [trip_day(), date("2027-02-09")] { _ = pack_trip(edit register, day) }
+  for day in [trip_day(), date("2027-02-09")] { _ = pack_trip(edit register, day, trip_day()) }
   expect bag(register, house, trip_day()) == [second_copy]
   expect bag(register, house, date("2027-02-09")) == [first_copy]
 }
@@ -97,7 +97,7 @@ test "neither of two books that are taken out is packed again" {
   var register = packed()
   for item in [first_copy, second_copy] {
     take_out(edit register, item, trip_day())
-    _ = pack_trip(edit register, trip_day())
+    _ = pack_trip(edit register, trip_day(), trip_day())
   }
 
   expect bag(register, house, trip_day()).is_empty()

@@ -35,7 +35,7 @@ pub view PackingPanel(day: Date, calls: [Call], plan: [Pick]) {
         class="primary"
         on.click={desk.try_change(
           "Packed {books}.",
-          (edit it) => _ = packing.pack_trip(edit it, day),
+          (edit it) => _ = packing.pack_trip(edit it, day, desk.today),
         )}
       >
         <Icon name={icons.package_plus}/>
@@ -50,7 +50,7 @@ pub view TurnsPanel(day: Date) {
   live kept = if day < desk.today {
     []
   } else {
-    turns.turns(desk.register, day).filter(turn => turn.visit != day)
+    turns.turns(desk.register, day, desk.today).filter(turn => turn.visit != day)
   }
 
   if not @kept.is_empty() {

@@ -23,7 +23,7 @@ view ChosenTrip(day: Date) at "/trips/{day}" in Layout { <Trip day={day}/> }
 
 view Trip(day: Date) {
   live calls = trips.calls(desk.register, day)
-  live plan = if day < desk.today { [] } else { packing.plan(desk.register, day) }
+  live plan = if day < desk.today { [] } else { packing.plan(desk.register, day, desk.today) }
 
   <title>"Trip on {locale.date(day)} · Reader Book"</title>
   <header>
