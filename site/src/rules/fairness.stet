@@ -110,11 +110,21 @@ pub spec fn was_outranked(
 ) -> Bool {
   every id, item in register.copies {
     if is_new_and_aboard(id, register, day) and could_take(waiting, item.book, register) {
-      any turn in turns {
-        turn.item == id and any other in line {
-          register.records.lives_in(turn.reader, other.household) and is_ahead(other, waiting)
-        }
-      }
+      went_ahead(id, waiting, line, turns, register)
+    }
+  }
+}
+
+pub spec fn went_ahead(
+  id: CopyId,
+  waiting: Waiting,
+  line: [Waiting],
+  turns: [Turn],
+  register: Register,
+) -> Bool {
+  any turn in turns {
+    turn.item == id and any other in line {
+      register.records.lives_in(turn.reader, other.household) and is_ahead(other, waiting)
     }
   }
 }

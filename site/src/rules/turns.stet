@@ -3,7 +3,7 @@ import time { Date }
 import ./books { Catalog }
 import ./fairness {
   could_take, had_turn_on, is_ahead, is_last_turn, is_new_and_aboard, is_offer, is_owed_a_turn,
-  is_true_entry, is_turn, was_outranked,
+  is_true_entry, is_turn, was_outranked, went_ahead,
 }
 import ./households { Household }
 import ./ids { BookId, CopyId, HouseholdId, ReaderId }
@@ -173,7 +173,7 @@ pub fn turns(register: Register, day: Date, today: Date) -> List<Turn> {
       or was_outranked(it, all, result, register, day)
   }
 
-  ready = line(register.records, day).filter(waiting => is_ready(register, waiting, day))
+  ready = line(register.records, today).filter(waiting => is_ready(register, waiting, day))
   copies = new_copies_aboard(register, day)
   dealt = deal_to(register, ready, copies)
   prove every j in 0..ready.size {
@@ -203,10 +203,19 @@ pub fn turns(register: Register, day: Date, today: Date) -> List<Turn> {
 
   prove every i in 0..ready.size { all.has(ready[i]) }
   prove every j in 0..ready.size {
-    match dealt[j] {
-      some(turn) => turns.has(turn) and records.lives_in(turn.reader, ready[j].household)
-      none => was_outranked(ready[j], all, turns, register, day)
+    if dealt[j] is some(turn) {
+      turns.has(turn) and records.lives_in(turn.reader, ready[j].household)
     }
+  }
+
+  prove every j in 0..ready.size {
+    every i in 0..j {
+      if dealt[i] is some(turn) { went_ahead(turn.item, ready[j], all, turns, register) }
+    }
+  }
+
+  prove every j in 0..ready.size {
+    if dealt[j] is none { was_outranked(ready[j], all, turns, register, day) }
   }
 
   prove every it in all {

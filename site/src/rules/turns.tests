@@ -169,15 +169,17 @@ test "the line and the turns agree with a plain model" (seed: u32) {
 }
 
 test "packing gives this trip's households their turns, and leaves the others' aboard" (seed: u32) {
-  var register = world(seed)
-  owed = plain_turns(register, trip_day(), trip_day())
-  _ = pack_trip(edit register, trip_day(), trip_day())
-  for turn in owed {
-    place = register.copies[turn.item].place
-    if turn.visit == trip_day() {
-      expect place is :bagged(loan) and loan.reader == turn.reader and loan.day == trip_day()
-    } else {
-      expect place is :aboard
+  for day in [trip_day(), after(trip_day(), 16), after(trip_day(), 28)] {
+    var register = world(seed)
+    owed = plain_turns(register, day, trip_day())
+    _ = pack_trip(edit register, day, trip_day())
+    for turn in owed {
+      place = register.copies[turn.item].place
+      if turn.visit == day {
+        expect place is :bagged(loan) and loan.reader == turn.reader and loan.day == day
+      } else {
+        expect place is :aboard
+      }
     }
   }
 }

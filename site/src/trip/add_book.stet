@@ -67,7 +67,8 @@ fn repeats(id: ReaderId) -> List<Choice> {
 // A title is marked if its every copy aboard is waiting for another household's turn.
 fn unread(id: ReaderId, day: Date) -> List<Choice> {
   household = desk.records.readers.get(id)?.household else return []
-  others = turns.turns(desk.register, day, desk.today)
+  trip = if day < desk.today { desk.today } else { day }
+  others = turns.turns(desk.register, trip, desk.today)
     .filter(turn => not desk.records.lives_in(turn.reader, household))
   titles_aboard(id)
     .filter(book => desk.records.may_have(id, book) and not desk.records.has_had(id, book))

@@ -45,7 +45,7 @@ pub view PackingPanel(day: Date, calls: [Call], plan: [Pick]) {
   </div>
 }
 
-// The new titles that are aboard, but are waiting for a household on a later trip.
+// The new titles that are aboard, but are waiting for a household on another trip.
 pub view TurnsPanel(day: Date) {
   live kept = if day < desk.today {
     []
@@ -57,7 +57,7 @@ pub view TurnsPanel(day: Date) {
     <div class="card kept">
       <h2>"Kept for their turn"</h2>
       <p>
-        "A new title goes to the household that has waited longest for one, even if it's on a later trip."
+        "A new title goes to the household that has waited longest for one, even if it's on another trip."
       </p>
       <ul class="books">
         for turn in @kept { <BookLine id={turn.book} note={kept_for(turn)}/> }
