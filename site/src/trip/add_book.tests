@@ -1,6 +1,6 @@
 import test_tabs { css }
 import ../fixtures { bag, open, packed_village, village, village_records }
-import ../rules/helpers { add_book }
+import ../rules/helpers { add_book, mark_had }
 
 with test_tabs
 
@@ -44,6 +44,16 @@ test "the list says whose turn a new title is" {
   tab = open(village(records))
   tab.click("Add a book for Piera")
   expect tab.texts(css("[role=option] .badge")) == ["Kept for Aikio, Mar 1"]
+}
+
+test "the list of repeats says whose turn a new title is" {
+  var records = village_records()
+  add_book(edit records, 5, is_new: true)
+  mark_had(edit records, 1, [5])
+  tab = open(village(records))
+  tab.click("Add a book for Áile")
+  tab.click("Áile has asked to have one again")
+  expect tab.texts(css("[role=option] .badge")) == ["Kept for Feodoroff, Mar 1"]
 }
 
 test "on a past trip, the list says whose turn it is now" {
