@@ -1,6 +1,9 @@
 import test_tabs { css }
 import ../fixtures { bag, open, packed_village, village, village_records }
-import ../rules/helpers { add_book, mark_had }
+import ../rules/helpers { add_book, date, mark_had }
+import ../rules/ids { HouseholdId }
+import ../rules/register { Register }
+import ../rules/worlds { world }
 
 with test_tabs
 
@@ -82,4 +85,38 @@ test "a repeat is still marked once it's been handed over" {
   expect tab.texts(css(".portion .badge")) == ["Asked again"]
   tab.click("Mon Feb 1")
   expect bag(tab, "Aikio") == ["Giđđa"] and tab.count(css(".portion .badge")) == 0
+}
+
+// This is the next trip to stop 1 of a generated register, once the page's clock has started.
+fn trip() -> Date { date("2027-03-09") }
+
+fn households_with_a_turn(register: Register) -> List<HouseholdId> {
+  turns.turns(register, trip(), date("2027-03-01"))
+    .map(turn => register.records.readers[turn.reader].household)
+}
+
+test "no book that's offered without a mark costs another household its turn" (seed: u32) {
+  set_time_limit(2m)
+  register = world(seed)
+  tab = open(register, "/trips/{trip()}")
+  for id, reader in register.records.readers {
+    if not register.records.bus_visits(id, trip()) { continue }
+    tab.click("Add a book for {reader.name}")
+    var unmarked = tab.texts(css("[role=option] .about:last-child .title"))
+    tab.click("{reader.name} has asked to have one again")
+    unmarked.extend(tab.texts(css("[role=option] .about:last-child .title")))
+    tab.click("Cancel")
+
+    for book, it in register.records.books {
+      if not unmarked.has(it.title) { continue }
+      var after = copy register
+      if reader.had.has(book) {
+        after.revise(trip(), (edit records) => edits.set_asked_again(edit records, id, book, true))
+      }
+
+      visits.put_in(edit after, book, id, trip())
+      still_served = households_with_a_turn(after) + [reader.household]
+      expect households_with_a_turn(register).all(household => still_served.has(household))
+    }
+  }
 }
