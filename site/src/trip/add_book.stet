@@ -11,7 +11,7 @@ import ./panels { kept_for }
 // Lets the librarian choose a book by hand, from those that the rules allow.
 pub view AddBookDialog(id: ReaderId, day: Date, on.close) {
   var wants_repeat = false
-  live choices = if @wants_repeat { repeats(id) } else { unread(id, day) }
+  live choices = with_warnings(if @wants_repeat { repeats(id) } else { unread(id) }, id, day)
 
   fn add(book: BookId) {
     desk.try_change("", (edit it) => {
@@ -57,24 +57,26 @@ fn titles_aboard(id: ReaderId) -> List<BookId> {
     .filter(book => not desk.register.has_packed(book, id))
 }
 
-fn repeats(id: ReaderId) -> List<Choice> {
+fn repeats(id: ReaderId) -> List<BookId> {
   reader = desk.records.readers.get(id) else return []
   titles_aboard(id)
     .filter(book => reader.had.has(book) and reader.reads(desk.records.books[book].language))
-    .map(book => Choice { book })
+}
+
+fn unread(id: ReaderId) -> List<BookId> {
+  titles_aboard(id)
+    .filter(book => desk.records.may_have(id, book) and not desk.records.has_had(id, book))
 }
 
 // A title is marked if its every copy aboard is waiting for another household's turn.
-fn unread(id: ReaderId, day: Date) -> List<Choice> {
+fn with_warnings(books: [BookId], id: ReaderId, day: Date) -> List<Choice> {
   household = desk.records.readers.get(id)?.household else return []
   trip = if day < desk.today { desk.today } else { day }
   others = turns.turns(desk.register, trip, desk.today)
     .filter(turn => not desk.records.lives_in(turn.reader, household))
-  titles_aboard(id)
-    .filter(book => desk.records.may_have(id, book) and not desk.records.has_had(id, book))
-    .map(book => {
-      kept = others.filter(turn => turn.book == book)
-      is_spoken_for = kept.size == visits.copies_aboard(desk.register, book).size
-      Choice { book, warning: if is_spoken_for { kept_for(kept[0]) } else { "" } }
-    })
+  books.map(book => {
+    kept = others.filter(turn => turn.book == book)
+    is_spoken_for = kept.size == visits.copies_aboard(desk.register, book).size
+    Choice { book, warning: if is_spoken_for { kept_for(kept[0]) } else { "" } }
+  })
 }
