@@ -97,3 +97,13 @@ test "a reader who moves to a household that's been visited has their book put b
   tab.click("Trip")
   expect bag(tab, "Feodoroff").is_empty() and bag(tab, "Aikio") == ["Geassi"]
 }
+
+test "the librarian is told when a reader's packed books have to change bags" {
+  tab = open(packed_village(), "/households/1")
+  tab.click("Edit Uulá")
+  tab.type("Household", "Feodoroff")
+  tab.click("Save")
+  expect tab.is_visible("Move Puásui to the bag for Feodoroff.")
+  tab.click("Trip")
+  expect bag(tab, "Feodoroff") == ["Puásui"] and bag(tab, "Aikio") == ["Geassi"]
+}
