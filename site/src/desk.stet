@@ -78,14 +78,15 @@ pub fn revise(done: Str, make_change: fn(edit Records) fails Refusal) {
   change(done, (edit it) => {
     before = copy it
     it.revise(@today, make_change)
-    report(upsets(before, it))
+    report(upsets(before, it), it)
   })
 }
 
-fn report(found: Upsets) {
+fn report(found: Upsets, register: Register) {
   // The real bags have to be repacked to match, so this one stays until it's dismissed.
-  if not found.unpacked.is_empty() {
-    toasts.show("Put back on the shelf: {found.unpacked.join(", ")}.", kind: :warning, duration: 0s)
+  if not found.repacked.is_empty() {
+    titles = found.repacked.map(id => register.records.books[register.copies[id].book].title)
+    toasts.show("Put back on the shelf: {titles.join(", ")}.", kind: :warning, duration: 0s)
   }
 
   if found.due_dates_moved > 0 {
