@@ -5,6 +5,7 @@ import time { Date }
 import extra/undo
 import widgets/toasts
 import ./rules/backup { read_register }
+import ./rules/ids { HouseholdId }
 import ./rules/outlook { outlook }
 import ./rules/records { Records }
 import ./rules/refusals { Refusal }
@@ -82,11 +83,23 @@ pub fn revise(done: Str, make_change: fn(edit Records) fails Refusal) {
   })
 }
 
-fn report(found: Upsets, register: Register) {
-  // The real bags have to be repacked to match, so this one stays until it's dismissed.
-  if not found.repacked.is_empty() {
-    titles = found.repacked.map(id => register.records.books[register.copies[id].book].title)
-    toasts.show("Put back on the shelf: {titles.join(", ")}.", kind: :warning, duration: 0s)
+fn report(found: Upsets, after: Register) {
+  Records { readers, books, households, .. } = after.records
+  var titles_by_bag = Map<HouseholdId?, List<Text>>()
+  for id in found.repacked {
+    item = after.copies[id]
+    bag = item.loan().map(loan => readers[loan.reader].household)
+    titles_by_bag.get_or_insert(bag, []).push(books[item.book].title)
+  }
+
+  // The real bags have to be repacked to match, so these stay until they're dismissed.
+  for bag, titles in titles_by_bag {
+    text = match bag {
+      some(id) => "Move {titles.join(", ")} to the bag for {households[id].name}."
+      none => "Put back on the shelf: {titles.join(", ")}."
+    }
+
+    toasts.show(text, kind: :warning, duration: 0s)
   }
 
   if found.due_dates_moved > 0 {

@@ -1,5 +1,6 @@
 // What a change to the records did to the bags and the loans, which the librarian should be told.
 import time { Date }
+import ./copies { Loan }
 import ./ids { CopyId, HouseholdId }
 import ./register { Register }
 
@@ -21,11 +22,18 @@ pub fn upsets(before: Register, after: Register) -> Upsets {
   var found = Upsets {}
   for id, item in before.copies {
     was = item.loan() else continue
-    match after.copies.get(id)?.loan() {
-      none => found.repacked.push(id)
-      some(now) => if now.due != was.due { found.due_dates_moved += 1 }
+    now = after.copies.get(id)?.loan()
+    if now is some(loan) and loan.due != was.due { found.due_dates_moved += 1 }
+    if item.place is :bagged(_) and not is_in_same_bag(id, was, before, after) {
+      found.repacked.push(id)
     }
   }
 
   found
+}
+
+fn is_in_same_bag(id: CopyId, was: Loan, before: Register, after: Register) -> Bool {
+  after.copies.get(id)?.place is some(:bagged(now))
+    and now.day == was.day
+    and after.records.lives_in(now.reader, before.records.readers[was.reader].household)
 }
