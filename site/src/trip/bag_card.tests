@@ -59,6 +59,12 @@ test "a renewal moves the due date to the next visit" {
   expect tab.texts(css(".coming .note")) == ["Áile, not due until Apr 5"]
 }
 
+test "a double tap renews a book once" {
+  tab = open(village())
+  tab.double_click("Renew Giđđa")
+  expect tab.texts(css(".coming .note")) == ["Áile, not due until Apr 5"]
+}
+
 test "bags that were never handed over are pointed out the next day" {
   tab = open(packed_village())
   wait(16h)
