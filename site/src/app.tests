@@ -1,5 +1,5 @@
 import json
-import test_tabs { BrowserTab, css, open_tab }
+import test_tabs { BrowserTab, css, open_tab, role }
 import ./fixtures { bag, open, packed_village, village }
 
 with test_tabs
@@ -148,6 +148,38 @@ test "no screen is too wide for a phone" {
 test "clicking about at random never panics" {
   set_time_limit(3m)
   open(packed_village()).run_random_steps(200)
+}
+
+// The screen's text gives each control as "[name]" or "[name: what it shows]".
+fn buttons(tab: BrowserTab) -> List<Text> {
+  tab.screen()
+    .split('[')
+    .list()
+    .map(part => role(:button, part.cut(']').0.cut(':').0))
+    .filter(button => tab.count(button) == 1)
+}
+
+test "a double tap on any button changes the register as one tap does" {
+  set_time_limit(3m)
+  tab = open(packed_village())
+  var changes = 0
+  for address in ["/", "/households/1", "/books/1", "/stops"] {
+    tab.visit(address)
+    for button in buttons(tab) {
+      var saved = List<Text?>()
+      for is_double in [false, true] {
+        if is_double { tab.double_click(button) } else { tab.click(button) }
+        saved.push(tab.stored(:unsent, "register"))
+        tab.store(:unsent, "register", json.encode(packed_village()))
+        tab.visit(address)
+      }
+
+      expect saved[0] == saved[1]
+      if saved[0] != json.encode(packed_village()) { changes += 1 }
+    }
+  }
+
+  expect changes >= 20
 }
 
 test "saving each form as it opens changes nothing" {
