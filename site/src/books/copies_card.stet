@@ -1,5 +1,6 @@
 import icons { Icon }
 import ../desk
+import ../parts/forms { ignore_double_tap }
 import ../parts/words
 import ../rules/copies { Loan }
 import ../rules/ids { BookId, CopyId }
@@ -8,10 +9,15 @@ import ../rules/visits
 pub view CopiesCard(id: BookId) {
   live copies = desk.register.copies_of(id)
 
+  fn add_copy() {
+    desk.try_change("", (edit it) => it.add_copy(id))
+    await ignore_double_tap()
+  }
+
   <div class="card stack copies" tabindex="-1">
     <div class="row">
       <h2>{@copies.size.with_noun("copy", "copies")}</h2>
-      <button class="end" on.click={desk.try_change("", (edit it) => it.add_copy(id))}>
+      <button class="end" on.click={await add_copy()}>
         <Icon name={icons.plus}/>"Add a copy"
       </button>
     </div>

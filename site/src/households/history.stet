@@ -5,6 +5,7 @@ import widgets/dialog
 import ../desk
 import ../parts/book_line { BookLine }
 import ../parts/book_picker { BookPicker, Choice }
+import ../parts/forms { ignore_double_tap }
 import ../parts/words
 import ../rules/edits
 import ../rules/ids { BookId, ReaderId }
@@ -48,6 +49,7 @@ pub view History(id: ReaderId, reader: Reader) {
 view HistoryLine(id: ReaderId, reader: Reader, book: BookId) {
   fn ask(is_asked: Bool) {
     desk.try_revise("", (edit records) => edits.set_asked_again(edit records, id, book, is_asked))
+    await ignore_double_tap()
   }
 
   title = desk.records.books.get(book)?.title else return
@@ -60,7 +62,7 @@ view HistoryLine(id: ReaderId, reader: Reader, book: BookId) {
       class.ghost={not is_asked}
       aria-label="{reader.name} asks for {title} again"
       aria-pressed={is_asked}
-      on.click={ask(not is_asked)}
+      on.click={await ask(not is_asked)}
     >
       <Icon name={if is_asked { icons.check } else { icons.repeat }}/>
       if is_asked { "Asked again" } else { "Wants it again" }

@@ -1,4 +1,4 @@
-// The pieces that several forms share.
+// The pieces that several forms and buttons share.
 import locale
 import widgets/dialog
 import ../rules/stops { Month }
@@ -28,3 +28,7 @@ pub view MonthField(label: Str, edit month: Month) {
     </select>
   </label>
 }
+
+// A button takes no presses while its handler waits. Stet already drops a second tap if the first
+// put another control in its place, so this is for a button that stays.
+pub fn ignore_double_tap() { await sleep(500ms) }

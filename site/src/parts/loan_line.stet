@@ -4,6 +4,7 @@ import ../desk
 import ../rules/ids { CopyId }
 import ../rules/visits
 import ./book_line { BookLine }
+import ./forms { ignore_double_tap }
 import ./words
 
 // A book that's at someone's home, as it stands on `day`.
@@ -28,7 +29,10 @@ pub view LoanLine(id: CopyId, day: Date) {
       class="ghost icon small"
       aria-label="Renew {book.title}"
       data-tip="Renew until the next visit"
-      on.click={desk.try_change("{book.title} is renewed.", (edit it) => it.renew(id, desk.today))}
+      on.click={
+        desk.try_change("{book.title} is renewed.", (edit it) => it.renew(id, desk.today))
+        await ignore_double_tap()
+      }
     >
       <Icon name={icons.calendar_plus}/>
     </button>

@@ -63,6 +63,9 @@ test "a double tap renews a book once" {
   tab = open(village())
   tab.double_click("Renew Giđđa")
   expect tab.texts(css(".coming .note")) == ["Áile, not due until Apr 5"]
+  wait(1s)
+  tab.press("enter")
+  expect tab.texts(css(".coming .note")) == ["Áile, not due until May 3"]
 }
 
 test "bags that were never handed over are pointed out the next day" {
