@@ -1,8 +1,8 @@
 // Where a copy is, and where it's allowed to be.
 import json { Json }
 import time { Date }
-import ./calendar { is_due_date }
-import ./ids { BookId, ReaderId }
+import ./calendar { is_due_date, stays_away }
+import ./ids { BookId, CopyId, ReaderId }
 import ./records { Records }
 
 // `day` is that of the visit at which the copy is handed over.
@@ -102,6 +102,24 @@ pub spec fn BookCopy.is_same_or_unpacked(self, before: BookCopy) -> Bool {
       and now.day == was.day
       and now.due >= was.due
   }
+}
+
+// Every copy that was at someone's home is still there.
+pub spec fn keeps_loans(before: Map<CopyId, BookCopy>, after: Map<CopyId, BookCopy>) -> Bool {
+  every id, was in before {
+    if was.place is :lent(_) { after.get(id) is some(now) and now.is_same_or_unpacked(was) }
+  }
+}
+
+// A renewal runs to the first visit that's after both the due date and today.
+pub spec fn is_renewal(was: Loan, now: Loan, records: Records, today: Date) -> Bool {
+  from = max(was.due.day_number(), today.day_number()) + 1
+  now.reader == was.reader
+    and now.day == was.day
+    and now.due.day_number() >= from
+    and records.readers.get(was.reader) is some(reader)
+    and records.households.get(reader.household) is some(household)
+    and stays_away(household, records.stops, from, now.due.day_number())
 }
 
 // A lent copy's due date moves only if the bus no longer comes on that day.

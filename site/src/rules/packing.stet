@@ -38,6 +38,11 @@ type Packer {
 pub fn pack_trip(edit register: Register, day: Date, today: Date) -> Int {
   claim identical(register.records, old register.records)
 
+  // It takes only what's on the shelf, so no return is counted on, and no other bag is robbed.
+  claim every id, was in old register.copies {
+    was.place is :aboard or register.copies.get(id) == was
+  }
+
   picks = plan(register, day, today)
   for pick in picks { register.pack(pick.item, pick.reader, day) }
   picks.size

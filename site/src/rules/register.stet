@@ -1,7 +1,7 @@
 // The register holds the records and the copies together, and keeps them true to each other.
 import json { Json }
 import time { Date }
-import ./copies { BookCopy, Loan, bag_for, has_usual_length, loan_for }
+import ./copies { BookCopy, Loan, bag_for, has_usual_length, is_renewal, keeps_loans, loan_for }
 import ./histories { records_loan }
 import ./ids { BookId, CopyId, ReaderId }
 import ./records { Records }
@@ -15,6 +15,8 @@ pub type Register { pub readonly records: Records, pub readonly copies: Map<Copy
   claim every pub method except [amend, revise, lend, lend_at_door] {
     identical(@records.readers, old @records.readers)
   }
+  // A lent copy stays lent until it's shelved or withdrawn.
+  claim every pub method except [shelve, withdraw] { keeps_loans(old @copies, @copies) }
 
 pub Register is Json {
   is_saved = true
@@ -222,6 +224,14 @@ fn Register.record_loan(edit self, id: CopyId, book: BookId, loan: Loan) {
 
 // Lets a reader keep a copy until the visit after its due date, or after today if it's overdue.
 pub fn Register.renew(edit self, id: CopyId, today: Date) {
+  claim if succeeds {
+    (old @copies).get(id)?.place is some(:lent(was))
+      and @copies.get(id)?.place is some(:lent(now))
+      and is_renewal(was, now, @records, today)
+  }
+
+  claim every other, item in old @copies { other == id or @copies.get(other) == item }
+
   item = @copies.get(id) else fail Refusal.gone
   :lent(loan) = item.place else fail Refusal.gone
   household = @records.household_of(loan.reader) else fail Refusal.gone

@@ -1,6 +1,6 @@
 // What the librarian does with one household's bag.
 import time { Date }
-import ./copies { BookCopy }
+import ./copies { BookCopy, keeps_loans }
 import ./fairness { holds }
 import ./histories { is_same_about, keeps_histories, records_loan }
 import ./households { Outcome }
@@ -64,6 +64,7 @@ pub fn finish(
 
   claim if outcome is :nobody_home { keeps_histories(old register.records, register.records) }
   claim changes_only_for(bag(old register, household, day), old register, register.records)
+  claim keeps_loans(old register.copies, register.copies)
 
   if today < day { fail Refusal.too_early }
   visited = register.records.households.get(household) else fail Refusal.gone
@@ -129,6 +130,7 @@ spec fn holds_for(item: BookCopy?, book: BookId, reader: ReaderId) -> Bool {
 // For a household that turns up after all.
 pub fn reopen(edit register: Register, household: HouseholdId, day: Date, today: Date) {
   claim keeps_histories(old register.records, register.records)
+  claim keeps_loans(old register.copies, register.copies)
 
   register.revise(today, (edit records) => {
     edit visited = records.households.get(household) else fail Refusal.gone
@@ -149,6 +151,8 @@ pub fn put_in(edit register: Register, book: BookId, reader: ReaderId, day: Date
     keeps_histories(before, register.records)
   }
 
+  claim keeps_loans(old register.copies, register.copies)
+
   id = copy (copies_aboard(register, book).first() else fail Refusal.not_aboard)
   household = register.records.household_of(reader) else fail Refusal.gone
   match copy household.outcomes.get(day) {
@@ -161,6 +165,7 @@ pub fn put_in(edit register: Register, book: BookId, reader: ReaderId, day: Date
 // The title is remembered, so that topping up the bag doesn't put it straight back.
 pub fn take_out(edit register: Register, id: CopyId, today: Date) {
   claim keeps_histories(old register.records, register.records)
+  claim keeps_loans(old register.copies, register.copies)
 
   item = copy (register.copies.get(id) else fail Refusal.gone)
   :bagged(loan) = item.place else fail Refusal.gone
@@ -175,6 +180,7 @@ pub fn take_out(edit register: Register, id: CopyId, today: Date) {
 // Only a copy that's lent comes aboard, so a second press can't take it out of its next bag.
 pub fn take_back(edit register: Register, id: CopyId) {
   claim keeps_histories(old register.records, register.records)
+  claim every other, was in old register.copies { other == id or register.copies.get(other) == was }
 
   if register.copies.get(id)?.place is not some(:lent(_)) { fail Refusal.gone }
   register.shelve(id)
