@@ -1,5 +1,5 @@
 #!/usr/bin/env python3
-"""Opens the built site in Chromium, takes its server away, and works a trip without it.
+"""Opens the built site in Chromium, makes its server hang and then takes it away, and works a trip.
 
 A page test can't do this, since it has no service worker. The browser's own cache is no help here,
 as the server marks everything no-store.
@@ -22,10 +22,16 @@ PATIENCE = 30  # seconds
 class Host(http.server.SimpleHTTPRequestHandler):
     """A static host that answers unknown addresses with index.html, as README.md asks."""
 
+    # While this is clear, a request is taken but never answered, as on a weak signal.
+    has_signal = threading.Event()
+
     def __init__(self, *args):
         super().__init__(*args, directory=SITE)
 
     def send_head(self):
+        if not self.has_signal.is_set():
+            self.has_signal.wait()
+            return None
         if not os.path.isfile(self.translate_path(self.path)):
             self.path = "/index.html"
         return super().send_head()
@@ -151,6 +157,7 @@ def main():
     signal.signal(signal.SIGALRM, lambda *_: sys.exit("This took too long."))
     signal.alarm(240)
     server = http.server.ThreadingHTTPServer(("127.0.0.1", 0), Host)
+    Host.has_signal.set()
     threading.Thread(target=server.serve_forever, daemon=True).start()
     origin = f"http://127.0.0.1:{server.server_port}"
 
@@ -158,6 +165,11 @@ def main():
     with tempfile.TemporaryDirectory(ignore_cleanup_errors=True) as profile:
         with Browser(profile, origin) as browser:
             open_once_at_the_depot(browser)
+        Host.has_signal.clear()
+        with Browser(profile, origin) as browser:
+            browser.open("/", "Morottaja")
+            browser.open("/stops", "Muotkeduottar")
+        Host.has_signal.set()
         server.shutdown()
         server.server_close()
         with Browser(profile, origin) as browser:
