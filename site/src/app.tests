@@ -118,6 +118,17 @@ test "two tabs keep each other's work, and can't pack one copy twice" {
   expect first.is_disabled("Undo")
 }
 
+test "a form that was left open doesn't undo another tab's correction" {
+  first = open(village(), "/households/1")
+  second = open_tab("/households/1")
+  for tab in [first, second] { tab.click("Edit Uulá") }
+  second.type("Language 1", "skolt")
+  second.click("Save")
+  first.type("Books a visit", "3")
+  first.click("Save")
+  expect second.texts(css(".reader .skill"))[1] == "Skolt Sámi · Easy readers"
+}
+
 test "a tab that missed another's change is refused, and catches up" {
   tab = open(village())
   tab.click("Add a book for Uulá")
