@@ -193,12 +193,37 @@ test "a double tap on any button changes the register as one tap does" {
   expect changes >= 20
 }
 
+// Every form that edits a record, as its address and the button that opens it.
+const forms: List<(Text, Text)> = [
+  ("/books/2", "Edit"), ("/households/1", "Edit"), ("/households/1", "Edit Áile"),
+  ("/stops", "Edit Áŋŋel"),
+]
+
+test "saving a form as it opened never undoes what another tab has done since" {
+  for (address, button) in forms {
+    first = open(packed_village(), address)
+    second = open_tab("/")
+    first.click(button)
+    second.click("Hand over to Aikio")
+    var saved = second.stored(:unsent, "register")
+    first.click("Save")
+    expect first.count(role(:dialog)) == 0 and first.stored(:unsent, "register") == saved
+
+    first.click(button)
+    second.visit(address)
+    second.click(button)
+    second.type(css("dialog input[autofocus]"), "Corrected")
+    second.click("Save")
+    saved = second.stored(:unsent, "register")
+    first.click("Save")
+    expect first.stored(:unsent, "register") == saved
+    expect first.has_text(css("dialog"), "changed, perhaps in another tab")
+    for tab in [first, second] { tab.close() }
+  }
+}
+
 test "saving each form as it opens changes nothing" {
   tab = open(packed_village())
-  forms = [
-    ("/books/2", "Edit"), ("/households/1", "Edit"), ("/households/1", "Edit Áile"),
-    ("/stops", "Edit Áŋŋel"),
-  ]
   for (address, button) in forms {
     tab.visit(address)
     tab.click(button)
