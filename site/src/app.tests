@@ -129,6 +129,15 @@ test "a form that was left open doesn't undo another tab's correction" {
   expect second.texts(css(".reader .skill"))[1] == "Skolt Sámi · Easy readers"
 }
 
+test "a form is refused even if its tab missed the change" {
+  tab = open(village(), "/stops")
+  tab.click("Edit Áŋŋel")
+  corrected = json.encode(village()).replace("Áŋŋel", "Leammi")
+  tab.store(:unsent, "register", corrected, is_heard: false)
+  tab.click("Save")
+  expect tab.stored(:unsent, "register") == corrected
+}
+
 test "a tab that missed another's change is refused, and catches up" {
   tab = open(village())
   tab.click("Add a book for Uulá")

@@ -2,7 +2,7 @@ import text_search
 import time { Date }
 import widgets/combobox
 import ../desk
-import ../parts/forms { FormDialog }
+import ../parts/forms { FormDialog, check_unchanged }
 import ../rules/books { Book, Part, PartNumber }
 import ../rules/edits
 import ../rules/ids { BookId }
@@ -58,6 +58,7 @@ fn Entry.known_series(self) -> List<Text> {
 
 pub view BookForm(id: BookId?, on.close) {
   var entry = starting_values(id)
+  var opened = @entry.book()
   var copies: CopyCount = 1
   var problem = ""
 
@@ -72,7 +73,10 @@ pub view BookForm(id: BookId?, on.close) {
       if id is none {
         desk.change(done, (edit it) => edits.add_book(edit it, book, @copies, desk.today))
       } else {
-        desk.revise(done, (edit records) => _ = edits.save_book(edit records, id, book))
+        desk.revise(done, (edit records) => {
+          check_unchanged(@opened, starting_values(id).book())
+          _ = edits.save_book(edit records, id, book)
+        })
       }
     } catch refusal {
       @problem = refusal.message

@@ -1,6 +1,6 @@
 import router
 import ../desk
-import ../parts/forms { FormDialog, MonthField }
+import ../parts/forms { FormDialog, MonthField, check_unchanged }
 import ../rules/edits
 import ../rules/households { Household, Stay }
 import ../rules/ids { HouseholdId, StopId }
@@ -8,7 +8,7 @@ import ../rules/stops { Season }
 
 fn starting_values(id: HouseholdId?) -> Household {
   if id is some(known) and desk.records.households.get(known) is some(household) {
-    return household
+    return Household { ..household, outcomes: Map() }
   }
 
   Household { name: "", home: desk.records.stops.keys().first() else StopId(0) }
@@ -21,7 +21,8 @@ fn starting_stay(household: Household) -> Stay {
 }
 
 pub view HouseholdForm(id: HouseholdId?, on.close) {
-  var household = starting_values(id)
+  var opened = starting_values(id)
+  var household = @opened
   var moves = @household.away is not none
   var stay = starting_stay(@household)
   var problem = ""
@@ -29,10 +30,10 @@ pub view HouseholdForm(id: HouseholdId?, on.close) {
   fn save() {
     entered = Household { ..@household, away: if @moves { @stay } else { none } }
     var saved = HouseholdId(0)
-    desk.revise(
-      "{entered.name.trim()} is saved.",
-      (edit records) => saved = edits.save_household(edit records, id, entered),
-    ) catch refusal {
+    desk.revise("{entered.name.trim()} is saved.", (edit records) => {
+      if id is not none { check_unchanged(@opened, starting_values(id)) }
+      saved = edits.save_household(edit records, id, entered)
+    }) catch refusal {
       @problem = refusal.message
       return
     }

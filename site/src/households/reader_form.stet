@@ -1,6 +1,6 @@
 import icons { Icon }
 import ../desk
-import ../parts/forms { FormDialog }
+import ../parts/forms { FormDialog, check_unchanged }
 import ../rules/edits
 import ../rules/ids { HouseholdId, ReaderId }
 import ../rules/languages { Language, Level, Skill }
@@ -19,7 +19,10 @@ fn Row.skill(self) -> Skill? {
 }
 
 fn starting_values(id: ReaderId?, household: HouseholdId) -> Reader {
-  if id is some(known) and desk.records.readers.get(known) is some(reader) { return reader }
+  if id is some(known) and desk.records.readers.get(known) is some(reader) {
+    return Reader { ..reader, had: Map(), asked_again: [], declined: [] }
+  }
+
   Reader { name: "", household, skills: [] }
 }
 
@@ -29,16 +32,17 @@ fn starting_rows(skills: [Skill]) -> List<Row> {
 }
 
 pub view ReaderForm(id: ReaderId?, household: HouseholdId, on.close) {
-  var reader = starting_values(id, household)
+  var opened = starting_values(id, household)
+  var reader = @opened
   var rows = starting_rows(@reader.skills)
   var problem = ""
 
   fn save() {
     entered = Reader { ..@reader, skills: @rows.filter_map(row => row.skill()) }
-    desk.revise(
-      "{entered.name.trim()} is saved.",
-      (edit records) => _ = edits.save_reader(edit records, id, entered),
-    ) catch refusal {
+    desk.revise("{entered.name.trim()} is saved.", (edit records) => {
+      check_unchanged(@opened, starting_values(id, household))
+      _ = edits.save_reader(edit records, id, entered)
+    }) catch refusal {
       @problem = refusal.message
       return
     }

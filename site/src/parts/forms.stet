@@ -1,6 +1,7 @@
 // The pieces that several forms and buttons share.
 import locale
 import widgets/dialog
+import ../rules/refusals { Refusal }
 import ../rules/stops { Month }
 
 // A form in a dialog. A click outside doesn't close it, since that would lose what's been typed.
@@ -16,6 +17,11 @@ pub view FormDialog(title: Str, problem: Str, children: view(), on.save, on.clos
       </footer>
     </form>
   </dialog.AlertDialog>
+}
+
+// A form saves all of its fields, so it would undo any change to them since it was opened.
+pub fn check_unchanged<T: Equal>(opened: T, now: T) {
+  if opened != now { fail Refusal.out_of_date }
 }
 
 pub view MonthField(label: Str, edit month: Month) {

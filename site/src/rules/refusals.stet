@@ -1,6 +1,7 @@
 // Why a change isn't made, in words for the librarian.
 pub table Refusal | message: Str {
   gone            | "That has been removed or changed, perhaps in another tab."
+  out_of_date     | "That has been removed or changed, perhaps in another tab. Cancel, and see how it stands now."
   unreadable      | "The saved register can't be read, so nothing can be changed until it's replaced."
   too_early       | "The bus hasn't been there yet."
   visit_is_over   | "That visit has already been recorded."

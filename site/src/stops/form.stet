@@ -1,7 +1,7 @@
 import locale
 import time { TimeOfDay }
 import ../desk
-import ../parts/forms { FormDialog, MonthField }
+import ../parts/forms { FormDialog, MonthField, check_unchanged }
 import ../parts/words
 import ../rules/edits
 import ../rules/ids { StopId }
@@ -10,7 +10,10 @@ import ../rules/stops { Season, Stop, Week }
 const all_weeks: List<Week> = [1, 2, 3, 4]
 
 fn starting_values(id: StopId?) -> Stop {
-  if id is some(known) and desk.records.stops.get(known) is some(stop) { return stop }
+  if id is some(known) and desk.records.stops.get(known) is some(stop) {
+    return Stop { ..stop, canceled: [], extra: [] }
+  }
+
   Stop {
     name: "",
     weekday: 1,
@@ -20,14 +23,15 @@ fn starting_values(id: StopId?) -> Stop {
 }
 
 pub view StopForm(id: StopId?, on.close) {
-  var stop = starting_values(id)
+  var opened = starting_values(id)
+  var stop = @opened
   var problem = ""
 
   fn save() {
-    desk.revise(
-      "{@stop.name.trim()} is saved.",
-      (edit records) => _ = edits.save_stop(edit records, id, @stop),
-    ) catch refusal {
+    desk.revise("{@stop.name.trim()} is saved.", (edit records) => {
+      check_unchanged(@opened, starting_values(id))
+      _ = edits.save_stop(edit records, id, @stop)
+    }) catch refusal {
       @problem = refusal.message
       return
     }
