@@ -1,4 +1,5 @@
-import test_tabs { css }
+import json
+import test_tabs { BrowserTab, css }
 import ../fixtures { bag, open, packed_village, village, village_records }
 import ../rules/helpers { add_book, date, mark_had }
 import ../rules/ids { HouseholdId }
@@ -95,10 +96,8 @@ fn households_with_a_turn(register: Register) -> List<HouseholdId> {
     .map(turn => register.records.readers[turn.reader].household)
 }
 
-test "no book that's offered without a mark costs another household its turn" (seed: u32) {
-  set_time_limit(2m)
-  register = world(seed)
-  tab = open(register, "/trips/{trip()}")
+fn try_each_unmarked_book(tab: BrowserTab, register: Register) {
+  tab.store(:unsent, "register", json.encode(register))
   for id, reader in register.records.readers {
     if not register.records.bus_visits(id, trip()) { continue }
     tab.click("Add a book for {reader.name}")
@@ -119,4 +118,11 @@ test "no book that's offered without a mark costs another household its turn" (s
       expect households_with_a_turn(register).all(household => still_served.has(household))
     }
   }
+}
+
+// The registers share a tab, since opening one takes far longer than trying a register.
+test "no book that's offered without a mark costs another household its turn" {
+  set_time_limit(3m)
+  tab = open(village(), "/trips/{trip()}")
+  for seed in 0..100 { try_each_unmarked_book(tab, world(u32(seed))) }
 }
