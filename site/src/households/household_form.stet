@@ -6,6 +6,7 @@ import ../rules/households { Household, Stay }
 import ../rules/ids { HouseholdId, StopId }
 import ../rules/stops { Season }
 
+// This leaves out its visits, which aren't on the form and may change while that's open.
 fn starting_values(id: HouseholdId?) -> Household {
   if id is some(known) and desk.records.households.get(known) is some(household) {
     return Household { ..household, outcomes: Map() }

@@ -17,7 +17,8 @@ pub data Records {
 
 pub Records is Json
 
-// An id is never used twice, so an old link can't lead to someone else.
+// A removed record's id isn't used again, so an old link can't lead to someone else. Undo, or
+// replacing the register, does take the count back.
 pub fn Records.new_id(edit self) -> Int {
   @last_id += 1
   @last_id

@@ -9,6 +9,7 @@ import ../rules/stops { Season, Stop, Week }
 
 const all_weeks: List<Week> = [1, 2, 3, 4]
 
+// This leaves out its single days, which aren't on the form and may change while that's open.
 fn starting_values(id: StopId?) -> Stop {
   if id is some(known) and desk.records.stops.get(known) is some(stop) {
     return Stop { ..stop, canceled: [], extra: [] }
