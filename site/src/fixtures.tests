@@ -61,6 +61,18 @@ pub fn packed_village() -> Register {
   register
 }
 
+// Here each household has one reader, of North Sámi: Áile, Piera or Risten. The only books are
+// Giđđa, which Áile has at home, and the new title Ođđa, which is book 2. Nobody has had a turn.
+pub fn village_with_a_new_title() -> Register {
+  var records = village_records()
+  records.readers.retain((_, reader) => reader.reads(:north))
+  records.books.clear()
+  add_book(edit records, 1, "Giđđa", :north)
+  add_book(edit records, 2, "Ođđa", :north)
+  records.books[BookId(2)].arrived = date("2026-12-01")
+  village(records)
+}
+
 pub fn open(register: Register, address: Str = "/") -> BrowserTab {
   tab = open_tab("/")
   tab.store(:unsent, "register", json.encode(register))
@@ -71,4 +83,12 @@ pub fn open(register: Register, address: Str = "/") -> BrowserTab {
 // Returns the titles in a household's bag, on the trip that's shown.
 pub fn bag(tab: BrowserTab, household: Str) -> List<Text> {
   tab.texts(css("[aria-label=\"{household}'s bag\"] .portion .title"))
+}
+
+// Opens a new title's page, and returns each household that's waiting for it, with its last turn.
+pub fn waiting_list(tab: BrowserTab, title: Str) -> List<Text> {
+  tab.click("Books")
+  tab.click(title)
+  (names, turns) = (tab.texts(css(".line a")), tab.texts(css(".line small")))
+  List.filled_by(names.size, i => "{names[i]}: {turns[i]}")
 }

@@ -1,4 +1,5 @@
-import ./helpers { add_book, add_reader, date, mark_had, stocked, trip_day, two_stops }
+import ./helpers { add_book, add_reader, date, mark_had, stocked, stop, trip_day, two_stops }
+import ./households { Outcome }
 import ./ids { StopId }
 import ./packing { pack_trip }
 import ./stops { Season }
@@ -187,4 +188,39 @@ test "packing gives this trip's households their turns, and leaves the others' a
 test "the line and the turns of an empty register are empty" {
   expect line(Records {}, trip_day()).is_empty()
     and turns(Register(), trip_day(), trip_day()).is_empty()
+}
+
+// Takes back any returns, packs the trip and visits everyone. Returns whose bag had copy 1001.
+fn drive(edit register: Register, day: Date, are_out: [Int]) -> Int? {
+  for id in register.copies_where(item => item.place is :lent(_)) {
+    visits.take_back(edit register, id)
+  }
+
+  _ = pack_trip(edit register, day, day)
+  packed_for = register.copies[CopyId(1001)].loan().map(loan => Int(loan.reader))
+  for id in register.records.households.keys() {
+    outcome: Outcome = if are_out.has(Int(id)) { :nobody_home } else { :handed_over }
+    visits.finish(edit register, id, day, outcome, day)
+  }
+
+  packed_for
+}
+
+// Four households share a stop that's served on first Mondays, and one new title is all there is.
+fn four_neighbors() -> Register {
+  var records = two_stops()
+  records.stops[StopId(1)] = stop("Njellim", 1, [1])
+  for id in 1..=4 { add_reader(edit records, id, household: id) }
+  add_book(edit records, 1, is_new: true)
+  stocked(records)
+}
+
+test "a household that's never home doesn't keep a new title from the others" {
+  var register = four_neighbors()
+  for (day, household) in [
+    ("2027-03-01", 1), ("2027-04-05", 2), ("2027-05-03", 3), ("2027-06-07", 4), ("2027-07-05", 1),
+  ] {
+    expect drive(edit register, date(day), [1]) == household
+    expect (register.copies[CopyId(1001)].place is :lent(_)) == (household != 1)
+  }
 }

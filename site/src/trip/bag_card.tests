@@ -1,5 +1,7 @@
 import test_tabs { css, wait }
-import ../fixtures { bag, open, packed_village, village, village_records }
+import ../fixtures {
+  bag, open, packed_village, village, village_records, village_with_a_new_title, waiting_list,
+}
 import ../rules/helpers { add_book }
 
 with test_tabs
@@ -120,4 +122,14 @@ test "a reader who moves after their hand-over adds nothing to their new househo
   tab.click("Trip")
   expect bag(tab, "Feodoroff").is_empty() and tab.is_visible("Mark as visited")
   expect tab.count(css(".due")) == 1
+}
+
+test "a household that isn't home for its new title goes to the back of the line" {
+  tab = open(village_with_a_new_title())
+  tab.click("Pack the bags")
+  expect bag(tab, "Aikio") == ["Ođđa"]
+  tab.click("Nobody home at Aikio")
+  tab.click("Hand over to Feodoroff")
+  expect waiting_list(tab, "Ođđa")
+    == ["Feodoroff: No turn yet", "Magga: No turn yet", "Aikio: Missed turn Mar 1"]
 }
