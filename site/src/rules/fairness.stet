@@ -26,6 +26,17 @@ pub spec fn had_turn_on(day: Date, records: Records, household: HouseholdId) -> 
   }
 }
 
+// The household's bag for that day has a new title, other than a repeat.
+pub spec fn has_turn_in_bag(register: Register, household: HouseholdId, day: Date) -> Bool {
+  any _, item in register.copies {
+    item.place is :bagged(loan)
+      and loan.day == day
+      and register.records.lives_in(loan.reader, household)
+      and is_new_on(day, register.records.books[item.book])
+      and not register.records.has_had(loan.reader, item.book)
+  }
+}
+
 pub spec fn is_last_turn(last: Date?, records: Records, household: HouseholdId) -> Bool {
   (if last is some(day) { had_turn_on(day, records, household) }) and every day: Date {
     if had_turn_on(day, records, household) { last is some(latest) and day <= latest }

@@ -224,3 +224,18 @@ test "a household that's never home doesn't keep a new title from the others" {
     expect (register.copies[CopyId(1001)].place is :lent(_)) == (household != 1)
   }
 }
+
+test "a new title goes round the households that haven't had it, whoever is out" (
+  is_out: [[Bool; 4]; 8],
+) {
+  var register = four_neighbors(), today = date("2027-03-01")
+  var queue: List<Int> = [1, 2, 3, 4]
+  for trip in is_out {
+    are_out = [1, 2, 3, 4].filter(id => trip[id - 1])
+    expect drive(edit register, today, are_out) == queue.first()
+    if queue.is_empty() { break }
+    first = queue.remove(0)
+    if are_out.has(first) { queue.push(first) }
+    today = line(register.records, today)[0].visit
+  }
+}

@@ -1,7 +1,7 @@
 // What the librarian does with one household's bag.
 import time { Date }
 import ./copies { BookCopy, keeps_loans }
-import ./fairness { holds }
+import ./fairness { had_turn_on, has_turn_in_bag, holds }
 import ./histories { is_same_about, keeps_histories, records_loan }
 import ./households { Outcome }
 import ./ids { BookId, CopyId, HouseholdId, ReaderId }
@@ -60,6 +60,11 @@ pub fn finish(
         }
       }
     }
+  }
+
+  // A household that's out can't stay at the head of the line, and hold up a title for the rest.
+  claim if succeeds and outcome is :nobody_home and has_turn_in_bag(old register, household, day) {
+    had_turn_on(day, register.records, household)
   }
 
   claim if outcome is :nobody_home { keeps_histories(old register.records, register.records) }
