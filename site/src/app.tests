@@ -1,15 +1,8 @@
 import json
 import test_tabs { BrowserTab, css, open_tab, role }
-import ./fixtures { bag, open, packed_village, village }
+import ./fixtures { bag, open, packed_village, restore, village }
 
 with test_tabs
-
-fn restore(tab: BrowserTab, contents: [u8]) {
-  tab.add_file("backup.json", "application/json", contents)
-  tab.click("Backups")
-  tab.click("Restore a backup…")
-  tab.drop_files("Choose a file", ["backup.json"])
-}
 
 test "a librarian goes from nothing to a first bag" {
   tab = open_tab("/")

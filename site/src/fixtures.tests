@@ -80,6 +80,13 @@ pub fn open(register: Register, address: Str = "/") -> BrowserTab {
   tab
 }
 
+pub fn restore(tab: BrowserTab, contents: [u8]) {
+  tab.add_file("backup.json", "application/json", contents)
+  tab.click("Backups")
+  tab.click("Restore a backup…")
+  tab.drop_files("Choose a file", ["backup.json"])
+}
+
 // Returns the titles in a household's bag, on the trip that's shown.
 pub fn bag(tab: BrowserTab, household: Str) -> List<Text> {
   tab.texts(css("[aria-label=\"{household}'s bag\"] .portion .title"))

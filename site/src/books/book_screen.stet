@@ -62,19 +62,20 @@ view LineCard(id: BookId) {
   <div class="card stack line">
     <hgroup>
       <h2>"Waiting their turn"</h2>
-      <p>"Whoever has gone longest without a new title is first."</p>
+      <p>"Whoever has gone longest without a turn, taken or missed, is first."</p>
     </hgroup>
     if @waiting.is_empty() { <p class="muted">"No household is waiting for it."</p> }
     <ol class="list">
       for i, it in @waiting {
-        name = desk.records.households.get(it.household)?.name else continue
+        household = desk.records.households.get(it.household) else continue
         <li>
           <span class="badge">"{i + 1}"</span>
           <div>
-            <a href="/households/{Int(it.household)}">{name}</a>
+            <a href="/households/{Int(it.household)}">{household.name}</a>
             <small>
               if it.last_turn is some(day) {
-                "Last turn {words.day(day, desk.today)}"
+                label = if household.missed_turns.has(day) { "Missed turn" } else { "Last turn" }
+                "{label} {words.day(day, desk.today)}"
               } else {
                 "No turn yet"
               }

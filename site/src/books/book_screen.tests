@@ -1,8 +1,8 @@
 import test_tabs { css }
-import ../fixtures { bag, open, packed_village, village, village_records }
+import ../fixtures { bag, open, packed_village, village, village_records, waiting_list }
 import ../rules/books { Part }
 import ../rules/helpers { add_book, date }
-import ../rules/ids { BookId }
+import ../rules/ids { BookId, HouseholdId }
 
 with test_tabs
 
@@ -32,6 +32,20 @@ test "a new title shows its line, with the longest waiting first" {
   tab.click("Pack the bags")
   tab.click("Book 5")
   expect tab.texts(css(".line a")) == ["Magga", "Aikio"]
+}
+
+test "the line shows a missed turn only if it's later than the last one taken" {
+  var records = village_records()
+  add_book(edit records, 5, is_new: true)
+  records.books[BookId(1)].arrived = date("2027-01-01")
+  records.households[HouseholdId(1)].missed_turns = [date("2027-01-04")]
+  tab = open(village(records))
+  expect waiting_list(tab, "Book 5")[2] == "Aikio: Last turn Feb 1"
+  tab.click("Trip")
+  tab.click("Add a book for Áile")
+  tab.click(css("[role=option] .title", text: "Book 5"))
+  tab.click("Nobody home at Aikio")
+  expect waiting_list(tab, "Book 5")[2] == "Aikio: Missed turn Mar 1"
 }
 
 test "a series shows its gaps, and no other language's parts" {

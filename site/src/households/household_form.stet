@@ -9,7 +9,7 @@ import ../rules/stops { Season }
 // This leaves out its visits, which aren't on the form and may change while that's open.
 fn starting_values(id: HouseholdId?) -> Household {
   if id is some(known) and desk.records.households.get(known) is some(household) {
-    return Household { ..household, outcomes: Map() }
+    return Household { ..household, outcomes: Map(), missed_turns: [] }
   }
 
   Household { name: "", home: desk.records.stops.keys().first() else StopId(0) }

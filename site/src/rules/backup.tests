@@ -2,6 +2,7 @@ import ./helpers { add_reader, stocked, trip_day, two_stops }
 import ./copies { Place }
 import ./ids { CopyId }
 import ./sample { sample }
+import ./turns
 
 test "a register reads back as it was written" {
   register = sample(trip_day())
@@ -56,4 +57,21 @@ test "a book that's left in a bag is all that's forgiven, and only in the first 
   expect read_register(first_version.replace("2027-03-09", "2027-03-10")) is none
   expect read_register(first_version.replace(`"last_id":1003`, `"last_id":1002`)) is none
   expect read_register(first_version.replace(`{"records"`, `{"stet_version":2,"records"`)) is none
+}
+
+// The second version saved this, when it didn't yet keep missed turns.
+const second_version = """
+  \{"stet_version":2,"records":\{
+    "stops":[[1,\{"name":"Njellim","weekday":2,"weeks":[2],"time":"10:00:00"}]],
+    "households":[[1,\{"name":"Aikio","home":1,"outcomes":\{"2026-12-08":"nobody_home"}}]],
+    "readers":[[1,\{"name":"Áile","household":1,
+      "skills":[\{"language":"north","easiest":"easy","hardest":"easy"}]}]],
+    "books":[[1,\{"title":"Ođđa","language":"north","level":"easy","arrived":"2026-12-01"}]],
+    "last_id":1001},
+  "copies":[[1001,\{"book":1}]]}
+  """
+
+test "a visit that was recorded before missed turns were kept costs nothing" {
+  register = read_register(second_version) else panic("it's read")
+  expect turns.line(register.records, trip_day()).map(it => it.last_turn) == [none]
 }

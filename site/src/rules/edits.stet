@@ -5,6 +5,7 @@ import unicode
 import ./books { Book }
 import ./calendar { calls_at }
 import ./copies { keeps_loans }
+import ./fairness { keeps_missed_turns }
 import ./histories { changes_only, keeps_histories }
 import ./households { Household }
 import ./ids { BookId, HouseholdId, ReaderId, StopId }
@@ -81,6 +82,7 @@ pub fn save_household(
   household: Household,
 ) -> HouseholdId {
   claim keeps_histories(old records, records)
+  claim if old records.has_no_future_ids() { keeps_missed_turns(old records, records) }
 
   name = tidy(household.name)
   if records.households.any((other, it) => other != id and is_same(it.name, name)) {
@@ -96,7 +98,7 @@ pub fn save_household(
     household
   }
 
-  saved = Household { ..household, name, outcomes: was.outcomes }
+  saved = Household { ..household, name, outcomes: was.outcomes, missed_turns: was.missed_turns }
   household_id = id else HouseholdId(records.new_id())
   records.households[household_id] = saved
   household_id

@@ -20,9 +20,38 @@ pub spec fn is_turn(day: Date, reader: Reader, catalog: Catalog) -> Bool {
   }
 }
 
+pub spec fn missed_turn_on(day: Date, records: Records, household: HouseholdId) -> Bool {
+  records.households.get(household) is some(it) and it.missed_turns.has(day)
+}
+
+// A turn counts the same whether it was taken or missed.
 pub spec fn had_turn_on(day: Date, records: Records, household: HouseholdId) -> Bool {
-  any _, reader in records.readers {
+  missed_turn_on(day, records, household) or any _, reader in records.readers {
     reader.household == household and is_turn(day, reader, records.books)
+  }
+}
+
+pub spec fn keeps_missed_turns(before: Records, after: Records) -> Bool {
+  every id, was in before.households { after.households.get(id)?.missed_turns == was.missed_turns }
+}
+
+// Whether the household missed a turn on that day is now `is_missed`, and no other has changed.
+pub spec fn sets_missed_turn(
+  household: HouseholdId,
+  day: Date,
+  is_missed: Bool,
+  before: Records,
+  after: Records,
+) -> Bool {
+  every id: HouseholdId {
+    every other: Date {
+      missed_turn_on(other, after, id)
+        == if id == household and other == day {
+          is_missed
+        } else {
+          missed_turn_on(other, before, id)
+        }
+    }
   }
 }
 

@@ -24,6 +24,8 @@ pub data Household {
   home: StopId,
   away: Stay? = none,
   outcomes: Map<Date, Outcome> = Map(),
+  // The days when nobody was home for a bag that held a new title.
+  missed_turns: List<Date> = [],
 }
 
 pub Stay is Json

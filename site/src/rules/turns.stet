@@ -18,7 +18,7 @@ import ./visits
 // first.
 const longest_hold = 35
 
-// A household in line, with its next visit and the day when it last got a new title.
+// A household in line, with its next visit and the day of its last turn, taken or missed.
 pub data Waiting { key household: HouseholdId, visit: Date, last_turn: Date? }
 
 // A new copy that goes to a reader on this trip, or that's kept aboard until `visit`.
@@ -51,9 +51,11 @@ fn last_turn(reader: Reader, catalog: Catalog) -> Date? {
 fn last_turn_in(records: Records, household: HouseholdId) -> Date? {
   claim is_last_turn(result, records, household)
 
-  var days = List<Date>()
+  missed = records.households.get(household)?.missed_turns else []
+  var days = copy missed
   for _, reader in records.readers {
     invariant every day in days { had_turn_on(day, records, household) }
+    invariant every day in missed { days.has(day) }
     invariant every done, it in records.readers {
       if not _rest.has(done)
           and it.household == household

@@ -112,7 +112,9 @@ fn plain_line(records: Records, day: Date) -> List<(Text, Int, Date)> {
     visit = day.through(after(day, 400)).first_where(
       it => household.is_visited(records.stops, it) and not household.outcomes.has(it)
     ) else continue
-    found.push((plain_last_turn(records, family(records, id)), Int(id), visit))
+    days =
+      household.missed_turns.map(it => "{it}") + [plain_last_turn(records, family(records, id))]
+    found.push((days.max() else "", Int(id), visit))
   }
 
   found.sorted()

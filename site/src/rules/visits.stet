@@ -1,7 +1,7 @@
 // What the librarian does with one household's bag.
 import time { Date }
 import ./copies { BookCopy, keeps_loans }
-import ./fairness { had_turn_on, has_turn_in_bag, holds }
+import ./fairness { had_turn_on, has_turn_in_bag, holds, keeps_missed_turns, sets_missed_turn }
 import ./histories { is_same_about, keeps_histories, records_loan }
 import ./households { Outcome }
 import ./ids { BookId, CopyId, HouseholdId, ReaderId }
@@ -63,8 +63,12 @@ pub fn finish(
   }
 
   // A household that's out can't stay at the head of the line, and hold up a title for the rest.
+  // No other visit is a missed turn.
   claim if succeeds and outcome is :nobody_home and has_turn_in_bag(old register, household, day) {
     had_turn_on(day, register.records, household)
+      and sets_missed_turn(household, day, true, old register.records, register.records)
+  } else {
+    keeps_missed_turns(old register.records, register.records)
   }
 
   claim if outcome is :nobody_home { keeps_histories(old register.records, register.records) }
@@ -77,18 +81,63 @@ pub fn finish(
   if visited.outcomes.has(day) { fail Refusal.visit_is_over }
 
   if outcome is :handed_over { lend_all(edit register, bag(register, household, day)) }
+  close(edit register, household, day, outcome, today)
+}
 
-  // Closing the visit unpacks whatever is still in its bag.
-  register.revise(today, (edit records) => records.households[household].outcomes[day] = outcome)
+// Closing the visit unpacks whatever is still in its bag.
+fn close(
+  edit register: Register,
+  household: HouseholdId,
+  day: Date,
+  outcome: Outcome,
+  today: Date,
+) {
+  proved require register.records.households.has(household)
+  spec before = old register
+  claim identical(register.records.readers, before.records.readers)
+  claim keeps_loans(before.copies, register.copies)
+  claim if succeeds {
+    every id, was in before.copies {
+      if is_in_bag(was, before.records, household, day) {
+        register.copies.get(id) is some(now) and now.place is :aboard
+      }
+    }
+  }
+
+  claim if succeeds and outcome is :nobody_home and has_turn_in_bag(before, household, day) {
+    sets_missed_turn(household, day, true, before.records, register.records)
+  } else {
+    keeps_missed_turns(before.records, register.records)
+  }
+
+  misses_turn = outcome is :nobody_home and holds_a_turn(register, household, day)
+  register.revise(today, (edit records) => {
+    edit visited = records.households[household]
+    visited.outcomes[day] = outcome
+    if misses_turn { visited.missed_turns.push(day) }
+  })
+}
+
+fn holds_a_turn(register: Register, household: HouseholdId, day: Date) -> Bool {
+  claim result == has_turn_in_bag(register, household, day)
+
+  bag(register, household, day).any(id => {
+    item = register.copies[id]
+    register.records.books[item.book].is_new(day)
+      and item.loan() is some(loan)
+      and not register.records.has_had(loan.reader, item.book)
+  })
 }
 
 fn lend_all(edit register: Register, packed: [CopyId]) {
   spec before = old register
   claim changes_only_for(packed, before, register.records)
+  claim identical(register.records.households, before.records.households)
   claim if succeeds { are_lent(packed, before, register) }
 
   for at, id in packed {
     invariant changes_only_for(packed, before, register.records)
+    invariant identical(register.records.households, before.records.households)
     invariant are_lent(packed[..at], before, register)
     invariant every other: CopyId { register.copies.has(other) == before.copies.has(other) }
 
@@ -136,10 +185,14 @@ spec fn holds_for(item: BookCopy?, book: BookId, reader: ReaderId) -> Bool {
 pub fn reopen(edit register: Register, household: HouseholdId, day: Date, today: Date) {
   claim keeps_histories(old register.records, register.records)
   claim keeps_loans(old register.copies, register.copies)
+  claim if succeeds {
+    sets_missed_turn(household, day, false, old register.records, register.records)
+  }
 
   register.revise(today, (edit records) => {
     edit visited = records.households.get(household) else fail Refusal.gone
     visited.outcomes.retain((other, outcome) => other != day or outcome is :handed_over)
+    visited.missed_turns.retain(other => other != day)
   })
 }
 

@@ -1,5 +1,5 @@
 import ./copies { Place }
-import ./helpers { add_book, add_reader, date, stocked, trip_day, two_stops }
+import ./helpers { add_book, add_reader, date, mark_had, stocked, trip_day, two_stops }
 import ./packing { pack_trip }
 
 const house = HouseholdId(1)
@@ -112,4 +112,17 @@ test "a visit that's recorded late is closed, and only one that nobody was home 
   outcomes = register.records.households[house].outcomes
   expect outcomes.map((day, outcome) => "{day} {outcome.name}")
     == ["2027-01-12 handed_over", "2027-02-09 nobody_home"]
+}
+
+test "a bag of older books and repeats costs no turn" {
+  var records = two_stops()
+  add_reader(edit records, 1, household: 1)
+  for book in 1..=2 { add_book(edit records, book, is_new: true) }
+  records.books[BookId(1)].arrived = date("2026-01-12")
+  mark_had(edit records, 1, [2])
+  records.readers[ann].asked_again = [BookId(2)]
+  var register = stocked(records)
+  expect pack_trip(edit register, trip_day(), trip_day()) == 2
+  finish(edit register, house, trip_day(), :nobody_home, trip_day())
+  expect register.records.households[house].missed_turns.is_empty()
 }

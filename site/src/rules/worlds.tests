@@ -71,6 +71,10 @@ fn some_records(edit rng: random.Rng) -> Records {
       household.outcomes[trip_day()] = :nobody_home
     }
 
+    for _ in 0..pick(edit rng, [0, 0, 1, 2]) {
+      household.missed_turns.push(after(trip_day(), -pick(edit rng, [7, 35, 63])))
+    }
+
     records.households[HouseholdId(id)] = household
   }
 

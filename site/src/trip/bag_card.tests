@@ -1,6 +1,7 @@
-import test_tabs { css, wait }
+import test_tabs { BrowserTab, css, open_tab, wait }
 import ../fixtures {
-  bag, open, packed_village, village, village_records, village_with_a_new_title, waiting_list,
+  bag, open, packed_village, restore, village, village_records, village_with_a_new_title,
+  waiting_list,
 }
 import ../rules/helpers { add_book }
 
@@ -124,12 +125,59 @@ test "a reader who moves after their hand-over adds nothing to their new househo
   expect tab.count(css(".due")) == 1
 }
 
+fn expect_turn_missed_by_aikio(tab: BrowserTab) {
+  expect waiting_list(tab, "Ođđa")
+    == ["Feodoroff: No turn yet", "Magga: No turn yet", "Aikio: Missed turn Mar 1"]
+  expect tab.is_visible("Nobody yet.")
+  tab.click("Trip")
+  tab.click("Wed Mar 10")
+  expect tab.texts(css(".kept .note")) == ["Kept for Feodoroff, Apr 5"]
+}
+
 test "a household that isn't home for its new title goes to the back of the line" {
   tab = open(village_with_a_new_title())
   tab.click("Pack the bags")
   expect bag(tab, "Aikio") == ["Ođđa"]
   tab.click("Nobody home at Aikio")
   tab.click("Hand over to Feodoroff")
-  expect waiting_list(tab, "Ođđa")
-    == ["Feodoroff: No turn yet", "Magga: No turn yet", "Aikio: Missed turn Mar 1"]
+  expect_turn_missed_by_aikio(tab)
+  tab.reload()
+  expect_turn_missed_by_aikio(tab)
+
+  tab.click("Backups")
+  tab.click("Download a backup")
+  phone = open_tab("/", browser: "phone")
+  restore(phone, tab.downloads()[0].body)
+  phone.click("Replace it")
+  expect_turn_missed_by_aikio(phone)
+}
+
+test "a household that came after all has its turn back" {
+  tab = open(village_with_a_new_title())
+  tab.click("Pack the bags")
+  tab.click("Nobody home at Aikio")
+  tab.click("They came after all")
+  expect waiting_list(tab, "Ođđa")[0] == "Aikio: No turn yet"
+  tab.click("Trip")
+  tab.click("Pack the bags")
+  expect bag(tab, "Aikio") == ["Ođđa"]
+}
+
+test "a household misses no turn once the new title is out of its bag" {
+  tab = open(village_with_a_new_title())
+  tab.click("Pack the bags")
+  tab.click("Take out Ođđa")
+  tab.click("Nobody home at Aikio")
+  expect waiting_list(tab, "Ođđa")[0] == "Aikio: No turn yet"
+}
+
+test "a missed turn outlasts the household's form, even one that was already open" {
+  tab = open(village_with_a_new_title(), "/households/1")
+  tab.click("Edit")
+  roadside = open_tab("/")
+  roadside.click("Pack the bags")
+  roadside.click("Nobody home at Aikio")
+  tab.type("Name", "Aikio-Magga")
+  tab.click("Save")
+  expect waiting_list(tab, "Ođđa")[2] == "Aikio-Magga: Missed turn Mar 1"
 }

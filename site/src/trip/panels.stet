@@ -57,7 +57,7 @@ pub view TurnsPanel(day: Date) {
     <div class="card kept">
       <h2>"Kept for their turn"</h2>
       <p>
-        "A new title goes to the household that has waited longest for one, even if it's on another trip."
+        "A new title goes to the household that has waited longest for a turn, even if it's on another trip."
       </p>
       <ul class="books">
         for turn in @kept { <BookLine id={turn.book} note={kept_for(turn)}/> }
