@@ -92,6 +92,17 @@ pub fn bag(tab: BrowserTab, household: Str) -> List<Text> {
   tab.texts(css("[aria-label=\"{household}'s bag\"] .portion .title"))
 }
 
+// Enters a North Sámi title that arrived on that day.
+pub fn add_new_title(tab: BrowserTab, title: Str, arrived: Str) {
+  tab.click("Books")
+  tab.click("Add a book")
+  tab.type("Title", title)
+  tab.type(css("dialog select", showing: "Choose one"), "North Sámi")
+  tab.click("New title, shared in turn for its first year")
+  tab.type("Arrived", arrived)
+  tab.click("Save")
+}
+
 // Opens a new title's page, and returns each household that's waiting for it, with its last turn.
 pub fn waiting_list(tab: BrowserTab, title: Str) -> List<Text> {
   tab.click("Books")

@@ -1,5 +1,7 @@
-import test_tabs { css }
-import ../fixtures { bag, open, packed_village, village }
+import test_tabs { BrowserTab, css }
+import ../fixtures {
+  add_new_title, bag, open, packed_village, village, village_with_a_new_title, waiting_list,
+}
 
 with test_tabs
 
@@ -51,4 +53,36 @@ test "marking a first part as unread takes its sequel out of the bag" {
   tab.click("Mark Giđđa as unread by Áile")
   tab.click("Mon, Mar 1")
   expect bag(tab, "Aikio") == ["Puásui"]
+}
+
+// Records that Áile has had Ođđa, on a day that may be left blank.
+fn with_past_loan(lent_on: Str) -> BrowserTab {
+  tab = open(village_with_a_new_title(), "/households/1")
+  tab.click("Record past loans for Áile")
+  tab.type("Lent on, if known", lent_on)
+  tab.click(css(offered, text: "Ođđa"))
+  tab.click("Done")
+  tab
+}
+
+fn expect_repeat_to_stay_marked(tab: BrowserTab) {
+  tab.click("Trip")
+  tab.click("Add a book for Áile")
+  tab.click("Áile has asked to have one again")
+  tab.click(css(offered, text: "Ođđa"))
+  expect tab.texts(css(".portion .badge")) == ["Asked again"]
+  tab.click("Hand over to Aikio")
+  expect tab.texts(css(".portion .badge")) == ["Asked again"]
+}
+
+test "a repeat of a loan with no date is still a repeat once it's handed over, and isn't a turn" {
+  tab = with_past_loan("")
+  expect_repeat_to_stay_marked(tab)
+  tab.reload()
+  add_new_title(tab, "Nubbi", "2027-03-01")
+  expect waiting_list(tab, "Nubbi")[0] == "Aikio: No turn yet"
+}
+
+test "a repeat on the day of the earlier loan isn't marked as new" {
+  expect_repeat_to_stay_marked(with_past_loan("2027-03-01"))
 }
