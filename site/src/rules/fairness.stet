@@ -20,6 +20,13 @@ pub spec fn is_turn(day: Date, reader: Reader, catalog: Catalog) -> Bool {
   }
 }
 
+// Lending the reader a book that they'd already had gives them no turn, and takes none away.
+pub spec fn repeat_is_no_turn(reader: ReaderId, book: BookId, before: Records, after: Records) -> Bool {
+  not before.has_had(reader, book) or every day: Date {
+    is_turn(day, after.readers[reader], after.books) == is_turn(day, before.readers[reader], before.books)
+  }
+}
+
 pub spec fn missed_turn_on(day: Date, records: Records, household: HouseholdId) -> Bool {
   records.households.get(household) is some(it) and it.missed_turns.has(day)
 }

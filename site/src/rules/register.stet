@@ -2,6 +2,7 @@
 import json { Json }
 import time { Date }
 import ./copies { BookCopy, Loan, bag_for, has_usual_length, is_renewal, keeps_loans, loan_for }
+import ./fairness { repeat_is_no_turn }
 import ./histories { records_loan }
 import ./ids { BookId, CopyId, ReaderId }
 import ./records { Records }
@@ -176,6 +177,7 @@ pub fn Register.lend(edit self, id: CopyId) {
       and (old @records).may_have(loan.reader, item.book)
       and not @records.may_have(loan.reader, item.book)
       and records_loan(loan.reader, item.book, loan.day, old @records, @records)
+      and repeat_is_no_turn(loan.reader, item.book, old @records, @records)
       and @copies.get(id) == BookCopy { book: item.book, place: :lent(loan) }
   }
 
@@ -198,6 +200,7 @@ pub fn Register.lend_at_door(edit self, id: CopyId, reader: ReaderId, day: Date)
       and (old @records).may_have(reader, item.book)
       and not @records.may_have(reader, item.book)
       and records_loan(reader, item.book, day, old @records, @records)
+      and repeat_is_no_turn(reader, item.book, old @records, @records)
       and @copies.get(id)?.place is some(:lent(now))
       and now.reader == reader
       and now.day == day

@@ -1,5 +1,6 @@
-// Long runs of all the changes that the page can make, in any order, beside a plain notebook of who
-// has had what. The claims are about one change at a time, and allow most of them to be refused.
+// Long runs of all the changes that the page can make, in any order, beside plain notes of who has
+// had what, and of their turns. The claims are about one change at a time, and allow most of them
+// to be refused.
 import json
 import random
 import time { Date }
@@ -13,6 +14,8 @@ import ./records { Records }
 import ./refusals { Refusal }
 import ./register { Register }
 import ./stops { Stop }
+import ./trips
+import ./turns
 import ./visits
 import ./worlds { after, pick, some_book, some_household, some_reader, world }
 
@@ -136,8 +139,10 @@ fn edit_records(
     }
     :call_off => edits.set_served(edit records, stop, day, false)
     :add_visit => edits.set_served(edit records, stop, after(today, rng.below(3)), true)
-    :past_loan =>
-      edits.add_past_loan(edit records, reader, book, after(today, -rng.below(60)), today)
+    :past_loan => {
+      lent_on: Date? = if rng.below(3) == 0 { none } else { after(today, -rng.below(60)) }
+      edits.add_past_loan(edit records, reader, book, lent_on, today)
+    }
     :mark_unread => edits.mark_unread(edit records, reader, book)
     :ask_again => edits.set_asked_again(edit records, reader, book, true)
     :drop_request => edits.set_asked_again(edit records, reader, book, false)
@@ -164,6 +169,74 @@ fn Notebook.note(edit self, step: Step, subject: Subject, before: Register, now:
 
   @had.retain(((reader, _)) => now.records.readers.has(reader))
   @asked.retain(((reader, _)) => now.records.readers.has(reader))
+}
+
+// `loans` has the dated loans that weren't seen to be repeats.
+data TurnLog { loans: List<(ReaderId, BookId, Date)> = [], missed: List<(HouseholdId, Date)> = [] }
+
+fn turn_log_of(records: Records) -> TurnLog {
+  var log = TurnLog {}
+  for id, reader in records.readers {
+    for book, days in reader.had { log.loans.extend(days.map(day => (id, book, day))) }
+  }
+
+  for id, household in records.households {
+    log.missed.extend(household.missed_turns.map(day => (id, day)))
+  }
+
+  log
+}
+
+fn is_under_a_year_old(records: Records, book: BookId, day: Date) -> Bool {
+  records.books[book].arrived is some(arrived) and day < after(arrived, 365)
+}
+
+fn TurnLog.note(edit self, step: Step, subject: Subject, before: Register, now: Register) {
+  Subject { reader, household, book, day, .. } = subject
+  if step is :reopen { @missed.retain(it => it != (household, day)) }
+  if step is :mark_unread { @loans.retain(it => (it.0, it.1) != (reader, book)) }
+  if step is :past_loan {
+    known = before.records.readers[reader].had.get(book) else []
+    added = now.records.readers[reader].had[book].filter(it => not known.has(it))
+    @loans.extend(added.map(it => (reader, book, it)))
+  }
+
+  for id, item in now.copies {
+    was = before.copies.get(id) else continue
+    loan = item.loan() else was.loan() else continue
+    if before.records.has_had(loan.reader, item.book) { continue }
+    if item.place is :lent(_) { @loans.push((loan.reader, item.book, loan.day)) }
+    if step is :nobody_home
+        and item.place is :aboard
+        and is_under_a_year_old(now.records, item.book, day) {
+      @missed.push((household, day))
+    }
+  }
+}
+
+fn TurnLog.last_turn(self, records: Records, household: HouseholdId) -> Date? {
+  var days = @missed.filter(it => it.0 == household).map(it => it.1)
+  for (reader, book, day) in @loans {
+    if not records.lives_in(reader, household) { continue }
+    is_first = not @loans.any(it => (it.0, it.1) == (reader, book) and it.2 < day)
+    if is_first and is_under_a_year_old(records, book, day) { days.push(day) }
+  }
+
+  days.max()
+}
+
+// A book that has just been lent is marked as a repeat exactly if its reader had already had it.
+fn expect_repeats_marked(before: Register, now: Register) {
+  for id, item in now.copies {
+    :lent(loan) = item.place else continue
+    if before.copies[id].place is :lent(_) { continue }
+    marks = trips.calls(now, loan.day)
+      .flat_map(call => call.bags)
+      .flat_map(bag => bag.portions.filter(portion => portion.reader == loan.reader))
+      .flat_map(portion => portion.books.filter(it => it.book == item.book))
+      .map(it => it.is_repeat)
+    expect marks == [before.records.has_had(loan.reader, item.book)]
+  }
 }
 
 // A book stays in its bag, unless the step is meant to take it out or the rules no longer allow it.
@@ -212,10 +285,10 @@ fn would_strand(records: Records, register: Register, today: Date) -> Bool {
 
 const usual_steps: List<Step> = [:wait, :pack, :pack, :hand_over, :hand_over, :put_in, :take_back]
 
-test "months of work keep every reader's history, and nothing fair is refused" (seed: u32) {
+test "months of work keep every history and turn, and nothing fair is refused" (seed: u32) {
   set_time_limit(2m)
   var rng = random.new(seed), register = world(seed), today = trip_day()
-  var notebook = notebook_of(register)
+  var notebook = notebook_of(register), log = turn_log_of(register.records)
   for _ in 0..120 {
     subject = some_subject(edit rng, register, today) else continue
     step = if rng.below(2) == 0 { pick(edit rng, usual_steps) } else { pick(edit rng, Step.all) }
@@ -238,6 +311,12 @@ test "months of work keep every reader's history, and nothing fair is refused" (
 
     notebook.note(step, subject, register, changed)
     expect notebook_of(changed) == notebook
+    log.note(step, subject, register, changed)
+    for it in turns.line(changed.records, today) {
+      expect it.last_turn == log.last_turn(changed.records, it.household)
+    }
+
+    expect_repeats_marked(register, changed)
     expect_bags_kept(step, subject, register, changed)
     register = changed
   }
