@@ -1,4 +1,4 @@
-import test_tabs { BrowserTab, css }
+import test_tabs { BrowserTab, css, open_tab }
 import ../fixtures {
   add_new_title, bag, open, packed_village, village, village_with_a_new_title, waiting_list,
 }
@@ -81,6 +81,17 @@ test "a repeat of a loan with no date is still a repeat once it's handed over, a
   tab.reload()
   add_new_title(tab, "Nubbi", "2027-03-01")
   expect waiting_list(tab, "Nubbi")[0] == "Aikio: No turn yet"
+}
+
+test "a reader's form that was open during a repeat still saves, and keeps it a repeat" {
+  tab = with_past_loan("")
+  tab.click("Edit Áile")
+  roadside = open_tab("/")
+  expect_repeat_to_stay_marked(roadside)
+  tab.type("Books a visit", "3")
+  tab.click("Save")
+  expect tab.texts(css(".appetite")) == ["3 books a visit"]
+  expect roadside.texts(css(".portion .badge")) == ["Asked again"]
 }
 
 test "a repeat on the day of the earlier loan isn't marked as new" {

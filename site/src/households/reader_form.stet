@@ -21,7 +21,7 @@ fn Row.skill(self) -> Skill? {
 // This leaves out their history, which isn't on the form and may change while that's open.
 fn starting_values(id: ReaderId?, household: HouseholdId) -> Reader {
   if id is some(known) and desk.records.readers.get(known) is some(reader) {
-    return Reader { ..reader, had: Map(), asked_again: [], declined: [] }
+    return Reader { ..reader, had: Map(), repeats: Map(), asked_again: [], declined: [] }
   }
 
   Reader { name: "", household, skills: [] }

@@ -166,6 +166,7 @@ pub fn add_past_loan(edit records: Records, id: ReaderId, book: BookId, day: Dat
   claim if succeeds {
     spec was = old records.readers[id]
     records.readers[id].asked_again == was.asked_again
+      and records.readers[id].repeats == was.repeats
       and records.readers[id].had.get(book) is some(days)
       and every lent_on: Date {
         days.has(lent_on) == (lent_on == day or (was.had.get(book) else []).has(lent_on))
@@ -188,11 +189,14 @@ pub fn mark_unread(edit records: Records, id: ReaderId, book: BookId) {
   }
 
   claim if succeeds {
-    not records.readers[id].had.has(book) and not records.readers[id].asked_again.has(book)
+    not records.readers[id].had.has(book)
+      and not records.readers[id].repeats.has(book)
+      and not records.readers[id].asked_again.has(book)
   }
 
   edit reader = records.readers.get(id) else fail Refusal.gone
   reader.had.retain((other, _) => other != book)
+  reader.repeats.retain((other, _) => other != book)
   reader.asked_again.retain(other => other != book)
 }
 
@@ -207,6 +211,7 @@ pub fn set_asked_again(edit records: Records, id: ReaderId, book: BookId, is_ask
   claim if succeeds {
     records.readers[id].asked_again.has(book) == is_asked
       and records.readers[id].had == old records.readers[id].had
+      and records.readers[id].repeats == old records.readers[id].repeats
   }
 
   edit reader = records.readers.get(id) else fail Refusal.gone

@@ -115,6 +115,7 @@ test "a loan adds its day, and uses up one request" {
   register.pack(CopyId(1001), ann, trip_day())
   register.lend(CopyId(1001))
   expected.readers[ann].had[BookId(1)] = [date("2026-11-10"), trip_day()]
+  expected.readers[ann].repeats[BookId(1)] = [trip_day()]
   expected.readers[ann].asked_again = [BookId(2)]
   expect register.records == expected
 }

@@ -4,7 +4,7 @@ import time { Date }
 import ./books { Book, Catalog }
 import ./calendar { is_next_open_visit }
 import ./ids { BookId, CopyId, HouseholdId, ReaderId }
-import ./readers { Reader }
+import ./readers { Reader, is_first_loan }
 import ./records { Records }
 import ./register { Register }
 import ./turns { Turn, Waiting }
@@ -15,15 +15,21 @@ pub spec fn is_new_on(day: Date, book: Book) -> Bool {
 
 // A turn is a reader's first loan of a title, while that's new.
 pub spec fn is_turn(day: Date, reader: Reader, catalog: Catalog) -> Bool {
-  any id, days in reader.had {
-    days.min() == day and catalog.get(id) is some(book) and is_new_on(day, book)
+  any id, _ in reader.had {
+    is_first_loan(day, reader, id) and catalog.get(id) is some(book) and is_new_on(day, book)
   }
 }
 
 // Lending the reader a book that they'd already had gives them no turn, and takes none away.
-pub spec fn repeat_is_no_turn(reader: ReaderId, book: BookId, before: Records, after: Records) -> Bool {
+pub spec fn repeat_is_no_turn(
+  reader: ReaderId,
+  book: BookId,
+  before: Records,
+  after: Records,
+) -> Bool {
   not before.has_had(reader, book) or every day: Date {
-    is_turn(day, after.readers[reader], after.books) == is_turn(day, before.readers[reader], before.books)
+    is_turn(day, after.readers[reader], after.books)
+      == is_turn(day, before.readers[reader], before.books)
   }
 }
 

@@ -1,18 +1,24 @@
-// How a reader's history may change. That's the books that they've had and those that they've asked
-// for again, on which the rules about repeats and series rest. Only claims use this file.
+// How a reader's history may change. That's the books that they've had, which loans were repeats,
+// and the books that they've asked for again. The rules about repeats, series and turns rest on it.
+// Only claims use this file.
 import time { Date }
 import ./ids { BookId, ReaderId }
 import ./readers { Reader }
 import ./records { Records }
 
 pub spec fn is_same_about(book: BookId, was: Reader, now: Reader) -> Bool {
-  now.had.get(book) == was.had.get(book) and now.asked_again.has(book) == was.asked_again.has(book)
+  now.had.get(book) == was.had.get(book)
+    and now.repeats.get(book) == was.repeats.get(book)
+    and now.asked_again.has(book) == was.asked_again.has(book)
 }
 
 // Every reader is still there, with the history that they had.
 pub spec fn keeps_histories(before: Records, after: Records) -> Bool {
   every id, was in before.readers {
-    after.readers.get(id) is some(now) and now.had == was.had and now.asked_again == was.asked_again
+    after.readers.get(id) is some(now)
+      and now.had == was.had
+      and now.repeats == was.repeats
+      and now.asked_again == was.asked_again
   }
 }
 
@@ -24,7 +30,12 @@ pub spec fn changes_only(reader: ReaderId, book: BookId, before: Records, after:
     })
     and before.readers.get(reader) is some(was)
     and after.readers.get(reader) is some(now)
-    and identical(now, Reader { ..was, had: now.had, asked_again: now.asked_again })
+    and identical(now, Reader {
+      ..was,
+      had: now.had,
+      repeats: now.repeats,
+      asked_again: now.asked_again,
+    })
     and every other: BookId { other == book or is_same_about(other, was, now) }
 }
 
@@ -40,4 +51,6 @@ pub spec fn records_loan(
     and after.readers[reader].had.get(book) is some(days)
     and days == (before.readers[reader].had.get(book) else []) + [day]
     and not after.readers[reader].asked_again.has(book)
+    and (before.has_had(reader, book)
+      or after.readers[reader].repeats == before.readers[reader].repeats)
 }

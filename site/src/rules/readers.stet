@@ -15,6 +15,9 @@ pub data Reader {
   appetite: Appetite = 2,
   // Every book that they've had, with the days on which it was lent, where those are known.
   had: Map<BookId, List<Date>> = Map(),
+  // Those of the days in `had` on which a book was lent only as a repeat. The dates alone can't
+  // show that, since the earlier loan may have none.
+  repeats: Map<BookId, List<Date>> = Map(),
   // The books that they've asked to have once more.
   asked_again: List<BookId> = [],
   // The books that were taken out of their bag, each with the day of that visit.
@@ -31,6 +34,38 @@ pub fn Reader.reads(self, language: Language) -> Bool {
 }
 
 pub fn Reader.has_declined(self, book: BookId, day: Date) -> Bool { @declined.has((book, day)) }
+
+// Returns the day of their first loan of a book, if they've had it and that day is known.
+pub fn Reader.first_loan(self, book: BookId) -> Date? {
+  claim every day: Date { (result == day) == is_first_loan(day, self, book) }
+
+  days = try @had.get(book)
+  again = @repeats.get(book) else return days.min()
+  days.filter(day => not again.has(day)).min()
+}
+
+pub fn Reader.had_again(self, book: BookId, day: Date) -> Bool {
+  first_loans = if @first_loan(book) == day { 1 } else { 0 }
+  @had.get(book) is some(days) and days.count(other => other == day) > first_loans
+}
+
+// The reader has now had the book, which uses up any request for it.
+pub fn Reader.add_loan(edit self, book: BookId, day: Date) {
+  claim if old @had.has(book) {
+    every id: BookId {
+      every other: Date {
+        is_first_loan(other, self, id) == is_first_loan(other, old self, id)
+      }
+    }
+  }
+
+  if @had.get(book) is some(days) and not days.has(day) {
+    @repeats.get_or_insert(book, []).push(day)
+  }
+
+  @had.get_or_insert(book, []).push(day)
+  @asked_again.retain(other => other != book)
+}
 
 pub fn Reader.is_suited_by(self, book: Book) -> Bool {
   @skills.any(skill => skill.covers(book.language, book.level))
@@ -98,4 +133,16 @@ pub spec fn is_in_order(reader: Reader, catalog: Catalog, book: Book) -> Bool {
         and it.number == number
     }
   }
+}
+
+spec fn is_repeat_on(day: Date, reader: Reader, book: BookId) -> Bool {
+  reader.repeats.get(book) is some(days) and days.has(day)
+}
+
+// It's the reader's earliest dated loan of the book, apart from repeats.
+pub spec fn is_first_loan(day: Date, reader: Reader, book: BookId) -> Bool {
+  reader.had.get(book) is some(days)
+    and days.has(day)
+    and not is_repeat_on(day, reader, book)
+    and every other in days { day <= other or is_repeat_on(other, reader, book) }
 }

@@ -211,14 +211,12 @@ pub fn Register.lend_at_door(edit self, id: CopyId, reader: ReaderId, day: Date)
   @record_loan(id, book, loan_for(@records, book, reader, day) else fail Refusal.not_allowed)
 }
 
-// The reader has now had the book, which uses up any request for it.
 fn Register.record_loan(edit self, id: CopyId, book: BookId, loan: Loan) {
   proved require @copies.get(id)?.book == book
 
   var records = copy @records, copies = copy @copies
   edit reader = records.readers.get(loan.reader) else fail Refusal.gone
-  reader.had.get_or_insert(book, []).push(loan.day)
-  reader.asked_again.retain(other => other != book)
+  reader.add_loan(book, loan.day)
   copies[id] = BookCopy { book, place: :lent(loan) }
 
   mended = mend_all(copies, records, loan.day) else fail Refusal.strands_a_loan

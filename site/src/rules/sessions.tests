@@ -177,7 +177,10 @@ data TurnLog { loans: List<(ReaderId, BookId, Date)> = [], missed: List<(Househo
 fn turn_log_of(records: Records) -> TurnLog {
   var log = TurnLog {}
   for id, reader in records.readers {
-    for book, days in reader.had { log.loans.extend(days.map(day => (id, book, day))) }
+    for book, days in reader.had {
+      repeats = reader.repeats.get(book) else []
+      log.loans.extend(days.filter(day => not repeats.has(day)).map(day => (id, book, day)))
+    }
   }
 
   for id, household in records.households {

@@ -129,10 +129,11 @@ fn packed_for(register: Register, reader: ReaderId, packed: [CopyId]) -> List<Pa
 
 // The copies may have moved on since, so this goes by the reader's record.
 fn lent_to(register: Register, reader: ReaderId, day: Date) -> List<Packed> {
+  record = register.records.readers[reader]
   var books = List<Packed>()
-  for book, days in register.records.readers[reader].had {
+  for book, days in record.had {
     if days.has(day) {
-      books.push(Packed { book, item: none, is_repeat: days.any(other => other < day) })
+      books.push(Packed { book, item: none, is_repeat: record.had_again(book, day) })
     }
   }
 

@@ -31,17 +31,17 @@ fn last_turn(reader: Reader, catalog: Catalog) -> Date? {
   }
 
   var days = List<Date>()
-  for id, lent_on in reader.had {
-    invariant every done, dates in reader.had {
+  for id, _ in reader.had {
+    invariant every done, _ in reader.had {
       if not _rest.has(done)
-          and dates.min() is some(first)
+          and reader.first_loan(done) is some(first)
           and catalog.get(done) is some(it)
           and it.is_new(first) {
         days.has(first)
       }
     }
 
-    day = lent_on.min() else continue
+    day = reader.first_loan(id) else continue
     if catalog.get(id) is some(book) and book.is_new(day) { days.push(day) }
   }
 

@@ -1,3 +1,4 @@
+import ./edits
 import ./helpers { add_book, add_reader, date, mark_had, stocked, stop, trip_day, two_stops }
 import ./households { Outcome }
 import ./ids { StopId }
@@ -83,6 +84,32 @@ test "a household's last turn is the latest that anyone there has had" {
   expect line(records, trip_day()).map(it => Int(it.household)) == [3, 1, 2]
 }
 
+// Reader 3 had book 1 on those days, and has it again on January 28.
+fn with_repeat(days: List<Date>) -> Register {
+  var records = three_households()
+  mark_had(edit records, 3, [1], days: days)
+  records.readers[ReaderId(3)].asked_again = [BookId(1)]
+  var register = stocked(records)
+  register.lend_at_door(CopyId(1001), ReaderId(3), date("2027-01-28"))
+  register
+}
+
+test "a repeat leaves the last turn as it was, whenever the earlier loan is dated" {
+  expect last_turn_in(with_repeat([]).records, HouseholdId(3)) is none
+  for day in ["2026-12-24", "2027-01-28", "2027-01-29"].map(date) {
+    expect last_turn_in(with_repeat([day]).records, HouseholdId(3)) == day
+  }
+}
+
+test "once a book is marked as unread, its next loan is a turn, even on the day of a repeat" {
+  var register = with_repeat([])
+  day = date("2027-01-28")
+  register.shelve(CopyId(1001))
+  register.revise(day, it => edits.mark_unread(edit it, ReaderId(3), BookId(1)))
+  register.lend_at_door(CopyId(1001), ReaderId(3), day)
+  expect last_turn_in(register.records, HouseholdId(3)) == day
+}
+
 // The model below is written from README.md. It shares only `is_visited` and `may_have` with the
 // code, and those are proved.
 fn is_under_a_year_old(records: Records, book: BookId, day: Date) -> Bool {
@@ -94,7 +121,8 @@ fn plain_last_turn(records: Records, readers: [ReaderId]) -> Text {
   var last = ""
   for reader in readers {
     for book, days in records.readers[reader].had {
-      first = days.sorted().first() else continue
+      repeats = records.readers[reader].repeats.get(book) else []
+      first = days.sorted().first_where(day => not repeats.has(day)) else continue
       if is_under_a_year_old(records, book, first) and "{first}" > last { last = "{first}" }
     }
   }

@@ -96,6 +96,7 @@ fn add_history(edit rng: random.Rng, edit reader: Reader) {
       days.push(after(trip_day(), -pick(edit rng, [7, 35, 35, 63, 535, 536])))
     }
 
+    if rng.below(4) == 0 and days.last() is some(day) { reader.repeats[book] = [day] }
     if rng.below(4) == 0 and not reader.asked_again.has(book) { reader.asked_again.push(book) }
   }
 
