@@ -97,3 +97,16 @@ test "a reader's form that was open during a repeat still saves, and keeps it a 
 test "a repeat on the day of the earlier loan isn't marked as new" {
   expect_repeat_to_stay_marked(with_past_loan("2027-03-01"))
 }
+
+test "a past loan is a turn only from the day when the title arrived" {
+  for (lent_on, place, entry) in [
+    ("2020-06-01", 0, "Aikio: No turn yet"),
+    ("2026-11-30", 0, "Aikio: No turn yet"),
+    ("2026-12-01", 2, "Aikio: Last turn Dec 1, 2026"),
+  ] {
+    tab = with_past_loan(lent_on)
+    add_new_title(tab, "Nubbi", "2027-03-01")
+    expect waiting_list(tab, "Nubbi")[place] == entry
+    tab.close()
+  }
+}
