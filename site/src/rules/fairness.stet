@@ -13,10 +13,14 @@ pub spec fn is_new_on(day: Date, book: Book) -> Bool {
   book.arrived is some(arrived) and day.day_number() < arrived.day_number() + 365
 }
 
-// A turn is a reader's first loan of a title, while that's new.
+// A turn is a reader's first loan of a title, once that has arrived and while it's new.
 pub spec fn is_turn(day: Date, reader: Reader, catalog: Catalog) -> Bool {
   any id, _ in reader.had {
-    is_first_loan(day, reader, id) and catalog.get(id) is some(book) and is_new_on(day, book)
+    is_first_loan(day, reader, id)
+      and catalog.get(id) is some(book)
+      and is_new_on(day, book)
+      and book.arrived is some(arrived)
+      and arrived <= day
   }
 }
 

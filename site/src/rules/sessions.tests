@@ -221,6 +221,7 @@ fn TurnLog.last_turn(self, records: Records, household: HouseholdId) -> Date? {
   var days = @missed.filter(it => it.0 == household).map(it => it.1)
   for (reader, book, day) in @loans {
     if not records.lives_in(reader, household) { continue }
+    if day < (records.books[book].arrived else continue) { continue }
     is_first = not @loans.any(it => (it.0, it.1) == (reader, book) and it.2 < day)
     if is_first and is_under_a_year_old(records, book, day) { days.push(day) }
   }

@@ -123,6 +123,7 @@ fn plain_last_turn(records: Records, readers: [ReaderId]) -> Text {
     for book, days in records.readers[reader].had {
       repeats = records.readers[reader].repeats.get(book) else []
       first = days.sorted().first_where(day => not repeats.has(day)) else continue
+      if first < (records.books[book].arrived else continue) { continue }
       if is_under_a_year_old(records, book, first) and "{first}" > last { last = "{first}" }
     }
   }
