@@ -31,6 +31,8 @@ pub fn Book.is_new(self, day: Date) -> Bool {
   day.day_number() - arrived.day_number() < days_as_new
 }
 
+pub fn Book.arrives_after(self, day: Date) -> Bool { @arrived is some(arrived) and day < arrived }
+
 pub fn Book.is_part(self, language: Language, series: Str, number: Int) -> Bool {
   part = @part else return false
   @language == language and part.series == series and part.number == number

@@ -36,13 +36,16 @@ fn last_turn(reader: Reader, catalog: Catalog) -> Date? {
       if not _rest.has(done)
           and reader.first_loan(done) is some(first)
           and catalog.get(done) is some(it)
-          and it.is_new(first) {
+          and it.is_new(first)
+          and not it.arrives_after(first) {
         days.has(first)
       }
     }
 
     day = reader.first_loan(id) else continue
-    if catalog.get(id) is some(book) and book.is_new(day) { days.push(day) }
+    if catalog.get(id) is some(book) and book.is_new(day) and not book.arrives_after(day) {
+      days.push(day)
+    }
   }
 
   days.max()
