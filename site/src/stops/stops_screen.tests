@@ -1,5 +1,5 @@
-import test_tabs { BrowserTab, css, role }
-import ../fixtures { bag, open, packed_village, village }
+import test_tabs { BrowserTab, css, role, wait }
+import ../fixtures { bag, open, packed_village, village, village_with_a_new_title, waiting_list }
 
 with test_tabs
 
@@ -63,4 +63,22 @@ test "a visit that has been made can't be called off, and a stop in use can't be
   expect tab.is_visible("That visit has already been recorded.")
   tab.click("Remove Áŋŋel")
   expect tab.is_visible("A household uses this stop. Move it to another one first.")
+}
+
+test "the morning after a storm, yesterday's visit is called off" {
+  tab = open(village_with_a_new_title())
+  tab.click("Pack the bags")
+  wait(16h)
+  expect tab.has_text(css("main"), "Bags are still packed")
+  tab.click("Stops")
+  tab.click("Call off Njellim on Mon, Mar 1")
+  expect tab.is_visible("Put back on the shelf: Ođđa.")
+  expect tab.is_visible("Moved 1 due date to a day when the bus comes.")
+
+  expect waiting_list(tab, "Ođđa")[0] == "Aikio: No turn yet"
+  expect tab.texts(css(".place")) == ["On the shelf"]
+  tab.click("Aikio")
+  expect tab.texts(css(".at-home .note")) == ["Áile, not due until Apr 5"]
+  tab.click("Trip")
+  expect not tab.has_text(css("main"), "Bags are still packed")
 }
