@@ -1,5 +1,11 @@
+import json
 import test_tabs { BrowserTab, css, role, wait }
 import ../fixtures { bag, open, packed_village, village, village_with_a_new_title, waiting_list }
+import ../rules/backup { read_register }
+import ../rules/helpers { date }
+import ../rules/ids { CopyId }
+import ../rules/register { Register }
+import ../rules/worlds { after, world }
 
 with test_tabs
 
@@ -81,4 +87,73 @@ test "the morning after a storm, yesterday's visit is called off" {
   expect tab.texts(css(".at-home .note")) == ["Áile, not due until Apr 5"]
   tab.click("Trip")
   expect not tab.has_text(css("main"), "Bags are still packed")
+}
+
+fn today() -> Date { date("2027-03-01") }
+
+// Returns the visit that each copy is waiting for, to be handed over or collected.
+fn awaited_visits(register: Register) -> Map<CopyId, (StopId, Date)> {
+  var found = Map<CopyId, (StopId, Date)>()
+  for id, item in register.copies {
+    loan = item.loan() else continue
+    day = if item.place is :lent(_) { loan.due } else { loan.day }
+    household = register.records.households[register.records.readers[loan.reader].household]
+    found[id] = (household.stop_in(day.month), day)
+  }
+
+  found
+}
+
+fn expect_called_off(visit: (StopId, Date), before: Register, now: Register) {
+  records = now.records
+  expect records.readers == before.records.readers
+    and records.households == before.records.households
+  for id, awaited in awaited_visits(before) {
+    if awaited != visit {
+      expect awaited_visits(now).get(id) == awaited
+    } else if before.copies[id].place is :lent(loan) {
+      next = today()
+        .through(after(today(), 400))
+        .first_where(day => records.bus_visits(loan.reader, day))
+      expect now.copies[id].place is :lent(moved) and moved.due == next
+    } else {
+      expect now.copies[id].place is :aboard
+    }
+  }
+}
+
+// Returns how many visits it called off.
+fn try_each_earlier_visit(tab: BrowserTab, register: Register) -> Int {
+  records = register.records
+  tab.store(:unsent, "register", json.encode(register))
+  open_visits = Set.of(awaited_visits(register).values())
+    .keys()
+    .filter(
+      ((stop, day)) => day < today()
+        and not records.households.any(
+          (_, it) => it.stop_in(day.month) == stop and it.outcomes.has(day)
+        )
+    )
+
+  expect ["2026", "2027-01", "2027-02"].sum(it => tab.count(css("[href^=\"/trips/{it}\"]")))
+    == open_visits.size
+  for (stop, day) in open_visits {
+    name = records.stops[stop].name
+    tab.click(css("[aria-label=\"{name}\"] li:has([href=\"/trips/{day}\"]) button"))
+    now = read_register(tab.stored(:unsent, "register") else "") else panic("it's read")
+    expect_called_off((stop, day), register, now)
+    tab.click("Undo")
+    expect tab.stored(:unsent, "register") == json.encode(register)
+  }
+
+  open_visits.size
+}
+
+// The generated registers were last touched in January, so all their visits have since gone by.
+test "no book is left waiting for an earlier visit that nobody recorded" {
+  set_time_limit(3m)
+  tab = open(village(), "/stops")
+  var tried = 0
+  for seed in 0..40 { tried += try_each_earlier_visit(tab, world(u32(seed))) }
+  expect tried >= 20
 }
