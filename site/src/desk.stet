@@ -74,13 +74,17 @@ pub fn replace(register: Register) {
   save(register)
 }
 
-// Changes the records, and says what that did to the bags and the loans.
-pub fn revise(done: Str, make_change: fn(edit Records) fails Refusal) {
+// Makes a change, and says what that did to the bags and the loans.
+pub fn change_and_report(done: Str, make_change: fn(edit Register) fails Refusal) {
   change(done, (edit it) => {
     before = copy it
-    it.revise(@today, make_change)
+    make_change(edit it)
     report(upsets(before, it), it)
   })
+}
+
+pub fn revise(done: Str, make_change: fn(edit Records) fails Refusal) {
+  change_and_report(done, (edit it) => it.revise(@today, make_change))
 }
 
 fn report(found: Upsets, after: Register) {

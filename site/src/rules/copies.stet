@@ -1,7 +1,7 @@
 // Where a copy is, and where it's allowed to be.
 import json { Json }
 import time { Date }
-import ./calendar { is_due_date, stays_away }
+import ./calendar { comes_to, is_due_date, stays_away }
 import ./ids { BookId, CopyId, ReaderId }
 import ./records { Records }
 
@@ -73,7 +73,7 @@ pub fn BookCopy.mended(self, records: Records, today: Date) -> BookCopy? {
   claim if result is some(now) {
     now.is_well_placed(records)
       and now.is_same_or_unpacked(self)
-      and now.keeps_a_good_loan(self, records)
+      and now.keeps_a_good_loan(self, records, today)
   }
 
   match @place {
@@ -122,11 +122,33 @@ pub spec fn is_renewal(was: Loan, now: Loan, records: Records, today: Date) -> B
     and stays_away(household, records.stops, from, now.due.day_number())
 }
 
+// The copy is due at the reader's first visit from the loan's due date on, or from today if later.
+pub spec fn is_due_at_first_visit(
+  item: BookCopy,
+  was: Loan,
+  records: Records,
+  today: Date,
+) -> Bool {
+  from = max(was.due.day_number(), today.day_number())
+  item.place is :lent(now)
+    and records.readers.get(was.reader) is some(reader)
+    and records.households.get(reader.household) is some(household)
+    and now.due.day_number() >= from
+    and comes_to(household, records.stops, now.due)
+    and stays_away(household, records.stops, from, now.due.day_number())
+}
+
 // A lent copy's due date moves only if the bus no longer comes on that day.
-pub spec fn BookCopy.keeps_a_good_loan(self, before: BookCopy, records: Records) -> Bool {
-  if before.place is :lent(loan) and records.bus_visits(loan.reader, loan.due) {
+pub spec fn BookCopy.keeps_a_good_loan(
+  self,
+  before: BookCopy,
+  records: Records,
+  today: Date,
+) -> Bool {
+  :lent(loan) = before.place else return true
+  if records.bus_visits(loan.reader, loan.due) {
     self == before
   } else {
-    true
+    is_due_at_first_visit(self, loan, records, today)
   }
 }

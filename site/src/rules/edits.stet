@@ -64,10 +64,7 @@ pub fn set_served(edit records: Records, id: StopId, day: Date, is_served: Bool)
     }
   }
 
-  if not is_served
-      and records.households.any((_, it) => it.stop_in(day.month) == id and it.outcomes.has(day)) {
-    fail Refusal.visit_is_over
-  }
+  if not is_served and records.is_recorded(id, day) { fail Refusal.visit_is_over }
 
   edit stop = records.stops.get(id) else fail Refusal.gone
   stop.canceled.retain(other => other != day)

@@ -3,7 +3,7 @@ import json { Json }
 import time { Date }
 import ./books { Catalog }
 import ./households { Household, Timetable }
-import ./ids { BookId, HouseholdId, ReaderId }
+import ./ids { BookId, HouseholdId, ReaderId, StopId }
 import ./readers { Reader }
 
 pub data Records {
@@ -69,6 +69,15 @@ pub fn Records.bus_visits(self, reader: ReaderId, day: Date) -> Bool {
 // Whether the bus's visit to the reader on that day has been recorded.
 pub fn Records.visit_is_over(self, reader: ReaderId, day: Date) -> Bool {
   @household_of(reader) is some(household) and household.outcomes.has(day)
+}
+
+pub fn Records.stop_of(self, reader: ReaderId, day: Date) -> StopId? {
+  @household_of(reader)?.stop_in(day.month)
+}
+
+// Whether any household's visit at the stop on that day has been recorded.
+pub fn Records.is_recorded(self, stop: StopId, day: Date) -> Bool {
+  @households.any((_, it) => it.stop_in(day.month) == stop and it.outcomes.has(day))
 }
 
 pub fn Records.may_have(self, reader: ReaderId, book: BookId) -> Bool {

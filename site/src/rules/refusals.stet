@@ -5,6 +5,7 @@ pub table Refusal | message: Str {
   unreadable      | "The saved register can't be read, so nothing can be changed until it's replaced."
   too_early       | "The bus hasn't been there yet."
   visit_is_over   | "That visit has already been recorded."
+  nothing_left    | "That visit has no bag packed and no book due, so there's nothing to call off."
   not_aboard      | "That copy isn't aboard, so it can't go in a bag."
   not_allowed     | "That book can't go to this reader at this visit."
   no_later_visit  | "The bus has no later visit to this household, so there's no day for the book to be due."

@@ -82,7 +82,7 @@ pub fn Register.amend(edit self, take records: Records, today: Date) {
     every id, before in old @copies {
       @copies.get(id) is some(now)
         and now.is_same_or_unpacked(before)
-        and now.keeps_a_good_loan(before, records)
+        and now.keeps_a_good_loan(before, records, today)
     }
   }
 
@@ -107,7 +107,7 @@ fn mend_all(
     every id, before in copies {
       mended.get(id) is some(now)
         and now.is_same_or_unpacked(before)
-        and now.keeps_a_good_loan(before, records)
+        and now.keeps_a_good_loan(before, records, today)
     }
   }
 

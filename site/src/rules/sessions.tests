@@ -5,6 +5,7 @@ import json
 import random
 import time { Date }
 import ./backup { read_register }
+import ./call_offs
 import ./edits
 import ./helpers { trip_day }
 import ./ids { BookId, CopyId, HouseholdId, ReaderId }
@@ -42,6 +43,7 @@ type Step =
   | remove_household
   | edit_stop
   | call_off
+  | call_off_earlier
   | add_visit
   | past_loan
   | mark_unread
@@ -77,6 +79,15 @@ fn some_subject(edit rng: random.Rng, register: Register, today: Date) -> Subjec
   }
 }
 
+// Returns the days for which the household has a book packed or due.
+fn awaited_days(register: Register, household: HouseholdId) -> List<Date> {
+  register.copies.values().filter_map(item => {
+    loan = try item.loan()
+    if not register.records.lives_in(loan.reader, household) { return none }
+    if item.place is :lent(_) { loan.due } else { loan.day }
+  })
+}
+
 fn take_step(
   edit register: Register,
   step: Step,
@@ -85,6 +96,7 @@ fn take_step(
   edit rng: random.Rng,
 ) {
   Subject { reader, household, book, item, day } = subject
+  stop = register.records.households[household].stop_in(day.month)
   match step {
     :wait => {}
     :pack => _ = packing.pack_trip(edit register, day, today)
@@ -99,6 +111,7 @@ fn take_step(
     :add_copy => register.add_copy(book)
     :add_book => edits.add_book(edit register, some_book(edit rng, "New on {today}"), 1, today)
     :remove_book => edits.remove_book(edit register, book, today)
+    :call_off | :call_off_earlier => call_offs.call_off(edit register, stop, day, today)
     else => register.revise(
       today,
       (edit records) => edit_records(edit records, step, subject, today, edit rng),
@@ -137,7 +150,7 @@ fn edit_records(
       changed = Stop { ..records.stops[stop], weekday: rng.below(7) + 1 }
       _ = edits.save_stop(edit records, stop, changed)
     }
-    :call_off => edits.set_served(edit records, stop, day, false)
+    :call_off | :call_off_earlier => edits.set_served(edit records, stop, day, false)
     :add_visit => edits.set_served(edit records, stop, after(today, rng.below(3)), true)
     :past_loan => {
       lent_on: Date? = if rng.below(3) == 0 { none } else { after(today, -rng.below(60)) }
@@ -271,7 +284,8 @@ fn is_fair_refusal(refusal: Refusal, step: Step, subject: Subject, register: Reg
     (:take_back | :renew, :gone) => place is not :lent(_)
     (:ask_again | :drop_request, :gone) => not records.has_had(reader, book)
     (:remove_book, :book_in_use) => records.readers.any((_, it) => it.had.has(book))
-    (:call_off, :visit_is_over) => records.households.any((_, it) => it.outcomes.has(day))
+    (:call_off | :call_off_earlier, :visit_is_over) =>
+      records.households.any((_, it) => it.outcomes.has(day))
     (_, :name_taken | :book_exists | :part_taken) => true
     else => false
   }
@@ -294,10 +308,14 @@ test "months of work keep every history and turn, and nothing fair is refused" (
   var rng = random.new(seed), register = world(seed), today = trip_day()
   var notebook = notebook_of(register), log = turn_log_of(register.records)
   for _ in 0..120 {
-    subject = some_subject(edit rng, register, today) else continue
+    var subject = some_subject(edit rng, register, today) else continue
     step = if rng.below(2) == 0 { pick(edit rng, usual_steps) } else { pick(edit rng, Step.all) }
     if step is :hand_over | :nobody_home | :wait { today = subject.day }
     if step is :wait { today = after(today, 1) }
+    if step is :call_off_earlier {
+      subject.day =
+        awaited_days(register, subject.household).first_where(day => day < today) else continue
+    }
 
     // As on the page, a change that's refused is thrown away.
     var changed = copy register, same_draws = copy rng

@@ -1,9 +1,11 @@
 import icons { Icon }
 import locale
 import time { Date }
+import widgets/toasts
 import ../desk
 import ../layout { Layout }
 import ../parts/words
+import ../rules/call_offs
 import ../rules/edits
 import ../rules/ids { StopId }
 import ../rules/stops { Stop }
@@ -36,6 +38,8 @@ view Stops() at "/stops" in Layout {
 view StopCard(id: StopId, stop: Stop) {
   var is_editing = false
   var is_adding_visit = false
+  live days = call_offs.earlier_days(desk.register, id, desk.today)
+    + stop.coming_days(desk.today, visits_shown)
 
   households = desk.records.households.values().filter(it => it.uses(id)).map(it => it.name)
 
@@ -80,7 +84,7 @@ view StopCard(id: StopId, stop: Stop) {
       }
     </p>
     <ul class="list visits">
-      for day in stop.coming_days(desk.today, visits_shown) key day {
+      for day in @days key day {
         <VisitRow id={id} stop={stop} day={day}/>
       }
     </ul>
@@ -99,8 +103,17 @@ view StopCard(id: StopId, stop: Stop) {
 }
 
 view VisitRow(id: StopId, stop: Stop, day: Date) {
-  fn set_served(done: Str, is_served: Bool) {
-    desk.try_revise(done, (edit records) => edits.set_served(edit records, id, day, is_served))
+  fn call_off() {
+    desk.change_and_report(
+      "The visit is called off.",
+      (edit it) => call_offs.call_off(edit it, id, day, desk.today),
+    ) catch refusal {
+      toasts.show(refusal.message, kind: :error)
+    }
+  }
+
+  fn put_back() {
+    desk.try_revise("The visit is back on.", (edit it) => edits.set_served(edit it, id, day, true))
   }
 
   date = words.weekday_and_day(day, desk.today)
@@ -111,21 +124,14 @@ view VisitRow(id: StopId, stop: Stop, day: Date) {
         <a href="/trips/{day}">{date}</a> if stop.extra.has(day) {
           " " <span class="badge">"Extra"</span>
         }
+        if day < desk.today { " " <span class="badge warning">"Not recorded"</span> }
       </div>
-      <button
-        class="ghost small"
-        aria-label="Call off {stop.name} on {date}"
-        on.click={set_served("The visit is called off.", false)}
-      >
+      <button class="ghost small" aria-label="Call off {stop.name} on {date}" on.click={call_off()}>
         "Call off"
       </button>
     } else {
       <div><del>{date}</del> " " <span class="badge warning">"Called off"</span></div>
-      <button
-        class="ghost small"
-        aria-label="Put back {stop.name} on {date}"
-        on.click={set_served("The visit is back on.", true)}
-      >
+      <button class="ghost small" aria-label="Put back {stop.name} on {date}" on.click={put_back()}>
         "Put back"
       </button>
     }

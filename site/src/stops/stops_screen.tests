@@ -76,7 +76,8 @@ test "the morning after a storm, yesterday's visit is called off" {
   tab.click("Pack the bags")
   wait(16h)
   expect tab.has_text(css("main"), "Bags are still packed")
-  tab.click("Stops")
+  tab.click("call off the visit")
+  expect visits(tab, "Njellim")[..2] == ["Mon, Mar 1 Not recorded", "Mon, Apr 5"]
   tab.click("Call off Njellim on Mon, Mar 1")
   expect tab.is_visible("Put back on the shelf: Ođđa.")
   expect tab.is_visible("Moved 1 due date to a day when the bus comes.")
@@ -87,6 +88,35 @@ test "the morning after a storm, yesterday's visit is called off" {
   expect tab.texts(css(".at-home .note")) == ["Áile, not due until Apr 5"]
   tab.click("Trip")
   expect not tab.has_text(css("main"), "Bags are still packed")
+}
+
+test "an earlier visit can't be called off once a household's has been recorded" {
+  tab = open(village_with_a_new_title())
+  tab.click("Pack the bags")
+  tab.click("Hand over to Feodoroff")
+  wait(16h)
+  expect tab.has_text(css("main"), "Bags are still packed")
+    and not tab.is_visible("call off the visit")
+  tab.click("Stops")
+  expect visits(tab, "Njellim")[0] == "Mon, Apr 5"
+}
+
+test "a double tap on an earlier visit doesn't call off the one that takes its place" {
+  tab = open(village(), "/stops")
+  wait(16h)
+  tab.double_click("Call off Njellim on Mon, Mar 1")
+  expect visits(tab, "Njellim")[0] == "Mon, Apr 5"
+}
+
+test "a tab that missed the return of a visit's last book can't call that visit off" {
+  var register = village()
+  tab = open(register, "/stops")
+  wait(16h)
+  register.shelve(CopyId(1001))
+  tab.store(:unsent, "register", json.encode(register), is_heard: false)
+  tab.click("Call off Njellim on Mon, Mar 1")
+  expect tab.has_text(css(".toasts"), "there's nothing to call off")
+    and tab.stored(:unsent, "register") == json.encode(register)
 }
 
 fn today() -> Date { date("2027-03-01") }

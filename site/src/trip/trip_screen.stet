@@ -4,6 +4,7 @@ import time { Date }
 import ../desk
 import ../layout { Layout }
 import ../parts/words
+import ../rules/call_offs
 import ../rules/packing { Pick }
 import ../rules/trips { Call }
 import ./bag_card { BagCard }
@@ -36,13 +37,7 @@ view Trip(day: Date) {
     }
   </header>
   for missed in trips.unfinished(desk.register, desk.today) if missed != day key missed {
-    <p class="alert warning">
-      <span>
-        "Bags are still packed for "
-        <a href="/trips/{missed}">{words.weekday_and_day(missed, desk.today)}</a>
-        ". Record what happened, so that their books can go out again."
-      </span>
-    </p>
+    <PackedWarning day={missed}/>
   }
   <TripLinks day={day}/>
   if @calls.is_empty() {
@@ -60,6 +55,23 @@ view Trip(day: Date) {
       </aside>
     </div>
   }
+}
+
+view PackedWarning(day: Date) {
+  live can_call_off = desk.records.stops.any(
+    (stop, _) => call_offs.earlier_days(desk.register, stop, desk.today).has(day)
+  )
+
+  <p class="alert warning">
+    <span>
+      "Bags are still packed for "
+      <a href="/trips/{day}">{words.weekday_and_day(day, desk.today)}</a>
+      ". Record what happened, so that their books can go out again."
+      if @can_call_off {
+        " If the bus never came, " <a href="/stops">"call off the visit"</a> "."
+      }
+    </span>
+  </p>
 }
 
 fn summary(calls: [Call], day: Date) -> Text {
