@@ -1,5 +1,5 @@
 import test_tabs { BrowserTab, css }
-import ../fixtures { bag, open, packed_village, village }
+import ../fixtures { add_new_title, bag, open, packed_village, village }
 
 with test_tabs
 
@@ -45,4 +45,14 @@ test "a series is suggested, and can't have a part twice" {
   tab.type("Part", "3")
   tab.click("Save")
   expect column(tab, 4)[0] == "Jahki, part 3"
+}
+
+test "a title can't arrive after today" {
+  tab = open(village())
+  add_new_title(tab, "Nubbi", "2027-03-02")
+  expect tab.texts(css("dialog [role=alert]"))
+    == ["A book can't have arrived after today. Enter it once it's here."]
+  tab.type("Arrived", "2027-03-01")
+  tab.click("Save")
+  expect tab.is_visible("5 titles, 5 copies")
 }
