@@ -5,6 +5,7 @@ import json
 import random
 import time { Date }
 import ./backup { read_register }
+import ./books { Book }
 import ./call_offs
 import ./edits
 import ./helpers { trip_day }
@@ -88,6 +89,13 @@ fn awaited_days(register: Register, household: HouseholdId) -> List<Date> {
   })
 }
 
+// The librarian may type any date of arrival.
+fn typed_book(edit rng: random.Rng, title: Str, today: Date) -> Book {
+  book = some_book(edit rng, title)
+  if rng.below(4) > 0 { return book }
+  Book { ..book, arrived: after(today, pick(edit rng, [0, 1, 4000])) }
+}
+
 fn take_step(
   edit register: Register,
   step: Step,
@@ -109,7 +117,8 @@ fn take_step(
     :renew => register.renew(item, today)
     :withdraw => register.withdraw(item)
     :add_copy => register.add_copy(book)
-    :add_book => edits.add_book(edit register, some_book(edit rng, "New on {today}"), 1, today)
+    :add_book =>
+      edits.add_book(edit register, typed_book(edit rng, "New on {today}", today), 1, today)
     :remove_book => edits.remove_book(edit register, book, today)
     :call_off | :call_off_earlier => call_offs.call_off(edit register, stop, day, today)
     else => register.revise(
@@ -130,7 +139,7 @@ fn edit_records(
   name = "Name {rng.below(1000)}"
   stop = records.households[household].stop_in(day.month)
   match step {
-    :edit_book => _ = edits.save_book(edit records, book, some_book(edit rng, name))
+    :edit_book => _ = edits.save_book(edit records, book, typed_book(edit rng, name, today))
     :add_reader => _ = edits.save_reader(edit records, none, some_reader(edit rng, name, household))
     :edit_reader =>
       _ = edits.save_reader(edit records, reader, some_reader(edit rng, name, household))
@@ -338,6 +347,7 @@ test "months of work keep every history and turn, and nothing fair is refused" (
       expect it.last_turn == log.last_turn(changed.records, it.household)
     }
 
+    expect changed.records.books.all((_, book) => (book.arrived else today) <= today)
     expect_repeats_marked(register, changed)
     expect_bags_kept(step, subject, register, changed)
     register = changed
