@@ -75,7 +75,7 @@ pub view BookForm(id: BookId?, on.close) {
       } else {
         desk.revise(done, (edit records) => {
           check_unchanged(@opened, starting_values(id).book())
-          _ = edits.save_book(edit records, id, book)
+          _ = edits.save_book(edit records, id, book, desk.today)
         })
       }
     } catch refusal {

@@ -67,6 +67,19 @@ test "a book that turns out to be in another language leaves its bag" {
   expect bag(tab, "Aikio") == ["Geassi"]
 }
 
+test "a saved title that arrives after today opens, and its form asks for another date" {
+  var records = village_records()
+  records.books[BookId(2)].arrived = date("2072-01-01")
+  tab = open(village(records), "/books/2")
+  expect tab.has_text(css(".facts"), "Arrived Jan 1, 2072")
+  tab.click("Edit")
+  tab.click("Save")
+  expect tab.has_text(css("dialog"), "can't have arrived after today")
+  tab.type("Arrived", "2027-01-01")
+  tab.click("Save")
+  expect tab.texts(css(".facts")) == ["North Sámi · Easy readers · Arrived Jan 1"]
+}
+
 test "only a book that nobody has had can be removed" {
   tab = open(village(), "/books/1")
   tab.click("Remove")

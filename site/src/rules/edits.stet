@@ -218,8 +218,9 @@ pub fn set_asked_again(edit records: Records, id: ReaderId, book: BookId, is_ask
 }
 
 // A book that was entered twice could be lent twice to one reader, so that's refused.
-pub fn save_book(edit records: Records, id: BookId?, book: Book) -> BookId {
+pub fn save_book(edit records: Records, id: BookId?, book: Book, today: Date) -> BookId {
   claim keeps_histories(old records, records)
+  claim if succeeds and records.books[result].arrived is some(arrived) { arrived <= today }
 
   // A new book never takes the place of one that someone has had.
   claim if old records.has_no_future_ids() {
@@ -227,6 +228,7 @@ pub fn save_book(edit records: Records, id: BookId?, book: Book) -> BookId {
   }
 
   if id is some(known) and not records.books.has(known) { fail Refusal.gone }
+  if book.arrives_after(today) { fail Refusal.not_arrived }
   var saved = Book { ..book, title: tidy(book.title), byline: unicode.trim(book.byline) }
   others = records.books.keys()
     .filter(other => other != id and records.books[other].language == book.language)
@@ -252,7 +254,7 @@ pub fn add_book(edit register: Register, book: Book, copies: Int, today: Date) {
   claim keeps_loans(old register.copies, register.copies)
 
   var id = BookId(0)
-  register.revise(today, (edit records) => id = save_book(edit records, none, book))
+  register.revise(today, (edit records) => id = save_book(edit records, none, book, today))
   for _ in 0..copies { register.add_copy(id) }
 }
 

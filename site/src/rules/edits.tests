@@ -60,16 +60,21 @@ test "a series is found however it's typed, and has each part once" {
     part: Part { series: "čakča ", number: 2 },
   }
 
-  id = save_book(edit records, none, sequel)
+  id = save_book(edit records, none, sequel, trip_day())
   expect records.may_have(ann, id)
-  expect save_book(edit records, none, Book { ..sequel, title: "Other" }) fails Refusal.part_taken
+  expect save_book(
+    edit records,
+    none,
+    Book { ..sequel, title: "Other" },
+    trip_day(),
+  ) fails Refusal.part_taken
 }
 
 test "a book is entered once in each language" {
   var records = known()
   twin = Book { title: "BOOK 2", language: :north, level: :picture }
-  expect save_book(edit records, none, twin) fails Refusal.book_exists
-  _ = save_book(edit records, none, Book { ..twin, language: :lule })
+  expect save_book(edit records, none, twin, trip_day()) fails Refusal.book_exists
+  _ = save_book(edit records, none, Book { ..twin, language: :lule }, trip_day())
 }
 
 test "nothing is removed while something depends on it" {

@@ -16,6 +16,7 @@ pub table Refusal | message: Str {
   no_language     | "Add at least one language."
   language_twice  | "A language is listed twice."
   not_past        | "A past loan can't be dated after today."
+  not_arrived     | "A book can't have arrived after today. Enter it once it's here."
   part_taken      | "Another book is already that part of the series."
   book_exists     | "That book is already in the register. Open it to add a copy."
   stop_in_use     | "A household uses this stop. Move it to another one first."

@@ -136,10 +136,11 @@ fn edit_records(
   edit rng: random.Rng,
 ) {
   Subject { reader, household, book, day, .. } = subject
+  entered = typed_book(edit rng, "Title on {today}", today)
   name = "Name {rng.below(1000)}"
   stop = records.households[household].stop_in(day.month)
   match step {
-    :edit_book => _ = edits.save_book(edit records, book, typed_book(edit rng, name, today))
+    :edit_book => _ = edits.save_book(edit records, book, entered, today)
     :add_reader => _ = edits.save_reader(edit records, none, some_reader(edit rng, name, household))
     :edit_reader =>
       _ = edits.save_reader(edit records, reader, some_reader(edit rng, name, household))
@@ -333,6 +334,8 @@ test "months of work keep every history and turn, and nothing fair is refused" (
         var proposed = copy register.records
         edit_records(edit proposed, step, subject, today, edit same_draws)
         expect would_strand(proposed, register, today)
+      } else if refusal is :not_arrived {
+        expect typed_book(edit same_draws, "", today).arrived is some(day) and day > today
       } else {
         expect is_fair_refusal(refusal, step, subject, register)
       }
