@@ -110,3 +110,11 @@ test "a past loan is a turn only from the day when the title arrived" {
     tab.close()
   }
 }
+
+test "a book that's on loan can't be marked as unread, and that's the reason given" {
+  tab = open(village_with_a_new_title(), "/households/1")
+  tab.click("Mark Giđđa as unread by Áile")
+  expect tab.is_visible("That book is still on loan. Bring it aboard first.")
+    and not tab.has_text(css(".toasts"), "collect")
+    and tab.is_visible("Has had 1 book")
+}
