@@ -301,13 +301,12 @@ fn is_fair_refusal(refusal: Refusal, step: Step, subject: Subject, register: Reg
   }
 }
 
-// With these records, some lent copy has no reader, isn't in their history or can't be collected.
+// With these records, some lent copy has no reader or can't be collected.
 fn would_strand(records: Records, register: Register, today: Date) -> Bool {
   register.copies.any((_, item) => {
     :lent(loan) = item.place else return false
     household = records.household_of(loan.reader) else return true
-    not records.has_had(loan.reader, item.book)
-      or household.next_visit(records.stops, loan.due_or(today)) is none
+    household.next_visit(records.stops, loan.due_or(today)) is none
   })
 }
 
