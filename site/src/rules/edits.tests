@@ -92,7 +92,7 @@ test "nothing is removed while something depends on it" {
   expect register.revise(
     today,
     it => mark_unread(edit it, ann, BookId(2)),
-  ) fails Refusal.strands_a_loan
+  ) fails Refusal.still_on_loan
 }
 
 // Ann has had books 1 and 2, and has asked for both again. So has Bo, who lives with her.

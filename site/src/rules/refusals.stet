@@ -10,6 +10,7 @@ pub table Refusal | message: Str {
   not_allowed     | "That book can't go to this reader at this visit."
   no_later_visit  | "The bus has no later visit to this household, so there's no day for the book to be due."
   strands_a_loan  | "A book is still on loan, and the bus would have no day to collect it. Bring it aboard first."
+  still_on_loan   | "That book is still on loan. Bring it aboard first."
   no_name         | "A name or a title can't be blank."
   name_taken      | "That name is already in use. Add something to tell the two apart."
   no_weeks        | "Tick at least one week of the month."

@@ -86,6 +86,7 @@ pub fn Register.amend(edit self, take records: Records, today: Date) {
     }
   }
 
+  if @copies.any((_, item) => item.is_lent_but_unread(records)) { fail Refusal.still_on_loan }
   copies = mend_all(@copies, records, today) else fail Refusal.strands_a_loan
   if not is_whole(records, copies) { fail Refusal.gone }
   self = Register { records, copies }

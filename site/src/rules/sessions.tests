@@ -293,6 +293,9 @@ fn is_fair_refusal(refusal: Refusal, step: Step, subject: Subject, register: Reg
     (:take_out, :gone) => place is not :bagged(_)
     (:take_back | :renew, :gone) => place is not :lent(_)
     (:ask_again | :drop_request, :gone) => not records.has_had(reader, book)
+    (:mark_unread, :still_on_loan) => register.copies.any(
+      (_, it) => it.book == book and it.place is :lent(loan) and loan.reader == reader
+    )
     (:remove_book, :book_in_use) => records.readers.any((_, it) => it.had.has(book))
     (:call_off | :call_off_earlier, :visit_is_over) =>
       records.households.any((_, it) => it.outcomes.has(day))
