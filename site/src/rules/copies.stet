@@ -41,7 +41,9 @@ pub fn BookCopy.is_well_placed(self, records: Records) -> Bool {
 }
 
 pub fn BookCopy.is_lent_but_unread(self, records: Records) -> Bool {
-  @place is :lent(loan) and records.readers.get(loan.reader) is some(reader) and not reader.had.has(@book)
+  @place is :lent(loan)
+    and records.readers.get(loan.reader) is some(reader)
+    and not reader.had.has(@book)
 }
 
 pub spec fn has_usual_length(loan: Loan, records: Records) -> Bool {

@@ -42,10 +42,10 @@ fn last_turn(reader: Reader, catalog: Catalog) -> Date? {
       }
     }
 
+    book = catalog.get(id) else continue
+    arrived = book.arrived else continue
     day = reader.first_loan(id) else continue
-    if catalog.get(id) is some(book) and book.is_new(day) and not book.arrives_after(day) {
-      days.push(day)
-    }
+    if arrived <= day and book.is_new(day) { days.push(day) }
   }
 
   days.max()
