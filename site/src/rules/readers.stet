@@ -44,6 +44,7 @@ pub fn Reader.first_loan(self, book: BookId) -> Date? {
   days.filter(day => not again.has(day)).min()
 }
 
+// Whether they had the book as a repeat on that day, which may also be the day of their first loan.
 pub fn Reader.had_again(self, book: BookId, day: Date) -> Bool {
   first_loans = if @first_loan(book) == day { 1 } else { 0 }
   @had.get(book) is some(days) and days.count(other => other == day) > first_loans
