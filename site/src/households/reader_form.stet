@@ -18,10 +18,11 @@ fn Row.skill(self) -> Skill? {
   }
 }
 
-// This leaves out their history, which isn't on the form and may change while that's open.
+// This leaves out their history and reservations, which may change while the form is open.
 fn starting_values(id: ReaderId?, household: HouseholdId) -> Reader {
   if id is some(known) and desk.records.readers.get(known) is some(reader) {
-    return Reader { ..reader, had: Map(), repeats: Map(), asked_again: [], declined: [] }
+    Reader { name, skills, appetite, .. } = reader
+    return Reader { name, household: reader.household, skills, appetite }
   }
 
   Reader { name: "", household, skills: [] }

@@ -132,12 +132,16 @@ pub fn save_reader(edit records: Records, id: ReaderId?, reader: Reader) -> Read
   if not records.households.has(reader.household) { fail Refusal.gone }
 
   was = if id is some(known) { records.readers.get(known) else fail Refusal.gone } else { reader }
-  saved = Reader {
+  var saved = Reader {
     ..was,
     name,
     household: reader.household,
     skills: reader.skills,
     appetite: reader.appetite,
+  }
+
+  for book, _ in was.reservations {
+    if not saved.reads(records.books[book].language) { saved.end_reservation(book) }
   }
 
   reader_id = id else ReaderId(records.new_id())
@@ -175,6 +179,7 @@ pub fn add_past_loan(edit records: Records, id: ReaderId, book: BookId, day: Dat
   edit reader = records.readers.get(id) else fail Refusal.gone
   edit days = reader.had.get_or_insert(book, [])
   if day is some(lent_on) and not days.has(lent_on) { days.push(lent_on) }
+  reader.end_reservation(book)
 }
 
 pub fn mark_unread(edit records: Records, id: ReaderId, book: BookId) {
@@ -246,6 +251,10 @@ pub fn save_book(edit records: Records, id: BookId?, book: Book, today: Date) ->
 
   book_id = id else BookId(records.new_id())
   records.books[book_id] = saved
+  for _, edit reader in records.readers {
+    if not reader.reads(book.language) { reader.end_reservation(book_id) }
+  }
+
   book_id
 }
 
@@ -271,5 +280,8 @@ pub fn remove_book(edit register: Register, id: BookId, today: Date) {
 
   if register.records.readers.any((_, reader) => reader.had.has(id)) { fail Refusal.book_in_use }
   for item in register.copies_of(id) { register.withdraw(item) }
-  register.revise(today, (edit records) => records.books.retain((other, _) => other != id))
+  register.revise(today, (edit records) => {
+    records.books.retain((other, _) => other != id)
+    for _, edit reader in records.readers { reader.end_reservation(id) }
+  })
 }

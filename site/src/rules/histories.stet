@@ -22,7 +22,7 @@ pub spec fn keeps_histories(before: Records, after: Records) -> Bool {
   }
 }
 
-// Nothing has changed but what one reader's history says about one book.
+// Nothing has changed but what one reader's history and reservations say about one book.
 pub spec fn changes_only(reader: ReaderId, book: BookId, before: Records, after: Records) -> Bool {
   identical(after, Records { ..before, readers: after.readers })
     and (every id: ReaderId {
@@ -35,8 +35,13 @@ pub spec fn changes_only(reader: ReaderId, book: BookId, before: Records, after:
       had: now.had,
       repeats: now.repeats,
       asked_again: now.asked_again,
+      reservations: now.reservations,
     })
-    and every other: BookId { other == book or is_same_about(other, was, now) }
+    and every other: BookId {
+      other == book
+        or is_same_about(other, was, now)
+          and now.reservations.get(other) == was.reservations.get(other)
+    }
 }
 
 // The loan is added to the reader's history, and uses up their request for that book alone.

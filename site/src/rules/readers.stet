@@ -4,6 +4,7 @@ import time { Date }
 import ./books { Book, Catalog }
 import ./ids { BookId, HouseholdId }
 import ./languages { Language, Skill }
+import ./reservations { Reservation, most_reservations }
 
 pub type Appetite = Int where 1 <= it <= 10, "Choose from 1 to 10 books a visit."
 
@@ -22,6 +23,7 @@ pub data Reader {
   asked_again: List<BookId> = [],
   // The books that were taken out of their bag, each with the day of that visit.
   declined: List<(BookId, Date)> = [],
+  reservations: Map<BookId, Reservation> = Map(),
 }
 
 pub Reader is Json
@@ -50,7 +52,7 @@ pub fn Reader.had_again(self, book: BookId, day: Date) -> Bool {
   @had.get(book) is some(days) and days.count(other => other == day) > first_loans
 }
 
-// The reader has now had the book, which uses up any request for it.
+// The reader has now had the book, which uses up any request or reservation for it.
 pub fn Reader.add_loan(edit self, book: BookId, day: Date) {
   claim if old @had.has(book) {
     every id: BookId {
@@ -66,6 +68,21 @@ pub fn Reader.add_loan(edit self, book: BookId, day: Date) {
 
   @had.get_or_insert(book, []).push(day)
   @asked_again.retain(other => other != book)
+  @end_reservation(book)
+}
+
+pub fn Reader.end_reservation(edit self, book: BookId) {
+  @reservations.retain((other, _) => other != book)
+}
+
+// A title can be reserved only while it's unread, and in one of their languages.
+fn Reader.could_reserve(self, catalog: Catalog, id: BookId) -> Bool {
+  catalog.get(id) is some(book) and @reads(book.language) and not @had.has(id)
+}
+
+pub fn Reader.has_sound_reservations(self, catalog: Catalog, last_id: Int) -> Bool {
+  @reservations.size <= most_reservations
+    and @reservations.all((book, it) => @could_reserve(catalog, book) and it.number <= last_id)
 }
 
 pub fn Reader.is_suited_by(self, book: Book) -> Bool {
@@ -93,14 +110,14 @@ pub fn Reader.skipped_part(self, catalog: Catalog, book: Book) -> Int? {
   none
 }
 
-// A favorite that's asked for again needn't be at the reader's level any more.
+// A title that's reserved, or a favorite that's asked for again, needn't be at the reader's level.
 pub fn Reader.obstacle(self, catalog: Catalog, id: BookId, book: Book) -> Obstacle? {
   if not @reads(book.language) { return :other_language }
   if @had.has(id) {
     return if @asked_again.has(id) { none } else { :already_had }
   }
 
-  if not @is_suited_by(book) { return :other_level }
+  if not @is_suited_by(book) and not @reservations.has(id) { return :other_level }
   :earlier_part(try @skipped_part(catalog, book))
 }
 
@@ -118,7 +135,8 @@ spec fn is_fair_offer(reader: Reader, catalog: Catalog, id: BookId, book: Book) 
   } else {
     is_in_order(reader, catalog, book) and any skill in reader.skills {
       skill.language == book.language
-        and Int(skill.easiest) <= Int(book.level) <= Int(skill.hardest)
+        and (reader.reservations.has(id)
+          or Int(skill.easiest) <= Int(book.level) <= Int(skill.hardest))
     }
   }
 }

@@ -43,6 +43,10 @@ pub fn Records.has_no_future_ids(self) -> Bool {
     and @stops.all((id, _) => Int(id) <= @last_id)
 }
 
+pub fn Records.has_sound_reservations(self) -> Bool {
+  @readers.all((_, reader) => reader.has_sound_reservations(@books, @last_id))
+}
+
 pub fn Records.household_of(self, reader: ReaderId) -> read Household? {
   @households.get(try @readers.get(reader)?.household)
 }
@@ -86,6 +90,10 @@ pub fn Records.may_have(self, reader: ReaderId, book: BookId) -> Bool {
 
 pub fn Records.has_had(self, reader: ReaderId, book: BookId) -> Bool {
   @readers.get(reader) is some(found) and found.had.has(book)
+}
+
+pub fn Records.has_reserved(self, reader: ReaderId, book: BookId) -> Bool {
+  @readers.get(reader) is some(found) and found.reservations.has(book)
 }
 
 pub fn Records.full_name(self, reader: Reader) -> Text {

@@ -22,4 +22,8 @@ pub table Refusal | message: Str {
   book_exists     | "That book is already in the register. Open it to add a copy."
   stop_in_use     | "A household uses this stop. Move it to another one first."
   book_in_use     | "Someone has had this book, so it stays on record. Withdraw its copies instead."
+  other_language  | "That book isn't in a language that they read."
+  already_had     | "They've already had that book. It can be asked for again, but not reserved."
+  reserved_twice  | "They've already reserved that book."
+  too_many        | "They already have five reservations. Cancel one first."
 }

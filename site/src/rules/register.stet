@@ -49,10 +49,11 @@ type RegisterV1 { records: Records, copies: Map<CopyId, BookCopy> }
 
 pub RegisterV1 is Json
 
-// Nothing refers to a record that's missing, and the next id is free.
+// Nothing refers to a record that's missing, the next id is free, and every reservation is allowed.
 fn is_whole(records: Records, copies: Map<CopyId, BookCopy>) -> Bool {
   records.has_no_loose_ends()
     and records.has_no_future_ids()
+    and records.has_sound_reservations()
     and copies.all((id, item) => records.books.has(item.book) and Int(id) <= records.last_id)
 }
 
