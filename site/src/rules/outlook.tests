@@ -97,7 +97,7 @@ fn visits_to_read_all(register: Register, take reader: Reader) -> Int {
 
 fn plain_prospect(register: Register, id: ReaderId, skill: Skill, today: Date) -> Prospect {
   records = register.records
-  reader = Reader { ..records.readers[id], skills: [skill] }
+  reader = Reader { ..records.readers[id], skills: [skill], reservations: Map() }
   household = records.households[reader.household]
   done = after_reading_all(register, reader)
   left = done.had.size - reader.had.size

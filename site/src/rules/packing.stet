@@ -3,6 +3,7 @@ import time { Date }
 import ./books { Catalog }
 import ./ids { BookId, CopyId, ReaderId }
 import ./languages { Language }
+import ./queues
 import ./readers { Reader }
 import ./register { Register }
 import ./sharing
@@ -51,9 +52,13 @@ pub fn pack_trip(edit register: Register, day: Date, today: Date) -> Int {
 // Returns what could be added to the bags. What's in them already stays there.
 pub fn plan(register: Register, day: Date, today: Date) -> List<Pick> {
   var packer = Packer.new(register, day)
-  for turn in turns.turns(register, day, today) {
-    if turn.visit == day { packer.add(Pick { item: turn.item, reader: turn.reader }) }
-    packer.taken.add(turn.item)
+  dealt = turns.turns(register, day, today)
+  for turn in dealt {
+    packer.give(Pick { item: turn.item, reader: turn.reader }, turn.visit == day)
+  }
+
+  for hold in queues.holds(register, dealt, day, today) {
+    packer.give(Pick { item: hold.item, reader: hold.reader }, hold.visit == day)
   }
 
   // Every household gets something before any gets a second book, and then so does every reader.
@@ -128,6 +133,20 @@ fn Packer.add(edit self, pick: Pick) {
 
   @taken.add(pick.item)
   @picks.push(pick)
+}
+
+// Packs a copy that has been dealt, or else keeps it aboard for its reader's next visit.
+fn Packer.give(edit self, pick: Pick, is_on_trip: Bool) {
+  if is_on_trip { return @add(pick) }
+  @taken.add(pick.item)
+
+  // That visit may be before this trip, and a second copy in this bag would cost a reservation the
+  // one that's kept.
+  book = @book_of(pick.item)
+  if not @register.records.has_reserved(pick.reader, book) { return }
+  for edit bag in @bags {
+    if bag.members.any(it => it.id == pick.reader) { bag.titles.add(book) }
+  }
 }
 
 // A repeat goes on top of the unread books, and never takes their place.

@@ -217,14 +217,14 @@ test "a household that has a new title waits until one with nothing has a book" 
   expect packed(stocked(records)) == [(1, 1), (3, 2)]
 }
 
-// Returns the register with this trip's turns packed, and the copies that are kept for later gone.
-fn after_turns(take register: Register) -> Register {
-  for turn in turns.turns(register, trip_day(), trip_day()) {
-    if turn.visit == trip_day() {
-      register.pack(turn.item, turn.reader, trip_day())
-    } else {
-      register.withdraw(turn.item)
-    }
+// Returns the register with this trip's turns and reservations packed, and the copies that are kept
+// for later gone.
+fn after_dealing(take register: Register) -> Register {
+  dealt = turns.turns(register, trip_day(), trip_day())
+  held = queues.holds(register, dealt, trip_day(), trip_day())
+  for (item, reader, visit) in dealt.map(it => (it.item, it.reader, it.visit))
+      + held.map(it => (it.item, it.reader, it.visit)) {
+    if visit == trip_day() { register.pack(item, reader, visit) } else { register.withdraw(item) }
   }
 
   register
@@ -256,7 +256,7 @@ fn could_use(register: Register, id: ReaderId, book: BookId) -> Bool {
 
 test "as many empty bags get an unread book as in the best of all ways" (seed: u32) {
   var register = world(seed)
-  before = after_turns(register)
+  before = after_dealing(register)
   _ = pack_trip(edit register, trip_day(), trip_day())
 
   var wishes = List<List<CopyId>>(), served = 0
@@ -276,7 +276,7 @@ test "as many empty bags get an unread book as in the best of all ways" (seed: u
 
 test "a reader who is short isn't passed over twice, and none gets too many" (seed: u32) {
   var register = world(seed)
-  before = after_turns(register)
+  before = after_dealing(register)
   _ = pack_trip(edit register, trip_day(), trip_day())
 
   for id in readers_on_trip(register) {

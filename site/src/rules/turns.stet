@@ -16,7 +16,7 @@ import ./visits
 // A copy is kept aboard for a household that the bus will reach within this many days, which takes
 // in every monthly stop. Otherwise the stops that it calls at most often would get everything
 // first.
-const longest_hold = 35
+pub const longest_hold = 35
 
 // A household in line, with its next visit and the day of its last turn, taken or missed.
 pub data Waiting { key household: HouseholdId, visit: Date, last_turn: Date? }
@@ -117,7 +117,8 @@ spec fn can_borrow(household: Household, records: Records, day: Date) -> Bool {
     and household.due_date(records.stops, visit) is not none
 }
 
-// Returns who in a household would get this title. It's none if anyone there has already had it.
+// Returns who in a household would get this title: the first who reserved it, or else whoever has
+// waited longest. It's none if anyone there has already had it.
 pub fn taker(records: Records, members: [ReaderId], book: BookId, visit: Date) -> ReaderId? {
   claim if result is some(reader) { members.has(reader) and records.may_have(reader, book) }
   claim (result is not none)
@@ -126,12 +127,14 @@ pub fn taker(records: Records, members: [ReaderId], book: BookId, visit: Date) -
     })
 
   if members.any(member => records.has_had(member, book)) { return none }
-  members
-    .filter(
-      member => records.may_have(member, book)
-        and not records.readers[member].has_declined(book, visit)
-    )
-    .min_by(member => rank(last_turn(records.readers[member], records.books)))
+  willing = members.filter(
+    member => records.may_have(member, book)
+      and not records.readers[member].has_declined(book, visit)
+  )
+  willing
+      .filter(member => records.has_reserved(member, book))
+      .min_by(member => records.readers[member].reservations[book].rank())
+    else willing.min_by(member => rank(last_turn(records.readers[member], records.books)))
 }
 
 // Returns the households that could have a title, and haven't had it or had it packed.

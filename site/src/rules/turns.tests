@@ -3,6 +3,7 @@ import ./helpers { add_book, add_reader, date, mark_had, stocked, stop, trip_day
 import ./households { Outcome }
 import ./ids { StopId }
 import ./packing { pack_trip }
+import ./reservations
 import ./stops { Season }
 import ./worlds { after, world }
 
@@ -110,8 +111,8 @@ test "once a book is marked as unread, its next loan is a turn, even on the day 
   expect last_turn_in(register.records, HouseholdId(3)) == day
 }
 
-// The model below is written from README.md. It shares only `is_visited` and `may_have` with the
-// code, and those are proved.
+// The model below is written from README.md. It shares only `is_visited`, `may_have` and `queue`
+// with the code, and those are proved.
 fn is_under_a_year_old(records: Records, book: BookId, day: Date) -> Bool {
   records.books[book].arrived is some(arrived) and day < after(arrived, 365)
 }
@@ -176,7 +177,8 @@ fn plain_turns(register: Register, day: Date, today: Date) -> List<Turn> {
         continue
       }
 
-      reader = readers.first_where(
+      reservers = reservations.queue(records, book).filter(id => readers.has(id))
+      reader = (reservers + readers).first_where(
         id => records.may_have(id, book) and not records.readers[id].declined.has((book, visit))
       ) else continue
       found.push(Turn { item, book, reader, visit })

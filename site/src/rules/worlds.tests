@@ -10,6 +10,7 @@ import ./languages { Language, Level, Skill }
 import ./readers { Reader }
 import ./records { Records }
 import ./register { Register }
+import ./reservations
 import ./stops { Season }
 
 const spoken: List<Language> = [:north, :inari]
@@ -83,6 +84,12 @@ fn some_records(edit rng: random.Rng) -> Records {
     var reader = some_reader(edit rng, "Reader {id}", household)
     add_history(edit rng, edit reader)
     records.readers[ReaderId(id)] = reader
+  }
+
+  // Half of these are for the first three books, so that queues form.
+  for _ in 0..pick(edit rng, [0, 8, 16, 32]) {
+    (reader, book) = (ReaderId(rng.below(7) + 1), BookId(rng.below(pick(edit rng, [3, 12])) + 1))
+    reservations.reserve(edit records, reader, book, after(trip_day(), -40)) catch _ { continue }
   }
 
   records

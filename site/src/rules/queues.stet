@@ -1,0 +1,82 @@
+// Which reservations get the copies that are aboard, and what the others are waiting for. `dealt`
+// is always the trip's turns for new titles, which come first.
+import time { Date }
+import ./ids { BookId, CopyId, HouseholdId, ReaderId }
+import ./records { Records }
+import ./register { Register }
+import ./reservations { queue }
+import ./turns { Turn, longest_hold }
+import ./visits
+
+// Why a reservation isn't ready for a trip.
+pub type Delay = earlier_part(Int) | far_visit | in_household | taken_out(Date)
+
+type Readiness = ready(visit: Date) | delayed(Delay)
+
+// A copy that goes to a reservation on this trip, or that's kept aboard until `visit`.
+pub data Hold { key item: CopyId, book: BookId, reader: ReaderId, visit: Date }
+
+// This leaves out whether someone in the household is being dealt a copy.
+fn readiness(register: Register, id: ReaderId, book: BookId, day: Date, today: Date) -> Readiness {
+  records = register.records
+  reader = records.readers[id]
+  household = records.households[reader.household]
+  if reader.skipped_part(records.books, records.books[book]) is some(number) {
+    return :delayed(:earlier_part(number))
+  }
+
+  if visits.titles_held(register, reader.household).has(book) { return :delayed(:in_household) }
+  visit = household.next_open_visit(records.stops, today) else return :delayed(:far_visit)
+  if visit.day_number() - day.day_number() > longest_hold
+      or household.due_date(records.stops, visit) is none {
+    return :delayed(:far_visit)
+  }
+
+  if reader.has_declined(book, visit) { :delayed(:taken_out(visit)) } else { :ready(visit) }
+}
+
+fn is_dealt_to(
+  household: HouseholdId,
+  book: BookId,
+  dealt: [Turn],
+  held: [Hold],
+  records: Records,
+) -> Bool {
+  dealt.any(it => it.book == book and records.lives_in(it.reader, household))
+    or held.any(it => records.lives_in(it.reader, household))
+}
+
+// Deals the copies of one title that the turns leave aboard, going down its queue.
+pub fn holds_on(
+  register: Register,
+  book: BookId,
+  dealt: [Turn],
+  day: Date,
+  today: Date,
+) -> List<Hold> {
+  records = register.records
+  spare = visits.copies_aboard(register, book).filter(id => not dealt.any(turn => turn.item == id))
+  var held = List<Hold>()
+  for reader in queue(records, book) {
+    item = spare.first_where(id => not held.any(it => it.item == id)) else break
+    if is_dealt_to(records.readers[reader].household, book, dealt, held, records) { continue }
+    :ready(visit) = readiness(register, reader, book, day, today) else continue
+    held.push(Hold { item, book, reader, visit })
+  }
+
+  held
+}
+
+// Deals every reserved title, for the trip on `day`.
+pub fn holds(register: Register, dealt: [Turn], day: Date, today: Date) -> List<Hold> {
+  reserved_titles(register.records).flat_map(book => holds_on(register, book, dealt, day, today))
+}
+
+fn reserved_titles(records: Records) -> List<BookId> {
+  var titles = Set<BookId>()
+  for _, reader in records.readers {
+    for book, _ in reader.reservations { titles.add(book) }
+  }
+
+  titles.keys()
+}
