@@ -11,6 +11,7 @@ import ./rules/records { Records }
 import ./rules/refusals { Refusal }
 import ./rules/register { Register }
 import ./rules/sample { sample }
+import ./rules/turns
 import ./rules/upsets { Upsets, upsets }
 
 const storage_key = "register"
@@ -32,6 +33,7 @@ live saved = storage.slot(
 pub live register = @saved.found else if @saved.is_unreadable { Register() } else { sample(@today) }
 pub live records = @register.records
 pub live prospects = outlook(@register, @today)
+pub live turns_today = turns.turns(@register, @today, @today)
 pub live is_unreadable = @saved.is_unreadable
 pub live can_undo = @history.can_undo()
 pub live can_redo = @history.can_redo()
@@ -112,9 +114,13 @@ fn report(found: Upsets, after: Register) {
   }
 }
 
-// These two are for a button, which has no form to show a refusal in.
+// These three are for a button, which has no form to show a refusal in.
 pub fn try_change(done: Str, make_change: fn(edit Register) fails Refusal) {
   change(done, make_change) catch refusal { toasts.show(refusal.message, kind: :error) }
+}
+
+pub fn try_change_and_report(done: Str, make_change: fn(edit Register) fails Refusal) {
+  change_and_report(done, make_change) catch refusal { toasts.show(refusal.message, kind: :error) }
 }
 
 pub fn try_revise(done: Str, make_change: fn(edit Records) fails Refusal) {

@@ -8,6 +8,7 @@ import ./rules/languages { Language }
 import ./rules/packing { pack_trip }
 import ./rules/records { Records }
 import ./rules/register { Register }
+import ./rules/reservations
 import ./rules/visits
 
 fn add_book(edit records: Records, id: Int, title: Str, language: Language, part: Part? = none) {
@@ -61,14 +62,36 @@ pub fn packed_village() -> Register {
   register
 }
 
-// Here each household has one reader, of North Sámi: Áile, Piera or Risten. The only books are
-// Giđđa, which Áile has at home, and the new title Ođđa, which is book 2. Nobody has had a turn.
-pub fn village_with_a_new_title() -> Register {
+pub const aile = ReaderId(1)
+pub const piera = ReaderId(4)
+pub const risten = ReaderId(5)
+
+// Here each household has one reader, of North Sámi: Áile, Piera or Risten. They take one book a
+// visit. Book 1 is Giđđa, and the rest have these titles.
+pub fn hamlet_records(titles: [Str] = []) -> Records {
   var records = village_records()
   records.readers.retain((_, reader) => reader.reads(:north))
+  records.readers[risten].appetite = 1
   records.books.clear()
   add_book(edit records, 1, "Giđđa", :north)
-  add_book(edit records, 2, "Ođđa", :north)
+  for i, title in titles { add_book(edit records, i + 2, title, :north) }
+  records
+}
+
+// Each of these readers has reserved that book today, in this order.
+pub fn reserved(wishes: [(ReaderId, Int)], records: Records = hamlet_records()) -> Register {
+  var register = village(records)
+  today = date("2027-03-01")
+  for (reader, book) in wishes {
+    register.revise(today, it => reservations.reserve(edit it, reader, BookId(book), today))
+  }
+
+  register
+}
+
+// The hamlet has Giđđa, which Áile has at home, and the new title Ođđa. Nobody has had a turn.
+pub fn village_with_a_new_title() -> Register {
+  var records = hamlet_records(["Ođđa"])
   records.books[BookId(2)].arrived = date("2026-12-01")
   village(records)
 }
@@ -109,4 +132,12 @@ pub fn waiting_list(tab: BrowserTab, title: Str) -> List<Text> {
   tab.click(title)
   (names, turns) = (tab.texts(css(".line a")), tab.texts(css(".line small")))
   List.filled_by(names.size, i => "{names[i]}: {turns[i]}")
+}
+
+// Opens a title's page, and returns each reader in its queue, with how their reservation stands.
+pub fn queue(tab: BrowserTab, title: Str) -> List<Text> {
+  tab.click("Books")
+  tab.click(title)
+  (names, notes) = (tab.texts(css(".queue a")), tab.texts(css(".queue small")))
+  List.filled_by(names.size, i => "{names[i]}: {notes[i].cut_text(" · ").1 else ""}")
 }

@@ -5,6 +5,7 @@ import ../layout { Layout, NotFound }
 import ../parts/book_line { BookLine }
 import ../parts/cover { Cover, LanguageTag }
 import ../parts/words
+import ../reservations/queue_lists { QueueCard }
 import ../rules/books { Book, Part }
 import ../rules/edits
 import ../rules/ids { BookId }
@@ -50,6 +51,7 @@ view Details(id: BookId, book: Book) {
   <div class="cards roomy">
     <CopiesCard id={id}/>
     if book.is_new(desk.today) { <LineCard id={id}/> }
+    <QueueCard book={id}/>
     if book.part is some(part) { <SeriesCard book={book} part={part}/> }
     <ReadersCard id={id}/>
   </div>

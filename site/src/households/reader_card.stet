@@ -5,6 +5,7 @@ import ../desk
 import ../parts/cover { LanguageTag }
 import ../parts/supply { SupplyBadge }
 import ../parts/words
+import ../reservations/queue_lists { ReservationList }
 import ../rules/edits
 import ../rules/ids { ReaderId }
 import ./history { History }
@@ -65,6 +66,7 @@ pub view ReaderCard(id: ReaderId) {
         }
       </div>
     }
+    <ReservationList id={id} reader={reader}/>
     <History id={id} reader={reader}/>
     if @is_editing {
       <ReaderForm id={id} household={reader.household} on.close={@is_editing = false}/>

@@ -4,6 +4,7 @@ import time { Date }
 import ../rules/books { Book }
 import ../rules/languages { Skill }
 import ../rules/outlook { Supply }
+import ../rules/queues { Standing }
 import ../rules/stops { Season, Stop, Week }
 
 // The year is left out if it's the current one.
@@ -44,4 +45,17 @@ pub fn running_out(supply: Supply, last_visit: Date?, today: Date) -> Text {
   if supply == :used_up { return "Already" }
   visit = last_visit else return "Not within a year"
   if visit == today { "Today" } else { day(visit, today) }
+}
+
+pub fn standing(now: Standing, today: Date) -> Text {
+  match now {
+    :packed(visit) => "Packed for {day(visit, today)}"
+    :kept(visit) => "Kept for {day(visit, today)}"
+    :no_copy => "Waiting for a copy"
+    :delayed(:earlier_part(number)) => "Waiting for part {number}"
+    :delayed(:far_visit) => "Waiting for a visit within five weeks"
+    :delayed(:no_due_date) => "Waiting for a visit at which it could be due"
+    :delayed(:in_household) => "Waiting for someone else in the household to finish it"
+    :delayed(:taken_out(visit)) => "Taken out for {day(visit, today)}, so waiting for a later visit"
+  }
 }

@@ -9,7 +9,7 @@ import ./turns { Turn, longest_hold }
 import ./visits
 
 // Why a reservation isn't ready for a trip.
-pub type Delay = earlier_part(Int) | far_visit | in_household | taken_out(Date)
+pub type Delay = earlier_part(Int) | far_visit | no_due_date | in_household | taken_out(Date)
 
 type Readiness = ready(visit: Date) | delayed(Delay)
 
@@ -27,11 +27,8 @@ fn readiness(register: Register, id: ReaderId, book: BookId, day: Date, today: D
 
   if visits.titles_held(register, reader.household).has(book) { return :delayed(:in_household) }
   visit = household.next_open_visit(records.stops, today) else return :delayed(:far_visit)
-  if visit.day_number() - day.day_number() > longest_hold
-      or household.due_date(records.stops, visit) is none {
-    return :delayed(:far_visit)
-  }
-
+  if visit.day_number() - day.day_number() > longest_hold { return :delayed(:far_visit) }
+  if household.due_date(records.stops, visit) is none { return :delayed(:no_due_date) }
   if reader.has_declined(book, visit) { :delayed(:taken_out(visit)) } else { :ready(visit) }
 }
 
@@ -79,4 +76,54 @@ fn reserved_titles(records: Records) -> List<BookId> {
   }
 
   titles.keys()
+}
+
+// A reservation that's ready is `kept` if it's dealt a copy, and otherwise has `no_copy`.
+pub type Standing = packed(day: Date) | kept(visit: Date) | no_copy | delayed(Delay)
+
+pub data Entry { key reader: ReaderId, standing: Standing }
+
+// Returns a title's queue, with how each reservation stands for the trip on `day`.
+pub fn entries(
+  register: Register,
+  book: BookId,
+  dealt: [Turn],
+  day: Date,
+  today: Date,
+) -> List<Entry> {
+  held = holds_on(register, book, dealt, day, today)
+  queue(register.records, book).map(reader => Entry {
+    reader,
+    standing: standing(register, reader, book, dealt, held, day, today),
+  })
+}
+
+fn standing(
+  register: Register,
+  id: ReaderId,
+  book: BookId,
+  dealt: [Turn],
+  held: [Hold],
+  day: Date,
+  today: Date,
+) -> Standing {
+  for _, item in register.copies {
+    if item.book == book and item.place is :bagged(loan) and loan.reader == id {
+      return :packed(loan.day)
+    }
+  }
+
+  match readiness(register, id, book, day, today) {
+    :delayed(delay) => :delayed(delay)
+    :ready(visit) => {
+      records = register.records
+      if dealt.any(it => it.book == book and it.reader == id) or held.any(it => it.reader == id) {
+        :kept(visit)
+      } else if is_dealt_to(records.readers[id].household, book, dealt, held, records) {
+        :delayed(:in_household)
+      } else {
+        :no_copy
+      }
+    }
+  }
 }

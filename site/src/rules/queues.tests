@@ -161,3 +161,36 @@ test "a copy is kept for just the reservations that a plain model serves" (seed:
     }
   }
 }
+
+fn standings(register: Register) -> List<Standing> {
+  dealt = turns.turns(register, trip_day(), trip_day())
+  entries(register, wanted, dealt, trip_day(), trip_day()).map(entry => entry.standing)
+}
+
+test "each reservation says how it stands" {
+  var register = stocked(reserved_by([2, 1, 3]))
+  expect standings(register) == [:kept(trip_day()), :delayed(:in_household), :no_copy]
+  _ = pack_trip(edit register, trip_day(), trip_day())
+  expect standings(register) == [:packed(trip_day()), :delayed(:in_household), :no_copy]
+  visits.take_out(edit register, CopyId(1004), trip_day())
+  expect standings(register) == [:delayed(:taken_out(trip_day())), :kept(trip_day()), :no_copy]
+
+  var records = reserved_by([4])
+  records.stops[StopId(2)].weeks = []
+  expect standings(stocked(records)) == [:delayed(:far_visit)]
+  records.stops[StopId(2)].extra = [trip_day()]
+  expect standings(stocked(records)) == [:delayed(:no_due_date)]
+}
+
+test "a reservation is shown as kept, or as short of a copy, as in a plain model" (seed: u32) {
+  (register, day) = (world(seed), trip_day())
+  dealt = turns.turns(register, day, day)
+  for book, _ in register.records.books {
+    (served, without) = plain_deal(register, book, day, day)
+    for entry in entries(register, book, dealt, day, day) {
+      visit = served.first_where(it => it.0 == entry.reader)?.1
+      expect if entry.standing is :kept(kept) { visit == kept } else { visit is none }
+      expect (entry.standing is :no_copy) == without.has(entry.reader)
+    }
+  }
+}

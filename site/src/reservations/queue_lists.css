@@ -1,0 +1,1 @@
+.queue li > div { flex: 1; min-width: 0; overflow-wrap: anywhere; }
