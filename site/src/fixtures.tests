@@ -141,3 +141,9 @@ pub fn queue(tab: BrowserTab, title: Str) -> List<Text> {
   (names, notes) = (tab.texts(css(".queue a")), tab.texts(css(".queue small")))
   List.filled_by(names.size, i => "{names[i]}: {notes[i].cut_text(" · ").1 else ""}")
 }
+
+// Reserves a title from the reader's bag or their own page, whichever is shown.
+pub fn reserve(tab: BrowserTab, reader: Str, title: Str) {
+  tab.click("Reserve a title for {reader}")
+  tab.click(css("[role=option] .title", text: title))
+}

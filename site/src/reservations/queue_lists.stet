@@ -6,6 +6,7 @@ import ../rules/ids { BookId, ReaderId }
 import ../rules/queues { Entry, Standing }
 import ../rules/readers { Reader }
 import ../rules/reservations
+import ./reserve_dialogs { ReserveForReader, ReserveTitle }
 
 pub view QueueCard(book: BookId) {
   live entries = entries_today(book)
@@ -13,6 +14,7 @@ pub view QueueCard(book: BookId) {
   <div class="card stack queue" tabindex="-1">
     <div class="row">
       <h2>"Reservations"</h2>
+      <ReserveTitle book={book}/>
     </div>
     if @entries.is_empty() { <p class="muted">"Nobody has reserved it."</p> }
     <ol class="list">
@@ -35,6 +37,7 @@ pub view ReservationList(id: ReaderId, reader: Reader) {
   <div class="reservations">
     <div class="row">
       <h4>{reader.reservations.size.with_noun("reservation", "reservations")}</h4>
+      <div class="end"><ReserveForReader id={id} name={reader.name}/></div>
     </div>
     <ul class="books">
       for book in reader.reservations.keys() key book {

@@ -4,6 +4,7 @@ import ../desk
 import ../parts/book_line { BookLine }
 import ../parts/loan_line { LoanLine }
 import ../parts/words
+import ../reservations/reserve_dialogs { ReserveForReader }
 import ../rules/households { Outcome }
 import ../rules/ids { ReaderId }
 import ../rules/packing { Pick }
@@ -99,8 +100,9 @@ view PortionList(portion: Portion, day: Date, is_open: Bool, is_planned: Bool) {
   <div class="portion">
     <div class="row">
       <h4>"For {reader.name}"</h4>
+      <div class="end"><ReserveForReader id={portion.reader} name={reader.name}/></div>
       <button
-        class="ghost small end"
+        class="ghost small"
         aria-label="Add a book for {reader.name}"
         on.click={@is_adding = true}
       >

@@ -1,0 +1,1 @@
+.name { flex: 1; min-width: 0; overflow-wrap: anywhere; }
