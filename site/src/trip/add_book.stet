@@ -4,9 +4,10 @@ import ../desk
 import ../parts/book_picker { BookPicker, Choice }
 import ../rules/edits
 import ../rules/ids { BookId, ReaderId }
-import ../rules/turns
+import ../rules/queues { Hold }
+import ../rules/turns { Turn }
 import ../rules/visits
-import ./panels { kept_for }
+import ./panels { held_for, kept_for }
 
 // Lets the librarian choose a book by hand, from those that the rules allow.
 pub view AddBookDialog(id: ReaderId, day: Date, on.close) {
@@ -68,15 +69,38 @@ fn unread(id: ReaderId) -> List<BookId> {
     .filter(book => desk.records.may_have(id, book) and not desk.records.has_had(id, book))
 }
 
-// A title is marked if its every copy aboard is waiting for another household's turn.
 fn with_warnings(books: [BookId], id: ReaderId, day: Date) -> List<Choice> {
-  household = desk.records.readers.get(id)?.household else return []
   trip = if day < desk.today { desk.today } else { day }
-  others = turns.turns(desk.register, trip, desk.today)
-    .filter(turn => not desk.records.lives_in(turn.reader, household))
-  books.map(book => {
-    kept = others.filter(turn => turn.book == book)
-    is_spoken_for = kept.size == visits.copies_aboard(desk.register, book).size
-    Choice { book, warning: if is_spoken_for { kept_for(kept[0]) } else { "" } }
+  dealt = turns.turns(desk.register, trip, desk.today)
+  held = queues.holds(desk.register, dealt, trip, desk.today)
+  books.map(book => Choice {
+    book,
+    warning: warning(
+      book,
+      id,
+      dealt.filter(it => it.book == book),
+      held.filter(it => it.book == book),
+    ),
   })
+}
+
+// A title is marked if adding it would take the copy of another reader's reservation, or of another
+// household's turn. `dealt` and `held` are those for this title.
+fn warning(book: BookId, id: ReaderId, dealt: [Turn], held: [Hold]) -> Text {
+  records = desk.records
+  household = records.readers.get(id)?.household else return ""
+  served = dealt.map(it => (it.reader, it.visit)) + held.map(it => (it.reader, it.visit))
+
+  // A household gets one copy, so this takes the place of its own, however many are aboard.
+  if served.first_where(it => records.lives_in(it.0, household)) is some((reader, visit)) {
+    return if reader != id and records.has_reserved(reader, book) {
+      held_for(reader, visit)
+    } else {
+      ""
+    }
+  }
+
+  if served.size < visits.copies_aboard(desk.register, book).size { return "" }
+  (reader, visit) = served.last() else return ""
+  if records.has_reserved(reader, book) { held_for(reader, visit) } else { kept_for(dealt[0]) }
 }

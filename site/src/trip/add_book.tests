@@ -1,7 +1,10 @@
 import json
 import test_tabs { BrowserTab, css }
-import ../fixtures { bag, open, packed_village, village, village_records }
-import ../rules/helpers { add_book, date, mark_had }
+import ../fixtures {
+  aile, bag, hamlet_records, open, packed_village, piera, queue, reserved, risten, village,
+  village_records,
+}
+import ../rules/helpers { add_book, add_reader, date, mark_had }
 import ../rules/ids { HouseholdId }
 import ../rules/register { Register }
 import ../rules/worlds { world }
@@ -88,12 +91,44 @@ test "a repeat is still marked once it's been handed over" {
   expect bag(tab, "Aikio") == ["Giđđa"] and tab.count(css(".portion .badge")) == 0
 }
 
+test "a reservation can be overruled, and the list names the one that would lose its copy" {
+  var register = reserved([(aile, 2), (risten, 2)], hamlet_records(["Beana"]))
+  register.add_copy(BookId(2))
+  tab = open(register)
+  tab.click("Add a book for Áile")
+  expect tab.texts(css(offered)) == ["Beana"] and tab.count(css("[role=option] .badge")) == 0
+  tab.click("Cancel")
+  tab.click("Add a book for Piera")
+  expect tab.texts(css("[role=option] .badge")) == ["Kept for Risten, Mar 10"]
+  tab.click(css(offered, text: "Beana"))
+  expect bag(tab, "Feodoroff") == ["Beana"]
+  expect queue(tab, "Beana") == ["Áile Aikio: Kept for Mar 1", "Risten Magga: Waiting for a copy"]
+}
+
+test "the list names a reservation in the same household, even with a copy to spare" {
+  var records = hamlet_records(["Beana"])
+  add_reader(edit records, 6, household: 2)
+  records.readers[ReaderId(6)].name = "Risten"
+  var register = reserved([(ReaderId(6), 2)], records)
+  register.add_copy(BookId(2))
+  tab = open(register)
+  tab.click("Add a book for Piera")
+  expect tab.texts(css("[role=option] .badge")) == ["Kept for Risten Feodoroff, Mar 1"]
+}
+
 // This is the next trip to stop 1 of a generated register, once the page's clock has started.
 fn trip() -> Date { date("2027-03-09") }
 
 fn households_with_a_turn(register: Register) -> List<HouseholdId> {
   turns.turns(register, trip(), date("2027-03-01"))
     .map(turn => register.records.readers[turn.reader].household)
+}
+
+fn readers_with_a_copy(register: Register, book: BookId) -> List<ReaderId> {
+  today = date("2027-03-01")
+  queues.entries(register, book, turns.turns(register, trip(), today), trip(), today)
+    .filter(entry => entry.standing is :kept(_))
+    .map(entry => entry.reader)
 }
 
 fn try_each_unmarked_book(tab: BrowserTab, register: Register) {
@@ -116,12 +151,14 @@ fn try_each_unmarked_book(tab: BrowserTab, register: Register) {
       visits.put_in(edit after, book, id, trip())
       still_served = households_with_a_turn(after) + [reader.household]
       expect households_with_a_turn(register).all(household => still_served.has(household))
+      still_kept = readers_with_a_copy(after, book) + [id]
+      expect readers_with_a_copy(register, book).all(other => still_kept.has(other))
     }
   }
 }
 
 // The registers share a tab, since opening one takes far longer than trying a register.
-test "no book that's offered without a mark costs another household its turn" {
+test "no book that's offered without a mark costs anyone else a turn or a reserved copy" {
   set_time_limit(3m)
   tab = open(village(), "/trips/{trip()}")
   for seed in 0..100 { try_each_unmarked_book(tab, world(u32(seed))) }

@@ -113,7 +113,9 @@ view PortionList(portion: Portion, day: Date, is_open: Bool, is_planned: Bool) {
       <AddBookDialog id={portion.reader} day={day} on.close={@is_adding = false}/>
     }
     <ul class="books">
-      for packed in portion.books { <PackedLine packed={packed} day={day}/> }
+      for packed in portion.books {
+        <PackedLine packed={packed} reader={portion.reader} day={day}/>
+      }
     </ul>
     if portion.books.is_empty() {
       <p class="gap">
@@ -137,7 +139,7 @@ fn why_empty(reader: ReaderId) -> Str {
   }
 }
 
-view PackedLine(packed: Packed, day: Date) {
+view PackedLine(packed: Packed, reader: ReaderId, day: Date) {
   book = desk.records.books.get(packed.book) else return
 
   <BookLine id={packed.book}>
@@ -145,6 +147,9 @@ view PackedLine(packed: Packed, day: Date) {
       <span class="badge">"Asked again"</span>
     } else if book.is_new(day) {
       <span class="badge warning">"New"</span>
+    }
+    if desk.records.has_reserved(reader, packed.book) {
+      <span class="badge primary">"Reserved"</span>
     }
     if packed.item is some(item) {
       <button

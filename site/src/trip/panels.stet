@@ -4,6 +4,8 @@ import ../desk
 import ../parts/book_line { BookLine }
 import ../parts/cover { LanguageTag }
 import ../parts/words
+import ../rules/ids { ReaderId }
+import ../rules/queues
 import ../rules/packing { Pick }
 import ../rules/trips { Call }
 import ../rules/turns { Turn }
@@ -45,13 +47,11 @@ pub view PackingPanel(day: Date, calls: [Call], plan: [Pick]) {
   </div>
 }
 
-// The new titles that are aboard, but are waiting for a household on another trip.
-pub view TurnsPanel(day: Date) {
-  live kept = if day < desk.today {
-    []
-  } else {
-    turns.turns(desk.register, day, desk.today).filter(turn => turn.visit != day)
-  }
+// The copies that are aboard, but are waiting for a turn or a reservation on another trip.
+pub view KeptPanels(day: Date) {
+  live dealt = turns.turns(desk.register, day, desk.today)
+  live kept = @dealt.filter(turn => turn.visit != day)
+  live held = queues.holds(desk.register, @dealt, day, desk.today).filter(hold => hold.visit != day)
 
   if not @kept.is_empty() {
     <div class="card kept">
@@ -64,6 +64,24 @@ pub view TurnsPanel(day: Date) {
       </ul>
     </div>
   }
+  if not @held.is_empty() {
+    <div class="card held">
+      <h2>"Kept for a reservation"</h2>
+      <ul class="books">
+        for hold in @held {
+          <BookLine id={hold.book} note={held_for(hold.reader, hold.visit)}/>
+        }
+      </ul>
+    </div>
+  }
+}
+
+// Their household is named only if another reader has the same name.
+pub fn held_for(id: ReaderId, visit: Date) -> Text {
+  reader = desk.records.readers.get(id) else return ""
+  has_namesake = desk.records.readers.any((other, it) => other != id and it.name == reader.name)
+  name = if has_namesake { desk.records.full_name(reader) } else { reader.name }
+  "Kept for {name}, {words.day(visit, desk.today)}"
 }
 
 pub fn kept_for(turn: Turn) -> Text {

@@ -9,7 +9,7 @@ import ../rules/packing { Pick }
 import ../rules/trips { Call }
 import ./bag_card { BagCard }
 import ./landscape { Landscape }
-import ./panels { PackingPanel, ShortagePanel, TurnsPanel }
+import ./panels { KeptPanels, PackingPanel, ShortagePanel }
 import ./welcome { Welcome }
 
 view NextTrip() at "/" in Layout {
@@ -49,8 +49,10 @@ view Trip(day: Date) {
         for call in @calls { <StopSection call={call} day={day} plan={@plan}/> }
       </div>
       <aside>
-        if day >= desk.today { <PackingPanel day={day} calls={@calls} plan={@plan}/> }
-        <TurnsPanel day={day}/>
+        if day >= desk.today {
+          <PackingPanel day={day} calls={@calls} plan={@plan}/>
+          <KeptPanels day={day}/>
+        }
         <ShortagePanel day={day}/>
       </aside>
     </div>
