@@ -1,7 +1,10 @@
 import icons { Icon }
 import time { Date }
+import widgets/toasts
 import ../desk
-import ../rules/ids { CopyId }
+import ../rules/ids { BookId, CopyId }
+import ../rules/queues
+import ../rules/reservations
 import ../rules/visits
 import ./book_line { BookLine }
 import ./forms { ignore_double_tap }
@@ -25,12 +28,13 @@ pub view LoanLine(id: CopyId, day: Date) {
   }
 
   <BookLine id={item.book} note="{reader.name}, {note}" is_late={loan.due < desk.today}>
+    if wanted_by(item.book) is not none { <span class="badge primary">"Reserved"</span> }
     <button
       class="ghost icon small"
       aria-label="Renew {book.title}"
       data-tip="Renew until the next visit"
       on.click={
-        desk.try_change("{book.title} is renewed.", (edit it) => it.renew(id, desk.today))
+        renew(id, item.book, book.title)
         await ignore_double_tap()
       }
     >
@@ -47,4 +51,23 @@ pub view LoanLine(id: CopyId, day: Date) {
       <Icon name={icons.check}/>"Aboard"
     </button>
   </BookLine>
+}
+
+fn renew(id: CopyId, book: BookId, title: Str) {
+  desk.change("{title} is renewed.", (edit it) => it.renew(id, desk.today)) catch refusal {
+    why = if refusal is :reserved and wanted_by(book) is some(name) {
+      "{title} can't be renewed, since {name} has reserved it."
+    } else {
+      refusal.message
+    }
+
+    toasts.show(why, kind: :error)
+  }
+}
+
+// Names the reader whose reservation keeps the title from being renewed.
+fn wanted_by(book: BookId) -> Text? {
+  if reservations.queue(desk.records, book).is_empty() { return none }
+  id = try queues.first_in_need(desk.register, book, desk.turns_today, desk.today)
+  desk.records.full_name(desk.records.readers[id])
 }

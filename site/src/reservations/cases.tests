@@ -11,6 +11,71 @@ fn kept(tab: BrowserTab) -> List<Text> { tab.texts(css(".held .note")) }
 
 fn marks(tab: BrowserTab) -> List<Text> { tab.texts(css(".portion .badge")) }
 
+// The tab is closed meanwhile, since an open one looks at the clock every minute.
+fn days_later(tab: BrowserTab, days: Int) -> BrowserTab {
+  tab.close()
+  wait(24h * days)
+  open_tab("/")
+}
+
+fn expect_kept_for_risten(tab: BrowserTab) {
+  expect tab.is_visible("Nothing to pack") and kept(tab) == ["Kept for Risten, Mar 10"]
+  tab.click("Add a book for Piera")
+  expect tab.texts(css("[role=option] .badge")) == ["Kept for Risten, Mar 10"]
+  tab.click("Cancel")
+}
+
+test "a reserved book isn't renewed, and is kept for the first in its queue" {
+  var tab = open(reserved([]), "/households/3")
+  reserve(tab, "Risten", "Giđđa")
+  tab.click("Trip")
+  reserve(tab, "Piera", "Giđđa")
+  expect tab.texts(css("[aria-label=\"Aikio's bag\"] .coming .badge")) == ["Reserved"]
+  tab.click("Renew Giđđa")
+  expect tab.is_visible("Giđđa can't be renewed, since Risten Magga has reserved it.")
+  expect tab.texts(css(".coming .note")) == ["Áile, due today"]
+
+  tab.click("Giđđa is aboard")
+  expect_kept_for_risten(tab)
+  tab.reload()
+  expect_kept_for_risten(tab)
+  tab.click("Backups")
+  tab.click("Download a backup")
+  phone = open_tab("/", browser: "phone")
+  restore(phone, tab.downloads()[0].body)
+  phone.click("Replace it")
+  expect_kept_for_risten(phone)
+  phone.close()
+
+  tab = days_later(tab, 9)
+  tab.click("Pack the bags")
+  expect bag(tab, "Magga") == ["Giđđa"] and marks(tab) == ["Reserved"]
+  expect tab.is_visible("Due back Wed, Apr 14")
+  tab.click("Hand over to Magga")
+  expect queue(tab, "Giđđa") == ["Piera Feodoroff: Waiting for a copy"]
+}
+
+test "a reader whose visit is far off is passed over, and keeps their place" {
+  tab = open(reserved([]), "/stops")
+  for day in ["Mar 10", "Apr 14"] { tab.click("Call off Áŋŋel on Wed, {day}") }
+  tab.visit("/households/3")
+  reserve(tab, "Risten", "Giđđa")
+  tab.click("Trip")
+  expect tab.count(css(".coming .badge")) == 0
+  tab.click("Renew Giđđa")
+  expect tab.texts(css(".coming .note")) == ["Áile, not due until Apr 5"]
+  tab.click("Undo")
+
+  reserve(tab, "Piera", "Giđđa")
+  wait(1s)
+  tab.click("Renew Giđđa")
+  expect tab.is_visible("Giđđa can't be renewed, since Piera Feodoroff has reserved it.")
+  tab.click("Giđđa is aboard")
+  tab.click("Pack the bags")
+  expect queue(tab, "Giđđa")
+    == ["Risten Magga: Waiting for a visit within five weeks", "Piera Feodoroff: Packed for Mar 1"]
+}
+
 test "a reserved sequel waits for its first part, which suits at any level once it's reserved" {
   var records = hamlet_records(["Dálvi", "Geassi"])
   records.books[BookId(2)].level = :picture

@@ -127,3 +127,11 @@ fn standing(
     }
   }
 }
+
+// Returns the first ready reader, if a title has more reservations ready than copies aboard.
+// Its lent copies then can't be renewed.
+pub fn first_in_need(register: Register, book: BookId, dealt: [Turn], today: Date) -> ReaderId? {
+  ready =
+    entries(register, book, dealt, today, today).filter(it => it.standing is :kept(_) | :no_copy)
+  if ready.size > visits.copies_aboard(register, book).size { ready[0].reader } else { none }
+}

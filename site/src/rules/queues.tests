@@ -1,6 +1,7 @@
 import ./helpers { add_book, add_reader, date, mark_had, stocked, trip_day, two_stops }
 import ./ids { StopId }
 import ./packing { pack_trip, plan }
+import ./refusals { Refusal }
 import ./reservations { reserve }
 import ./stops { Season }
 import ./worlds { after, world }
@@ -191,6 +192,56 @@ test "a reservation is shown as kept, or as short of a copy, as in a plain model
       visit = served.first_where(it => it.0 == entry.reader)?.1
       expect if entry.standing is :kept(kept) { visit == kept } else { visit is none }
       expect (entry.standing is :no_copy) == without.has(entry.reader)
+    }
+  }
+}
+
+// Reader 3 has copy 1001 at home, and this many more are aboard.
+fn lent_out(readers: [Int], aboard: Int) -> Register {
+  var register = stocked(reserved_by([]), spares: List.filled(aboard, 1))
+  register.lend_at_door(CopyId(1001), ReaderId(3), date("2026-12-08"))
+  for id in readers {
+    register.revise(trip_day(), it => reserve(edit it, ReaderId(id), wanted, trip_day()))
+  }
+
+  register
+}
+
+test "a renewal is refused only while the copies aboard can't serve the ready reservations" {
+  cases: List<(List<Int>, Int, Int?)> = [
+    ([], 0, none),
+    ([4], 0, 4),
+    ([4], 1, none),
+    ([4, 1], 1, 4),
+    ([4, 1], 2, none),
+    ([2, 1], 0, 2),
+    ([2, 1], 1, none),
+  ]
+  for (readers, aboard, named) in cases {
+    var register = lent_out(readers, aboard)
+    expect first_in_need(register, wanted, [], trip_day()).map(id => Int(id)) == named
+    if named is none {
+      expect register.renew(CopyId(1001), trip_day()) succeeds
+    } else {
+      expect register.renew(CopyId(1001), trip_day()) fails Refusal.reserved
+      expect register == lent_out(readers, aboard)
+    }
+  }
+}
+
+test "a renewal is refused as in a plain model" (seed: u32) {
+  (register, day) = (world(seed), trip_day())
+  for id, item in register.copies {
+    if item.place is not :lent(_) { continue }
+    (served, without) = plain_deal(register, item.book, day, day)
+    ready = queue(register.records, item.book)
+      .filter(reader => without.has(reader) or served.any(it => it.0 == reader))
+    var renewed = copy register
+    if ready.size > visits.copies_aboard(register, item.book).size {
+      expect renewed.renew(id, day) fails Refusal.reserved
+      expect first_in_need(register, item.book, turns.turns(register, day, day), day) == ready[0]
+    } else {
+      expect renewed.renew(id, day) succeeds
     }
   }
 }

@@ -26,4 +26,5 @@ pub table Refusal | message: Str {
   already_had     | "They've already had that book. It can be asked for again, but not reserved."
   reserved_twice  | "They've already reserved that book."
   too_many        | "They already have five reservations. Cancel one first."
+  reserved        | "That book is reserved, so it can't be renewed."
 }

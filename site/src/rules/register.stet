@@ -5,8 +5,10 @@ import ./copies { BookCopy, Loan, bag_for, has_usual_length, is_renewal, keeps_l
 import ./fairness { repeat_is_no_turn }
 import ./histories { records_loan }
 import ./ids { BookId, CopyId, ReaderId }
+import ./queues
 import ./records { Records }
 import ./refusals { Refusal }
+import ./turns
 
 // Other files can't write these fields, so only the methods here have to keep the claims true.
 pub type Register { pub readonly records: Records, pub readonly copies: Map<CopyId, BookCopy> }
@@ -237,6 +239,10 @@ pub fn Register.renew(edit self, id: CopyId, today: Date) {
 
   item = @copies.get(id) else fail Refusal.gone
   :lent(loan) = item.place else fail Refusal.gone
+  if queues.first_in_need(self, item.book, turns.turns(self, today, today), today) is not none {
+    fail Refusal.reserved
+  }
+
   household = @records.household_of(loan.reader) else fail Refusal.gone
   due = household.next_visit(@records.stops, loan.due_or(today), wait: 1)
     else fail Refusal.no_later_visit

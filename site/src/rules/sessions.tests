@@ -292,6 +292,8 @@ fn is_fair_refusal(refusal: Refusal, step: Step, subject: Subject, register: Reg
       not records.may_have(reader, book) or register.has_packed(book, reader)
     (:take_out, :gone) => place is not :bagged(_)
     (:take_back | :renew, :gone) => place is not :lent(_)
+    (:renew, :reserved) =>
+      records.readers.any((_, it) => it.reservations.has(register.copies[item].book))
     (:ask_again | :drop_request, :gone) => not records.has_had(reader, book)
     (:mark_unread, :still_on_loan) => register.copies.any(
       (_, it) => it.book == book and it.place is :lent(loan) and loan.reader == reader
