@@ -146,3 +146,50 @@ test "a copy that was packed before it was reserved stays in its bag" {
   expect bag(tab, "Aikio") == ["Beana"] and marks(tab).is_empty()
   expect tab.is_visible("The bags are packed")
 }
+
+test "nobody home costs a reservation its place, but coming after all or a call-off doesn't" {
+  tab = open(reserved([(piera, 1), (risten, 1)]))
+  tab.click("Giđđa is aboard")
+  tab.click("Pack the bags")
+  expect bag(tab, "Feodoroff") == ["Giđđa"]
+  tab.click("Nobody home at Feodoroff")
+  expect kept(tab) == ["Kept for Risten, Mar 10"]
+  expect queue(tab, "Giđđa")
+    == ["Risten Magga: Kept for Mar 10", "Piera Feodoroff: Waiting for a copy"]
+
+  tab.click("Trip")
+  tab.click("They came after all")
+  tab.click("Pack the bags")
+  expect queue(tab, "Giđđa")
+    == ["Piera Feodoroff: Packed for Mar 1", "Risten Magga: Waiting for a copy"]
+
+  tab.click("Stops")
+  tab.click("Call off Njellim on Mon, Mar 1")
+  expect queue(tab, "Giđđa")
+    == ["Piera Feodoroff: Kept for Apr 5", "Risten Magga: Waiting for a copy"]
+  tab.visit("/trips/2027-03-10")
+  expect kept(tab) == ["Kept for Piera, Apr 5"]
+}
+
+test "a reservation ends the second time that nobody is home, unless they come after all" {
+  var tab = open(reserved([(piera, 1)]))
+  for button in ["Giđđa is aboard", "Pack the bags", "Nobody home at Feodoroff", "Wed Mar 10"] {
+    tab.click(button)
+  }
+
+  expect kept(tab) == ["Kept for Piera, Apr 5"] and tab.is_visible("Nothing to pack")
+
+  tab = days_later(tab, 35)
+  tab.click("Pack the bags")
+  expect bag(tab, "Feodoroff") == ["Giđđa"]
+  tab.click("Nobody home at Feodoroff")
+  expect queue(tab, "Giđđa").is_empty()
+  tab.visit("/")
+  tab.click("They came after all")
+  expect queue(tab, "Giđđa") == ["Piera Feodoroff: Kept for Apr 5"]
+
+  tab.click("Undo")
+  tab.visit("/trips/2027-04-14")
+  tab.click("Pack the bags")
+  expect bag(tab, "Magga") == ["Giđđa"]
+}

@@ -40,7 +40,8 @@ pub view ReservationList(id: ReaderId, reader: Reader) {
       <div class="end"><ReserveForReader id={id} name={reader.name}/></div>
     </div>
     <ul class="books">
-      for book in reader.reservations.keys() key book {
+      for book in reader.reservations.keys().sorted_by(it => reader.reservations[it].number)
+          key book {
         <ReservationLine id={id} reader={reader} book={book}/>
       }
     </ul>

@@ -140,7 +140,7 @@ pub fn save_reader(edit records: Records, id: ReaderId?, reader: Reader) -> Read
     appetite: reader.appetite,
   }
 
-  for book, _ in was.reservations {
+  for book in was.reservations.keys() + was.lapsed.keys() {
     if not saved.reads(records.books[book].language) { saved.end_reservation(book) }
   }
 

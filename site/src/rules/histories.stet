@@ -36,11 +36,13 @@ pub spec fn changes_only(reader: ReaderId, book: BookId, before: Records, after:
       repeats: now.repeats,
       asked_again: now.asked_again,
       reservations: now.reservations,
+      lapsed: now.lapsed,
     })
     and every other: BookId {
       other == book
         or is_same_about(other, was, now)
           and now.reservations.get(other) == was.reservations.get(other)
+          and now.lapsed.get(other) == was.lapsed.get(other)
     }
 }
 

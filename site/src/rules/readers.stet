@@ -24,6 +24,8 @@ pub data Reader {
   // The books that were taken out of their bag, each with the day of that visit.
   declined: List<(BookId, Date)> = [],
   reservations: Map<BookId, Reservation> = Map(),
+  // The reservations that a second "Nobody home" ended, in case that's taken back.
+  lapsed: Map<BookId, Reservation> = Map(),
 }
 
 pub Reader is Json
@@ -71,8 +73,10 @@ pub fn Reader.add_loan(edit self, book: BookId, day: Date) {
   @end_reservation(book)
 }
 
+// Ends it for good, so that "They came after all" can't bring it back.
 pub fn Reader.end_reservation(edit self, book: BookId) {
   @reservations.retain((other, _) => other != book)
+  @lapsed.retain((other, _) => other != book)
 }
 
 // A title can be reserved only while it's unread, and in one of their languages.
@@ -82,7 +86,10 @@ fn Reader.could_reserve(self, catalog: Catalog, id: BookId) -> Bool {
 
 pub fn Reader.has_sound_reservations(self, catalog: Catalog, last_id: Int) -> Bool {
   @reservations.size <= most_reservations
-    and @reservations.all((book, it) => @could_reserve(catalog, book) and it.number <= last_id)
+    and @reservations.all(
+      (book, it) => @could_reserve(catalog, book) and it.is_numbered_by(last_id)
+    )
+    and @lapsed.all((book, it) => @could_reserve(catalog, book) and it.is_numbered_by(last_id))
 }
 
 pub fn Reader.is_suited_by(self, book: Book) -> Bool {

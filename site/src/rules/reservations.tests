@@ -1,10 +1,10 @@
 import ./backup { read_register }
 import ./books { Book, Part }
 import ./edits
-import ./helpers { add_book, add_reader, mark_had, stocked, trip_day, two_stops }
+import ./helpers { add_book, add_reader, date, mark_had, stocked, trip_day, two_stops }
 import ./ids { CopyId, HouseholdId }
 import ./outlook { outlook }
-import ./readers { Reader }
+import ./visits
 
 const ann = ReaderId(1)
 const bo = ReaderId(2)
@@ -119,4 +119,99 @@ test "reservations are read back, unless one breaks a rule" {
   }
 
   expect read_register(text.replace(`"number":1010`, `"number":1011`)) is none
+}
+
+const visit_days: List<Text> = ["2027-01-12", "2027-02-09", "2027-03-09"]
+
+// Packs the book for Bo on one of those visits, and finds nobody home.
+fn miss(edit register: Register, visit: Int) {
+  day = date(visit_days[visit])
+  register.pack(its_copy, bo, day)
+  visits.finish(edit register, HouseholdId(2), day, :nobody_home, day)
+}
+
+fn came_after_all(edit register: Register, visit: Int) {
+  visits.reopen(edit register, HouseholdId(2), date(visit_days[visit]), date("2027-03-09"))
+}
+
+fn missed_twice() -> Register {
+  var register = reserved()
+  for visit in 0..2 { miss(edit register, visit) }
+  register
+}
+
+test "a miss sends a reservation to the back, a second ends it, and each can be taken back" {
+  var register = reserved()
+  miss(edit register, 0)
+  expect queue(register.records, wanted) == [ann, bo]
+  miss(edit register, 1)
+  expect queue(register.records, wanted) == [ann] and not register.records.has_reserved(bo, wanted)
+  expect read_register(json.encode(register)) == register
+
+  for order in [[0, 1], [1, 0]] {
+    register = missed_twice()
+    came_after_all(edit register, order[0])
+    expect queue(register.records, wanted) == [ann, bo]
+    came_after_all(edit register, order[1])
+    expect register.records.readers == reserved().records.readers
+  }
+}
+
+test "a miss costs only the reservations that had a copy in that bag" {
+  var register = reserved()
+  register.pack(its_copy, bo, date("2027-02-09"))
+  register.pack(CopyId(1003), bo, trip_day())
+  visits.finish(edit register, HouseholdId(2), trip_day(), :nobody_home, trip_day())
+  expect register.records.readers == reserved().records.readers
+}
+
+test "two reservations that are missed in one bag keep their order" {
+  var register = reserved()
+  register.add_copy(wanted)
+  register.revise(trip_day(), it => {
+    it.readers[ann].household = HouseholdId(2)
+    add_reader(edit it, 3, household: 1)
+    reserve(edit it, ReaderId(3), wanted, trip_day())
+  })
+
+  visits.put_in(edit register, wanted, ann, trip_day())
+  visits.put_in(edit register, wanted, bo, trip_day())
+  visits.finish(edit register, HouseholdId(2), trip_day(), :nobody_home, trip_day())
+  expect queue(register.records, wanted) == [ReaderId(3), bo, ann]
+}
+
+test "a miss is taken back at its own household, even if the reader has moved" {
+  var register = reserved()
+  miss(edit register, 0)
+  register.revise(trip_day(), it => it.readers[bo].household = HouseholdId(1))
+  visits.finish(edit register, HouseholdId(1), trip_day(), :nobody_home, trip_day())
+  visits.reopen(edit register, HouseholdId(1), trip_day(), trip_day())
+  expect queue(register.records, wanted) == [ann, bo]
+  came_after_all(edit register, 0)
+  expect queue(register.records, wanted) == [bo, ann]
+}
+
+// Returns Bo's reservations, if that's changed between his second miss and its being taken back.
+fn brought_back_after(change: fn(edit Records) fails Refusal) -> Map<BookId, Reservation> {
+  var register = missed_twice()
+  register.revise(trip_day(), change)
+  came_after_all(edit register, 1)
+  register.records.readers[bo].reservations
+}
+
+test "an ended reservation comes back in place of a newer one, but never against a rule" {
+  as_it_was = brought_back_after(_ => {})
+  expect as_it_was.has(wanted)
+  expect brought_back_after(it => reserve(edit it, bo, wanted, date("2027-02-09"))) == as_it_was
+  expect brought_back_after(it => edits.add_past_loan(edit it, bo, wanted, none, trip_day()))
+    .is_empty()
+
+  var inari_reader = copy neighbors().readers[bo]
+  inari_reader.skills[0].language = :inari
+  expect brought_back_after(it => _ = edits.save_reader(edit it, bo, inari_reader)).is_empty()
+  five = brought_back_after(it => {
+    for id in 2..=6 { reserve(edit it, bo, BookId(id), trip_day()) }
+  })
+
+  expect five.size == 5 and not five.has(wanted)
 }

@@ -8,6 +8,7 @@ import ./ids { BookId, CopyId, HouseholdId, ReaderId }
 import ./refusals { Refusal }
 import ./register { Register }
 import ./records { Records }
+import ./reservations
 
 pub fn bag(register: Register, household: HouseholdId, day: Date) -> List<CopyId> {
   claim every id: CopyId {
@@ -94,7 +95,7 @@ fn close(
 ) {
   proved require register.records.households.has(household)
   spec before = old register
-  claim identical(register.records.readers, before.records.readers)
+  claim keeps_histories(before.records, register.records)
   claim keeps_loans(before.copies, register.copies)
   claim if succeeds {
     every id, was in before.copies {
@@ -111,10 +112,21 @@ fn close(
   }
 
   misses_turn = outcome is :nobody_home and holds_a_turn(register, household, day)
+  missed = if outcome is :nobody_home { reserved_in(register, household, day) } else { [] }
   register.revise(today, (edit records) => {
+    reservations.record_miss(edit records, missed, household, day)
     edit visited = records.households[household]
     visited.outcomes[day] = outcome
     if misses_turn { visited.missed_turns.push(day) }
+  })
+}
+
+// Returns the reservations that have a copy in the bag.
+fn reserved_in(register: Register, household: HouseholdId, day: Date) -> List<(ReaderId, BookId)> {
+  bag(register, household, day).filter_map(id => {
+    item = register.copies[id]
+    reader = try item.loan()?.reader
+    if register.records.has_reserved(reader, item.book) { (reader, item.book) } else { none }
   })
 }
 
@@ -193,6 +205,9 @@ pub fn reopen(edit register: Register, household: HouseholdId, day: Date, today:
     edit visited = records.households.get(household) else fail Refusal.gone
     visited.outcomes.retain((other, outcome) => other != day or outcome is :handed_over)
     visited.missed_turns.retain(other => other != day)
+    for _, edit reader in records.readers {
+      reservations.take_back_miss(edit reader, household, day)
+    }
   })
 }
 
