@@ -12,7 +12,7 @@ import ./rules/refusals { Refusal }
 import ./rules/register { Register }
 import ./rules/sample { sample }
 import ./rules/turns
-import ./rules/upsets { Upsets, upsets }
+import ./rules/upsets { Cause, Ending, Upsets, endings, upsets }
 
 const storage_key = "register"
 
@@ -66,6 +66,7 @@ pub fn change(done: Str, make_change: fn(edit Register) fails Refusal) {
   var after = copy before
   make_change(edit after)
   save(after)
+  for ending in endings(before.records, after.records) { report_ending(ending, after.records) }
   @history.record(before)
   if not done.is_empty() { toasts.show(done, kind: :success) }
 }
@@ -112,6 +113,19 @@ fn report(found: Upsets, after: Register) {
     dates = found.due_dates_moved.with_noun("due date", "due dates")
     toasts.show("Moved {dates} to a day when the bus comes.", kind: :warning, duration: 15s)
   }
+}
+
+table reason(cause: Cause) -> Str {
+  :missed_twice   => "has ended, since nobody was home for it a second time"
+  :other_language => "has ended, since it's no longer in a language that they read"
+  :no_room        => "isn't brought back, since they now have five others"
+}
+
+// Nothing else shows that it has gone, so this stays until it's dismissed.
+fn report_ending(ending: Ending, after: Records) {
+  (name, title) = (after.full_name(after.readers[ending.reader]), after.books[ending.book].title)
+  text = "{name}'s reservation of {title} {reason(ending.cause)}."
+  toasts.show(text, kind: :warning, duration: 0s)
 }
 
 // These three are for a button, which has no form to show a refusal in.

@@ -178,11 +178,15 @@ test "a reservation ends the second time that nobody is home, unless they come a
   }
 
   expect kept(tab) == ["Kept for Piera, Apr 5"] and tab.is_visible("Nothing to pack")
+  expect not tab.has_text(css(".toasts"), "has ended")
 
   tab = days_later(tab, 35)
   tab.click("Pack the bags")
   expect bag(tab, "Feodoroff") == ["Giđđa"]
   tab.click("Nobody home at Feodoroff")
+  expect tab.is_visible(
+    "Piera Feodoroff's reservation of Giđđa has ended, since nobody was home for it a second time."
+  )
   expect queue(tab, "Giđđa").is_empty()
   tab.visit("/")
   tab.click("They came after all")
@@ -192,4 +196,23 @@ test "a reservation ends the second time that nobody is home, unless they come a
   tab.visit("/trips/2027-04-14")
   tab.click("Pack the bags")
   expect bag(tab, "Magga") == ["Giđđa"]
+}
+
+test "a change of language ends a reservation and says so, and a past loan ends one too" {
+  tab = open(reserved([(piera, 1), (risten, 1)]), "/households/2")
+  tab.click("Edit Piera")
+  tab.type("Language 1", "inari")
+  tab.click("Save")
+  expect tab.is_visible(
+    "Piera Feodoroff's reservation of Giđđa has ended, since it's no longer in a language that they read."
+  )
+  expect queue(tab, "Giđđa") == ["Risten Magga: Waiting for a copy"]
+  tab.click("Undo")
+  expect tab.texts(css(".queue a")) == ["Piera Feodoroff", "Risten Magga"]
+
+  tab.click("Piera Feodoroff")
+  tab.click("Record past loans for Piera")
+  tab.click(css("[role=option] .title", text: "Giđđa"))
+  tab.click("Done")
+  expect queue(tab, "Giđđa") == ["Risten Magga: Waiting for a copy"]
 }

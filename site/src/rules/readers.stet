@@ -80,7 +80,7 @@ pub fn Reader.end_reservation(edit self, book: BookId) {
 }
 
 // A title can be reserved only while it's unread, and in one of their languages.
-fn Reader.could_reserve(self, catalog: Catalog, id: BookId) -> Bool {
+pub fn Reader.could_reserve(self, catalog: Catalog, id: BookId) -> Bool {
   catalog.get(id) is some(book) and @reads(book.language) and not @had.has(id)
 }
 

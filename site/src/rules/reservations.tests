@@ -4,6 +4,7 @@ import ./edits
 import ./helpers { add_book, add_reader, date, mark_had, stocked, trip_day, two_stops }
 import ./ids { CopyId, HouseholdId }
 import ./outlook { outlook }
+import ./upsets { Ending, endings }
 import ./visits
 
 const ann = ReaderId(1)
@@ -214,4 +215,24 @@ test "an ended reservation comes back in place of a newer one, but never against
   })
 
   expect five.size == 5 and not five.has(wanted)
+}
+
+test "the librarian is told of a reservation that can't come back, but not of one that's cancelled" {
+  var before = missed_twice()
+  for id in 2..=6 {
+    before.revise(trip_day(), it => reserve(edit it, bo, BookId(id), trip_day()))
+  }
+
+  var after = copy before
+  came_after_all(edit after, 1)
+  expect endings(before.records, after.records)
+    == [Ending { reader: bo, book: wanted, cause: :no_room }]
+
+  before = missed_twice()
+  before.revise(trip_day(), it => reserve(edit it, bo, wanted, trip_day()))
+  after = copy before
+  cancel(edit after, bo, wanted, trip_day())
+  expect endings(before.records, after.records).is_empty()
+  came_after_all(edit after, 1)
+  expect queue(after.records, wanted) == [ann]
 }

@@ -1,7 +1,8 @@
-// What a change to the records did to the bags and the loans, which the librarian should be told.
+// What a change did to the bags, the loans and the reservations, which the librarian should be told.
 import time { Date }
 import ./copies { Loan }
-import ./ids { CopyId, HouseholdId }
+import ./ids { BookId, CopyId, HouseholdId, ReaderId }
+import ./records { Records }
 import ./register { Register }
 
 // `repacked` has each copy that has left its bag, for the shelf or for another household's.
@@ -36,4 +37,32 @@ fn is_in_same_bag(id: CopyId, was: Loan, before: Register, after: Register) -> B
   after.copies.get(id)?.place is some(:bagged(now))
     and now.day == was.day
     and after.records.lives_in(now.reader, before.records.readers[was.reader].household)
+}
+
+// `no_room` is for one that "They came after all" would have brought back as a sixth.
+pub type Cause = missed_twice | other_language | no_room
+
+pub data Ending { reader: ReaderId, book: BookId, cause: Cause }
+
+// Returns the reservations that a change ended, other than by a loan, a cancellation or a removal.
+pub fn endings(before: Records, after: Records) -> List<Ending> {
+  var found = List<Ending>()
+  for id, was in before.readers {
+    now = after.readers.get(id) else continue
+    for book, _ in was.reservations {
+      if now.reservations.has(book) { continue }
+      language = after.books.get(book)?.language else continue
+      if now.lapsed.has(book) { found.push(Ending { reader: id, book, cause: :missed_twice }) }
+      if not now.reads(language) { found.push(Ending { reader: id, book, cause: :other_language }) }
+    }
+
+    for book, _ in was.lapsed {
+      is_dropped = not now.lapsed.has(book) and not now.reservations.has(book)
+      if is_dropped and not was.reservations.has(book) and now.could_reserve(after.books, book) {
+        found.push(Ending { reader: id, book, cause: :no_room })
+      }
+    }
+  }
+
+  found
 }
