@@ -1,6 +1,6 @@
 // Long runs of all the changes that the page can make, in any order, beside plain notes of who has
-// had what, and of their turns. The claims are about one change at a time, and allow most of them
-// to be refused.
+// had what, and of their turns and reservations. The claims are about one change at a time, and
+// allow most of them to be refused.
 import json
 import random
 import time { Date }
@@ -15,6 +15,7 @@ import ./readers { Reader }
 import ./records { Records }
 import ./refusals { Refusal }
 import ./register { Register }
+import ./reservations
 import ./stops { Stop }
 import ./trips
 import ./turns
@@ -50,6 +51,8 @@ type Step =
   | mark_unread
   | ask_again
   | drop_request
+  | reserve
+  | cancel
 
 // What a step is about. `day` is that of the household's next visit, open or not.
 data Subject { reader: ReaderId, household: HouseholdId, book: BookId, item: CopyId, day: Date }
@@ -120,6 +123,7 @@ fn take_step(
     :add_book =>
       edits.add_book(edit register, typed_book(edit rng, "New on {today}", today), 1, today)
     :remove_book => edits.remove_book(edit register, book, today)
+    :cancel => reservations.cancel(edit register, reader, book, today)
     :call_off | :call_off_earlier => call_offs.call_off(edit register, stop, day, today)
     else => register.revise(
       today,
@@ -169,6 +173,7 @@ fn edit_records(
     :mark_unread => edits.mark_unread(edit records, reader, book)
     :ask_again => edits.set_asked_again(edit records, reader, book, true)
     :drop_request => edits.set_asked_again(edit records, reader, book, false)
+    :reserve => reservations.reserve(edit records, reader, book, today)
     else => panic("take_step does the rest")
   }
 }
@@ -252,6 +257,93 @@ fn TurnLog.last_turn(self, records: Records, household: HouseholdId) -> Date? {
   days.max()
 }
 
+// A reservation is known by its place in `made`. The queues are found by replaying what has
+// happened, and a "Nobody home" that's taken back is struck out.
+type Happening = made(Int) | ended(Int) | missed(HouseholdId, Date, List<Int>)
+
+data Diary { made: List<(ReaderId, BookId)> = [], happenings: List<Happening> = [] }
+
+fn diary_of(records: Records) -> Diary {
+  var diary = Diary {}
+  for book, _ in records.books {
+    for reader in reservations.queue(records, book) { diary.add(reader, book) }
+  }
+
+  diary
+}
+
+fn Diary.add(edit self, reader: ReaderId, book: BookId) {
+  @happenings.push(:made(@made.size))
+  @made.push((reader, book))
+}
+
+// Returns the reservations that stand, in the order of their queues.
+fn Diary.replay(self) -> List<Int> {
+  var line = List<Int>(), warned = List<Int>()
+  for happening in @happenings {
+    match happening {
+      :made(id) => line.push(id)
+      :ended(id) => line.retain(other => other != id)
+      :missed(_, _, ids) => {
+        to_back = line.filter(id => ids.has(id) and not warned.has(id))
+        line = line.filter(id => not ids.has(id)) + to_back
+        warned.extend(to_back)
+      }
+    }
+  }
+
+  line
+}
+
+fn reads(records: Records, reader: ReaderId, book: BookId) -> Bool {
+  records.readers.get(reader) is some(it)
+    and it.skills.any(skill => skill.language == records.books.get(book)?.language)
+}
+
+fn Diary.note(edit self, step: Step, subject: Subject, before: Register, now: Register) {
+  Subject { reader, household, book, day, .. } = subject
+  if step is :reserve { @add(reader, book) }
+  if step is :reopen { @strike_out(household, day) }
+  if step is :nobody_home {
+    in_bag = before.copies.values().filter_map(item => {
+      :bagged(loan) = item.place else return none
+      is_in = loan.day == day and before.records.lives_in(loan.reader, household)
+      if is_in { (loan.reader, item.book) } else { none }
+    })
+
+    missed = @replay().filter(id => in_bag.has(@made[id]))
+    @happenings.push(:missed(household, day, missed))
+  }
+
+  for id, (who, what) in copy @made {
+    is_over = not reads(now.records, who, what)
+      or now.records.has_had(who, what)
+      or step is :cancel and (who, what) == (reader, book)
+    if is_over and not @happenings.has(:ended(id)) { @happenings.push(:ended(id)) }
+  }
+}
+
+fn Diary.strike_out(edit self, household: HouseholdId, day: Date) {
+  var standing = @replay()
+  @happenings.retain(it => not (it is :missed(at, on, _) and (at, on) == (household, day)))
+  for id in @replay().filter(it => not standing.has(it)) {
+    if standing.first_where(other => @made[other] == @made[id]) is some(newer) {
+      @happenings.push(:ended(newer))
+    } else if standing.count(other => @made[other].0 == @made[id].0) == 5 {
+      @happenings.push(:ended(id))
+    } else {
+      standing.push(id)
+    }
+  }
+}
+
+fn Diary.expect_queues(self, records: Records) {
+  standing = @replay().map(id => @made[id])
+  for book, _ in records.books {
+    expect reservations.queue(records, book) == standing.filter(it => it.1 == book).map(it => it.0)
+  }
+}
+
 // A book that has just been lent is marked as a repeat exactly if its reader had already had it.
 fn expect_repeats_marked(before: Register, now: Register) {
   for id, item in now.copies {
@@ -271,6 +363,11 @@ fn expect_bags_kept(step: Step, subject: Subject, before: Register, now: Registe
   for id, item in before.copies {
     :bagged(loan) = item.place else continue
     if step is :take_out | :withdraw and id == subject.item { continue }
+    if step is :cancel and (loan.reader, item.book) == (subject.reader, subject.book) {
+      expect now.copies[id].place is :aboard
+      continue
+    }
+
     is_allowed = now.records.may_have(loan.reader, item.book)
       and now.records.bus_visits(loan.reader, loan.day)
       and not now.records.visit_is_over(loan.reader, loan.day)
@@ -294,6 +391,11 @@ fn is_fair_refusal(refusal: Refusal, step: Step, subject: Subject, register: Reg
     (:take_back | :renew, :gone) => place is not :lent(_)
     (:renew, :reserved) =>
       records.readers.any((_, it) => it.reservations.has(register.copies[item].book))
+    (:reserve, :other_language) => not reads(records, reader, book)
+    (:reserve, :already_had) => records.has_had(reader, book)
+    (:reserve, :reserved_twice) => records.has_reserved(reader, book)
+    (:reserve, :too_many) => records.readers[reader].reservations.size == 5
+    (:cancel, :gone) => not records.has_reserved(reader, book)
     (:ask_again | :drop_request, :gone) => not records.has_had(reader, book)
     (:mark_unread, :still_on_loan) => register.copies.any(
       (_, it) => it.book == book and it.place is :lent(loan) and loan.reader == reader
@@ -319,16 +421,34 @@ const usual_steps: List<Step> = [:wait, :pack, :pack, :hand_over, :hand_over, :p
 
 test "months of work keep every history and turn, and nothing fair is refused" (seed: u32) {
   set_time_limit(2m)
+  work_for_months(seed, usual_steps)
+}
+
+test "months of reserving, with readers often out, keep every queue" (seed: u32) {
+  set_time_limit(2m)
+  work_for_months(seed, [
+    :wait, :pack, :pack, :reserve, :reserve, :nobody_home, :nobody_home, :reopen,
+  ])
+}
+
+// Half of the steps are drawn from `usual`, and the rest from every kind.
+fn work_for_months(seed: u32, usual: [Step]) {
   var rng = random.new(seed), register = world(seed), today = trip_day()
   var notebook = notebook_of(register), log = turn_log_of(register.records)
+  var diary = diary_of(register.records)
   for _ in 0..120 {
     var subject = some_subject(edit rng, register, today) else continue
-    step = if rng.below(2) == 0 { pick(edit rng, usual_steps) } else { pick(edit rng, Step.all) }
+    step = if rng.below(2) == 0 { pick(edit rng, usual) } else { pick(edit rng, Step.all) }
     if step is :hand_over | :nobody_home | :wait { today = subject.day }
     if step is :wait { today = after(today, 1) }
     if step is :call_off_earlier {
       subject.day =
         awaited_days(register, subject.household).first_where(day => day < today) else continue
+    }
+
+    if step is :cancel {
+      reserved = register.records.readers[subject.reader].reservations.keys()
+      subject.book = rng.choice(reserved) else subject.book
     }
 
     // As on the page, a change that's refused is thrown away.
@@ -354,6 +474,8 @@ test "months of work keep every history and turn, and nothing fair is refused" (
       expect it.last_turn == log.last_turn(changed.records, it.household)
     }
 
+    diary.note(step, subject, register, changed)
+    diary.expect_queues(changed.records)
     expect changed.records.books.all((_, book) => (book.arrived else today) <= today)
     expect_repeats_marked(register, changed)
     expect_bags_kept(step, subject, register, changed)
