@@ -87,4 +87,4 @@ a.title:hover { text-decoration: underline; }
 .pair { display: grid; grid-template-columns: 1fr 1fr; align-items: start; gap: 0.75rem; }
 .pair > * { min-width: 0; }
 .picker { display: grid; gap: 0.5rem; }
-.picker [role="listbox"] { max-height: min(22rem, 45dvh); overflow-y: auto; }
+.picker [role="listbox"] { grid-auto-rows: max-content; max-height: min(22rem, 45dvh); overflow-y: auto; }

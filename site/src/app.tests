@@ -1,6 +1,8 @@
 import json
 import test_tabs { BrowserTab, css, open_tab, role }
-import ./fixtures { bag, open, packed_village, restore, village }
+import ./fixtures {
+  bag, hamlet_records, open, packed_village, piera, reserved, restore, risten, village,
+}
 
 with test_tabs
 
@@ -156,6 +158,21 @@ test "no screen is too wide for a phone" {
     tab.visit(address)
     expect not tab.has_text(css("h1"), "no such") and not tab.overflows_horizontally(css("html"))
   }
+}
+
+test "a phone shows all of a reservation's standing, and a list's marks clear of the next row" {
+  titles: List<Str> = ["Beana ja guovssahas", "Dolla", "Fanas", "Guolli", "Jávri", "Muorra"]
+  tab = open(reserved([(piera, 1), (piera, 2), (piera, 3), (risten, 2)], hamlet_records(titles)))
+  tab.resize(360, 740)
+  for address in ["/households/2", "/books/1", "/"] {
+    tab.visit(address)
+    expect not tab.overflows_horizontally(css("html"))
+    if address == "/books/1" { expect not tab.overflows_horizontally(css(".queue small")) }
+  }
+
+  tab.click("Reserve a title for Piera")
+  mark = tab.bounding_box(css("[role=option]:nth-last-child(3) .badge"))
+  expect mark.y + mark.height <= tab.bounding_box(css("[role=option]:nth-last-child(2)")).y
 }
 
 test "clicking about at random never panics" {
