@@ -1,7 +1,7 @@
 // What no reader will ever find, in any register. These follow from the claim on Register, and are
 // worded from the reader's side, so that a slip in its helpers can't hide one.
 import ./calendar { comes_to }
-import ./ids { CopyId }
+import ./ids { CopyId, ReaderId }
 import ./readers { is_in_order }
 import ./register { Register }
 
@@ -41,5 +41,16 @@ pub proof fn when_a_copy_is_due(register: Register, id: CopyId) {
       and records.households.get(reader.household) is some(household)
       and comes_to(household, records.stops, loan.due)
       and loan.day < loan.due
+  }
+}
+
+// Nobody waits for a book that they could never be given.
+pub proof fn what_a_reader_has_reserved(register: Register, id: ReaderId) {
+  claim if register.records.readers.get(id) is some(reader) {
+    reader.reservations.size <= 5 and every title, _ in reader.reservations {
+      register.records.books.get(title) is some(book)
+        and (any skill in reader.skills { skill.language == book.language })
+        and not reader.had.has(title)
+    }
   }
 }

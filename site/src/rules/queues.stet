@@ -2,6 +2,7 @@
 // is always the trip's turns for new titles, which come first.
 import time { Date }
 import ./ids { BookId, CopyId, HouseholdId, ReaderId }
+import ./priority { goes_without, is_fair_hold, is_outranked, live_together, ready_visit }
 import ./records { Records }
 import ./register { Register }
 import ./reservations { queue }
@@ -18,6 +19,13 @@ pub data Hold { key item: CopyId, book: BookId, reader: ReaderId, visit: Date }
 
 // This leaves out whether someone in the household is being dealt a copy.
 fn readiness(register: Register, id: ReaderId, book: BookId, day: Date, today: Date) -> Readiness {
+  claim if register.records.has_reserved(id, book) {
+    match result {
+      :ready(visit) => ready_visit(id, book, register, day, today) == visit
+      :delayed(_) => ready_visit(id, book, register, day, today) is none
+    }
+  }
+
   records = register.records
   reader = records.readers[id]
   household = records.households[reader.household]
@@ -51,10 +59,39 @@ pub fn holds_on(
   day: Date,
   today: Date,
 ) -> List<Hold> {
+  claim every it in result {
+    it.book == book and is_fair_hold(it, dealt, register, day, today)
+  }
+
+  // No copy is dealt twice, and no household gets two.
+  claim every j in 0..result.size {
+    every i in 0..j {
+      result[i].item != result[j].item
+        and not live_together(result[j].reader, result[i].reader, register.records)
+    }
+  }
+
+  claim every id: ReaderId {
+    if goes_without(id, book, dealt, result, register, day, today) {
+      is_outranked(id, book, dealt, result, register)
+    }
+  }
+
   records = register.records
   spare = visits.copies_aboard(register, book).filter(id => not dealt.any(turn => turn.item == id))
   var held = List<Hold>()
-  for reader in queue(records, book) {
+  line = queue(records, book)
+  for at, reader in line {
+    invariant every it in held {
+      it.book == book
+        and is_fair_hold(it, dealt, register, day, today)
+        and line[..at].has(it.reader)
+    }
+
+    invariant every id in line[..at] {
+      not goes_without(id, book, dealt, held, register, day, today)
+    }
+
     item = spare.first_where(id => not held.any(it => it.item == id)) else break
     if is_dealt_to(records.readers[reader].household, book, dealt, held, records) { continue }
     :ready(visit) = readiness(register, reader, book, day, today) else continue
@@ -66,12 +103,31 @@ pub fn holds_on(
 
 // Deals every reserved title, for the trip on `day`.
 pub fn holds(register: Register, dealt: [Turn], day: Date, today: Date) -> List<Hold> {
+  claim every it in result { is_fair_hold(it, dealt, register, day, today) }
+  claim every id: ReaderId {
+    every book: BookId {
+      if goes_without(id, book, dealt, result, register, day, today) {
+        is_outranked(id, book, dealt, result, register)
+      }
+    }
+  }
+
   reserved_titles(register.records).flat_map(book => holds_on(register, book, dealt, day, today))
 }
 
 fn reserved_titles(records: Records) -> List<BookId> {
+  claim every id: ReaderId {
+    every book: BookId {
+      if records.has_reserved(id, book) { result.has(book) }
+    }
+  }
+
   var titles = Set<BookId>()
   for _, reader in records.readers {
+    invariant every done, it in records.readers {
+      _rest.has(done) or every book, _ in it.reservations { titles.has(book) }
+    }
+
     for book, _ in reader.reservations { titles.add(book) }
   }
 

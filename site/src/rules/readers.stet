@@ -109,6 +109,8 @@ pub fn Reader.has_had_part(
 // Returns the first part of the book's series that the reader would be skipping. A part that the
 // library lacks counts too, since a gap spoils the story just as much.
 pub fn Reader.skipped_part(self, catalog: Catalog, book: Book) -> Int? {
+  claim (result is none) == is_in_order(self, catalog, book)
+
   part = try book.part
   for number in 1..part.number {
     if not @has_had_part(catalog, book.language, part.series, number) { return number }

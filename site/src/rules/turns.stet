@@ -7,6 +7,7 @@ import ./fairness {
 }
 import ./households { Household }
 import ./ids { BookId, CopyId, HouseholdId, ReaderId }
+import ./priority { is_before }
 import ./readers { Reader }
 import ./records { Records }
 import ./register { Register }
@@ -125,6 +126,15 @@ pub fn taker(records: Records, members: [ReaderId], book: BookId, visit: Date) -
     == ((every member in members { not records.has_had(member, book) }) and any member in members {
       records.may_have(member, book) and not records.readers[member].declined.has((book, visit))
     })
+
+  claim if result is some(reader) {
+    every member in members {
+      if records.may_have(member, book)
+          and not records.readers[member].declined.has((book, visit)) {
+        not is_before(member, reader, book, records)
+      }
+    }
+  }
 
   if members.any(member => records.has_had(member, book)) { return none }
   willing = members.filter(

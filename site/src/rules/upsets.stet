@@ -1,4 +1,5 @@
-// What a change did to the bags, the loans and the reservations, which the librarian should be told.
+// What a change did to the bags, the loans and the reservations, which the librarian should be
+// told.
 import time { Date }
 import ./copies { Loan }
 import ./ids { BookId, CopyId, HouseholdId, ReaderId }
@@ -52,8 +53,13 @@ pub fn endings(before: Records, after: Records) -> List<Ending> {
     for book, _ in was.reservations {
       if now.reservations.has(book) { continue }
       language = after.books.get(book)?.language else continue
-      if now.lapsed.has(book) { found.push(Ending { reader: id, book, cause: :missed_twice }) }
-      if not now.reads(language) { found.push(Ending { reader: id, book, cause: :other_language }) }
+      if now.lapsed.has(book) {
+        found.push(Ending { reader: id, book, cause: :missed_twice })
+      }
+
+      if not now.reads(language) {
+        found.push(Ending { reader: id, book, cause: :other_language })
+      }
     }
 
     for book, _ in was.lapsed {

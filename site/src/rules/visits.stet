@@ -5,6 +5,7 @@ import ./fairness { had_turn_on, has_turn_in_bag, holds, keeps_missed_turns, set
 import ./histories { is_same_about, keeps_histories, records_loan }
 import ./households { Outcome }
 import ./ids { BookId, CopyId, HouseholdId, ReaderId }
+import ./priority { has_copy_in_bag, pays_for_absence }
 import ./refusals { Refusal }
 import ./register { Register }
 import ./records { Records }
@@ -72,6 +73,10 @@ pub fn finish(
     keeps_missed_turns(old register.records, register.records)
   }
 
+  claim if succeeds and outcome is :nobody_home {
+    pays_for_absence(household, day, old register, register.records)
+  }
+
   claim if outcome is :nobody_home { keeps_histories(old register.records, register.records) }
   claim changes_only_for(bag(old register, household, day), old register, register.records)
   claim keeps_loans(old register.copies, register.copies)
@@ -111,6 +116,10 @@ fn close(
     keeps_missed_turns(before.records, register.records)
   }
 
+  claim if succeeds and outcome is :nobody_home {
+    pays_for_absence(household, day, before, register.records)
+  }
+
   misses_turn = outcome is :nobody_home and holds_a_turn(register, household, day)
   missed = if outcome is :nobody_home { reserved_in(register, household, day) } else { [] }
   register.revise(today, (edit records) => {
@@ -123,6 +132,12 @@ fn close(
 
 // Returns the reservations that have a copy in the bag.
 fn reserved_in(register: Register, household: HouseholdId, day: Date) -> List<(ReaderId, BookId)> {
+  claim every id: ReaderId {
+    every book: BookId {
+      result.has((id, book)) == has_copy_in_bag(id, book, household, day, register)
+    }
+  }
+
   bag(register, household, day).filter_map(id => {
     item = register.copies[id]
     reader = try item.loan()?.reader
