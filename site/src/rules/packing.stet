@@ -3,11 +3,12 @@ import time { Date }
 import ./books { Catalog }
 import ./ids { BookId, CopyId, ReaderId }
 import ./languages { Language }
-import ./queues
+import ./priority { jumps_no_queue }
+import ./queues { Hold }
 import ./readers { Reader }
 import ./register { Register }
 import ./sharing
-import ./turns
+import ./turns { Turn }
 import ./visits
 
 pub data Pick { item: CopyId, reader: ReaderId }
@@ -44,30 +45,70 @@ pub fn pack_trip(edit register: Register, day: Date, today: Date) -> Int {
     was.place is :aboard or register.copies.get(id) == was
   }
 
+  // Apart from turns, no copy goes to anyone while a ready reservation ahead of them goes without.
+  spec before = old register
+  claim every id, was in before.copies {
+    if was.place is :aboard and register.copies.get(id)?.place is some(:bagged(loan)) {
+      jumps_no_queue(id, loan.reader, before, day, today)
+    }
+  }
+
+  // Each copy that's dealt to a reservation is packed for it, or is left aboard for its visit.
+  claim if succeeds {
+    every it in queues.holds(before, turns.turns(before, day, today), day, today) {
+      if it.visit == day {
+        is_packed(Pick { item: it.item, reader: it.reader }, day, register)
+      } else {
+        register.copies.get(it.item)?.place == :aboard
+      }
+    }
+  }
+
   picks = plan(register, day, today)
-  for pick in picks { register.pack(pick.item, pick.reader, day) }
+  for at, pick in picks {
+    invariant every done in picks[..at] { is_packed(done, day, register) }
+    invariant every id, was in before.copies {
+      register.copies.get(id) == was
+        or was.place is :aboard and any done in picks[..at] { done.item == id }
+    }
+
+    register.pack(pick.item, pick.reader, day)
+  }
+
   picks.size
+}
+
+spec fn is_packed(pick: Pick, day: Date, register: Register) -> Bool {
+  register.copies.get(pick.item)?.place is some(:bagged(loan))
+    and loan.reader == pick.reader
+    and loan.day == day
 }
 
 // Returns what could be added to the bags. What's in them already stays there.
 pub fn plan(register: Register, day: Date, today: Date) -> List<Pick> {
+  spec all_turns = turns.turns(register, day, today)
+  claim follows_the_deal(result, all_turns, queues.holds(register, all_turns, day, today), day)
+
   var packer = Packer.new(register, day)
   dealt = turns.turns(register, day, today)
-  for turn in dealt {
-    packer.give(Pick { item: turn.item, reader: turn.reader }, turn.visit == day)
-  }
-
-  for hold in queues.holds(register, dealt, day, today) {
-    packer.give(Pick { item: hold.item, reader: hold.reader }, hold.visit == day)
-  }
-
-  // Every household gets something before any gets a second book, and then so does every reader.
-  _ = packer.add_round((bag, _) => bag.members.all(member => member.unread.is_empty()))
-  packer.fill_to(1)
-  packer.add_repeats()
-  most = packer.bags.flat_map(bag => bag.members.map(member => member.appetite)).max() else 0
-  for size in 2..=most { packer.fill_to(size) }
+  packer.give_all(dealt, queues.holds(register, dealt, day, today), day)
+  packer.fill_up()
   packer.picks
+}
+
+// The copies that are dealt to reservations for this trip are picked for them. No other pick takes
+// a copy that's dealt to one, unless it's a turn.
+spec fn follows_the_deal(picks: [Pick], dealt: [Turn], held: [Hold], day: Date) -> Bool {
+  (every it in held {
+    it.visit != day or picks.has(Pick { item: it.item, reader: it.reader })
+  })
+    and every pick in picks {
+      (any it in dealt { it.item == pick.item })
+        or (any it in held {
+          it.item == pick.item and it.reader == pick.reader and it.visit == day
+        })
+        or every it in held { it.item != pick.item }
+    }
 }
 
 // Returns the copies aboard that a reader may have at this visit.
@@ -101,6 +142,8 @@ fn last_read_by_language(reader: Reader, catalog: Catalog) -> Map<Language, Int>
 }
 
 fn Packer.new(register: Register, day: Date) -> Packer {
+  claim result.picks.is_empty()
+
   records = register.records
   var bags = List<Bag>(), demand = Map<CopyId, Int>()
   for waiting in turns.line(records, day) {
@@ -124,6 +167,11 @@ fn Packer.is_free(self, bag: Bag, item: CopyId) -> Bool {
 }
 
 fn Packer.add(edit self, pick: Pick) {
+  claim @picks == old @picks + [pick]
+  claim every item: CopyId {
+    @taken.has(item) == (item == pick.item or old @taken.has(item))
+  }
+
   (book, is_repeat) = (@book_of(pick.item), @is_repeat(pick))
   for edit bag in @bags {
     edit member = bag.members.first_where(it => it.id == pick.reader) else continue
@@ -135,8 +183,32 @@ fn Packer.add(edit self, pick: Pick) {
   @picks.push(pick)
 }
 
+fn Packer.give_all(edit self, dealt: [Turn], held: [Hold], day: Date) {
+  proved require @picks.is_empty()
+  claim follows_the_deal(@picks, dealt, held, day)
+  claim every it in held { @taken.has(it.item) }
+
+  for it in dealt {
+    @give(Pick { item: it.item, reader: it.reader }, it.visit == day)
+  }
+
+  for at, it in held {
+    invariant every done in held[..at] {
+      @taken.has(done.item)
+        and (done.visit != day or @picks.has(Pick { item: done.item, reader: done.reader }))
+    }
+
+    @give(Pick { item: it.item, reader: it.reader }, it.visit == day)
+  }
+}
+
 // Packs a copy that has been dealt, or else keeps it aboard for its reader's next visit.
 fn Packer.give(edit self, pick: Pick, is_on_trip: Bool) {
+  claim @picks == if is_on_trip { old @picks + [pick] } else { old @picks }
+  claim every item: CopyId {
+    @taken.has(item) == (item == pick.item or old @taken.has(item))
+  }
+
   if is_on_trip { return @add(pick) }
   @taken.add(pick.item)
 
@@ -149,11 +221,36 @@ fn Packer.give(edit self, pick: Pick, is_on_trip: Bool) {
   }
 }
 
+spec fn adds_free_copies(before: Packer, after: Packer) -> Bool {
+  (every item in before.taken { after.taken.has(item) })
+    and (every pick in before.picks { after.picks.has(pick) })
+    and every pick in after.picks { before.picks.has(pick) or not before.taken.has(pick.item) }
+}
+
+// Every household gets something before any gets a second book, and then so does every reader.
+fn Packer.fill_up(edit self) {
+  claim adds_free_copies(old self, self)
+
+  _ = @add_round((bag, _) => bag.members.all(member => member.unread.is_empty()))
+  @fill_to(1)
+  @add_repeats()
+  most = @bags.flat_map(bag => bag.members.map(member => member.appetite)).max() else 0
+  for size in 2..=most { @fill_to(size) }
+}
+
 // A repeat goes on top of the unread books, and never takes their place.
 fn Packer.add_repeats(edit self) {
+  claim adds_free_copies(old self, self)
+
   for i in 0..@bags.size {
+    invariant adds_free_copies(old self, self)
+
     for member in copy @bags[i].members {
+      invariant adds_free_copies(old self, self)
+
       for item in member.options {
+        invariant adds_free_copies(old self, self)
+
         pick = Pick { item, reader: member.id }
         if @is_repeat(pick) and @is_free(@bags[i], item) { @add(pick) }
       }
@@ -162,11 +259,15 @@ fn Packer.add_repeats(edit self) {
 }
 
 fn Packer.fill_to(edit self, size: Int) {
+  claim adds_free_copies(old self, self)
+
   while @add_round((_, member) => member.unread.size < min(size, member.appetite)) {}
 }
 
 // Adds at most one unread book to each bag, and returns whether there was any to add.
 fn Packer.add_round(edit self, has_room: fn(Bag, Member) -> Bool) -> Bool {
+  claim adds_free_copies(old self, self)
+
   wishes = @bags.map(
     bag => bag.members
       .filter(member => has_room(bag, member))
@@ -183,6 +284,8 @@ fn Packer.add_round(edit self, has_room: fn(Bag, Member) -> Bool) -> Bool {
 // A reader's languages take turns. Within one, the next part of a series comes first, and then the
 // books that fewest others on the trip could use.
 fn Packer.wishes_of(self, bag: Bag, member: Member) -> List<Pick> {
+  claim every pick in result { not @taken.has(pick.item) }
+
   books = @register.records.books
   member.options
     .map(item => Pick { item, reader: member.id })

@@ -109,6 +109,23 @@ pub spec fn is_outranked(
   }
 }
 
+// The copy is a turn, or else nobody who goes without that title is ahead of this reader.
+pub spec fn jumps_no_queue(
+  item: CopyId,
+  reader: ReaderId,
+  register: Register,
+  day: Date,
+  today: Date,
+) -> Bool {
+  dealt = turns.turns(register, day, today)
+  held = queues.holds(register, dealt, day, today)
+  book = register.copies[item].book
+  (any turn in dealt { turn.item == item }) or every other: ReaderId {
+    not (is_before(other, reader, book, register.records)
+      and goes_without(other, book, dealt, held, register, day, today))
+  }
+}
+
 pub spec fn has_copy_in_bag(
   id: ReaderId,
   book: BookId,

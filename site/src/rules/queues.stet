@@ -104,6 +104,10 @@ pub fn holds_on(
 // Deals every reserved title, for the trip on `day`.
 pub fn holds(register: Register, dealt: [Turn], day: Date, today: Date) -> List<Hold> {
   claim every it in result { is_fair_hold(it, dealt, register, day, today) }
+  claim every a in result {
+    every b in result { a.item != b.item or a == b }
+  }
+
   claim every id: ReaderId {
     every book: BookId {
       if goes_without(id, book, dealt, result, register, day, today) {
