@@ -126,6 +126,12 @@ pub spec fn jumps_no_queue(
   }
 }
 
+// A reservation is ready, as for a trip today, and no copy of the title is aboard.
+pub spec fn is_needed_back(book: BookId, register: Register, today: Date) -> Bool {
+  (any id: ReaderId { ready_visit(id, book, register, today, today) is not none })
+    and every _, item in register.copies { item.book != book or item.place is not :aboard }
+}
+
 pub spec fn has_copy_in_bag(
   id: ReaderId,
   book: BookId,

@@ -2,7 +2,9 @@
 // is always the trip's turns for new titles, which come first.
 import time { Date }
 import ./ids { BookId, CopyId, HouseholdId, ReaderId }
-import ./priority { goes_without, is_fair_hold, is_outranked, live_together, ready_visit }
+import ./priority {
+  goes_without, is_fair_hold, is_needed_back, is_outranked, live_together, ready_visit,
+}
 import ./records { Records }
 import ./register { Register }
 import ./reservations { queue }
@@ -151,11 +153,35 @@ pub fn entries(
   day: Date,
   today: Date,
 ) -> List<Entry> {
+  claim every it in result {
+    if it.standing is :kept(_) | :no_copy {
+      ready_visit(it.reader, book, register, day, today) is not none
+    }
+  }
+
+  claim if visits.copies_aboard(register, book).is_empty() {
+    every id: ReaderId {
+      if goes_without(id, book, dealt, [], register, day, today) {
+        result.has(Entry { reader: id, standing: :no_copy })
+      }
+    }
+  }
+
   held = holds_on(register, book, dealt, day, today)
-  queue(register.records, book).map(reader => Entry {
+  prove if held.first() is some(it) { visits.copies_aboard(register, book).has(it.item) }
+  line = queue(register.records, book)
+  found = line.map(reader => Entry {
     reader,
     standing: standing(register, reader, book, dealt, held, day, today),
   })
+
+  prove every i in 0..line.size {
+    if held.is_empty() and goes_without(line[i], book, dealt, [], register, day, today) {
+      found[i] == Entry { reader: line[i], standing: :no_copy }
+    }
+  }
+
+  found
 }
 
 fn standing(
@@ -167,6 +193,14 @@ fn standing(
   day: Date,
   today: Date,
 ) -> Standing {
+  claim if register.records.has_reserved(id, book) and result is :kept(_) | :no_copy {
+    ready_visit(id, book, register, day, today) is not none
+  }
+
+  claim if goes_without(id, book, dealt, held, register, day, today) and held.is_empty() {
+    result is :no_copy
+  }
+
   for _, item in register.copies {
     if item.book == book and item.place is :bagged(loan) and loan.reader == id {
       return :packed(loan.day)
@@ -191,7 +225,14 @@ fn standing(
 // Returns the first ready reader, if a title has more reservations ready than copies aboard.
 // Its lent copies then can't be renewed.
 pub fn first_in_need(register: Register, book: BookId, dealt: [Turn], today: Date) -> ReaderId? {
+  claim if result is some(id) { ready_visit(id, book, register, today, today) is not none }
+  claim if dealt.all(turn => turn.book != book) and is_needed_back(book, register, today) {
+    result is not none
+  }
+
   ready =
     entries(register, book, dealt, today, today).filter(it => it.standing is :kept(_) | :no_copy)
-  if ready.size > visits.copies_aboard(register, book).size { ready[0].reader } else { none }
+  aboard = visits.copies_aboard(register, book)
+  prove if is_needed_back(book, register, today) { aboard.first() is none }
+  if ready.size > aboard.size { ready[0].reader } else { none }
 }

@@ -5,6 +5,7 @@ import ./copies { BookCopy, Loan, bag_for, has_usual_length, is_renewal, keeps_l
 import ./fairness { repeat_is_no_turn }
 import ./histories { records_loan }
 import ./ids { BookId, CopyId, ReaderId }
+import ./priority { is_needed_back }
 import ./queues
 import ./records { Records }
 import ./refusals { Refusal }
@@ -234,6 +235,9 @@ pub fn Register.renew(edit self, id: CopyId, today: Date) {
       and @copies.get(id)?.place is some(:lent(now))
       and is_renewal(was, now, @records, today)
   }
+
+  // A reader who is ready isn't kept waiting for the only copies.
+  claim if succeeds { not is_needed_back((old @copies)[id].book, old self, today) }
 
   claim every other, item in old @copies { other == id or @copies.get(other) == item }
 
