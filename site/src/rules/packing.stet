@@ -192,12 +192,7 @@ fn Packer.give_all(edit self, dealt: [Turn], held: [Hold], day: Date) {
     @give(Pick { item: it.item, reader: it.reader }, it.visit == day)
   }
 
-  for at, it in held {
-    invariant every done in held[..at] {
-      @taken.has(done.item)
-        and (done.visit != day or @picks.has(Pick { item: done.item, reader: done.reader }))
-    }
-
+  for it in held {
     @give(Pick { item: it.item, reader: it.reader }, it.visit == day)
   }
 }

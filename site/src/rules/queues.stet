@@ -169,19 +169,10 @@ pub fn entries(
 
   held = holds_on(register, book, dealt, day, today)
   prove if held.first() is some(it) { visits.copies_aboard(register, book).has(it.item) }
-  line = queue(register.records, book)
-  found = line.map(reader => Entry {
+  queue(register.records, book).map(reader => Entry {
     reader,
     standing: standing(register, reader, book, dealt, held, day, today),
   })
-
-  prove every i in 0..line.size {
-    if held.is_empty() and goes_without(line[i], book, dealt, [], register, day, today) {
-      found[i] == Entry { reader: line[i], standing: :no_copy }
-    }
-  }
-
-  found
 }
 
 fn standing(

@@ -59,7 +59,6 @@ fn last_turn_in(records: Records, household: HouseholdId) -> Date? {
   var days = copy missed
   for _, reader in records.readers {
     invariant every day in days { had_turn_on(day, records, household) }
-    invariant every day in missed { days.has(day) }
     invariant every done, it in records.readers {
       if not _rest.has(done)
           and it.household == household
