@@ -75,6 +75,12 @@ fn bag(register: Register, household: HouseholdId, day: Date) -> Bag {
   })
 
   // A visit that's over has nothing left in its bag.
+  prove if packed.first() is some(id) {
+    register.copies[id].place is :bagged(loan)
+      and register.records.lives_in(loan.reader, household)
+      and not register.records.visit_is_over(loan.reader, day)
+  }
+
   prove packed.is_empty() or not is_lent
   prove every i in 0..members.size {
     every id in packed {
