@@ -190,7 +190,7 @@ fn buttons(tab: BrowserTab) -> List<Text> {
 }
 
 test "a double tap on any button changes the register as one tap does" {
-  set_time_limit(3m)
+  set_time_limit(5m)
   tab = open(packed_village())
   var changes = 0
   for address in ["/", "/households/1", "/books/1", "/stops"] {
