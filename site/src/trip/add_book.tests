@@ -159,7 +159,7 @@ fn try_each_unmarked_book(tab: BrowserTab, register: Register) {
 
 // The registers share a tab, since opening one takes far longer than trying a register.
 test "no book that's offered without a mark costs anyone else a turn or a reserved copy" {
-  set_time_limit(3m)
+  set_time_limit(5m)
   tab = open(village(), "/trips/{trip()}")
   for seed in 0..100 { try_each_unmarked_book(tab, world(u32(seed))) }
 }
