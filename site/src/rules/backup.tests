@@ -75,3 +75,25 @@ test "a visit that was recorded before missed turns were kept costs nothing" {
   register = read_register(second_version) else panic("it's read")
   expect turns.line(register.records, trip_day()).map(it => it.last_turn) == [none]
 }
+
+test "nobody in an older register is on a break" {
+  for text in [first_version, second_version] {
+    register = read_register(text) else panic("it's read")
+    expect register.records.households.values().map(it => it.break_days) == [none]
+  }
+}
+
+// The first version has a bag packed for February 9, and a lent book that's due that day.
+test "a register is refused if a break ends before it starts, or covers a bag or a due date" {
+  for (days, is_read) in [
+    (`{"first":"2027-04-01"}`, true),
+    (`{"first":"2027-04-01","last":"2027-04-01"}`, true),
+    (`{"first":"2027-04-02","last":"2027-04-01"}`, false),
+    (`{"last":"2027-04-01"}`, false),
+    (`{"first":"2027-02-09","last":"2027-02-09"}`, false),
+  ] {
+    text = json.encode(read_register(first_version) else panic("it's read"))
+    changed = text.replace(`"name":"Aikio"`, `"name":"Aikio","break_days":` + days)
+    expect changed != text and (read_register(changed) is not none) == is_read
+  }
+}

@@ -20,7 +20,15 @@ pub spec fn calls_at(stop: Stop, day: Date) -> Bool {
   not stop.canceled.has(day) and (is_regular_day(stop, day) or stop.extra.has(day))
 }
 
+pub spec fn is_break_day(household: Household, day: Date) -> Bool {
+  household.break_days is some(it) and match it.last {
+    some(last) => it.first.day_number() <= day.day_number() <= last.day_number()
+    none => it.first.day_number() <= day.day_number()
+  }
+}
+
 pub spec fn comes_to(household: Household, timetable: Timetable, day: Date) -> Bool {
+  if is_break_day(household, day) { return false }
   if household.away is some(stay) and is_in_season(stay.season, day.month) {
     timetable.get(stay.stop) is some(stop) and calls_at(stop, day)
   } else {

@@ -1,8 +1,9 @@
-// When the bus visits a household, which may move with the seasons.
+// When the bus visits a household, which may move with the seasons or take a break.
 import json { Json }
 import time { Date }
 import ./calendar { comes_to, has_no_open_visit, is_due_date, is_next_open_visit, stays_away }
 import ./ids { StopId }
+import ./refusals { Refusal }
 import ./stops { Season, Stop }
 
 // A loan lasts at least this many days, and then until the bus next comes.
@@ -16,6 +17,9 @@ pub type Timetable = Map<StopId, Stop>
 // A part of the year that's spent by another stop, such as the summer pasture.
 pub data Stay { stop: StopId, season: Season }
 
+// Days on which the bus doesn't visit, both included. With no last, it runs until further notice.
+pub data Break { first: Date, last: Date? = none } where first <= (last else first)
+
 // What happened when the bus came.
 pub type Outcome = handed_over | nobody_home
 
@@ -26,11 +30,27 @@ pub data Household {
   outcomes: Map<Date, Outcome> = Map(),
   // The days when nobody was home for a bag that held a new title.
   missed_turns: List<Date> = [],
+  break_days: Break? = none,
 }
 
 pub Stay is Json
+pub Break is Json
 pub Outcome is Json
 pub Household is Json
+
+// Returns the break that a form's two days stand for, which is none if both are blank.
+pub fn break_between(first: Date?, last: Date?) -> Break? {
+  if first is none and last is not none { fail Refusal.no_first_day }
+  start = try first
+  if last is some(end) and end < start { fail Refusal.ends_too_soon }
+  Break { first: start, last }
+}
+
+pub fn Break.is_over(self, day: Date) -> Bool { @last is some(last) and last < day }
+
+pub fn Household.is_on_break(self, day: Date) -> Bool {
+  @break_days is some(it) and it.first <= day and not it.is_over(day)
+}
 
 pub fn Household.stop_in(self, month: Int) -> StopId {
   if @away is some(stay) and stay.season.has(month) { stay.stop } else { @home }
@@ -41,7 +61,7 @@ pub fn Household.uses(self, stop: StopId) -> Bool { @home == stop or @away?.stop
 pub fn Household.is_visited(self, timetable: Timetable, day: Date) -> Bool {
   claim result == comes_to(self, timetable, day)
 
-  timetable.get(@stop_in(day.month)) is some(stop) and stop.is_served(day)
+  not @is_on_break(day) and timetable.get(@stop_in(day.month)) is some(stop) and stop.is_served(day)
 }
 
 // Returns the first visit that's at least `wait` days after `day`.

@@ -58,6 +58,36 @@ test "the next open visit is past all those that have been recorded" {
   expect household.next_open_visit(timetable(), date("2027-01-13")) == date("2027-03-09")
 }
 
+fn visits_in_2027(household: Household) -> List<Text> {
+  days = date("2027-01-01").through(date("2027-12-31"))
+  days.filter(day => household.is_visited(timetable(), day)).map(day => "{day}")
+}
+
+test "a break takes in its first and last days, at either stop" {
+  break_days = Break { first: date("2027-03-09"), last: date("2027-08-06") }
+  expect visits_in_2027(Household { ..herders(), break_days }) == [
+    "2027-01-12", "2027-02-09", "2027-08-20", "2027-09-14", "2027-10-12", "2027-11-09",
+    "2027-12-14",
+  ]
+}
+
+test "a break with no last day leaves no later visit, and so no due date" {
+  household = Household { ..herders(), break_days: Break { first: date("2027-02-10") } }
+  expect visits_in_2027(household) == ["2027-01-12", "2027-02-09"]
+  expect household.due_date(timetable(), date("2027-01-12")) == date("2027-02-09")
+  expect household.due_date(timetable(), date("2027-02-09")) is none
+  expect household.next_open_visit(timetable(), date("2027-02-10")) is none
+}
+
+test "a break's last day needs a first day that isn't after it" {
+  (ninth, tenth) = (date("2027-03-09"), date("2027-03-10"))
+  expect break_between(none, none) is none
+  expect break_between(ninth, none) == Break { first: ninth }
+  expect break_between(ninth, ninth) == Break { first: ninth, last: ninth }
+  expect break_between(tenth, ninth) fails Refusal.ends_too_soon
+  expect break_between(none, ninth) fails Refusal.no_first_day
+}
+
 test "there's no due date if the bus never comes, or the calendar ends" {
   expect villagers().due_date(Timetable(), date("2027-01-12")) is none
   expect villagers().due_date(timetable(), date("9999-12-14")) is none
@@ -107,6 +137,7 @@ fn marked_days(days: [Date], sketch: StopSketch) -> List<Bool> {
 test "visits and due dates agree with a wall calendar" (
   sketches: [StopSketch; 2],
   away: Season?,
+  time_off: (Offset, Offset?)?,
   lent_on: Offset,
 ) {
   days = date("2027-01-01").through(date("2030-06-30"))
@@ -123,12 +154,20 @@ test "visits and due dates agree with a wall calendar" (
   household = Household {
     ..villagers(),
     away: away.map(season => Stay { stop: StopId(2), season }),
+    break_days: time_off.map(((start, length)) => Break {
+      first: days[start],
+      last: length.map(it => days[start + it]),
+    }),
   }
 
   marks = sketches.map(it => marked_days(days, it))
   months_away = away.map(months_of) else []
   var visits = List<Date>()
   for i, day in days {
+    if time_off is some((start, length)) and start <= i <= start + (length else days.size) {
+      continue
+    }
+
     if marks[if months_away.has(day.month) { 1 } else { 0 }][i] { visits.push(day) }
   }
 

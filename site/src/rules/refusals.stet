@@ -14,6 +14,8 @@ pub table Refusal | message: Str {
   no_name         | "A name or a title can't be blank."
   name_taken      | "That name is already in use. Add something to tell the two apart."
   no_weeks        | "Tick at least one week of the month."
+  no_first_day    | "A break that has a last day needs a first day too."
+  ends_too_soon   | "A break's last day can't be before its first."
   no_language     | "Add at least one language."
   language_twice  | "A language is listed twice."
   not_past        | "A past loan can't be dated after today."

@@ -146,11 +146,17 @@ fn lent_to(register: Register, reader: ReaderId, day: Date) -> List<Packed> {
   books
 }
 
-// Returns the first trip on or after `day`.
+// Returns the first trip on or after `day`. A break doesn't take away a visit that's been recorded.
 pub fn next_trip(records: Records, day: Date) -> Date? {
-  records.households.values()
-    .filter_map(household => household.next_visit(records.stops, day))
-    .min()
+  var days = List<Date>()
+  for _, household in records.households {
+    if household.next_visit(records.stops, day) is some(visit) { days.push(visit) }
+    for visited, _ in household.outcomes {
+      if household.is_on_break(visited) and visited >= day { days.push(visited) }
+    }
+  }
+
+  days.min()
 }
 
 // Returns the days before `today` whose bags are still packed, and so are holding up their copies.

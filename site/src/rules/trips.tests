@@ -1,4 +1,5 @@
 import ./helpers { add_book, add_reader, date, stocked, trip_day, two_stops }
+import ./households { Break }
 import ./packing { pack_trip }
 
 // Both stops are on the second Tuesday, and stop 2 comes first in the day.
@@ -33,4 +34,24 @@ test "a past trip is listed only if something happened on it" {
   expect unfinished(two_households(), today) == [trip_day()]
   expect nearby(two_households(), date("2027-03-09"), today, 3).map(day => "{day}")
     == ["2027-01-12", "2027-03-09", "2027-04-13"]
+}
+
+test "a day on which everyone is on a break is a trip only if a visit was recorded" (
+  is_recorded: Bool,
+) {
+  var register = two_households()
+  if is_recorded {
+    visits.finish(edit register, HouseholdId(1), trip_day(), :handed_over, trip_day())
+  }
+
+  register.revise(trip_day(), (edit records) => {
+    for _, edit household in records.households {
+      household.break_days = Break { first: trip_day(), last: trip_day() }
+    }
+  })
+
+  next = date("2027-02-09")
+  expect calls(register, trip_day()).size == if is_recorded { 1 } else { 0 }
+  expect next_trip(register.records, trip_day()) == if is_recorded { trip_day() } else { next }
+  expect next_trip(register.records, date("2027-01-13")) == next
 }
