@@ -2,7 +2,7 @@ import ./books { Part }
 import ./helpers { add_book, add_reader, date, mark_had, stocked, trip_day, two_stops }
 import ./ids { StopId }
 import ./languages { Language }
-import ./worlds { world }
+import ./worlds { comes_again, world }
 
 // Packs the trip, and returns each packed copy as (reader, book).
 fn packed(take register: Register) -> List<(Int, Int)> {
@@ -231,9 +231,11 @@ fn after_dealing(take register: Register) -> Register {
 }
 
 fn readers_on_trip(register: Register) -> List<ReaderId> {
-  register.records.readers.keys().filter(
-    id => register.records.bus_visits(id, trip_day())
-      and not register.records.visit_is_over(id, trip_day())
+  records = register.records
+  records.readers.keys().filter(
+    id => records.bus_visits(id, trip_day())
+      and not records.visit_is_over(id, trip_day())
+      and comes_again(records, records.households[records.readers[id].household], trip_day())
   )
 }
 

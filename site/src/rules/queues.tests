@@ -4,7 +4,7 @@ import ./packing { pack_trip, plan }
 import ./refusals { Refusal }
 import ./reservations { reserve }
 import ./stops { Season }
-import ./worlds { after, world }
+import ./worlds { after, comes_again, world }
 
 const wanted = BookId(1)
 
@@ -232,7 +232,8 @@ test "a renewal is refused only while the copies aboard can't serve the ready re
 test "a renewal is refused as in a plain model" (seed: u32) {
   (register, day) = (world(seed), trip_day())
   for id, item in register.copies {
-    if item.place is not :lent(_) { continue }
+    :lent(loan) = item.place else continue
+    household = register.records.households[register.records.readers[loan.reader].household]
     (served, without) = plain_deal(register, item.book, day, day)
     ready = queue(register.records, item.book)
       .filter(reader => without.has(reader) or served.any(it => it.0 == reader))
@@ -240,8 +241,10 @@ test "a renewal is refused as in a plain model" (seed: u32) {
     if ready.size > visits.copies_aboard(register, item.book).size {
       expect renewed.renew(id, day) fails Refusal.reserved
       expect first_in_need(register, item.book, turns.turns(register, day, day), day) == ready[0]
-    } else {
+    } else if comes_again(register.records, household, loan.due_or(day), wait: 1) {
       expect renewed.renew(id, day) succeeds
+    } else {
+      expect renewed.renew(id, day) fails Refusal.no_later_visit
     }
   }
 }

@@ -9,6 +9,7 @@ import ./books { Book }
 import ./call_offs
 import ./edits
 import ./helpers { trip_day }
+import ./households { Household }
 import ./ids { BookId, CopyId, HouseholdId, ReaderId }
 import ./packing
 import ./readers { Reader }
@@ -20,7 +21,9 @@ import ./stops { Stop }
 import ./trips
 import ./turns
 import ./visits
-import ./worlds { after, pick, some_book, some_household, some_reader, world }
+import ./worlds {
+  after, comes_again, pick, some_book, some_break, some_household, some_reader, world,
+}
 
 type Step =
   | wait
@@ -42,6 +45,7 @@ type Step =
   | move_reader
   | remove_reader
   | edit_household
+  | set_break
   | remove_household
   | edit_stop
   | call_off
@@ -159,6 +163,16 @@ fn edit_records(
     :remove_reader => edits.remove_reader(edit records, reader)
     :edit_household =>
       _ = edits.save_household(edit records, household, some_household(edit rng, name))
+    :set_break => {
+      // It may be any household, since one that has no visit left is never a step's subject.
+      id = pick(edit rng, records.households.keys())
+      changed = Household {
+        ..records.households[id],
+        break_days: if rng.below(3) == 0 { none } else { some_break(edit rng, day) },
+      }
+
+      _ = edits.save_household(edit records, id, changed)
+    }
     :remove_household => edits.remove_household(edit records, household)
     :edit_stop => {
       changed = Stop { ..records.stops[stop], weekday: rng.below(7) + 1 }
@@ -371,12 +385,20 @@ fn expect_bags_kept(step: Step, subject: Subject, before: Register, now: Registe
     is_allowed = now.records.may_have(loan.reader, item.book)
       and now.records.bus_visits(loan.reader, loan.day)
       and not now.records.visit_is_over(loan.reader, loan.day)
+      and now.records.household_of(loan.reader) is some(household)
+      and comes_again(now.records, household, loan.day)
     expect (now.copies.get(id)?.place is some(:bagged(_))) == is_allowed
   }
 }
 
 // Says whether the librarian could be told this about a step whose records all exist.
-fn is_fair_refusal(refusal: Refusal, step: Step, subject: Subject, register: Register) -> Bool {
+fn is_fair_refusal(
+  refusal: Refusal,
+  step: Step,
+  subject: Subject,
+  register: Register,
+  today: Date,
+) -> Bool {
   Subject { reader, household, book, item, day } = subject
   records = register.records
   place = register.copies[item].place
@@ -385,12 +407,16 @@ fn is_fair_refusal(refusal: Refusal, step: Step, subject: Subject, register: Reg
     (:hand_over | :nobody_home | :put_in, :visit_is_over) => is_over
     (:put_in, :not_aboard) =>
       not register.copies.any((_, it) => it.book == book and it.place is :aboard)
-    (:put_in, :not_allowed) =>
-      not records.may_have(reader, book) or register.has_packed(book, reader)
+    (:put_in, :not_allowed) => not records.may_have(reader, book)
+      or register.has_packed(book, reader)
+      or not comes_again(records, records.households[household], day)
     (:take_out, :gone) => place is not :bagged(_)
     (:take_back | :renew, :gone) => place is not :lent(_)
     (:renew, :reserved) =>
       records.readers.any((_, it) => it.reservations.has(register.copies[item].book))
+    (:renew, :no_later_visit) => place is :lent(loan)
+      and records.household_of(loan.reader) is some(borrower)
+      and not comes_again(records, borrower, loan.due_or(today), wait: 1)
     (:reserve, :other_language) => not reads(records, reader, book)
     (:reserve, :already_had) => records.has_had(reader, book)
     (:reserve, :reserved_twice) => records.has_reserved(reader, book)
@@ -431,6 +457,11 @@ test "months of reserving, with readers often out, keep every queue" (seed: u32)
   ])
 }
 
+test "months of breaks cost no turn, no reservation and no place in a queue" (seed: u32) {
+  set_time_limit(2m)
+  work_for_months(seed, [:wait, :pack, :pack, :reserve, :set_break, :set_break, :hand_over])
+}
+
 // Half of the steps are drawn from `usual`, and the rest from every kind.
 fn work_for_months(seed: u32, usual: [Step]) {
   var rng = random.new(seed), register = world(seed), today = trip_day()
@@ -461,7 +492,7 @@ fn work_for_months(seed: u32, usual: [Step]) {
       } else if refusal is :not_arrived {
         expect typed_book(edit same_draws, "", today).arrived is some(day) and day > today
       } else {
-        expect is_fair_refusal(refusal, step, subject, register)
+        expect is_fair_refusal(refusal, step, subject, register, today)
       }
 
       continue

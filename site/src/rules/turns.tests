@@ -5,7 +5,7 @@ import ./ids { StopId }
 import ./packing { pack_trip }
 import ./reservations
 import ./stops { Season }
-import ./worlds { after, world }
+import ./worlds { after, comes_again, world }
 
 // Book 1 is new. Reader 1 had a new title in December, reader 2 in November, and reader 3, whose
 // stop is on another trip, has only had one that was no longer new.
@@ -142,6 +142,7 @@ fn plain_line(records: Records, day: Date) -> List<(Text, Int, Date)> {
     visit = day.through(after(day, 400)).first_where(
       it => household.is_visited(records.stops, it) and not household.outcomes.has(it)
     ) else continue
+    if not comes_again(records, household, visit) { continue }
     days =
       household.missed_turns.map(it => "{it}") + [plain_last_turn(records, family(records, id))]
     found.push((days.max() else "", Int(id), visit))

@@ -4,7 +4,7 @@ import random
 import time { Date }
 import ./books { Book, Part }
 import ./helpers { stop, trip_day, two_stops }
-import ./households { Household, Stay }
+import ./households { Break, Household, Stay }
 import ./ids { BookId, HouseholdId, ReaderId, StopId }
 import ./languages { Language, Level, Skill }
 import ./readers { Reader }
@@ -19,6 +19,16 @@ const spoken: List<Language> = [:north, :inari]
 pub fn pick<T: Copy>(edit rng: random.Rng, choices: [T]) -> T { choices[rng.below(choices.size)] }
 
 pub fn after(day: Date, days: Int) -> Date { day.plus_days(days) else panic("it's in range") }
+
+// Whether the bus visits the household in the two years that start `wait` days after `day`. A break
+// until further notice can leave a book with no day to be due.
+pub fn comes_again(records: Records, household: Household, day: Date, wait: Int = 21) -> Bool {
+  for ahead in wait..wait + 731 {
+    if household.is_visited(records.stops, after(day, ahead)) { return true }
+  }
+
+  false
+}
 
 pub fn some_book(edit rng: random.Rng, title: Str) -> Book {
   is_part = rng.below(2) == 0
@@ -43,6 +53,13 @@ pub fn some_reader(edit rng: random.Rng, name: Str, household: HouseholdId) -> R
   Reader { name, household, skills, appetite: rng.below(3) + 1 }
 }
 
+// Counted from the trip day, it starts and ends on a visit or next to one, or else has no end.
+pub fn some_break(edit rng: random.Rng, day: Date) -> Break {
+  first = after(day, pick(edit rng, [-35, -7, 0, 0, 1, 16, 28, 29, 64]))
+  length = pick(edit rng, [0, 15, 16, 27, 28, 35, 100])
+  Break { first, last: if rng.below(4) == 0 { none } else { after(first, length) } }
+}
+
 // Stop 1 is on the trip day, and stop 2 is 16 days later. Stop 3 is weekly from February to April,
 // and so is 21 days later, and stop 4 is too far off, in summer.
 pub fn some_household(edit rng: random.Rng, name: Str) -> Household {
@@ -52,6 +69,7 @@ pub fn some_household(edit rng: random.Rng, name: Str) -> Household {
     name,
     home: StopId(pick(edit rng, [1, 1, 1, 1, 2, 3, 4])),
     away: if rng.below(4) == 0 { stay } else { none },
+    break_days: if rng.below(5) == 0 { some_break(edit rng, trip_day()) } else { none },
   }
 }
 

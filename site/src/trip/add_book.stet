@@ -12,7 +12,12 @@ import ./panels { held_for, kept_for }
 // Lets the librarian choose a book by hand, from those that the rules allow.
 pub view AddBookDialog(id: ReaderId, day: Date, on.close) {
   var wants_repeat = false
-  live choices = with_warnings(if @wants_repeat { repeats(id) } else { unread(id) }, id, day)
+  live hindrance = why_no_loan(id, day)
+  live choices = if @hindrance is none {
+    with_warnings(if @wants_repeat { repeats(id) } else { unread(id) }, id, day)
+  } else {
+    []
+  }
 
   fn add(book: BookId) {
     desk.try_change("", (edit it) => {
@@ -38,7 +43,9 @@ pub view AddBookDialog(id: ReaderId, day: Date, on.close) {
       <BookPicker
         choices={@choices}
         when_empty={
-          if @wants_repeat {
+          if @hindrance is some(reason) {
+            reason
+          } else if @wants_repeat {
             "None that they've had is aboard."
           } else {
             "Nothing unread that suits them is aboard."
@@ -49,6 +56,14 @@ pub view AddBookDialog(id: ReaderId, day: Date, on.close) {
       <div class="row"><button class="end" on.click={on.close()}>"Cancel"</button></div>
     </div>
   </dialog.Dialog>
+}
+
+// Says why the reader can't borrow any book at all at that visit, if that's so.
+pub fn why_no_loan(id: ReaderId, day: Date) -> Text? {
+  household = try desk.records.household_of(id)
+  if household.is_on_break(day) { return "Nothing can be lent on a day of their break." }
+  if household.due_date(desk.records.stops, day) is not none { return none }
+  "Nothing can be lent, since there's no visit at which it could be due."
 }
 
 fn titles_aboard(id: ReaderId) -> List<BookId> {

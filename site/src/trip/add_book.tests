@@ -4,6 +4,7 @@ import ../fixtures {
   aile, bag, hamlet_records, open, packed_village, piera, queue, reserved, risten, village,
   village_records,
 }
+import ../rules/households { Break }
 import ../rules/helpers { add_book, add_reader, date, mark_had }
 import ../rules/ids { HouseholdId }
 import ../rules/register { Register }
@@ -117,6 +118,17 @@ test "the list names a reservation in the same household, even with a copy to sp
 }
 
 // This is the next trip to stop 1 of a generated register, once the page's clock has started.
+test "nothing is offered if a break leaves no day for it to be due, and the bag says so" {
+  var records = village_records()
+  records.households[HouseholdId(2)].break_days = Break { first: date("2027-03-02") }
+  tab = open(village(records))
+  tab.click("Giđđa is aboard")
+  reason = "Nothing can be lent, since there's no visit at which it could be due."
+  expect tab.texts(css("[aria-label=\"Feodoroff's bag\"] .gap")) == [reason, reason]
+  tab.click("Add a book for Piera")
+  expect tab.count(css("[role=option]")) == 0 and tab.has_text(css("dialog"), reason)
+}
+
 fn trip() -> Date { date("2027-03-09") }
 
 fn households_with_a_turn(register: Register) -> List<HouseholdId> {

@@ -10,7 +10,7 @@ import ../rules/ids { ReaderId }
 import ../rules/packing { Pick }
 import ../rules/trips { Bag, Packed, Portion }
 import ../rules/visits
-import ./add_book { AddBookDialog }
+import ./add_book { AddBookDialog, why_no_loan }
 
 // `plan` is what packing would add to the trip's bags now.
 pub view BagCard(bag: Bag, day: Date, plan: [Pick]) {
@@ -123,6 +123,8 @@ view PortionList(portion: Portion, day: Date, is_open: Bool, is_planned: Bool) {
           "Nothing this time."
         } else if is_planned {
           "Not packed yet."
+        } else if why_no_loan(portion.reader, day) is some(reason) {
+          {reason}
         } else {
           {why_empty(portion.reader)}
         }
