@@ -1,6 +1,6 @@
 // A small register for page tests, whose clock starts on Monday, March 1, 2027.
 import json
-import test_tabs { BrowserTab, css, open_tab }
+import test_tabs { BrowserTab, css, open_tab, wait }
 import ./rules/books { Book, Part }
 import ./rules/helpers { add_reader, date, stocked, stop }
 import ./rules/ids { BookId, CopyId, HouseholdId, ReaderId, StopId }
@@ -101,6 +101,13 @@ pub fn open(register: Register, address: Str = "/") -> BrowserTab {
   tab.store(:unsent, "register", json.encode(register))
   tab.visit(address)
   tab
+}
+
+// The tab is closed meanwhile, since an open one looks at the clock every minute.
+pub fn days_later(tab: BrowserTab, days: Int) -> BrowserTab {
+  tab.close()
+  wait(24h * days)
+  open_tab("/")
 }
 
 pub fn restore(tab: BrowserTab, contents: [u8]) {

@@ -1,8 +1,9 @@
 import router
+import time { Date }
 import ../desk
 import ../parts/forms { FormDialog, MonthField, check_unchanged }
 import ../rules/edits
-import ../rules/households { Household, Stay }
+import ../rules/households { Household, Stay, break_between }
 import ../rules/ids { HouseholdId, StopId }
 import ../rules/stops { Season }
 
@@ -26,16 +27,28 @@ pub view HouseholdForm(id: HouseholdId?, on.close) {
   var household = @opened
   var moves = @household.away is not none
   var stay = starting_stay(@household)
+  var first_day = @household.break_days?.first
+  var last_day = @household.break_days?.last
   var problem = ""
 
   fn save() {
-    entered = Household { ..@household, away: if @moves { @stay } else { none } }
+    break_days = break_between(@first_day, @last_day) catch refusal {
+      @problem = refusal.message
+      return
+    }
+
+    entered = Household { ..@household, away: if @moves { @stay } else { none }, break_days }
     var saved = HouseholdId(0)
     desk.revise("{entered.name.trim()} is saved.", (edit records) => {
       if id is not none { check_unchanged(@opened, starting_values(id)) }
       saved = edits.save_household(edit records, id, entered)
     }) catch refusal {
-      @problem = refusal.message
+      @problem = if refusal is :strands_a_loan and break_days is some(it) and it.last is none {
+        "{refusal.message} Or give the break a last day, which you can change later."
+      } else {
+        refusal.message
+      }
+
       return
     }
 
@@ -61,7 +74,32 @@ pub view HouseholdForm(id: HouseholdId?, on.close) {
         <MonthField label="To the end of" month={edit @stay.season.last}/>
       </div>
     }
+    <BreakFields first={edit @first_day} last={edit @last_day}/>
   </FormDialog>
+}
+
+view BreakFields(edit first: Date?, edit last: Date?) {
+  <fieldset>
+    <legend>"Break, when the bus doesn't visit"</legend>
+    <div class="pair">
+      <label>"First day" <input type="date" value={edit @first}/></label>
+      <label>"Last day, if known" <input type="date" value={edit @last}/></label>
+    </div>
+    // A phone's date picker may have no way to empty its field.
+    <div class="row">
+      <button
+        type="button"
+        class="small"
+        disabled={@first is none and @last is none}
+        on.click={
+          @first = none
+          @last = none
+        }
+      >
+        "Clear the break"
+      </button>
+    </div>
+  </fieldset>
 }
 
 view StopField(label: Str, edit stop: StopId) {

@@ -10,7 +10,7 @@ import ../rules/households { Household }
 import ../rules/ids { HouseholdId }
 import ../rules/visits
 import ./household_form { HouseholdForm }
-import ./households_screen { whereabouts }
+import ./households_screen { BreakNote, whereabouts }
 import ./reader_card { ReaderCard }
 import ./reader_form { ReaderForm }
 
@@ -51,6 +51,7 @@ view Details(id: HouseholdId, household: Household) {
     <hgroup>
       <h1>{household.name}</h1>
       <p class="whereabouts">{whereabouts(household)} " · " <NextVisit household={household}/></p>
+      <BreakNote household={household}/>
     </hgroup>
     <div class="row">
       <button class="ghost" on.click={@is_editing = true}><Icon name={icons.pencil}/>"Edit"</button>
@@ -83,6 +84,8 @@ view Details(id: HouseholdId, household: Household) {
 view NextVisit(household: Household) {
   if household.next_open_visit(desk.records.stops, desk.today) is some(day) {
     "Next visit " <a href="/trips/{day}">{words.weekday_and_day(day, desk.today)}</a>
+  } else if household.break_days is some(days) and not days.is_over(desk.today) {
+    "No visit is planned"
   } else {
     <span class="danger">"The bus never calls while they're there."</span>
   }

@@ -65,6 +65,7 @@ view HouseholdCard(id: HouseholdId) {
     <hgroup>
       <h2>{household.name}</h2>
       <p>{whereabouts(household)}</p>
+      <BreakNote household={household}/>
     </hgroup>
     for member in desk.records.members(id) key member {
       reader = desk.records.readers.get(member) else continue
@@ -79,6 +80,12 @@ view HouseholdCard(id: HouseholdId) {
       </div>
     }
   </a>
+}
+
+pub view BreakNote(household: Household) {
+  if household.break_days is some(days) and not days.is_over(desk.today) {
+    <p class="break warning">{words.break_days(days, desk.today)}</p>
+  }
 }
 
 pub fn whereabouts(household: Household) -> Text {

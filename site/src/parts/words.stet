@@ -2,6 +2,7 @@
 import locale
 import time { Date }
 import ../rules/books { Book }
+import ../rules/households { Break }
 import ../rules/languages { Skill }
 import ../rules/outlook { Supply }
 import ../rules/queues { Standing }
@@ -34,6 +35,12 @@ pub fn season(months: Season) -> Text {
   if months.is_all_year() { return "all year" }
   if months.first == months.last { return "in {locale.month_name(months.first)}" }
   "from {locale.month_name(months.first)} to {locale.month_name(months.last)}"
+}
+
+pub fn break_days(days: Break, today: Date) -> Text {
+  first = day(days.first, today)
+  last = days.last else return "Break from {first} until further notice"
+  if last == days.first { "Break on {first}" } else { "Break from {first} to {day(last, today)}" }
 }
 
 pub fn schedule(stop: Stop) -> Text {

@@ -1,6 +1,8 @@
 // The cases of the ticket that asked for reservations, played through the page.
 import test_tabs { BrowserTab, css, open_tab, wait }
-import ../fixtures { bag, hamlet_records, open, piera, queue, reserve, reserved, restore, risten }
+import ../fixtures {
+  bag, days_later, hamlet_records, open, piera, queue, reserve, reserved, restore, risten,
+}
 import ../rules/books { Part }
 import ../rules/helpers { add_reader, date }
 import ../rules/ids { BookId, ReaderId }
@@ -10,13 +12,6 @@ with test_tabs
 fn kept(tab: BrowserTab) -> List<Text> { tab.texts(css(".held .note")) }
 
 fn marks(tab: BrowserTab) -> List<Text> { tab.texts(css(".portion .badge")) }
-
-// The tab is closed meanwhile, since an open one looks at the clock every minute.
-fn days_later(tab: BrowserTab, days: Int) -> BrowserTab {
-  tab.close()
-  wait(24h * days)
-  open_tab("/")
-}
 
 fn expect_kept_for_risten(tab: BrowserTab) {
   expect tab.is_visible("Nothing to pack") and kept(tab) == ["Kept for Risten, Mar 10"]
