@@ -5,7 +5,7 @@ import unicode
 import ./books { Book }
 import ./calendar { calls_at }
 import ./copies { keeps_loans }
-import ./fairness { keeps_missed_turns }
+import ./fairness { had_turn_on, keeps_missed_turns }
 import ./histories { changes_only, keeps_histories }
 import ./households { Household }
 import ./ids { BookId, HouseholdId, ReaderId, StopId }
@@ -80,6 +80,20 @@ pub fn save_household(
 ) -> HouseholdId {
   claim keeps_histories(old records, records)
   claim if old records.has_no_future_ids() { keeps_missed_turns(old records, records) }
+  claim if succeeds {
+    records.households[result].break_days == household.break_days
+  }
+
+  // A break costs nothing. No reader changes, so no reservation or queue does, and every household
+  // keeps its turns and its recorded visits.
+  claim identical(records.readers, old records.readers)
+  claim if old records.has_no_future_ids() {
+    every other, was in old records.households {
+      records.households.get(other)?.outcomes == was.outcomes and every day: Date {
+        had_turn_on(day, records, other) == had_turn_on(day, old records, other)
+      }
+    }
+  }
 
   name = tidy(household.name)
   if records.households.any((other, it) => other != id and is_same(it.name, name)) {

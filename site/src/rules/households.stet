@@ -40,6 +40,9 @@ pub Household is Json
 
 // Returns the break that a form's two days stand for, which is none if both are blank.
 pub fn break_between(first: Date?, last: Date?) -> Break? {
+  claim fails == (last is some(end) and not (first is some(start) and start <= end))
+  claim if succeeds { result?.first == first and result?.last == last }
+
   if first is none and last is not none { fail Refusal.no_first_day }
   start = try first
   if last is some(end) and end < start { fail Refusal.ends_too_soon }

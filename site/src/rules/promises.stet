@@ -1,5 +1,6 @@
 // What no reader will ever find, in any register. These follow from the claim on Register, and are
 // worded from the reader's side, so that a slip in its helpers can't hide one.
+import time { Date }
 import ./calendar { comes_to }
 import ./ids { CopyId, ReaderId }
 import ./readers { is_in_order }
@@ -41,6 +42,19 @@ pub proof fn when_a_copy_is_due(register: Register, id: CopyId) {
       and records.households.get(reader.household) is some(household)
       and comes_to(household, records.stops, loan.due)
       and loan.day < loan.due
+  }
+}
+
+// Nothing is packed for a day of a household's break, and nothing is due on one.
+pub proof fn while_they_are_away(register: Register, id: CopyId, day: Date) {
+  spec records = register.records
+
+  claim if register.copies.get(id)?.place is some(place)
+      and place is :bagged(loan) | :lent(loan)
+      and records.readers.get(loan.reader) is some(reader)
+      and records.households.get(reader.household)?.break_days is some(days)
+      and days.first <= day <= (days.last else day) {
+    loan.due != day and (place is :lent(_) or loan.day != day)
   }
 }
 

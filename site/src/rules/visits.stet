@@ -1,5 +1,6 @@
 // What the librarian does with one household's bag.
 import time { Date }
+import ./calendar { is_break_day }
 import ./copies { BookCopy, keeps_loans }
 import ./fairness { had_turn_on, has_turn_in_bag, holds, keeps_missed_turns, sets_missed_turn }
 import ./histories { is_same_about, keeps_histories, records_loan }
@@ -75,6 +76,11 @@ pub fn finish(
 
   claim if succeeds and outcome is :nobody_home {
     pays_for_absence(household, day, old register, register.records)
+  }
+
+  // Nobody can be marked as out, and pay for it, on a day of their break.
+  claim if (old register.records).households.get(household) is some(it) and is_break_day(it, day) {
+    fails and identical(register, old register)
   }
 
   claim if outcome is :nobody_home { keeps_histories(old register.records, register.records) }
