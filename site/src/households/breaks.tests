@@ -174,6 +174,15 @@ test "a visit that's recorded stays on its trip, even if nobody else is left on 
   expect tab.has_text(css("dialog"), "Nothing can be lent on a day of their break.")
 }
 
+test "recording a visit doesn't forget a book that was taken out of another bag" {
+  for button in ["Hand over to Aikio", "Nobody home at Aikio"] {
+    tab = start()
+    for step in ["Pack the bags", "Take out Giđđa", button] { tab.click(step) }
+    expect tab.is_visible("Nothing to pack")
+    tab.close()
+  }
+}
+
 test "a book that's due during a break is due after it, so the break needs a last day" {
   tab = open(reserved([]))
   give_break(tab, "Aikio", "2027-03-01", "")

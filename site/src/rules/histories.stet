@@ -12,6 +12,23 @@ pub spec fn is_same_about(book: BookId, was: Reader, now: Reader) -> Bool {
     and now.asked_again.has(book) == was.asked_again.has(book)
 }
 
+pub spec fn keeps_reservation(book: BookId, was: Reader, now: Reader) -> Bool {
+  now.reservations.get(book) == was.reservations.get(book)
+    and now.lapsed.get(book) == was.lapsed.get(book)
+}
+
+// All but their history and reservations is the same, down to the books taken out of their bags.
+pub spec fn keeps_the_rest(was: Reader, now: Reader) -> Bool {
+  identical(now, Reader {
+    ..was,
+    had: now.had,
+    repeats: now.repeats,
+    asked_again: now.asked_again,
+    reservations: now.reservations,
+    lapsed: now.lapsed,
+  })
+}
+
 // Every reader is still there, with the history that they had.
 pub spec fn keeps_histories(before: Records, after: Records) -> Bool {
   every id, was in before.readers {
@@ -30,19 +47,9 @@ pub spec fn changes_only(reader: ReaderId, book: BookId, before: Records, after:
     })
     and before.readers.get(reader) is some(was)
     and after.readers.get(reader) is some(now)
-    and identical(now, Reader {
-      ..was,
-      had: now.had,
-      repeats: now.repeats,
-      asked_again: now.asked_again,
-      reservations: now.reservations,
-      lapsed: now.lapsed,
-    })
+    and keeps_the_rest(was, now)
     and every other: BookId {
-      other == book
-        or is_same_about(other, was, now)
-          and now.reservations.get(other) == was.reservations.get(other)
-          and now.lapsed.get(other) == was.lapsed.get(other)
+      other == book or is_same_about(other, was, now) and keeps_reservation(other, was, now)
     }
 }
 

@@ -2,7 +2,7 @@
 import json { Json }
 import time { Date }
 import ./copies { keeps_loans }
-import ./histories { keeps_histories }
+import ./histories { keeps_histories, keeps_reservation }
 import ./ids { BookId, CopyId, HouseholdId, ReaderId }
 import ./priority { is_before, joined }
 import ./readers { Reader }
@@ -129,6 +129,7 @@ pub fn record_miss(
 ) {
   spec before = old records
   claim identical(records, Records { ..before, readers: records.readers, last_id: records.last_id })
+  claim records.readers.keys() == before.readers.keys()
   claim every id, was in before.readers {
     records.readers.get(id) is some(now) and has_missed(missed, id, before.last_id + 1, was, now)
   }
@@ -146,6 +147,11 @@ fn add_miss(edit reader: Reader, id: ReaderId, missed: [(ReaderId, BookId)], mis
   }
 
   for book, it in reader.reservations {
+    invariant every other: BookId {
+      reader.lapsed.get(other) == (old reader).lapsed.get(other)
+        or missed.has((id, other)) and (old reader).reservations.has(other)
+    }
+
     if missed.has((id, book)) and it.misses.size > 1 { reader.lapsed[book] = it }
   }
 
@@ -166,7 +172,7 @@ spec fn has_missed(
       if missed.has((id, book)) and was.reservations.get(book) is some(it) {
         now.reservations.get(book).map(joined) == if it.misses.is_empty() { number } else { none }
       } else {
-        now.reservations.get(book) == was.reservations.get(book)
+        keeps_reservation(book, was, now)
       }
     }
 }

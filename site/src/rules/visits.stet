@@ -3,7 +3,9 @@ import time { Date }
 import ./calendar { is_break_day }
 import ./copies { BookCopy, keeps_loans }
 import ./fairness { had_turn_on, has_turn_in_bag, holds, keeps_missed_turns, sets_missed_turn }
-import ./histories { is_same_about, keeps_histories, records_loan }
+import ./histories {
+  is_same_about, keeps_histories, keeps_reservation, keeps_the_rest, records_loan,
+}
 import ./households { Outcome }
 import ./ids { BookId, CopyId, HouseholdId, ReaderId }
 import ./priority { has_copy_in_bag, pays_for_absence }
@@ -83,14 +85,27 @@ pub fn finish(
     fails and identical(register, old register)
   }
 
-  claim if outcome is :nobody_home { keeps_histories(old register.records, register.records) }
+  // Nothing changes about any reader but the loans and the missed reservations.
   claim changes_only_for(bag(old register, household, day), old register, register.records)
+  claim if outcome is :nobody_home {
+    changes_only_missed(household, day, old register, register.records)
+  }
+
   claim keeps_loans(old register.copies, register.copies)
 
   if today < day { fail Refusal.too_early }
   visited = register.records.households.get(household) else fail Refusal.gone
   if not visited.is_visited(register.records.stops, day) { fail Refusal.gone }
   if visited.outcomes.has(day) { fail Refusal.visit_is_over }
+
+  // A missed reservation is for one of the bag's books.
+  prove every reader: ReaderId {
+    every book: BookId {
+      if has_copy_in_bag(reader, book, household, day, register) {
+        any id in bag(register, household, day) { holds_for(register.copies.get(id), book, reader) }
+      }
+    }
+  }
 
   if outcome is :handed_over { lend_all(edit register, bag(register, household, day)) }
   close(edit register, household, day, outcome, today)
@@ -106,7 +121,12 @@ fn close(
 ) {
   proved require register.records.households.has(household)
   spec before = old register
-  claim keeps_histories(before.records, register.records)
+  claim if outcome is :nobody_home {
+    changes_only_missed(household, day, before, register.records)
+  } else {
+    identical(register.records.readers, before.records.readers)
+  }
+
   claim keeps_loans(before.copies, register.copies)
   claim if succeeds {
     every id, was in before.copies {
@@ -166,6 +186,7 @@ fn lend_all(edit register: Register, packed: [CopyId]) {
   spec before = old register
   claim changes_only_for(packed, before, register.records)
   claim identical(register.records.households, before.records.households)
+  claim keeps_loans(before.copies, register.copies)
   claim if succeeds { are_lent(packed, before, register) }
 
   for at, id in packed {
@@ -200,14 +221,32 @@ spec fn is_lent_as_packed(was: BookCopy, now: BookCopy) -> Bool {
     and loan.reader == packed.reader
 }
 
-// A reader's history changes only about the books of those copies that were packed for them.
+// The readers are the same, apart from what each one's history and reservations say about the books
+// of those copies that were packed for them.
 spec fn changes_only_for(packed: [CopyId], before: Register, after: Records) -> Bool {
-  every reader, was in before.records.readers {
-    after.readers.get(reader) is some(now) and every book: BookId {
-      is_same_about(book, was, now)
-        or any id in packed { holds_for(before.copies.get(id), book, reader) }
+  after.readers.keys() == before.records.readers.keys()
+    and every reader, was in before.records.readers {
+      after.readers.get(reader) is some(now) and keeps_the_rest(was, now) and every book: BookId {
+        is_same_about(book, was, now) and keeps_reservation(book, was, now)
+          or any id in packed { holds_for(before.copies.get(id), book, reader) }
+      }
     }
-  }
+}
+
+// The readers are the same, apart from the reservations that had a copy in that bag.
+spec fn changes_only_missed(
+  household: HouseholdId,
+  day: Date,
+  before: Register,
+  after: Records,
+) -> Bool {
+  after.readers.keys() == before.records.readers.keys()
+    and keeps_histories(before.records, after)
+    and every reader, was in before.records.readers {
+      after.readers.get(reader) is some(now) and keeps_the_rest(was, now) and every book: BookId {
+        keeps_reservation(book, was, now) or has_copy_in_bag(reader, book, household, day, before)
+      }
+    }
 }
 
 spec fn holds_for(item: BookCopy?, book: BookId, reader: ReaderId) -> Bool {
