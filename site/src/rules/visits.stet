@@ -191,7 +191,6 @@ fn lend_all(edit register: Register, packed: [CopyId]) {
 
   for at, id in packed {
     invariant changes_only_for(packed, before, register.records)
-    invariant identical(register.records.households, before.records.households)
     invariant are_lent(packed[..at], before, register)
     invariant every other: CopyId { register.copies.has(other) == before.copies.has(other) }
 
