@@ -89,6 +89,13 @@ pub fn reserved(wishes: [(ReaderId, Int)], records: Records = hamlet_records()) 
   register
 }
 
+// Áile has had Giđđa, and its one copy is aboard.
+pub fn hamlet(records: Records = hamlet_records()) -> Register {
+  var register = village(records)
+  visits.take_back(edit register, CopyId(1001))
+  register
+}
+
 // The hamlet has Giđđa, which Áile has at home, and the new title Ođđa. Nobody has had a turn.
 pub fn village_with_a_new_title() -> Register {
   var records = hamlet_records(["Ođđa"])
