@@ -1,8 +1,9 @@
+import random
 import ./books { Part }
 import ./helpers { add_book, add_reader, date, mark_had, stocked, trip_day, two_stops }
-import ./ids { StopId }
+import ./ids { HouseholdId, StopId }
 import ./languages { Language }
-import ./worlds { comes_again, world }
+import ./worlds { comes_again, pick, world }
 
 // Packs the trip, and returns each packed copy as (reader, book).
 fn packed(take register: Register) -> List<(Int, Int)> {
@@ -274,6 +275,86 @@ test "as many empty bags get an unread book as in the best of all ways" (seed: u
   }
 
   expect served == sharing.most_served(wishes, [])
+}
+
+// Seven readers in three households share five titles, and each has had about half of them.
+fn scarce(seed: u32) -> Register {
+  var rng = random.new(seed), records = two_stops()
+  titles: List<Int> = [1, 2, 3, 4, 5]
+  spoken: List<Language> = [:north, :inari]
+  for id in titles {
+    part: Part? = if id <= 2 { Part { series: "Fox", number: id } } else { none }
+    add_book(edit records, id, language: spoken[id / 4], part: part)
+  }
+
+  for id in 1..=7 {
+    add_reader(
+      edit records,
+      id,
+      household: rng.below(3),
+      languages: pick(edit rng, [spoken[..1], spoken[1..], spoken[..], spoken[..]]),
+      appetite: rng.below(3) + 1,
+    )
+    mark_had(edit records, id, titles.filter(_ => rng.below(5) < 2))
+  }
+
+  stocked(records, spares: titles.filter(_ => rng.below(3) == 0))
+}
+
+// Returns how many households these readers are in, and then how many they are.
+fn reach(readers: [ReaderId], register: Register) -> (Int, Int) {
+  (Set.of(readers.map(id => register.records.readers[id].household)).size, readers.size)
+}
+
+// Tries every way of giving each of `waiting` one unread title or none. `given` has the titles that
+// have gone so far, and `served` has everyone who has something unread.
+fn best_reach(
+  register: Register,
+  waiting: [(ReaderId, List<BookId>)],
+  served: List<ReaderId>,
+  given: List<(HouseholdId, BookId)>,
+) -> (Int, Int) {
+  (id, titles) = waiting.first() else return reach(served, register)
+  household = register.records.readers[id].household
+  ceiling = reach(served + waiting.map(it => it.0), register)
+  var best = (0, 0)
+  for book in titles {
+    is_left = given.count(it => it.1 == book) < visits.copies_aboard(register, book).size
+    if not is_left or given.has((household, book)) { continue }
+    found = best_reach(register, waiting[1..], served + [id], given + [(household, book)])
+    if found == ceiling { return found }
+    if found > best { best = found }
+  }
+
+  without = best_reach(register, waiting[1..], served, given)
+  if without > best { without } else { best }
+}
+
+test "as many households, and then readers, get something unread as in the best of all ways" (
+  seed: u32,
+) {
+  for start in [scarce(seed), world(seed)] {
+    var register = copy start
+    before = after_dealing(start)
+    _ = pack_trip(edit register, trip_day(), trip_day())
+
+    readers = readers_on_trip(before)
+    served = readers.filter(id => not unread_in_bag(before, id).is_empty())
+    waiting = readers
+      .filter(id => not served.has(id))
+      .map(id => (id, before.records.books.keys().filter(book => could_use(before, id, book))))
+    expect reach(readers.filter(id => not unread_in_bag(register, id).is_empty()), register)
+      == best_reach(before, waiting, served, [])
+
+    for id, item in register.copies {
+      if start.copies[id].place is not :aboard { continue }
+      household = register.records.readers[item.loan()?.reader else continue].household
+      held = register.copies_where(
+        it => it.loan() is some(loan) and register.records.lives_in(loan.reader, household)
+      )
+      expect held.count(other => register.copies[other].book == item.book) == 1
+    }
+  }
 }
 
 test "a reader who is short isn't passed over twice, and none gets too many" (seed: u32) {
