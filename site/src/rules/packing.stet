@@ -7,7 +7,7 @@ import ./priority { jumps_no_queue }
 import ./queues { Hold }
 import ./readers { Reader }
 import ./register { Register }
-import ./sharing
+import ./sharing { Seeker }
 import ./turns { Turn }
 import ./visits
 
@@ -226,11 +226,35 @@ spec fn adds_free_copies(before: Packer, after: Packer) -> Bool {
 fn Packer.fill_up(edit self) {
   claim adds_free_copies(old self, self)
 
-  _ = @add_round((bag, _) => bag.members.all(member => member.unread.is_empty()))
-  @fill_to(1)
+  for pick in @first_books() { @add(pick) }
   @add_repeats()
   most = @bags.flat_map(bag => bag.members.map(member => member.appetite)).max() else 0
   for size in 2..=most { @fill_to(size) }
+}
+
+// Returns a first book for as many households as possible, and then for as many readers. The rounds
+// follow what each reader prefers, and are only a draft, since an early one may take the only book
+// that suits a reader in a later one.
+fn Packer.first_books(self) -> List<Pick> {
+  claim every pick in result { not @taken.has(pick.item) }
+
+  var draft = copy self
+  _ = draft.add_round((bag, _) => bag.members.all(member => member.unread.is_empty()))
+  draft.fill_to(1)
+  var takers = Map.of(draft.picks[@picks.size..], it => (it.item, (it.reader, @book_of(it.item))))
+
+  var seekers = Map<ReaderId, Seeker>(), wanted = List<Pick>()
+  for i, bag in @bags {
+    for member in bag.members {
+      if not member.unread.is_empty() { continue }
+      picks = @wishes_of(bag, member)
+      seekers[member.id] = Seeker { bag: i, wishes: picks.map(it => (it.item, @book_of(it.item))) }
+      wanted.extend(picks)
+    }
+  }
+
+  sharing.serve_the_rest(seekers, edit takers)
+  wanted.filter(pick => takers.get(pick.item)?.0 == pick.reader)
 }
 
 // A repeat goes on top of the unread books, and never takes their place.
