@@ -1,10 +1,17 @@
 // Wherever the page says that a copy is kept for someone on a day, that's who gets it that day.
+import json
+import random
 import test_tabs { BrowserTab, css }
+import time { Date }
 import ../fixtures { bag, hamlet_records, open, piera, queue, reserved, risten }
+import ../rules/edits
 import ../rules/helpers { date }
 import ../rules/households { Break }
-import ../rules/ids { BookId, CopyId, HouseholdId }
+import ../rules/ids { BookId, CopyId, HouseholdId, StopId }
+import ../rules/packing { pack_trip }
+import ../rules/register { Register }
 import ../rules/visits
+import ../rules/worlds { after, pick, world }
 
 with test_tabs
 
@@ -55,4 +62,105 @@ test "a copy is shown as kept for a reservation that will be ready by the time i
   tab.visit("/trips/2027-04-14")
   tab.click("Pack the bags")
   expect bag(tab, "Magga") == ["Giđđa"]
+}
+
+fn today() -> Date { date("2027-03-01") }
+
+// The bus is part of the way round stop 1 today, and some households are about to take a break. So
+// who is within reach, or has been visited, differs from one trip to the next.
+fn mid_trip(seed: u32) -> Register {
+  var rng = random.new(seed), register = world(seed)
+  register.revise(today(), it => edits.set_served(edit it, StopId(1), today(), true))
+  for id, household in copy register.records.households {
+    if rng.below(2) == 0 and household.is_visited(register.records.stops, today()) {
+      visits.finish(edit register, id, today(), :handed_over, today())
+    }
+
+    if rng.below(2) == 0 {
+      days = Break { first: after(today(), 1), last: after(today(), pick(edit rng, [10, 30, 50])) }
+      register.revise(today(), it => it.households[id].break_days = days)
+    }
+  }
+
+  register
+}
+
+// Packs the trip that a note such as "Kept for House 3, Mar 9" names, both today and on the day.
+// Returns how many such notes there were. Each comes with its book's title.
+fn expect_promises_kept(register: Register, notes: [(Text, Text)]) -> Int {
+  records = register.records
+  var promises = 0
+  for (title, note) in notes {
+    (name, some(on)) = (note.strip_prefix("Kept for ") else continue).cut_text(", ")
+      else panic("it names someone and a day")
+    (month, some(number)) = on.cut(' ') else panic("it's a day of this year")
+    at = ["Mar", "Apr", "May", "Jun", "Jul"].find(month) else panic("it's within a few months")
+    day = date("2027-0{at + 3}-{number.pad_start(2, fill: '0')}")
+    for packed_on in [today(), day] {
+      var packed = copy register
+      _ = pack_trip(edit packed, day, packed_on)
+      got = packed.copies.values().filter_map(item => {
+        :bagged(loan) = item.place else return none
+        is_it = loan.day == day and records.books[item.book].title == title
+        if is_it { records.full_name(records.readers[loan.reader]) } else { none }
+      })
+
+      expect got.any(full_name => full_name.contains(name))
+    }
+
+    promises += 1
+  }
+
+  promises
+}
+
+// Returns the title and the note of each row that has a note.
+fn notes(tab: BrowserTab, row: Str, note: Str) -> List<(Text, Text)> {
+  (titles, texts) = (tab.texts(css("{row}:has({note}) .title")), tab.texts(css("{row} {note}")))
+  List.filled_by(titles.size, i => (titles[i], texts[i]))
+}
+
+// Shows each of many registers at that address. They share a tab, since opening one is slow.
+fn try_worlds(address: Str, count: Int, read_notes: fn(BrowserTab) -> List<(Text, Text)>) {
+  tab = open(reserved([]), address)
+  var promises = 0
+  for seed in 0..count {
+    register = mid_trip(u32(seed))
+    tab.store(:unsent, "register", json.encode(register))
+    promises += expect_promises_kept(register, read_notes(tab))
+  }
+
+  expect promises >= 20
+  tab.close()
+}
+
+test "each copy that a trip shows as kept is packed for them on that day" {
+  set_time_limit(5m)
+  for day in ["2027-03-01", "2027-03-25", "2027-05-11"] {
+    try_worlds("/trips/{day}", 100, tab => notes(tab, "aside li", ".note"))
+  }
+}
+
+test "each copy that the list to add by hand marks as kept is packed for them on that day" {
+  set_time_limit(5m)
+  try_worlds("/trips/2027-03-01", 100, tab => {
+    buttons = [1, 2, 3, 4, 5, 6, 7].map(id => "Add a book for Reader {id}")
+    tab.click(buttons.first_where(button => tab.count(button) > 0) else return [])
+    found = notes(tab, "[role=option]", ".badge")
+    tab.click("Cancel")
+    found
+  })
+}
+
+test "each reservation that's shown as kept is packed for its reader on that day" {
+  set_time_limit(5m)
+  for book in 1..=2 {
+    try_worlds("/books/{book}", 150, tab => {
+      (names, standings) = (tab.texts(css(".queue a")), tab.texts(css(".queue small")))
+      List.filled_by(names.size, i => {
+        standing = standings[i].cut_text(" · ").1 else ""
+        ("Book {book}", standing.replace("Kept for ", "Kept for {names[i]}, "))
+      })
+    })
+  }
 }
