@@ -2,26 +2,8 @@
 // first choice first, and gives each of them at most one copy.
 import ./ids { BookId, CopyId, ReaderId }
 
-// Each household in line takes the first of its wishes that nobody ahead of it has taken.
-pub fn deal(wishes: [List<CopyId>]) -> List<CopyId?> {
-  claim result.size == wishes.size
-  claim every i in 0..result.size { is_fair_share(wishes[i], result[i], result[..i]) }
-
-  var dealt = List<CopyId?>()
-  for wanted in wishes { dealt.push(wanted.first_where(id => not dealt.has(id))) }
-  dealt
-}
-
-// A household goes without only if all that it wanted went to those ahead of it.
-spec fn is_fair_share(wanted: [CopyId], share: CopyId?, ahead: [CopyId?]) -> Bool {
-  match share {
-    some(id) => wanted.has(id) and not ahead.has(id)
-    none => every id in wanted { ahead.has(id) }
-  }
-}
-
-// Serves as many households as can be served. Unlike in `deal`, one may be moved to a later wish to
-// free the only copy that another can read. Those that are first in line never go without for it.
+// Serves as many households as can be served. One may be moved to a later wish, to free the only
+// copy that another can read. Those that are first in line never go without for it.
 pub fn spread(wishes: [List<CopyId>]) -> List<CopyId?> {
   var takers = Map<CopyId, Int>()
   for i in 0..wishes.size {

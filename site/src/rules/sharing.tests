@@ -2,7 +2,6 @@ fn ids(numbers: [Int]) -> List<CopyId> { numbers.map(number => CopyId(number)) }
 
 fn numbers(shares: [CopyId?]) -> List<Int> { shares.map(share => Int(share else CopyId(0))) }
 
-expect numbers(deal([ids([1, 2]), ids([1]), ids([2, 3])])) == [1, 0, 2]
 expect numbers(spread([ids([1, 2]), ids([1]), ids([2, 3])])) == [2, 1, 3]
 expect numbers(spread([ids([1]), ids([1]), ids([])])) == [1, 0, 0]
 

@@ -2,8 +2,8 @@
 import time { Date }
 import ./books { Catalog }
 import ./fairness {
-  could_take, had_turn_on, is_ahead, is_last_turn, is_new_and_aboard, is_offer, is_owed_a_turn,
-  is_true_entry, is_turn, was_outranked, went_ahead,
+  could_take, had_turn_on, holds, is_ahead, is_last_turn, is_new_and_aboard, is_offer,
+  is_owed_a_turn, is_true_entry, is_turn, was_outranked, went_ahead,
 }
 import ./households { Household }
 import ./ids { BookId, CopyId, HouseholdId, ReaderId }
@@ -11,7 +11,6 @@ import ./priority { is_before }
 import ./readers { Reader }
 import ./records { Records }
 import ./register { Register }
-import ./sharing
 import ./visits
 
 // A copy is kept aboard for a household that the bus will reach within this many days, which takes
@@ -75,6 +74,18 @@ fn last_turn_in(records: Records, household: HouseholdId) -> Date? {
   days.max()
 }
 
+fn last_turns(records: Records) -> Map<HouseholdId, Date?> {
+  claim are_last_turns(result, records)
+
+  Map.of(records.households.keys(), id => (id, last_turn_in(records, id)))
+}
+
+spec fn are_last_turns(days: Map<HouseholdId, Date?>, records: Records) -> Bool {
+  every id, _ in records.households {
+    days.get(id) is some(last) and is_last_turn(last, records, id)
+  }
+}
+
 // A household that has never had a turn comes before all those that have.
 fn rank(last_turn: Date?) -> Int {
   if last_turn is some(day) { day.day_number() } else { Int.min_value() }
@@ -83,6 +94,11 @@ fn rank(last_turn: Date?) -> Int {
 // Returns the households that the bus will visit from `day` on, with the longest waiting first.
 // One that it won't visit again after that is left out, since a book there could never be due.
 pub fn line(records: Records, day: Date) -> List<Waiting> {
+  line_by(records, last_turns(records), day)
+}
+
+fn line_by(records: Records, last: Map<HouseholdId, Date?>, day: Date) -> List<Waiting> {
+  proved require are_last_turns(last, records)
   claim every it in result { is_true_entry(it, records, day) }
   claim every j in 0..result.size {
     every i in 0..j { is_ahead(result[i], result[j]) }
@@ -106,7 +122,7 @@ pub fn line(records: Records, day: Date) -> List<Waiting> {
 
     visit = household.next_open_visit(records.stops, day) else continue
     if household.due_date(records.stops, visit) is none { continue }
-    waiting.push(Waiting { household: id, visit, last_turn: last_turn_in(records, id) })
+    waiting.push(Waiting { household: id, visit, last_turn: last[id] })
   }
 
   waiting.sorted_by(it => (rank(it.last_turn), Int(it.household)))
@@ -117,8 +133,15 @@ spec fn can_borrow(household: Household, records: Records, day: Date) -> Bool {
     and household.due_date(records.stops, visit) is not none
 }
 
-// Returns who in a household would get this title: the first who reserved it, or else whoever has
-// waited longest. It's none if anyone there has already had it.
+// Returns a household's readers, with whoever has waited longest for a turn first.
+fn by_wait(records: Records, household: HouseholdId) -> List<ReaderId> {
+  claim every id: ReaderId { result.has(id) == records.lives_in(id, household) }
+
+  records.members(household).sorted_by(id => rank(last_turn(records.readers[id], records.books)))
+}
+
+// Returns who in a household would get this title: the first who reserved it, or else the first of
+// `members` who may have it. It's none if anyone there has already had it.
 pub fn taker(records: Records, members: [ReaderId], book: BookId, visit: Date) -> ReaderId? {
   claim if result is some(reader) { members.has(reader) and records.may_have(reader, book) }
   claim (result is not none)
@@ -143,7 +166,7 @@ pub fn taker(records: Records, members: [ReaderId], book: BookId, visit: Date) -
   willing
       .filter(member => records.has_reserved(member, book))
       .min_by(member => records.readers[member].reservations[book].rank())
-    else willing.min_by(member => rank(last_turn(records.readers[member], records.books)))
+    else willing.first()
 }
 
 // Returns the households that could have a title, and haven't had it or had it packed.
@@ -163,9 +186,120 @@ pub fn line_for(register: Register, book: BookId, day: Date) -> List<Waiting> {
   })
 }
 
+// What a household's turn depends on, whichever trip is packed. `titles` are the new ones aboard
+// that it could take, unless they've been taken out of its bag.
+data Claimant { members: List<ReaderId>, titles: Set<BookId>, has_turn_packed: Bool }
+
+// Deals the turns for any trip from `since` on. Saying whom a copy is kept for takes the deals of
+// many trips, so what they have in common is worked out once.
+pub type Dealer {
+  register: read Register,
+  since: Date,
+  last: Map<HouseholdId, Date?>,
+  claimants: Map<HouseholdId, Claimant>,
+}
+  claim identical(@last, last_turns(@register.records))
+  claim are_last_turns(@last, @register.records)
+  claim every id, _ in @register.records.households {
+    @claimants.get(id) is some(it) and is_true_claimant(it, id, @register, @since)
+  }
+
+pub fn Dealer.new(register: Register, since: Date) -> Dealer {
+  claim identical(result.register, register) and result.since == since
+
+  books = new_titles_aboard(register, since)
+  var claimants = Map<HouseholdId, Claimant>()
+  for id, _ in register.records.households {
+    invariant every done, _ in register.records.households {
+      _rest.has(done)
+        or claimants.get(done) is some(it) and is_true_claimant(it, done, register, since)
+    }
+
+    members = by_wait(register.records, id)
+    claimants[id] = Claimant {
+      members,
+      titles: suiting(register, id, members, books),
+      has_turn_packed: has_turn_packed(register, id),
+    }
+  }
+
+  Dealer { register, since, last: last_turns(register.records), claimants }
+}
+
+fn new_titles_aboard(register: Register, day: Date) -> List<BookId> {
+  claim every id: CopyId {
+    if is_new_and_aboard(id, register, day) { result.has(register.copies[id].book) }
+  }
+
+  Set.of(new_copies_aboard(register, day).map(id => register.copies[id].book)).keys()
+}
+
+fn suiting(
+  register: Register,
+  household: HouseholdId,
+  members: [ReaderId],
+  books: [BookId],
+) -> Set<BookId> {
+  proved require every id: ReaderId { members.has(id) == register.records.lives_in(id, household) }
+  claim every book in books { result.has(book) == suits(household, book, register) }
+
+  (records, held) = (register.records, visits.titles_held(register, household))
+  Set.of(
+    books.filter(
+      book => not held.has(book)
+        and not members.any(id => records.has_had(id, book))
+        and members.any(id => records.may_have(id, book))
+    )
+  )
+}
+
+fn has_turn_packed(register: Register, household: HouseholdId) -> Bool {
+  records = register.records
+  register.copies.any(
+    (_, item) => item.place is :bagged(loan)
+      and records.lives_in(loan.reader, household)
+      and records.books[item.book].is_new(loan.day)
+      and not records.has_had(loan.reader, item.book)
+  )
+}
+
+spec fn is_true_claimant(
+  it: Claimant,
+  household: HouseholdId,
+  register: Register,
+  since: Date,
+) -> Bool {
+  records = register.records
+  it.has_turn_packed == has_turn_packed(register, household)
+    and (every id: ReaderId { it.members.has(id) == records.lives_in(id, household) })
+    and every item: CopyId {
+      if is_new_and_aboard(item, register, since) {
+        it.titles.has(register.copies[item].book)
+          == suits(household, register.copies[item].book, register)
+      }
+    }
+}
+
+spec fn suits(household: HouseholdId, book: BookId, register: Register) -> Bool {
+  records = register.records
+  not holds(household, book, register)
+    and (any id: ReaderId {
+      records.lives_in(id, household) and records.may_have(id, book)
+    })
+    and every id: ReaderId {
+      if records.lives_in(id, household) { not records.has_had(id, book) }
+    }
+}
+
+pub fn turns(register: Register, day: Date, today: Date) -> List<Turn> {
+  Dealer(register, day).turns(day, today)
+}
+
 // Deals the new titles that are aboard for the trip on `day`, one to a household, going down the
 // line. That's the line as it stands today, since trips may be packed in any order.
-pub fn turns(register: Register, day: Date, today: Date) -> List<Turn> {
+pub fn Dealer.turns(self, day: Date, today: Date) -> List<Turn> {
+  require @since <= day
+  spec register = @register
   spec records = register.records
   spec all = line(records, today)
   claim every turn in result {
@@ -190,9 +324,8 @@ pub fn turns(register: Register, day: Date, today: Date) -> List<Turn> {
       or was_outranked(it, all, result, register, day)
   }
 
-  ready = line(register.records, today).filter(waiting => is_ready(register, waiting, day))
-  copies = new_copies_aboard(register, day)
-  dealt = deal_to(register, ready, copies)
+  ready = line_by(@register.records, @last, today).filter(waiting => @is_ready(waiting, day))
+  dealt = @deal_to(ready, new_copies_aboard(@register, day))
   prove every j in 0..ready.size {
     every i in 0..j { is_ahead(ready[i], ready[j]) }
   }
@@ -243,47 +376,59 @@ pub fn turns(register: Register, day: Date, today: Date) -> List<Turn> {
 }
 
 // Returns each household's turn, or none if it goes without.
-fn deal_to(register: Register, ready: [Waiting], copies: [CopyId]) -> List<Turn?> {
+fn Dealer.deal_to(self, ready: [Waiting], copies: [CopyId]) -> List<Turn?> {
+  proved require every it in ready { @register.records.households.has(it.household) }
+  proved require every id in copies { is_new_and_aboard(id, @register, @since) }
   claim result.size == ready.size
   claim every j in 0..ready.size {
     match result[j] {
       some(turn) => copies.has(turn.item)
-        and is_offer(turn, ready[j], register)
+        and is_offer(turn, ready[j], @register)
         and every i in 0..j { result[i]?.item != turn.item }
       none => every id in copies {
-        if could_take(ready[j], register.copies[id].book, register) {
+        if could_take(ready[j], @register.copies[id].book, @register) {
           any i in 0..j { result[i]?.item == id }
         }
       }
     }
   }
 
-  offers = ready.map(waiting => offers_to(register, waiting, copies))
-  wishes = offers.map(list => list.map(offer => offer.item))
-  shares = sharing.deal(wishes)
-  dealt = List.filled_by(ready.size, i => offers[i].first_where(offer => offer.item == shares[i]))
-  prove every i in 0..ready.size { dealt[i]?.item == shares[i] }
-  prove every j in 0..ready.size {
-    every id in copies {
-      if could_take(ready[j], register.copies[id].book, register) { wishes[j].has(id) }
+  var dealt = List<Turn?>(), taken = Set<CopyId>()
+  for waiting in ready {
+    invariant every id: CopyId {
+      taken.has(id) == any i in 0..dealt.size { dealt[i]?.item == id }
     }
-  }
 
-  prove every j in 0..ready.size {
-    if dealt[j] is none {
-      every id in wishes[j] { shares[..j].has(id) }
-    }
-  }
-
-  prove every j in 0..ready.size {
-    every id: CopyId {
-      if shares[..j].has(id) {
-        any i in 0..j { dealt[i]?.item == id }
-      }
-    }
+    share = @first_offer(waiting, copies, taken)
+    if share is some(turn) { taken.add(turn.item) }
+    dealt.push(share)
   }
 
   dealt
+}
+
+fn Dealer.first_offer(self, waiting: Waiting, copies: [CopyId], taken: Set<CopyId>) -> Turn? {
+  proved require @register.records.households.has(waiting.household)
+  proved require every id in copies { is_new_and_aboard(id, @register, @since) }
+  claim match result {
+    some(turn) =>
+      copies.has(turn.item) and not taken.has(turn.item) and is_offer(turn, waiting, @register)
+    none => every id in copies {
+      taken.has(id) or not could_take(waiting, @register.copies[id].book, @register)
+    }
+  }
+
+  Claimant { members, titles, .. } = @claimants[waiting.household]
+  for item in copies {
+    if taken.has(item) { continue }
+    book = @register.copies[item].book
+    prove titles.has(book) == suits(waiting.household, book, @register)
+    if not titles.has(book) { continue }
+    reader = taker(@register.records, members, book, waiting.visit) else continue
+    return Turn { item, book, reader, visit: waiting.visit }
+  }
+
+  none
 }
 
 // The titles that arrived first are dealt first.
@@ -298,34 +443,10 @@ fn new_copies_aboard(register: Register, day: Date) -> List<CopyId> {
 
 // A household is passed over if it's too far off, if its visit on `day` is over, or if its turn is
 // packed.
-fn is_ready(register: Register, waiting: Waiting, day: Date) -> Bool {
-  claim result == is_owed_a_turn(waiting, register, day)
+fn Dealer.is_ready(self, waiting: Waiting, day: Date) -> Bool {
+  claim result == is_owed_a_turn(waiting, @register, day)
 
-  records = register.records
   waiting.visit.day_number() - day.day_number() <= longest_hold
-    and not records.households[waiting.household].outcomes.has(day)
-    and not register.copies.any(
-      (_, item) => item.place is :bagged(loan)
-        and records.lives_in(loan.reader, waiting.household)
-        and records.books[item.book].is_new(loan.day)
-        and not records.has_had(loan.reader, item.book)
-    )
-}
-
-fn offers_to(register: Register, waiting: Waiting, copies: [CopyId]) -> List<Turn> {
-  claim every turn in result { copies.has(turn.item) and is_offer(turn, waiting, register) }
-  claim every id in copies {
-    if could_take(waiting, register.copies[id].book, register) {
-      any turn in result { turn.item == id }
-    }
-  }
-
-  members = register.records.members(waiting.household)
-  held = visits.titles_held(register, waiting.household)
-  copies.filter_map(item => {
-    book = register.copies[item].book
-    if held.has(book) { return none }
-    reader = try taker(register.records, members, book, waiting.visit)
-    Turn { item, book, reader, visit: waiting.visit }
-  })
+    and not @register.records.households[waiting.household].outcomes.has(day)
+    and not @claimants[waiting.household].has_turn_packed
 }

@@ -61,7 +61,7 @@ test "a household whose turn is already packed isn't dealt another" {
 test "within a household, the turn goes to whoever has waited longest" {
   var records = three_households()
   add_reader(edit records, 4, household: 1)
-  expect taker(records, [ReaderId(1), ReaderId(4)], BookId(1), trip_day()) == ReaderId(4)
+  expect taker(records, by_wait(records, HouseholdId(1)), BookId(1), trip_day()) == ReaderId(4)
 }
 
 test "a copy is kept for five weeks, and not a day more" {
