@@ -6,6 +6,7 @@ import extra/undo
 import widgets/toasts
 import ./rules/backup { read_register }
 import ./rules/ids { HouseholdId }
+import ./rules/kept
 import ./rules/outlook { outlook }
 import ./rules/records { Records }
 import ./rules/refusals { Refusal }
@@ -34,6 +35,7 @@ pub live register = @saved.found else if @saved.is_unreadable { Register() } els
 pub live records = @register.records
 pub live prospects = outlook(@register, @today)
 pub live turns_today = turns.turns(@register, @today, @today)
+pub live kept_today = kept.on_trip(@register, @today, @today)
 pub live is_unreadable = @saved.is_unreadable
 pub live can_undo = @history.can_undo()
 pub live can_redo = @history.can_redo()

@@ -58,6 +58,7 @@ pub fn standing(now: Standing, today: Date) -> Text {
   match now {
     :packed(visit) => "Packed for {day(visit, today)}"
     :kept(visit) => "Kept for {day(visit, today)}"
+    :stays_aboard => "A copy stays aboard"
     :no_copy => "Waiting for a copy"
     :delayed(:earlier_part(number)) => "Waiting for part {number}"
     :delayed(:far_visit) => "Waiting for a visit within five weeks"

@@ -3,6 +3,7 @@ import ../desk
 import ../parts/book_line { BookLine }
 import ../parts/words
 import ../rules/ids { BookId, ReaderId }
+import ../rules/kept
 import ../rules/queues { Entry, Standing }
 import ../rules/readers { Reader }
 import ../rules/reservations
@@ -79,7 +80,11 @@ view CancelButton(id: ReaderId, book: BookId) {
 
 fn entries_today(book: BookId) -> List<Entry> {
   if reservations.queue(desk.records, book).is_empty() { return [] }
-  queues.entries(desk.register, book, desk.turns_today, desk.today, desk.today)
+  kept.standings(
+    queues.entries(desk.register, book, desk.turns_today, desk.today, desk.today),
+    desk.kept_today.filter(it => it.dealt.book == book),
+    desk.records,
+  )
 }
 
 fn describe(reader: Reader, book: BookId, standing: Standing) -> Text {

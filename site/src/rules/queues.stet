@@ -121,7 +121,7 @@ pub fn holds(register: Register, dealt: [Turn], day: Date, today: Date) -> List<
   reserved_titles(register.records).flat_map(book => holds_on(register, book, dealt, day, today))
 }
 
-fn reserved_titles(records: Records) -> List<BookId> {
+pub fn reserved_titles(records: Records) -> List<BookId> {
   claim every id: ReaderId {
     every book: BookId {
       if records.has_reserved(id, book) { result.has(book) }
@@ -140,8 +140,10 @@ fn reserved_titles(records: Records) -> List<BookId> {
   titles.keys()
 }
 
-// A reservation that's ready is `kept` if it's dealt a copy, and otherwise has `no_copy`.
-pub type Standing = packed(day: Date) | kept(visit: Date) | no_copy | delayed(Delay)
+// A reservation that's ready is `kept` if it's dealt a copy, and otherwise has `no_copy`. Before
+// it's shown, kept.stet checks that against the trip of its visit, and says `stays_aboard` if it
+// can't tell who will get the copy.
+pub type Standing = packed(day: Date) | kept(visit: Date) | stays_aboard | no_copy | delayed(Delay)
 
 pub data Entry { key reader: ReaderId, standing: Standing }
 

@@ -4,10 +4,9 @@ import ../desk
 import ../parts/book_picker { BookPicker, Choice }
 import ../rules/edits
 import ../rules/ids { BookId, ReaderId }
-import ../rules/queues { Hold }
-import ../rules/turns { Turn }
+import ../rules/kept { Kept, Share }
 import ../rules/visits
-import ./panels { held_for, kept_for }
+import ./panels { kept_for }
 
 // Lets the librarian choose a book by hand, from those that the rules allow.
 pub view AddBookDialog(id: ReaderId, day: Date, on.close) {
@@ -86,36 +85,35 @@ fn unread(id: ReaderId) -> List<BookId> {
 
 fn with_warnings(books: [BookId], id: ReaderId, day: Date) -> List<Choice> {
   trip = if day < desk.today { desk.today } else { day }
-  dealt = turns.turns(desk.register, trip, desk.today)
-  held = queues.holds(desk.register, dealt, trip, desk.today)
+  copies = kept.on_trip(desk.register, trip, desk.today)
   books.map(book => Choice {
     book,
-    warning: warning(
-      book,
-      id,
-      dealt.filter(it => it.book == book),
-      held.filter(it => it.book == book),
-    ),
+    warning: warning(book, id, copies.filter(it => it.dealt.book == book), trip),
   })
 }
 
 // A title is marked if adding it would take the copy of another reader's reservation, or of another
-// household's turn. `dealt` and `held` are those for this title.
-fn warning(book: BookId, id: ReaderId, dealt: [Turn], held: [Hold]) -> Text {
+// household's turn. `served` has this title's copies that are dealt for the trip.
+fn warning(book: BookId, id: ReaderId, served: [Kept], trip: Date) -> Text {
   records = desk.records
   household = records.readers.get(id)?.household else return ""
-  served = dealt.map(it => (it.reader, it.visit)) + held.map(it => (it.reader, it.visit))
 
   // A household gets one copy, so this takes the place of its own, however many are aboard.
-  if served.first_where(it => records.lives_in(it.0, household)) is some((reader, visit)) {
-    return if reader != id and records.has_reserved(reader, book) {
-      held_for(reader, visit)
-    } else {
-      ""
-    }
+  if served.first_where(it => records.lives_in(it.dealt.reader, household)) is some(own) {
+    reader = own.dealt.reader
+    return if reader != id and records.has_reserved(reader, book) { mark(own, trip) } else { "" }
   }
 
   if served.size < visits.copies_aboard(desk.register, book).size { return "" }
-  (reader, visit) = served.last() else return ""
-  if records.has_reserved(reader, book) { held_for(reader, visit) } else { kept_for(dealt[0]) }
+  last = served.last() else return ""
+  mark(if records.has_reserved(last.dealt.reader, book) { last } else { served[0] }, trip)
+}
+
+// A reader who has reserved their household's turn is named.
+fn mark(item: Kept, trip: Date) -> Text {
+  if item.promise is none and item.dealt.visit == trip { return "Wanted on this trip" }
+  kept_for(item.promise.map(it => Share {
+    ..it,
+    is_turn: not desk.records.has_reserved(it.reader, it.book),
+  }))
 }

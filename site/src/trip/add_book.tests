@@ -7,7 +7,9 @@ import ../fixtures {
 import ../rules/households { Break }
 import ../rules/helpers { add_book, add_reader, date, mark_had }
 import ../rules/ids { HouseholdId }
+import ../rules/queues
 import ../rules/register { Register }
+import ../rules/turns
 import ../rules/worlds { world }
 
 with test_tabs

@@ -3,9 +3,9 @@ import json
 import random
 import test_tabs { BrowserTab, css }
 import time { Date }
-import ../fixtures { bag, hamlet_records, open, piera, queue, reserved, risten }
+import ../fixtures { aile, bag, hamlet_records, open, piera, queue, reserve, reserved, risten }
 import ../rules/edits
-import ../rules/helpers { date }
+import ../rules/helpers { add_reader, date, mark_had }
 import ../rules/households { Break }
 import ../rules/ids { BookId, CopyId, HouseholdId, StopId }
 import ../rules/packing { pack_trip }
@@ -62,6 +62,50 @@ test "a copy is shown as kept for a reservation that will be ready by the time i
   tab.visit("/trips/2027-04-14")
   tab.click("Pack the bags")
   expect bag(tab, "Magga") == ["Giđđa"]
+}
+
+test "a copy only stays aboard if its title won't be new by the visit that it's waiting for" {
+  var records = hamlet_records(["Ođđa"])
+  records.books[BookId(2)].arrived = date("2026-03-05")
+  mark_had(edit records, Int(aile), [2])
+  mark_had(edit records, Int(piera), [2])
+  tab = open(reserved([], records))
+  expect kept_on(tab, "2027-03-01") == ["Stays aboard"]
+
+  // Once it's reserved, she gets it either way.
+  tab.visit("/households/3")
+  reserve(tab, "Risten", "Ođđa")
+  expect kept_on(tab, "2027-03-01") == ["Kept for Magga, Mar 10"]
+}
+
+// Once today has gone by, Piera's next visit is April 5, for which the book wasn't taken out.
+test "a copy only stays aboard if who gets it depends on when that trip is packed" {
+  var records = hamlet_records()
+  add_reader(edit records, 6, household: 4, at_stop: 2)
+  tab = open(reserved([(piera, 1), (risten, 1)], records))
+  for button in ["Giđđa is aboard", "Pack the bags", "Take out Giđđa"] { tab.click(button) }
+  expect kept_on(tab, "2027-03-01") == ["Stays aboard"]
+  expect queue(tab, "Giđđa")[1] == "Risten Magga: A copy stays aboard"
+  tab.visit("/trips/2027-03-10")
+  tab.click("Add a book for Reader 6")
+  expect tab.texts(css("[role=option] .badge")) == ["Wanted on this trip"]
+  tab.click("Cancel")
+
+  tab.click("Trip")
+  tab.click("Hand over to Feodoroff")
+  expect kept_on(tab, "2027-03-01") == ["Kept for Piera, Apr 5"]
+}
+
+test "two copies that change hands are shown as kept for two households" {
+  var records = hamlet_records(["Ođđa"])
+  add_reader(edit records, 6, household: 4, at_stop: 2)
+  records.books[BookId(2)].arrived = date("2026-12-01")
+  var register = reserved([], records)
+  register.add_copy(BookId(2))
+  visits.finish(edit register, HouseholdId(1), today(), :handed_over, today())
+  visits.finish(edit register, HouseholdId(2), today(), :handed_over, today())
+  expect kept_on(open(register), "2027-03-01")
+    == ["Kept for Aikio, Apr 5", "Kept for Feodoroff, Apr 5"]
 }
 
 fn today() -> Date { date("2027-03-01") }

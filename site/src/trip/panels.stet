@@ -4,11 +4,9 @@ import ../desk
 import ../parts/book_line { BookLine }
 import ../parts/cover { LanguageTag }
 import ../parts/words
-import ../rules/ids { ReaderId }
-import ../rules/queues
+import ../rules/kept { Kept, Share }
 import ../rules/packing { Pick }
 import ../rules/trips { Call }
-import ../rules/turns { Turn }
 
 const most_listed = 5
 
@@ -49,44 +47,56 @@ pub view PackingPanel(day: Date, calls: [Call], plan: [Pick]) {
 
 // The copies that are aboard, but are waiting for a turn or a reservation on another trip.
 pub view KeptPanels(day: Date) {
-  live dealt = turns.turns(desk.register, day, desk.today)
-  live kept = @dealt.filter(turn => turn.visit != day)
-  live held = queues.holds(desk.register, @dealt, day, desk.today).filter(hold => hold.visit != day)
+  live copies = kept.on_trip(desk.register, day, desk.today).filter(it => it.dealt.visit != day)
+  live for_turns = @copies.filter(it => it.promise?.is_turn == true)
+  live for_reservations = @copies.filter(it => it.promise?.is_turn == false)
+  live for_others = @copies.filter(it => it.promise is none)
 
-  if not @kept.is_empty() {
+  if not @for_turns.is_empty() {
     <div class="card kept">
       <h2>"Kept for their turn"</h2>
       <p>
         "A new title goes to the household that has waited longest for a turn, even if it's on another trip."
       </p>
-      <ul class="books">
-        for turn in @kept { <BookLine id={turn.book} note={kept_for(turn)}/> }
-      </ul>
+      <KeptList copies={@for_turns}/>
     </div>
   }
-  if not @held.is_empty() {
+  if not @for_reservations.is_empty() {
     <div class="card held">
       <h2>"Kept for a reservation"</h2>
-      <ul class="books">
-        for hold in @held {
-          <BookLine id={hold.book} note={held_for(hold.reader, hold.visit)}/>
-        }
-      </ul>
+      <KeptList copies={@for_reservations}/>
+    </div>
+  }
+  if not @for_others.is_empty() {
+    <div class="card">
+      <h2>"Not for this trip"</h2>
+      <p>"It's too early to say who gets these."</p>
+      <KeptList copies={@for_others}/>
     </div>
   }
 }
 
-// Their household is named only if another reader has the same name.
-pub fn held_for(id: ReaderId, visit: Date) -> Text {
-  reader = desk.records.readers.get(id) else return ""
-  has_namesake = desk.records.readers.any((other, it) => other != id and it.name == reader.name)
-  name = if has_namesake { desk.records.full_name(reader) } else { reader.name }
-  "Kept for {name}, {words.day(visit, desk.today)}"
+view KeptList(copies: [Kept]) {
+  <ul class="books">
+    for it in copies key it.dealt.item {
+      <BookLine id={it.dealt.book} note={kept_for(it.promise)}/>
+    }
+  </ul>
 }
 
-pub fn kept_for(turn: Turn) -> Text {
-  household = desk.records.household_of(turn.reader)?.name else ""
-  "Kept for {household}, {words.day(turn.visit, desk.today)}"
+// A turn is a household's. A reader's household is named only if another has the same name.
+pub fn kept_for(promise: Share?) -> Text {
+  Share { reader: id, visit, is_turn, .. } = promise else return "Stays aboard"
+  reader = desk.records.readers.get(id) else return ""
+  name = if is_turn {
+    desk.records.household_of(id)?.name else ""
+  } else if desk.records.readers.any((other, it) => other != id and it.name == reader.name) {
+    desk.records.full_name(reader)
+  } else {
+    reader.name
+  }
+
+  "Kept for {name}, {words.day(visit, desk.today)}"
 }
 
 // The readers on this trip who are short of books.
