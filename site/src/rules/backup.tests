@@ -1,6 +1,6 @@
 import ./helpers { add_reader, stocked, trip_day, two_stops }
 import ./copies { Place }
-import ./ids { CopyId }
+import ./ids { CopyId, HouseholdId }
 import ./sample { sample }
 import ./turns
 
@@ -96,4 +96,13 @@ test "a register is refused if a break ends before it starts, or covers a bag or
     changed = text.replace(`"name":"Aikio"`, `"name":"Aikio","break_days":` + days)
     expect changed != text and (read_register(changed) is not none) == is_read
   }
+}
+
+test "a loan from before delays were kept keeps its date when the break is cleared" {
+  on_break = `"name":"Aikio","break_days":{"first":"2027-01-13","last":"2027-01-31"}`
+  var register =
+    read_register(first_version.replace(`"name":"Aikio"`, on_break)) else panic("it's read")
+  lent = copy register.copies[CopyId(1003)]
+  register.revise(trip_day(), it => it.households[HouseholdId(1)].break_days = none)
+  expect register.copies[CopyId(1003)] == lent
 }

@@ -2,11 +2,14 @@
 import json { Json }
 import time { Date }
 import ./calendar { comes_to, is_due_date, stays_away }
+import ./delays { Delay, corrects }
+import ./households { shortest_loan }
 import ./ids { BookId, CopyId, ReaderId }
 import ./records { Records }
 
-// `day` is that of the visit at which the copy is handed over.
-pub data Loan { reader: ReaderId, day: Date, due: Date } where day < due
+// `day` is that of the visit at which the copy is handed over. Only a lent copy has a `delay`,
+// since a packed one's due date is worked out afresh at every change.
+pub data Loan { reader: ReaderId, day: Date, due: Date, delay: Delay? = none } where day < due
 
 // A copy has just one place, so it can't be in two bags, or in a bag while it's at someone's home.
 pub type Place = aboard | bagged(Loan) | lent(Loan)
@@ -27,6 +30,56 @@ pub fn BookCopy.loan(self) -> Loan? {
 // Returns the due date, or today if that has passed.
 pub fn Loan.due_or(self, today: Date) -> Date {
   if today < @due { @due } else { today }
+}
+
+// Returns the loan as it's handed over, with any break or call-off that has made it longer.
+pub fn Loan.begun(self, records: Records) -> Loan {
+  claim result == Loan { ..self, delay: result.delay }
+
+  from = @day.plus_days(shortest_loan) else panic("its due date is no earlier")
+  Loan { ..self, delay: Delay { from }.then(:changed, @day, records, @reader).explaining(@due) }
+}
+
+// Returns the loan with one more visit, or none if the bus has no later one.
+pub fn Loan.renewed(self, records: Records, today: Date) -> Loan? {
+  claim if result is some(now) {
+    is_renewal(self, now, records, today) and records.bus_visits(@reader, now.due)
+  }
+
+  due = try records.household_of(@reader)?.next_visit(records.stops, @due_or(today), wait: 1)
+  delay = (@delay else Delay { from: @due }).then(:renewed, today, records, @reader)
+  Loan { ..self, due, delay: delay.explaining(due) }
+}
+
+// Returns the loan as it stands after an edit, or none if it could never be collected.
+fn Loan.rescheduled(self, before: Records, after: Records, today: Date) -> Loan? {
+  household = try after.household_of(@reader)
+  stays = household.is_visited(after.stops, @due)
+  if stays and @delay is none { return self }
+
+  var delay = @delay else Delay { from: @due }.then(:changed, today, before, @reader)
+  var sooner: Date? = none
+  if delay.corrected(before, after) is some(corrected) {
+    delay = corrected
+    if delay.due() is some(day) and day < @due {
+      // It never comes forward to a visit that has gone by or been recorded.
+      from = if household.outcomes.has(today) { today.plus_days(1) else today } else { today }
+      delay = delay.then(:corrected, from, after, @reader)
+      sooner = household.next_open_visit(after.stops, if day < today { today } else { day })
+    }
+  }
+
+  delay = delay.then(:changed, today, after, @reader)
+  if stays and @delay == delay { return self }
+  due = if sooner is some(day) and @day < day < @due {
+    day
+  } else if stays {
+    @due
+  } else {
+    try household.next_visit(after.stops, @due_or(today))
+  }
+
+  Loan { ..self, due, delay: delay.explaining(due) }
 }
 
 pub fn BookCopy.is_well_placed(self, records: Records) -> Bool {
@@ -74,12 +127,12 @@ pub fn bag_for(records: Records, book: BookId, reader: ReaderId, day: Date) -> P
 }
 
 // Returns where the copy belongs once the records have changed. A packed one may go back on the
-// shelf, and a lent one may be due later. It's none if a lent one could never be collected.
-pub fn BookCopy.mended(self, records: Records, today: Date) -> BookCopy? {
+// shelf, and a lent one may be due on another day. It's none if that could never be collected.
+pub fn BookCopy.mended(self, before: Records, records: Records, today: Date) -> BookCopy? {
   claim if result is some(now) {
     now.is_well_placed(records)
       and now.is_same_or_unpacked(self)
-      and now.keeps_a_good_loan(self, records, today)
+      and now.keeps_a_good_loan(self, before, records, today)
   }
 
   match @place {
@@ -90,10 +143,7 @@ pub fn BookCopy.mended(self, records: Records, today: Date) -> BookCopy? {
     }
     :lent(loan) => {
       if not records.has_had(loan.reader, @book) { return none }
-      if records.bus_visits(loan.reader, loan.due) { return self }
-      household = try records.household_of(loan.reader)
-      due = try household.next_visit(records.stops, loan.due_or(today))
-      BookCopy { ..self, place: :lent(Loan { ..loan, due }) }
+      BookCopy { ..self, place: :lent(try loan.rescheduled(before, records, today)) }
     }
   }
 }
@@ -103,17 +153,26 @@ pub spec fn BookCopy.is_same_or_unpacked(self, before: BookCopy) -> Bool {
     :aboard => @place is :aboard
     :bagged(was) => @place is :aboard
       or @place is :bagged(now) and now.reader == was.reader and now.day == was.day
-    :lent(was) => @place is :lent(now)
-      and now.reader == was.reader
-      and now.day == was.day
-      and now.due >= was.due
+    :lent(was) => @place is :lent(now) and now.reader == was.reader and now.day == was.day
   }
 }
 
 // Every copy that was at someone's home is still there.
-pub spec fn keeps_loans(before: Map<CopyId, BookCopy>, after: Map<CopyId, BookCopy>) -> Bool {
+pub spec fn stays_lent(before: Map<CopyId, BookCopy>, after: Map<CopyId, BookCopy>) -> Bool {
   every id, was in before {
     if was.place is :lent(_) { after.get(id) is some(now) and now.is_same_or_unpacked(was) }
+  }
+}
+
+// They're all still there, and none is due sooner.
+pub spec fn keeps_loans(before: Map<CopyId, BookCopy>, after: Map<CopyId, BookCopy>) -> Bool {
+  every id, was in before {
+    if was.place is :lent(loan) {
+      after.get(id) is some(now)
+        and now.is_same_or_unpacked(was)
+        and now.place is :lent(kept)
+        and kept.due >= loan.due
+    }
   }
 }
 
@@ -144,16 +203,23 @@ pub spec fn is_due_at_first_visit(
     and stays_away(household, records.stops, from, now.due.day_number())
 }
 
-// A lent copy's due date moves only if the bus no longer comes on that day.
+// A lent copy's due date comes forward only by a correction, and only to an open visit from today
+// on. It moves later only if the bus no longer comes on that day.
 pub spec fn BookCopy.keeps_a_good_loan(
   self,
   before: BookCopy,
+  earlier: Records,
   records: Records,
   today: Date,
 ) -> Bool {
   :lent(loan) = before.place else return true
-  if records.bus_visits(loan.reader, loan.due) {
-    self == before
+  :lent(now) = @place else return false
+  if now.due < loan.due {
+    corrects(earlier, records)
+      and now.due >= today
+      and not records.visit_is_over(loan.reader, now.due)
+  } else if records.bus_visits(loan.reader, loan.due) {
+    now.due == loan.due
   } else {
     is_due_at_first_visit(self, loan, records, today)
   }

@@ -5,7 +5,7 @@ import random
 import time { Date }
 import ./backup { read_register }
 import ./edits
-import ./helpers { add_book, add_reader, stocked, stop, trip_day, two_stops }
+import ./helpers { add_book, add_reader, date, stocked, stop, trip_day, two_stops }
 import ./households { Break, Stay }
 import ./ids { BookId, CopyId, HouseholdId, ReaderId, StopId }
 import ./register { Register }
@@ -51,7 +51,7 @@ fn make(edit register: Register, change: Change, today: Date) {
 fn due(register: Register) -> Date? { register.copies[only_copy].loan()?.due }
 
 fn visits_from(register: Register, day: Date) -> List<Date> {
-  day.through(after(day, 400)).filter(it => register.records.bus_visits(borrower, it))
+  day.through(after(day, 730)).filter(it => register.records.bus_visits(borrower, it))
 }
 
 fn stop_on(register: Register, day: Date) -> StopId {
@@ -184,4 +184,62 @@ test "once a mistake is put right, a book is due when it would have been without
 
 test "many of those mistakes do push a book later" {
   expect List.filled_by(300, seed => seed).count(seed => try_a_mistake(u32(seed))) >= 50
+}
+
+// The book is lent on January 12, and is due on February 9. Each change is made on that first day.
+fn due_after(changes: [Change]) -> Text {
+  var register = Twins().right
+  make(edit register, :lend, trip_day())
+  for change in changes { make(edit register, change, trip_day()) }
+  "{due(register) else panic("it's lent")}"
+}
+
+fn serve(day: Str, is_served: Bool) -> Change { :set_served(StopId(1), date(day), is_served) }
+
+fn break_until(last: Str) -> Change {
+  :set_break(Break { first: date("2027-02-01"), last: date(last) })
+}
+
+test "a renewal during a mistaken break still adds a visit once that's cleared" {
+  expect due_after([break_until("2028-02-28"), :renew, :set_break(none)]) == "2027-03-09"
+}
+
+test "a visit that makes up for one that's called off brings nothing forward, then or later" {
+  made_up: List<Change> = [serve("2027-02-09", false), serve("2027-02-16", true)]
+  expect due_after(made_up) == "2027-03-09"
+  expect due_after(made_up + [break_until("2027-02-02"), :set_break(none)]) == "2027-03-09"
+  expect due_after(made_up + [serve("2027-02-09", true)]) == "2027-02-09"
+}
+
+test "two mistakes can be put right in either order" {
+  both: List<Change> = [break_until("2027-03-31"), serve("2027-02-09", false)]
+  (cleared, put_back) = (Change.set_break(none), serve("2027-02-09", true))
+  expect due_after(both + [cleared]) == "2027-03-09"
+  expect due_after(both + [put_back]) == "2027-04-13"
+  expect due_after(both + [cleared, put_back]) == "2027-02-09"
+  expect due_after(both + [put_back, cleared]) == "2027-02-09"
+}
+
+test "adding an extra visit again puts it back for a book that was due at it" {
+  gone: List<Change> = [
+    serve("2027-02-16", true), serve("2027-02-09", false), serve("2027-02-16", false),
+  ]
+  expect due_after(gone) == "2027-03-09"
+  expect due_after(gone + [serve("2027-02-16", true)]) == "2027-02-16"
+}
+
+test "a break can be moved to run until further notice, once the book is due before it" {
+  later = Change.set_break(Break { first: date("2027-03-01") })
+  expect due_after([break_until("2027-02-28"), later]) == "2027-02-09"
+}
+
+test "a loan remembers nothing once nothing holds it up" {
+  var register = Twins().right
+  make(edit register, :lend, trip_day())
+  lent = copy register
+  for change in [break_until("2028-02-28"), break_until("2027-02-28"), :set_break(none)] {
+    make(edit register, change, trip_day())
+  }
+
+  expect register == lent
 }

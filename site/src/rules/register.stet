@@ -1,7 +1,10 @@
 // The register holds the records and the copies together, and keeps them true to each other.
 import json { Json }
 import time { Date }
-import ./copies { BookCopy, Loan, bag_for, has_usual_length, is_renewal, keeps_loans, loan_for }
+import ./copies {
+  BookCopy, Loan, bag_for, has_usual_length, is_renewal, keeps_loans, loan_for, stays_lent,
+}
+import ./delays { corrects }
 import ./fairness { repeat_is_no_turn }
 import ./histories { records_loan }
 import ./ids { BookId, CopyId, ReaderId }
@@ -20,7 +23,11 @@ pub type Register { pub readonly records: Records, pub readonly copies: Map<Copy
     identical(@records.readers, old @records.readers)
   }
   // A lent copy stays lent until it's shelved or withdrawn.
-  claim every pub method except [shelve, withdraw] { keeps_loans(old @copies, @copies) }
+  claim every pub method except [shelve, withdraw] { stays_lent(old @copies, @copies) }
+  // Nothing but a correction brings its due date forward.
+  claim every pub method except [shelve, withdraw] {
+    keeps_loans(old @copies, @copies) or corrects(old @records, @records)
+  }
 
 pub Register is Json {
   is_saved = true
@@ -86,12 +93,12 @@ pub fn Register.amend(edit self, take records: Records, today: Date) {
     every id, before in old @copies {
       @copies.get(id) is some(now)
         and now.is_same_or_unpacked(before)
-        and now.keeps_a_good_loan(before, records, today)
+        and now.keeps_a_good_loan(before, old @records, records, today)
     }
   }
 
   if @copies.any((_, item) => item.is_lent_but_unread(records)) { fail Refusal.still_on_loan }
-  copies = mend_all(@copies, records, today) else fail Refusal.strands_a_loan
+  copies = mend_all(@copies, @records, records, today) else fail Refusal.strands_a_loan
   if not is_whole(records, copies) { fail Refusal.gone }
   self = Register { records, copies }
 }
@@ -105,6 +112,7 @@ pub fn Register.revise<E>(edit self, today: Date, change: fn(edit Records) fails
 
 fn mend_all(
   copies: Map<CopyId, BookCopy>,
+  earlier: Records,
   records: Records,
   today: Date,
 ) -> Map<CopyId, BookCopy>? {
@@ -112,7 +120,7 @@ fn mend_all(
     every id, before in copies {
       mended.get(id) is some(now)
         and now.is_same_or_unpacked(before)
-        and now.keeps_a_good_loan(before, records, today)
+        and now.keeps_a_good_loan(before, earlier, records, today)
     }
   }
 
@@ -121,7 +129,7 @@ fn mend_all(
   }
 
   var mended = Map<CopyId, BookCopy>()
-  for id, item in copies { mended[id] = try item.mended(records, today) }
+  for id, item in copies { mended[id] = try item.mended(earlier, records, today) }
   mended
 }
 
@@ -183,9 +191,13 @@ pub fn Register.lend(edit self, id: CopyId) {
       and not @records.may_have(loan.reader, item.book)
       and records_loan(loan.reader, item.book, loan.day, old @records, @records)
       and repeat_is_no_turn(loan.reader, item.book, old @records, @records)
-      and @copies.get(id) == BookCopy { book: item.book, place: :lent(loan) }
+      and @copies.get(id) is some(now)
+      and now.book == item.book
+      and now.place is :lent(lent)
+      and (lent.reader, lent.day, lent.due) == (loan.reader, loan.day, loan.due)
   }
 
+  claim keeps_loans(old @copies, @copies)
   claim every other: CopyId { @copies.has(other) == old @copies.has(other) }
   claim every other, was in old @copies {
     other == id or @copies.get(other) is some(now) and now.is_same_or_unpacked(was)
@@ -217,14 +229,42 @@ pub fn Register.lend_at_door(edit self, id: CopyId, reader: ReaderId, day: Date)
 }
 
 fn Register.record_loan(edit self, id: CopyId, book: BookId, loan: Loan) {
-  proved require @copies.get(id)?.book == book
+  proved require @copies.get(id)?.book == book and @copies[id].place is not :lent(_)
+  proved require @records.bus_visits(loan.reader, loan.due)
+  claim if fails { identical(self, old self) }
+  claim if succeeds {
+    not @records.may_have(loan.reader, book)
+      and records_loan(loan.reader, book, loan.day, old @records, @records)
+      and repeat_is_no_turn(loan.reader, book, old @records, @records)
+  }
+
+  claim if succeeds {
+    @copies.get(id) is some(now)
+      and now.book == book
+      and now.place is :lent(lent)
+      and (lent.reader, lent.day, lent.due) == (loan.reader, loan.day, loan.due)
+  }
+
+  claim keeps_loans(old @copies, @copies)
+  claim every other: CopyId { @copies.has(other) == old @copies.has(other) }
+  claim every other, was in old @copies {
+    other == id or @copies.get(other) is some(now) and now.is_same_or_unpacked(was)
+  }
 
   var records = copy @records, copies = copy @copies
   edit reader = records.readers.get(loan.reader) else fail Refusal.gone
+  prove reader.has_sound_reservations(@records.books, @records.last_id)
   reader.add_loan(book, loan.day)
-  copies[id] = BookCopy { book, place: :lent(loan) }
+  prove reader.has_sound_reservations(@records.books, @records.last_id)
+  prove records.has_sound_reservations()
+  prove records_loan(loan.reader, book, loan.day, @records, records)
+  prove repeat_is_no_turn(loan.reader, book, @records, records)
+  prove not corrects(@records, records)
+  copies[id] = BookCopy { book, place: :lent(loan.begun(@records)) }
 
-  mended = mend_all(copies, records, loan.day) else fail Refusal.strands_a_loan
+  mended = mend_all(copies, @records, records, loan.day) else fail Refusal.strands_a_loan
+  prove every other, item in mended { @copies.get(other)?.book == item.book }
+  prove records.has_no_loose_ends() and records.has_no_future_ids()
   self = Register { records, copies: mended }
 }
 
@@ -243,12 +283,10 @@ pub fn Register.renew(edit self, id: CopyId, today: Date) {
 
   item = @copies.get(id) else fail Refusal.gone
   :lent(loan) = item.place else fail Refusal.gone
-  if queues.first_in_need(self, item.book, turns.turns(self, today, today), today) is not none {
-    fail Refusal.reserved
-  }
+  dealt = turns.turns(self, today, today)
+  prove if is_needed_back(item.book, self, today) { dealt.all(turn => turn.book != item.book) }
+  if queues.first_in_need(self, item.book, dealt, today) is not none { fail Refusal.reserved }
 
-  household = @records.household_of(loan.reader) else fail Refusal.gone
-  due = household.next_visit(@records.stops, loan.due_or(today), wait: 1)
-    else fail Refusal.no_later_visit
-  @copies[id] = BookCopy { book: item.book, place: :lent(Loan { ..loan, due }) }
+  renewed = loan.renewed(@records, today) else fail Refusal.no_later_visit
+  @copies[id] = BookCopy { book: item.book, place: :lent(renewed) }
 }

@@ -391,6 +391,17 @@ fn expect_bags_kept(step: Step, subject: Subject, before: Register, now: Registe
   }
 }
 
+// Only a change to a break, or a visit that's put back, brings a lent book's date forward.
+fn expect_due_dates_kept(step: Step, before: Register, now: Register, today: Date) {
+  for id, item in before.copies {
+    :lent(was) = item.place else continue
+    some(:lent(loan)) = now.copies.get(id)?.place else continue
+    if loan.due >= was.due { continue }
+    expect step is :set_break | :edit_household | :add_visit
+    expect loan.due >= today and not now.records.visit_is_over(loan.reader, loan.due)
+  }
+}
+
 // Says whether the librarian could be told this about a step whose records all exist.
 fn is_fair_refusal(
   refusal: Refusal,
@@ -510,6 +521,7 @@ fn work_for_months(seed: u32, usual: [Step]) {
     expect changed.records.books.all((_, book) => (book.arrived else today) <= today)
     expect_repeats_marked(register, changed)
     expect_bags_kept(step, subject, register, changed)
+    expect_due_dates_kept(step, register, changed, today)
     register = changed
   }
 

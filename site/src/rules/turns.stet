@@ -1,6 +1,7 @@
 // Whose turn it is for a new title.
 import time { Date }
 import ./books { Catalog }
+import ./copies { BookCopy }
 import ./fairness {
   could_take, had_turn_on, holds, is_ahead, is_last_turn, is_new_and_aboard, is_offer,
   is_owed_a_turn, is_true_entry, is_turn, was_outranked, went_ahead,
@@ -306,6 +307,10 @@ pub fn Dealer.turns(self, day: Date, today: Date) -> List<Turn> {
     is_new_and_aboard(turn.item, register, day) and any it in all {
       is_owed_a_turn(it, register, day) and is_offer(turn, it, register)
     }
+  }
+
+  claim every turn in result {
+    register.copies.get(turn.item) == BookCopy { book: turn.book }
   }
 
   // No copy is dealt twice, and no household gets two.

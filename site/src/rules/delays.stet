@@ -1,0 +1,138 @@
+// What a loan remembers while a break or a called-off visit has made it due later. It's enough to
+// work out the due date again, step by step, as if that had never been there.
+import json { Json }
+import time { Date }
+import ./calendar { calls_at }
+import ./households { Break, Household, Timetable }
+import ./ids { HouseholdId, ReaderId, StopId }
+import ./records { Records }
+
+// When the bus visited the reader, as the records had it at one time. Going by today's instead
+// would let a move or an extra visit bring the date forward.
+data Route { id: HouseholdId, household: Household, stops: Timetable }
+
+pub type Reason = changed | renewed | corrected
+
+data Step { day: Date, reason: Reason, route: Route }
+
+// `from` is the first day on which the book could have been due.
+pub data Delay { from: Date, steps: List<Step> = [] }
+
+pub Route is Json
+pub Reason is Json
+pub Step is Json
+pub Delay is Json
+
+// Returns the due date that the steps lead to.
+pub fn Delay.due(self) -> Date? {
+  var due = @from
+  for Step { day, reason, route } in @steps {
+    if reason is :changed and route.household.is_visited(route.stops, due) { continue }
+    wait: u16 = if reason is :renewed { 1 } else { 0 }
+    due = try route.household.next_visit(route.stops, if due < day { day } else { due }, wait: wait)
+  }
+
+  due
+}
+
+// Adds a step that goes by these records, unless it would only repeat the last.
+pub fn Delay.then(
+  take self,
+  reason: Reason,
+  day: Date,
+  records: Records,
+  reader: ReaderId,
+) -> Delay {
+  route = @route(records, records.readers[reader].household)
+  if reason is :changed and @steps.last()?.route == route { return self }
+  @steps.push(Step { day, reason, route })
+  self
+}
+
+fn Delay.route(self, records: Records, id: HouseholdId) -> Route {
+  Household { home, away, break_days, .. } = records.households[id]
+  var stops = Timetable()
+  for stop_id in [home, away?.stop else home] {
+    var stop = copy (records.stops.get(stop_id) else continue)
+
+    // An extra visit that's called off leaves the timetable, but here it can still be put back.
+    dropped = Set.of(@steps.flat_map(step => step.route.stops.get(stop_id)?.extra else []))
+      .keys()
+      .filter(day => not stop.is_scheduled(day) and not stop.canceled.has(day))
+    stop.extra = (stop.extra + dropped).filter(day => day >= @from).sorted()
+    stop.canceled = (stop.canceled + dropped).filter(day => day >= @from).sorted()
+    stops[stop_id] = stop
+  }
+
+  Route { id, household: Household { name: "", home, away, break_days }, stops }
+}
+
+// Returns the delay if it's worth keeping, which is while a break or a call-off is why the book is
+// due on that day and no sooner.
+pub fn Delay.explaining(self, due: Date) -> Delay? {
+  var unhindered = copy self
+  for edit step in unhindered.steps {
+    step.route.household.break_days = none
+    for _, edit stop in step.route.stops { stop.canceled.clear() }
+  }
+
+  if @due() == due and unhindered.due() != due { self } else { none }
+}
+
+// Returns the delay without what an edit takes back, or none if that leaves it as it is.
+pub fn Delay.corrected(self, before: Records, after: Records) -> Delay? {
+  claim result is none or corrects(before, after)
+
+  if not @steps.any(step => step.route.is_corrected(before, after)) { return none }
+
+  var delay = copy self
+  for edit step in delay.steps {
+    edit route = step.route
+    if after.households.get(route.id) is some(now) {
+      route.household.break_days = overlap(route.household.break_days, now.break_days)
+    }
+
+    for id, edit stop in route.stops {
+      stop.canceled.retain(day => not is_put_back(id, day, before, after))
+    }
+  }
+
+  delay
+}
+
+fn Route.is_corrected(self, before: Records, after: Records) -> Bool {
+  before.households.get(@id) is some(was)
+      and after.households.get(@id) is some(now)
+      and was.break_days != now.break_days
+    or @stops.any((id, stop) => stop.canceled.any(day => is_put_back(id, day, before, after)))
+}
+
+// A change to the stop's regular days doesn't count.
+fn is_put_back(id: StopId, day: Date, before: Records, after: Records) -> Bool {
+  before.stops.get(id) is some(was)
+    and after.stops.get(id) is some(now)
+    and not was.is_served(day)
+    and now.is_served(day)
+    and (was.canceled.has(day) or now.extra.has(day))
+}
+
+fn overlap(one: Break?, other: Break?) -> Break? {
+  (a, b) = (try one, try other)
+  first = if a.first < b.first { b.first } else { a.first }
+  last = [a.last, b.last].filter_map(day => day).min()
+  if last is some(day) and day < first { none } else { Break { first, last } }
+}
+
+// The edit changes a household's break, or adds a single visit or puts one back.
+pub spec fn corrects(before: Records, after: Records) -> Bool {
+  (any id, was in before.households {
+    after.households.get(id) is some(now) and now.break_days != was.break_days
+  })
+    or any id, was in before.stops {
+      after.stops.get(id) is some(now) and any day: Date {
+        calls_at(now, day)
+          and not calls_at(was, day)
+          and (was.canceled.has(day) or now.extra.has(day))
+      }
+    }
+}
