@@ -1,7 +1,8 @@
 // The cases of the ticket that asked for breaks, and what it left open, played through the page.
 import test_tabs { BrowserTab, css, open_tab }
 import ../fixtures {
-  add_new_title, bag, days_later, open, piera, queue, reserved, restore, risten, waiting_list,
+  add_new_title, bag, days_later, hamlet_records, open, piera, queue, reserved, restore, risten,
+  waiting_list,
 }
 import ../rules/ids { ReaderId }
 
@@ -251,6 +252,23 @@ test "a renewal outlasts a break that's cleared, and a visit that's put back" {
     expect tab.is_visible(one_moved)
     expect on_loan(tab, "Feodoroff") == ["Piera, not due until {due}"]
   }
+}
+
+test "a call-off that a break stands in the way of names the book, the household and the way out" {
+  var tab = open(reserved([], hamlet_records(["Geassi"])))
+  give_break(tab, "Aikio", "2027-03-02", "")
+  for button in ["Trip", "Pack the bags"] { tab.click(button) }
+  expect bag(tab, "Feodoroff") == ["Geassi"]
+  tab = days_later(tab, 1)
+  for button in ["Stops", "Call off Njellim on Mon, Mar 1"] { tab.click(button) }
+  expect tab.is_visible(
+    "A book is still on loan, and the bus would have no day to collect it. Giđđa would be left with Aikio, whose break runs until further notice. Give the break a last day, which you can change later."
+  )
+
+  give_break(tab, "Aikio", "2027-03-02", "2027-04-30")
+  for button in ["Stops", "Call off Njellim on Mon, Mar 1"] { tab.click(button) }
+  expect tab.is_visible("Put back on the shelf: Geassi.")
+  expect on_loan(tab, "Aikio") == ["Áile, not due until May 3"]
 }
 
 test "a bag for the last visit before a break until further notice goes back on the shelf" {
