@@ -9,7 +9,7 @@ import ./books { Book }
 import ./call_offs
 import ./edits
 import ./helpers { trip_day }
-import ./households { Household }
+import ./households { Break, Household }
 import ./ids { BookId, CopyId, HouseholdId, ReaderId }
 import ./packing
 import ./readers { Reader }
@@ -445,13 +445,41 @@ fn is_fair_refusal(
   }
 }
 
-// With these records, some lent copy has no reader or can't be collected.
-fn would_strand(records: Records, register: Register, today: Date) -> Bool {
-  register.copies.any((_, item) => {
+// Returns the lent copies that have no reader or can't be collected, with these records.
+fn stranded(records: Records, register: Register, today: Date) -> List<CopyId> {
+  register.copies_where(item => {
     :lent(loan) = item.place else return false
     household = records.household_of(loan.reader) else return true
     household.next_visit(records.stops, loan.due_or(today)) is none
   })
+}
+
+// The message names each of these copies' titles and households. It asks for a last day just if
+// one of those has a break with none, and would be visited again if it had one.
+fn expect_named(message: Str, copies: [CopyId], records: Records, register: Register, today: Date) {
+  var needs_last_day = false
+  for id in copies {
+    item = register.copies[id]
+    loan = item.loan() else panic("it's lent")
+    household = records.household_of(loan.reader)
+      else register.records.households[register.records.readers[loan.reader].household]
+    expect message.contains(records.books[item.book].title) and message.contains(household.name)
+    if records.readers.has(loan.reader)
+        and household.break_days is some(days)
+        and days.last is none
+        and comes_again(
+          records,
+          Household { ..household, break_days: Break { ..days, last: days.first } },
+          loan.due_or(today),
+          wait: if records.bus_visits(loan.reader, loan.due) { 1 } else { 0 },
+        ) {
+      needs_last_day = true
+    }
+  }
+
+  expect not copies.is_empty()
+  expect message.contains("until further notice") == needs_last_day
+  expect message.contains("Give the break a last day") == needs_last_day
 }
 
 const usual_steps: List<Step> = [:wait, :pack, :pack, :hand_over, :hand_over, :put_in, :take_back]
@@ -499,11 +527,20 @@ fn work_for_months(seed: u32, usual: [Step]) {
       if refusal is :strands_a_loan {
         var proposed = copy register.records
         edit_records(edit proposed, step, subject, today, edit same_draws)
-        expect would_strand(proposed, register, today)
+        expect_named(
+          refusal.message,
+          stranded(proposed, register, today),
+          proposed,
+          register,
+          today,
+        )
       } else if refusal is :not_arrived {
         expect typed_book(edit same_draws, "", today).arrived is some(day) and day > today
       } else {
         expect is_fair_refusal(refusal, step, subject, register, today)
+        if refusal is :no_later_visit {
+          expect_named(refusal.message, [subject.item], register.records, register, today)
+        }
       }
 
       continue
