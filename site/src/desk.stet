@@ -132,15 +132,17 @@ fn report_ending(ending: Ending, after: Records) {
 
 // These three are for a button, which has no form to show a refusal in.
 pub fn try_change(done: Str, make_change: fn(edit Register) fails Refusal) {
-  change(done, make_change) catch refusal { toasts.show(refusal.message, kind: :error) }
+  change(done, make_change) catch refusal { toasts.show(refusal.message(), kind: :error) }
 }
 
 pub fn try_change_and_report(done: Str, make_change: fn(edit Register) fails Refusal) {
-  change_and_report(done, make_change) catch refusal { toasts.show(refusal.message, kind: :error) }
+  change_and_report(done, make_change) catch refusal {
+    toasts.show(refusal.message(), kind: :error)
+  }
 }
 
 pub fn try_revise(done: Str, make_change: fn(edit Records) fails Refusal) {
-  revise(done, make_change) catch refusal { toasts.show(refusal.message, kind: :error) }
+  revise(done, make_change) catch refusal { toasts.show(refusal.message(), kind: :error) }
 }
 
 pub fn step_back() {

@@ -79,7 +79,7 @@ pub view BookForm(id: BookId?, on.close) {
         })
       }
     } catch refusal {
-      @problem = refusal.message
+      @problem = refusal.message()
       return
     }
 

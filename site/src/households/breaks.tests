@@ -188,7 +188,7 @@ test "a book that's due during a break is due after it, so the break needs a las
   tab = open(reserved([]))
   give_break(tab, "Aikio", "2027-03-01", "")
   expect tab.texts(css("dialog .alert")) == [
-    "A book is still on loan, and the bus would have no day to collect it. Bring it aboard first. Or give the break a last day, which you can change later.",
+    "A book is still on loan, and the bus would have no day to collect it. Giđđa would be left with Aikio, whose break runs until further notice. Give the break a last day, which you can change later. Or bring their books aboard first.",
   ]
 
   tab.type("Last day, if known", "2027-04-05")
@@ -269,6 +269,36 @@ test "a call-off that a break stands in the way of names the book, the household
   for button in ["Stops", "Call off Njellim on Mon, Mar 1"] { tab.click(button) }
   expect tab.is_visible("Put back on the shelf: Geassi.")
   expect on_loan(tab, "Aikio") == ["Áile, not due until May 3"]
+}
+
+test "a renewal, a change of day, a move and a removal say which book is in the way, and whose" {
+  tab = open(reserved([]))
+  give_break(tab, "Aikio", "2027-03-02", "")
+  way_out =
+    "whose break runs until further notice. Give the break a last day, which you can change later."
+  tab.click("Renew Giđđa")
+  expect tab.is_visible(
+    "Giđđa can't be renewed, since the bus has no later visit to Aikio, {way_out}"
+  )
+
+  stranded =
+    "A book is still on loan, and the bus would have no day to collect it. Giđđa would be left with"
+  for button in ["Remove Áile", "Remove them"] { tab.click(button) }
+  expect tab.is_visible("{stranded} Aikio. Bring it aboard first.")
+
+  tab.visit("/stops")
+  tab.click("Edit Njellim")
+  tab.type("Day", "Friday")
+  tab.click("Save")
+  expect tab.texts(css("dialog .alert")) == ["{stranded} Aikio, {way_out}"]
+  tab.click("Cancel")
+
+  give_break(tab, "Magga", "2027-03-02", "")
+  open_household(tab, "Aikio")
+  tab.click("Edit Áile")
+  tab.type("Household", "Magga")
+  tab.click("Save")
+  expect tab.texts(css("dialog .alert")) == ["{stranded} Magga, {way_out}"]
 }
 
 test "a bag for the last visit before a break until further notice goes back on the shelf" {

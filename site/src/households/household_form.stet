@@ -33,7 +33,7 @@ pub view HouseholdForm(id: HouseholdId?, on.close) {
 
   fn save() {
     break_days = break_between(@first_day, @last_day) catch refusal {
-      @problem = refusal.message
+      @problem = refusal.message()
       return
     }
 
@@ -43,10 +43,10 @@ pub view HouseholdForm(id: HouseholdId?, on.close) {
       if id is not none { check_unchanged(@opened, starting_values(id)) }
       saved = edits.save_household(edit records, id, entered)
     }) catch refusal {
-      @problem = if refusal is :strands_a_loan and break_days is some(it) and it.last is none {
-        "{refusal.message} Or give the break a last day, which you can change later."
+      @problem = if refusal is :strands_a_loan(all) and all.any(it => it.needs_last_day) {
+        "{refusal.message()} Or bring their books aboard first."
       } else {
-        refusal.message
+        refusal.message()
       }
 
       return

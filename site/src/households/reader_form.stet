@@ -45,7 +45,7 @@ pub view ReaderForm(id: ReaderId?, household: HouseholdId, on.close) {
       check_unchanged(@opened, starting_values(id, household))
       _ = edits.save_reader(edit records, id, entered)
     }) catch refusal {
-      @problem = refusal.message
+      @problem = refusal.message()
       return
     }
 

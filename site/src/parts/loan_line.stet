@@ -58,7 +58,7 @@ fn renew(id: CopyId, book: BookId, title: Str) {
     why = if refusal is :reserved and wanted_by(book) is some(name) {
       "{title} can't be renewed, since {name} has reserved it."
     } else {
-      refusal.message
+      refusal.message()
     }
 
     toasts.show(why, kind: :error)

@@ -110,13 +110,13 @@ fn mark(id: ReaderId, book: BookId) -> Text {
 
 // Returns why it was refused, if it was.
 fn try_reserve(id: ReaderId, book: BookId) -> Text? {
-  title = copy (desk.records.books.get(book)?.title else return Refusal.gone.message)
-  name = copy (desk.records.readers.get(id)?.name else return Refusal.gone.message)
+  title = copy (desk.records.books.get(book)?.title else return Refusal.gone.message())
+  name = copy (desk.records.readers.get(id)?.name else return Refusal.gone.message())
   desk.revise(
     "{title} is reserved for {name}.",
     (edit records) => reservations.reserve(edit records, id, book, desk.today),
   ) catch refusal {
-    return refusal.message
+    return refusal.message()
   }
 
   none

@@ -31,7 +31,7 @@ test "a book's page says why a reader can't reserve it" {
   expect tab.texts(css("[role=option] .name")) == ["Risten Magga", "Áile Aikio", "Piera Feodoroff"]
   expect tab.texts(css("[role=option] .badge")) == ["Has had it", "Already reserved"]
   tab.click(css("[role=option] .name", text: "Áile Aikio"))
-  expect refusal(tab) == [Refusal.already_had.message] and tab.is_disabled("Undo")
+  expect refusal(tab) == [Refusal.already_had.message()] and tab.is_disabled("Undo")
 }
 
 test "a reader's list says which titles they can't reserve, and why" {
@@ -46,7 +46,7 @@ test "a reader's list says which titles they can't reserve, and why" {
     ("Piera", "Giđđa", :reserved_twice),
   ] {
     reserve(tab, reader, title)
-    expect refusal(tab) == [why.message]
+    expect refusal(tab) == [why.message()]
     tab.click("Cancel")
   }
 
@@ -65,7 +65,7 @@ test "two tabs reserve into one queue, and can't reserve a title twice" {
   for tab in [first, second] { tab.click("Reserve a title for Piera") }
   reserve(third, "Risten", "Giđđa")
   for tab in [first, second] { tab.click(css("[role=option] .title", text: "Giđđa")) }
-  expect refusal(second) == [Refusal.reserved_twice.message]
+  expect refusal(second) == [Refusal.reserved_twice.message()]
   expect queue(third, "Giđđa")
     == ["Risten Magga: Waiting for a copy", "Piera Feodoroff: Waiting for a copy"]
 }

@@ -88,7 +88,7 @@ test "nothing is removed while something depends on it" {
   expect register.revise(
     today,
     it => remove_household(edit it, HouseholdId(1)),
-  ) fails Refusal.strands_a_loan
+  ) fails Refusal.strands_a_loan(_)
   expect register.revise(
     today,
     it => mark_unread(edit it, ann, BookId(2)),

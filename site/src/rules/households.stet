@@ -87,6 +87,13 @@ pub fn Household.next_visit(self, timetable: Timetable, day: Date, wait: u16 = 0
   none
 }
 
+// Whether its break runs until further notice, and a last day would leave it a `next_visit`.
+pub fn Household.needs_last_day(self, timetable: Timetable, day: Date, wait: u16 = 0) -> Bool {
+  days = @break_days else return false
+  shortest = Household { ..self, break_days: Break { ..days, last: days.first } }
+  days.last is none and shortest.next_visit(timetable, day, wait: wait) is not none
+}
+
 // Returns when a book that's lent on `day` is due back.
 pub fn Household.due_date(self, timetable: Timetable, day: Date) -> Date? {
   claim match result {

@@ -244,7 +244,7 @@ test "a renewal is refused as in a plain model" (seed: u32) {
     } else if comes_again(register.records, household, loan.due_or(day), wait: 1) {
       expect renewed.renew(id, day) succeeds
     } else {
-      expect renewed.renew(id, day) fails Refusal.no_later_visit
+      expect renewed.renew(id, day) fails Refusal.no_later_visit(_)
     }
   }
 }

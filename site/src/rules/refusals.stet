@@ -1,32 +1,96 @@
 // Why a change isn't made, in words for the librarian.
-pub table Refusal | message: Str {
-  gone            | "That has been removed or changed, perhaps in another tab."
-  out_of_date     | "That has been removed or changed, perhaps in another tab. Cancel, and see how it stands now."
-  unreadable      | "The saved register can't be read, so nothing can be changed until it's replaced."
-  too_early       | "The bus hasn't been there yet."
-  visit_is_over   | "That visit has already been recorded."
-  nothing_left    | "That visit has no bag packed and no book due, so there's nothing to call off."
-  not_aboard      | "That copy isn't aboard, so it can't go in a bag."
-  not_allowed     | "That book can't go to this reader at this visit."
-  no_later_visit  | "The bus has no later visit to this household, so there's no day for the book to be due."
-  strands_a_loan  | "A book is still on loan, and the bus would have no day to collect it. Bring it aboard first."
-  still_on_loan   | "That book is still on loan. Bring it aboard first."
-  no_name         | "A name or a title can't be blank."
-  name_taken      | "That name is already in use. Add something to tell the two apart."
-  no_weeks        | "Tick at least one week of the month."
-  no_first_day    | "A break that has a last day needs a first day too."
-  ends_too_soon   | "A break's last day can't be before its first."
-  no_language     | "Add at least one language."
-  language_twice  | "A language is listed twice."
-  not_past        | "A past loan can't be dated after today."
-  not_arrived     | "A book can't have arrived after today. Enter it once it's here."
-  part_taken      | "Another book is already that part of the series."
-  book_exists     | "That book is already in the register. Open it to add a copy."
-  stop_in_use     | "A household uses this stop. Move it to another one first."
-  book_in_use     | "Someone has had this book, so it stays on record. Withdraw its copies instead."
-  other_language  | "That book isn't in a language that they read."
-  already_had     | "They've already had that book. It can be asked for again, but not reserved."
-  reserved_twice  | "They've already reserved that book."
-  too_many        | "They already have five reservations. Cancel one first."
-  reserved        | "That book is reserved, so it can't be renewed."
+
+// A household's lent books, which the bus would have no visit to collect. `needs_last_day` is true
+// if that's only because its break runs until further notice.
+pub data Stranded { household: Text, titles: List<Text>, needs_last_day: Bool }
+
+pub type Refusal =
+  | gone
+  | out_of_date
+  | unreadable
+  | too_early
+  | visit_is_over
+  | nothing_left
+  | not_aboard
+  | not_allowed
+  | no_later_visit(Stranded)
+  | strands_a_loan(List<Stranded>)
+  | still_on_loan
+  | no_name
+  | name_taken
+  | no_weeks
+  | no_first_day
+  | ends_too_soon
+  | no_language
+  | language_twice
+  | not_past
+  | not_arrived
+  | part_taken
+  | book_exists
+  | stop_in_use
+  | book_in_use
+  | other_language
+  | already_had
+  | reserved_twice
+  | too_many
+  | reserved
+
+pub fn Refusal.message(self) -> Text {
+  match self {
+    :gone => "That has been removed or changed, perhaps in another tab."
+    :out_of_date =>
+      "That has been removed or changed, perhaps in another tab. Cancel, and see how it stands now."
+    :unreadable =>
+      "The saved register can't be read, so nothing can be changed until it's replaced."
+    :too_early => "The bus hasn't been there yet."
+    :visit_is_over => "That visit has already been recorded."
+    :nothing_left => "That visit has no bag packed and no book due, so there's nothing to call off."
+    :not_aboard => "That copy isn't aboard, so it can't go in a bag."
+    :not_allowed => "That book can't go to this reader at this visit."
+    :no_later_visit(it) =>
+      "{it.titles.join(", ")} can't be renewed, since the bus has no later visit to {it.whom()}"
+    :strands_a_loan(all) => strands(all)
+    :still_on_loan => "That book is still on loan. Bring it aboard first."
+    :no_name => "A name or a title can't be blank."
+    :name_taken => "That name is already in use. Add something to tell the two apart."
+    :no_weeks => "Tick at least one week of the month."
+    :no_first_day => "A break that has a last day needs a first day too."
+    :ends_too_soon => "A break's last day can't be before its first."
+    :no_language => "Add at least one language."
+    :language_twice => "A language is listed twice."
+    :not_past => "A past loan can't be dated after today."
+    :not_arrived => "A book can't have arrived after today. Enter it once it's here."
+    :part_taken => "Another book is already that part of the series."
+    :book_exists => "That book is already in the register. Open it to add a copy."
+    :stop_in_use => "A household uses this stop. Move it to another one first."
+    :book_in_use => "Someone has had this book, so it stays on record. Withdraw its copies instead."
+    :other_language => "That book isn't in a language that they read."
+    :already_had => "They've already had that book. It can be asked for again, but not reserved."
+    :reserved_twice => "They've already reserved that book."
+    :too_many => "They already have five reservations. Cancel one first."
+    :reserved => "That book is reserved, so it can't be renewed."
+  }
+}
+
+// Ends a sentence with the household, and says what to do if its break is the cause.
+fn Stranded.whom(self) -> Text {
+  if not @needs_last_day { return "{@household}." }
+  "{@household}, whose break runs until further notice. Give the break a last day, which you can change later."
+}
+
+fn strands(all: [Stranded]) -> Text {
+  var text: Text = if all.sum(it => it.titles.size) == 1 {
+    "A book is still on loan, and the bus would have no day to collect it."
+  } else {
+    "Books are still on loan, and the bus would have no day to collect them."
+  }
+
+  for it in all {
+    text.add(" {it.titles.join(", ")} would be left with {it.whom()}")
+    if not it.needs_last_day {
+      text.add(" Bring {if it.titles.size == 1 { "it" } else { "them" }} aboard first.")
+    }
+  }
+
+  text
 }

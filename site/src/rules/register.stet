@@ -7,11 +7,11 @@ import ./copies {
 import ./delays { corrects }
 import ./fairness { repeat_is_no_turn }
 import ./histories { records_loan }
-import ./ids { BookId, CopyId, ReaderId }
+import ./ids { BookId, CopyId, HouseholdId, ReaderId }
 import ./priority { is_needed_back }
 import ./queues
 import ./records { Records }
-import ./refusals { Refusal }
+import ./refusals { Refusal, Stranded }
 import ./turns
 
 // Other files can't write these fields, so only the methods here have to keep the claims true.
@@ -98,7 +98,8 @@ pub fn Register.amend(edit self, take records: Records, today: Date) {
   }
 
   if @copies.any((_, item) => item.is_lent_but_unread(records)) { fail Refusal.still_on_loan }
-  copies = mend_all(@copies, @records, records, today) else fail Refusal.strands_a_loan
+  copies = mend_all(@copies, @records, records, today)
+    else fail Refusal.strands_a_loan(@stranded(records, today))
   if not is_whole(records, copies) { fail Refusal.gone }
   self = Register { records, copies }
 }
@@ -131,6 +132,27 @@ fn mend_all(
   var mended = Map<CopyId, BookCopy>()
   for id, item in copies { mended[id] = try item.mended(earlier, records, today) }
   mended
+}
+
+// Returns the lent books that couldn't be collected with these records, by household. A reader who
+// is being removed counts as in the household that they're leaving.
+fn Register.stranded(self, records: Records, today: Date) -> List<Stranded> {
+  var found = Map<HouseholdId, Stranded>()
+  for _, item in @copies {
+    :lent(loan) = item.place else continue
+    if item.mended(@records, records, today) is not none { continue }
+    now = records.household_of(loan.reader)
+    id = (if now is none { @records } else { records }).readers[loan.reader].household
+    edit entry = found.get_or_insert(id, Stranded {
+      household: now?.name else @records.households[id].name,
+      titles: [],
+      needs_last_day: now is some(it) and it.needs_last_day(records.stops, loan.due_or(today)),
+    })
+
+    entry.titles.push(@records.books[item.book].title)
+  }
+
+  found.values()
 }
 
 pub fn Register.add_copy(edit self, book: BookId) {
@@ -262,7 +284,8 @@ fn Register.record_loan(edit self, id: CopyId, book: BookId, loan: Loan) {
   prove not corrects(@records, records)
   copies[id] = BookCopy { book, place: :lent(loan.begun(@records)) }
 
-  mended = mend_all(copies, @records, records, loan.day) else fail Refusal.strands_a_loan
+  mended = mend_all(copies, @records, records, loan.day)
+    else fail Refusal.strands_a_loan(@stranded(records, loan.day))
   prove every other, item in mended { @copies.get(other)?.book == item.book }
   prove records.has_no_loose_ends() and records.has_no_future_ids()
   self = Register { records, copies: mended }
@@ -287,6 +310,12 @@ pub fn Register.renew(edit self, id: CopyId, today: Date) {
   prove if is_needed_back(item.book, self, today) { dealt.all(turn => turn.book != item.book) }
   if queues.first_in_need(self, item.book, dealt, today) is not none { fail Refusal.reserved }
 
-  renewed = loan.renewed(@records, today) else fail Refusal.no_later_visit
+  household = @records.household_of(loan.reader) else fail Refusal.gone
+  renewed = loan.renewed(@records, today) else fail Refusal.no_later_visit(Stranded {
+    household: household.name,
+    titles: [@records.books[item.book].title],
+    needs_last_day: household.needs_last_day(@records.stops, loan.due_or(today), wait: 1),
+  })
+
   @copies[id] = BookCopy { book: item.book, place: :lent(renewed) }
 }

@@ -77,7 +77,10 @@ test "a due date follows the timetable and the household" {
 
 test "a change that would strand a lent book is refused" {
   var register = lent()
-  expect register.revise(date("2027-01-20"), it => it.stops.clear()) fails Refusal.strands_a_loan
+  left = Stranded { household: "House 1", titles: ["Book 1"], needs_last_day: false }
+  expect register.revise(date("2027-01-20"), it => it.stops.clear()) fails Refusal.strands_a_loan([
+    left,
+  ])
   expect register == lent()
 }
 

@@ -425,7 +425,7 @@ fn is_fair_refusal(
     (:take_back | :renew, :gone) => place is not :lent(_)
     (:renew, :reserved) =>
       records.readers.any((_, it) => it.reservations.has(register.copies[item].book))
-    (:renew, :no_later_visit) => place is :lent(loan)
+    (:renew, :no_later_visit(_)) => place is :lent(loan)
       and records.household_of(loan.reader) is some(borrower)
       and not comes_again(records, borrower, loan.due_or(today), wait: 1)
     (:reserve, :other_language) => not reads(records, reader, book)
@@ -445,12 +445,18 @@ fn is_fair_refusal(
   }
 }
 
-// Returns the lent copies that have no reader or can't be collected, with these records.
+// Returns the lent copies that have no reader, or no day to be due, with these records. One that an
+// earlier break had pushed later may find a day by coming forward, which corrections.tests checks.
 fn stranded(records: Records, register: Register, today: Date) -> List<CopyId> {
   register.copies_where(item => {
     :lent(loan) = item.place else return false
     household = records.household_of(loan.reader) else return true
-    household.next_visit(records.stops, loan.due_or(today)) is none
+    if loan.delay is not none and item.mended(register.records, records, today) is not none {
+      return false
+    }
+
+    not household.is_visited(records.stops, loan.due)
+      and household.next_visit(records.stops, loan.due_or(today)) is none
   })
 }
 
@@ -524,11 +530,11 @@ fn work_for_months(seed: u32, usual: [Step]) {
     // As on the page, a change that's refused is thrown away.
     var changed = copy register, same_draws = copy rng
     take_step(edit changed, step, subject, today, edit rng) catch refusal {
-      if refusal is :strands_a_loan {
+      if refusal is :strands_a_loan(..) {
         var proposed = copy register.records
         edit_records(edit proposed, step, subject, today, edit same_draws)
         expect_named(
-          refusal.message,
+          refusal.message(),
           stranded(proposed, register, today),
           proposed,
           register,
@@ -538,8 +544,8 @@ fn work_for_months(seed: u32, usual: [Step]) {
         expect typed_book(edit same_draws, "", today).arrived is some(day) and day > today
       } else {
         expect is_fair_refusal(refusal, step, subject, register, today)
-        if refusal is :no_later_visit {
-          expect_named(refusal.message, [subject.item], register.records, register, today)
+        if refusal is :no_later_visit(..) {
+          expect_named(refusal.message(), [subject.item], register.records, register, today)
         }
       }
 

@@ -33,7 +33,7 @@ pub view StopForm(id: StopId?, on.close) {
       check_unchanged(@opened, starting_values(id))
       _ = edits.save_stop(edit records, id, @stop)
     }) catch refusal {
-      @problem = refusal.message
+      @problem = refusal.message()
       return
     }
 
@@ -95,7 +95,7 @@ pub view ExtraVisitForm(id: StopId, on.close) {
       "The visit is added.",
       (edit records) => edits.set_served(edit records, id, chosen, true),
     ) catch refusal {
-      @problem = refusal.message
+      @problem = refusal.message()
       return
     }
 

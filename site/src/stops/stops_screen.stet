@@ -108,7 +108,7 @@ view VisitRow(id: StopId, stop: Stop, day: Date) {
       "The visit is called off.",
       (edit it) => call_offs.call_off(edit it, id, day, desk.today),
     ) catch refusal {
-      toasts.show(refusal.message, kind: :error)
+      toasts.show(refusal.message(), kind: :error)
     }
   }
 
