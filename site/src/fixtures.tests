@@ -124,6 +124,16 @@ pub fn restore(tab: BrowserTab, contents: [u8]) {
   tab.drop_files("Choose a file", ["backup.json"])
 }
 
+// Types a date's month, day and year a key at a time, as a person would. Only Chromium's date field
+// takes keys, and asking about layout moves a test there.
+pub fn type_date(tab: BrowserTab, field: Str, keys: Str) {
+  box = tab.bounding_box(field)
+  tab.point_at(field, 16.0, box.height / 2.0)
+  tab.pointer_down()
+  tab.pointer_up()
+  for key in keys.chars { tab.press("{key}") }
+}
+
 // Returns the titles in a household's bag, on the trip that's shown.
 pub fn bag(tab: BrowserTab, household: Str) -> List<Text> {
   tab.texts(css("[aria-label=\"{household}'s bag\"] .portion .title"))

@@ -1,6 +1,7 @@
-import test_tabs { BrowserTab, css, open_tab }
+import test_tabs { BrowserTab, css, open_tab, wait }
 import ../fixtures {
-  add_new_title, bag, open, packed_village, village, village_with_a_new_title, waiting_list,
+  add_new_title, bag, open, packed_village, type_date, village, village_with_a_new_title,
+  waiting_list,
 }
 
 with test_tabs
@@ -117,4 +118,54 @@ test "a book that's on loan can't be marked as unread, and that's the reason giv
   expect tab.is_visible("That book is still on loan. Bring it aboard first.")
     and not tab.has_text(css(".toasts"), "collect")
     and tab.is_visible("Has had 1 book")
+}
+
+const date_field = "Lent on, if known"
+
+fn start_past_loan(keys: Str) -> BrowserTab {
+  tab = open(village_with_a_new_title())
+  add_new_title(tab, "Nubbi", "2027-03-01")
+  tab.visit("/households/1")
+  tab.click("Record past loans for Áile")
+  type_date(tab, date_field, keys)
+  tab
+}
+
+test "a past loan's mistyped date is refused with the reason, until it's put right" {
+  tab = start_past_loan("")
+  saved = tab.stored(:unsent, "register")
+  no_such_day =
+    "That date is incomplete, or there's no such day. Correct it, or leave all of it blank."
+  for (keys, reason) in [
+    ("021527", "Enter the year in full, with four digits."),
+    ("02292027", no_such_day),
+    ("021520277", "Enter the year in full, with four digits."),
+    ("0215", no_such_day),
+  ] {
+    for button in ["Done", "Record past loans for Áile"] { tab.click(button) }
+    type_date(tab, date_field, keys)
+
+    // The second pick would go through if the refusal had emptied the field.
+    for _ in 0..2 {
+      tab.click(css(offered, text: "Ođđa"))
+      expect tab.texts(css("dialog .alert")) == [reason]
+        and tab.stored(:unsent, "register") == saved
+      wait(1s)
+    }
+  }
+
+  type_date(tab, date_field, "02152027")
+  tab.click(css(offered, text: "Ođđa"))
+  expect tab.count(css("dialog .alert")) == 0
+  tab.click("Done")
+  expect tab.texts(css(".history .note")) == ["Lent Feb 15", "Lent Feb 1"]
+  expect waiting_list(tab, "Nubbi").last() == "Aikio: Last turn Feb 15"
+}
+
+test "a past loan's date that's wiped blank is unknown" {
+  tab = start_past_loan("021527")
+  for key in ["backspace", "left", "backspace", "left", "backspace"] { tab.press(key) }
+  tab.click(css(offered, text: "Ođđa"))
+  tab.click("Done")
+  expect tab.texts(css(".history .note")) == ["Lent Feb 1", "Date unknown"]
 }
