@@ -1,4 +1,5 @@
 // The books that a reader has had, and the ways to put that record right.
+import browser
 import icons { Icon }
 import time { Date }
 import widgets/dialog
@@ -10,6 +11,7 @@ import ../parts/words
 import ../rules/edits
 import ../rules/ids { BookId, ReaderId }
 import ../rules/readers { Reader }
+import ../rules/refusals { Refusal }
 
 const shown_at_first = 5
 
@@ -86,9 +88,20 @@ fn when_had(days: [Date]) -> Text {
   "Lent {days.sorted().map(day => words.day(day, desk.today)).join(" and ")}"
 }
 
+// Returns the field's date, which is none only if it's wholly blank. A var that's tied to the field
+// would be none for a mistyped date too.
+fn typed_date(field: HTMLInputElement) -> Date? {
+  if field.validity.bad_input { fail Refusal.no_such_day }
+  if field.value.is_empty() { return none }
+  day = Date.parse(field.value) else fail Refusal.odd_year
+  if day.year < 1000 { fail Refusal.odd_year }
+  day
+}
+
 // It stays open, since an old card usually lists several books.
 view PastLoansDialog(id: ReaderId, reader: Reader, on.close) {
-  var day: Date? = none
+  var date_field: HTMLInputElement? = none
+  var problem = ""
   var recorded = 0
   live choices = desk.records.books.keys()
     .filter(book => reader.reads(desk.records.books[book].language) and not reader.had.has(book))
@@ -96,10 +109,18 @@ view PastLoansDialog(id: ReaderId, reader: Reader, on.close) {
 
   fn record(book: BookId) {
     title = copy (desk.records.books.get(book)?.title else return)
-    desk.try_revise(
-      "{reader.name} has had {title}.",
-      (edit records) => edits.add_past_loan(edit records, id, book, @day, desk.today),
-    )
+    {
+      day = typed_date(@date_field else panic("it's drawn before a book can be picked"))
+      desk.revise(
+        "{reader.name} has had {title}.",
+        (edit records) => edits.add_past_loan(edit records, id, book, day, desk.today),
+      )
+    } catch refusal {
+      @problem = refusal.message()
+      return
+    }
+
+    @problem = ""
     @recorded += 1
   }
 
@@ -111,7 +132,11 @@ view PastLoansDialog(id: ReaderId, reader: Reader, on.close) {
           "Pick each book that {reader.name} has already had, so that it isn't packed for them."
         </p>
       </hgroup>
-      <label>"Lent on, if known" <input type="date" max="{desk.today}" value={edit @day}/></label>
+      <label>
+        "Lent on, if known"
+        <input type="date" max="{desk.today}" on.mount={@date_field = element}/>
+      </label>
+      if not @problem.is_empty() { <p class="alert danger" role="alert">{@problem}</p> }
       <BookPicker
         key={@recorded}
         choices={@choices}
