@@ -130,19 +130,25 @@ fn report_ending(ending: Ending, after: Records) {
   toasts.show(text, kind: :warning, duration: 0s)
 }
 
+// One that names books and households takes longer to read.
+pub fn show_refusal(refusal: Refusal) {
+  is_long = refusal is :strands_a_loan(_) | :no_later_visit(_)
+  toasts.show(refusal.message(), kind: :error, duration: if is_long { 20s } else { 5s })
+}
+
 // These three are for a button, which has no form to show a refusal in.
 pub fn try_change(done: Str, make_change: fn(edit Register) fails Refusal) {
-  change(done, make_change) catch refusal { toasts.show(refusal.message(), kind: :error) }
+  change(done, make_change) catch refusal { show_refusal(refusal) }
 }
 
 pub fn try_change_and_report(done: Str, make_change: fn(edit Register) fails Refusal) {
   change_and_report(done, make_change) catch refusal {
-    toasts.show(refusal.message(), kind: :error)
+    show_refusal(refusal)
   }
 }
 
 pub fn try_revise(done: Str, make_change: fn(edit Records) fails Refusal) {
-  revise(done, make_change) catch refusal { toasts.show(refusal.message(), kind: :error) }
+  revise(done, make_change) catch refusal { show_refusal(refusal) }
 }
 
 pub fn step_back() {

@@ -1,5 +1,5 @@
 // The cases of the ticket that asked for breaks, and what it left open, played through the page.
-import test_tabs { BrowserTab, css, open_tab }
+import test_tabs { BrowserTab, css, open_tab, wait }
 import ../fixtures {
   add_new_title, bag, days_later, hamlet_records, open, piera, queue, reserved, restore, risten,
   waiting_list,
@@ -261,6 +261,7 @@ test "a call-off that a break stands in the way of names the book, the household
   expect bag(tab, "Feodoroff") == ["Geassi"]
   tab = days_later(tab, 1)
   for button in ["Stops", "Call off Njellim on Mon, Mar 1"] { tab.click(button) }
+  wait(15s)
   expect tab.is_visible(
     "A book is still on loan, and the bus would have no day to collect it. Giđđa would be left with Aikio, whose break runs until further notice. Give the break a last day, which you can change later."
   )

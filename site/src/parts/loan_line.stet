@@ -55,13 +55,11 @@ pub view LoanLine(id: CopyId, day: Date) {
 
 fn renew(id: CopyId, book: BookId, title: Str) {
   desk.change("{title} is renewed.", (edit it) => it.renew(id, desk.today)) catch refusal {
-    why = if refusal is :reserved and wanted_by(book) is some(name) {
-      "{title} can't be renewed, since {name} has reserved it."
+    if refusal is :reserved and wanted_by(book) is some(name) {
+      toasts.show("{title} can't be renewed, since {name} has reserved it.", kind: :error)
     } else {
-      refusal.message()
+      desk.show_refusal(refusal)
     }
-
-    toasts.show(why, kind: :error)
   }
 }
 

@@ -1,7 +1,6 @@
 import icons { Icon }
 import locale
 import time { Date }
-import widgets/toasts
 import ../desk
 import ../layout { Layout }
 import ../parts/words
@@ -104,12 +103,10 @@ view StopCard(id: StopId, stop: Stop) {
 
 view VisitRow(id: StopId, stop: Stop, day: Date) {
   fn call_off() {
-    desk.change_and_report(
+    desk.try_change_and_report(
       "The visit is called off.",
       (edit it) => call_offs.call_off(edit it, id, day, desk.today),
-    ) catch refusal {
-      toasts.show(refusal.message(), kind: :error)
-    }
+    )
   }
 
   fn put_back() {
