@@ -142,9 +142,7 @@ pub fn try_change(done: Str, make_change: fn(edit Register) fails Refusal) {
 }
 
 pub fn try_change_and_report(done: Str, make_change: fn(edit Register) fails Refusal) {
-  change_and_report(done, make_change) catch refusal {
-    show_refusal(refusal)
-  }
+  change_and_report(done, make_change) catch refusal { show_refusal(refusal) }
 }
 
 pub fn try_revise(done: Str, make_change: fn(edit Records) fails Refusal) {

@@ -60,7 +60,8 @@ pub fn Refusal.message(self) -> Text {
     :ends_too_soon => "A break's last day can't be before its first."
     :no_language => "Add at least one language."
     :language_twice => "A language is listed twice."
-    :no_such_day => "That date is incomplete, or there's no such day. Correct it, or leave all of it blank."
+    :no_such_day =>
+      "That date is incomplete, or there's no such day. Correct it, or leave all of it blank."
     :odd_year => "Enter the year in full, with four digits."
     :not_past => "A past loan can't be dated after today."
     :not_arrived => "A book can't have arrived after today. Enter it once it's here."

@@ -95,21 +95,14 @@ fn rank(last_turn: Date?) -> Int {
 // Returns the households that the bus will visit from `day` on, with the longest waiting first.
 // One that it won't visit again after that is left out, since a book there could never be due.
 pub fn line(records: Records, day: Date) -> List<Waiting> {
+  claim is_true_line(result, records, day)
+
   line_by(records, last_turns(records), day)
 }
 
 fn line_by(records: Records, last: Map<HouseholdId, Date?>, day: Date) -> List<Waiting> {
   proved require are_last_turns(last, records)
-  claim every it in result { is_true_entry(it, records, day) }
-  claim every j in 0..result.size {
-    every i in 0..j { is_ahead(result[i], result[j]) }
-  }
-
-  claim every id, household in records.households {
-    if can_borrow(household, records, day) {
-      any it in result { it.household == id }
-    }
-  }
+  claim is_true_line(result, records, day)
 
   var waiting = List<Waiting>()
   for id, household in records.households {
@@ -127,6 +120,18 @@ fn line_by(records: Records, last: Map<HouseholdId, Date?>, day: Date) -> List<W
   }
 
   waiting.sorted_by(it => (rank(it.last_turn), Int(it.household)))
+}
+
+spec fn is_true_line(waiting: [Waiting], records: Records, day: Date) -> Bool {
+  (every it in waiting { is_true_entry(it, records, day) })
+    and (every j in 0..waiting.size {
+      every i in 0..j { is_ahead(waiting[i], waiting[j]) }
+    })
+    and every id, household in records.households {
+      if can_borrow(household, records, day) {
+        any it in waiting { it.household == id }
+      }
+    }
 }
 
 spec fn can_borrow(household: Household, records: Records, day: Date) -> Bool {
@@ -292,7 +297,33 @@ spec fn suits(household: HouseholdId, book: BookId, register: Register) -> Bool 
     }
 }
 
+spec fn is_fair_deal(dealt: [Turn], register: Register, day: Date, today: Date) -> Bool {
+  records = register.records
+  all = line(records, today)
+  (every turn in dealt {
+    is_new_and_aboard(turn.item, register, day) and any it in all {
+      is_owed_a_turn(it, register, day) and is_offer(turn, it, register)
+    }
+  })
+    // No copy is dealt twice, and no household gets two.
+    and (every j in 0..dealt.size {
+      every i in 0..j {
+        dealt[i].item != dealt[j].item
+          and records.readers[dealt[i].reader].household
+            != records.readers[dealt[j].reader].household
+      }
+    })
+    // Nobody jumps the line.
+    and every it in all {
+      not is_owed_a_turn(it, register, day)
+        or (any turn in dealt { records.lives_in(turn.reader, it.household) })
+        or was_outranked(it, all, dealt, register, day)
+    }
+}
+
 pub fn turns(register: Register, day: Date, today: Date) -> List<Turn> {
+  claim is_fair_deal(result, register, day, today)
+
   Dealer(register, day).turns(day, today)
 }
 
@@ -303,30 +334,9 @@ pub fn Dealer.turns(self, day: Date, today: Date) -> List<Turn> {
   spec register = @register
   spec records = register.records
   spec all = line(records, today)
-  claim every turn in result {
-    is_new_and_aboard(turn.item, register, day) and any it in all {
-      is_owed_a_turn(it, register, day) and is_offer(turn, it, register)
-    }
-  }
-
+  claim is_fair_deal(result, register, day, today)
   claim every turn in result {
     register.copies.get(turn.item) == BookCopy { book: turn.book }
-  }
-
-  // No copy is dealt twice, and no household gets two.
-  claim every j in 0..result.size {
-    every i in 0..j {
-      result[i].item != result[j].item
-        and records.readers[result[i].reader].household
-          != records.readers[result[j].reader].household
-    }
-  }
-
-  // Nobody jumps the line.
-  claim every it in all {
-    not is_owed_a_turn(it, register, day)
-      or (any turn in result { records.lives_in(turn.reader, it.household) })
-      or was_outranked(it, all, result, register, day)
   }
 
   ready = line_by(@register.records, @last, today).filter(waiting => @is_ready(waiting, day))
