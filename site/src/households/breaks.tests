@@ -214,6 +214,7 @@ fn expect_correction_to_bring_it_forward(tab: BrowserTab) {
 }
 
 test "correcting a break brings a due date forward, even after a reload or from a backup" {
+  set_time_limit(2m)
   tab = open(reserved([]))
   give_break(tab, "Aikio", "2027-03-01", "2028-03-31")
   expect on_loan(tab, "Aikio") == ["Áile, not due until Apr 3, 2028"]

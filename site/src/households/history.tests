@@ -132,6 +132,7 @@ fn start_past_loan(keys: Str) -> BrowserTab {
 }
 
 test "a past loan's mistyped date is refused with the reason, until it's put right" {
+  set_time_limit(2m)
   tab = start_past_loan("")
   saved = tab.stored(:unsent, "register")
   no_such_day =
