@@ -1,19 +1,17 @@
 // A small register for page tests, whose clock starts on Monday, March 1, 2027.
 import json
 import test_tabs { BrowserTab, css, open_tab, wait }
-import ./rules/books { Book, Part }
-import ./rules/helpers { add_reader, date, stocked, stop }
+import time { Date }
+import ./rules/books { Part }
+import ./rules/helpers { add_book, add_reader, date, stocked, stop }
 import ./rules/ids { BookId, CopyId, HouseholdId, ReaderId, StopId }
-import ./rules/languages { Language }
 import ./rules/packing { pack_trip }
 import ./rules/records { Records }
 import ./rules/register { Register }
 import ./rules/reservations
 import ./rules/visits
 
-fn add_book(edit records: Records, id: Int, title: Str, language: Language, part: Part? = none) {
-  records.books[BookId(id)] = Book { title, language, level: :easy, part }
-}
+pub fn today() -> Date { date("2027-03-01") }
 
 // Njellim is served on first Mondays (February 1, March 1, April 5, May 3), and Áŋŋel on second
 // Wednesdays (March 10, April 14). Every book has one copy, whose id is 1000 more than the book's.
@@ -38,10 +36,10 @@ pub fn village_records() -> Records {
     records.households[HouseholdId(i + 1)].name = name
   }
 
-  add_book(edit records, 1, "Giđđa", :north, Part { series: "Jahki", number: 1 })
-  add_book(edit records, 2, "Geassi", :north, Part { series: "Jahki", number: 2 })
-  add_book(edit records, 3, "Puásui", :inari)
-  add_book(edit records, 4, "Tullâ", :inari)
+  add_book(edit records, 1, part: Part { series: "Jahki", number: 1 }, title: "Giđđa")
+  add_book(edit records, 2, part: Part { series: "Jahki", number: 2 }, title: "Geassi")
+  add_book(edit records, 3, language: :inari, title: "Puásui")
+  add_book(edit records, 4, language: :inari, title: "Tullâ")
   records
 }
 
@@ -57,8 +55,7 @@ pub fn village(records: Records = village_records()) -> Register {
 // Today's bags have Geassi for Áile and Puásui for Uulá, and nothing for the Feodoroffs.
 pub fn packed_village() -> Register {
   var register = village()
-  today = date("2027-03-01")
-  _ = pack_trip(edit register, today, today)
+  _ = pack_trip(edit register, today(), today())
   register
 }
 
@@ -73,26 +70,28 @@ pub fn hamlet_records(titles: [Str] = []) -> Records {
   records.readers.retain((_, reader) => reader.reads(:north))
   records.readers[risten].appetite = 1
   records.books.clear()
-  add_book(edit records, 1, "Giđđa", :north)
-  for i, title in titles { add_book(edit records, i + 2, title, :north) }
+  add_book(edit records, 1, title: "Giđđa")
+  for i, title in titles { add_book(edit records, i + 2, title: title) }
   records
 }
 
-// Each of these readers has reserved that book today, in this order.
-pub fn reserved(wishes: [(ReaderId, Int)], records: Records = hamlet_records()) -> Register {
-  var register = village(records)
-  today = date("2027-03-01")
-  for (reader, book) in wishes {
-    register.revise(today, it => reservations.reserve(edit it, reader, BookId(book), today))
-  }
-
-  register
-}
+// Áile has Giđđa at home, and it's due today.
+pub fn hamlet_with_a_loan(records: Records = hamlet_records()) -> Register { village(records) }
 
 // Áile has had Giđđa, and its one copy is aboard.
 pub fn hamlet(records: Records = hamlet_records()) -> Register {
-  var register = village(records)
+  var register = hamlet_with_a_loan(records)
   visits.take_back(edit register, CopyId(1001))
+  register
+}
+
+// Áile has Giđđa at home, and each of these readers has reserved that book today, in this order.
+pub fn reserved(wishes: [(ReaderId, Int)], records: Records = hamlet_records()) -> Register {
+  var register = hamlet_with_a_loan(records)
+  for (reader, book) in wishes {
+    register.revise(today(), it => reservations.reserve(edit it, reader, BookId(book), today()))
+  }
+
   register
 }
 
@@ -137,6 +136,16 @@ pub fn type_date(tab: BrowserTab, field: Str, keys: Str) {
 // Returns the titles in a household's bag, on the trip that's shown.
 pub fn bag(tab: BrowserTab, household: Str) -> List<Text> {
   tab.texts(css("[aria-label=\"{household}'s bag\"] .portion .title"))
+}
+
+// Returns what the trip that's shown says of each copy that stays aboard, under its panel's
+// heading.
+pub fn kept(tab: BrowserTab) -> List<Text> {
+  tab.texts(css("aside .card:has(.note) :is(h2, .note)"))
+}
+
+pub fn column(tab: BrowserTab, number: Int) -> List<Text> {
+  tab.texts(css("tbody tr > :nth-child({number})"))
 }
 
 // Enters a North Sámi title that arrived on that day.

@@ -1,11 +1,7 @@
-import test_tabs { BrowserTab, css }
-import ../fixtures { add_new_title, bag, open, packed_village, village }
+import test_tabs { css }
+import ../fixtures { add_new_title, bag, column, open, packed_village, village }
 
 with test_tabs
-
-fn column(tab: BrowserTab, number: Int) -> List<Text> {
-  tab.texts(css("tbody tr > :nth-child({number})"))
-}
 
 test "the table counts as on the shelf only what's neither packed nor lent" {
   tab = open(packed_village(), "/books")

@@ -1,19 +1,11 @@
 // The cases of the ticket that asked for breaks, and what it left open, played through the page.
 import test_tabs { BrowserTab, css, open_tab, wait }
 import ../fixtures {
-  add_new_title, bag, days_later, hamlet_records, open, piera, queue, reserved, restore, risten,
-  waiting_list,
+  add_new_title, bag, days_later, hamlet, hamlet_records, hamlet_with_a_loan, kept, open, piera,
+  queue, reserved, restore, risten, waiting_list,
 }
-import ../rules/ids { ReaderId }
 
 with test_tabs
-
-// Áile has had Giđđa, and its one copy is aboard.
-fn start(wishes: [(ReaderId, Int)] = []) -> BrowserTab {
-  tab = open(reserved(wishes))
-  tab.click("Giđđa is aboard")
-  tab
-}
 
 fn open_household(tab: BrowserTab, name: Str) {
   tab.click("Readers")
@@ -53,7 +45,7 @@ fn expect_feodoroff_away(tab: BrowserTab) {
 }
 
 test "a household on a break is off the trip, and the break is shown until it's over" {
-  var tab = start()
+  var tab = open(hamlet())
   give_break(tab, "Feodoroff", "2027-03-01", "2027-03-31")
   expect_feodoroff_away(tab)
   tab.reload()
@@ -76,7 +68,7 @@ test "a household on a break is off the trip, and the break is shown until it's 
 }
 
 test "a bag for a day of the break goes back on the shelf, and Undo packs it again" {
-  tab = start()
+  tab = open(hamlet())
   tab.click("Pack the bags")
   expect bag(tab, "Feodoroff") == ["Giđđa"]
   give_break(tab, "Feodoroff", "2027-03-01", "2027-03-01")
@@ -90,7 +82,7 @@ test "a bag for a day of the break goes back on the shelf, and Undo packs it aga
 }
 
 test "a day with nobody else to visit isn't a trip, up to the break's last day" {
-  tab = start()
+  tab = open(hamlet())
   expect trips(tab)[..6]
     == ["Mon Feb 1", "Today Mar 1", "Wed Mar 10", "Mon Apr 5", "Wed Apr 14", "Mon May 3"]
   give_break(tab, "Magga", "2027-03-10", "2027-04-14")
@@ -111,7 +103,7 @@ test "a day with nobody else to visit isn't a trip, up to the break's last day" 
 }
 
 test "a break with no last day runs until it's cleared" {
-  tab = start()
+  tab = open(hamlet())
   give_break(tab, "Magga", "2027-03-02", "")
   expect heading(tab) == ["Áŋŋel · No visit is planned", "Break from Mar 2 until further notice"]
   clear_break(tab, "Magga")
@@ -119,10 +111,11 @@ test "a break with no last day runs until it's cleared" {
 }
 
 test "a reservation goes by the visits that are left, and keeps its place" {
-  tab = start([(risten, 1), (piera, 1)])
+  tab = open(reserved([(risten, 1), (piera, 1)]))
+  tab.click("Giđđa is aboard")
   give_break(tab, "Magga", "2027-03-02", "2027-03-09")
   tab.click("Trip")
-  expect tab.texts(css(".held .note")) == ["Kept for Risten, Mar 10"]
+  expect kept(tab) == ["Kept for a reservation", "Kept for Risten, Mar 10"]
 
   give_break(tab, "Magga", "2027-03-02", "2027-04-30")
   tab.click("Trip")
@@ -133,7 +126,7 @@ test "a reservation goes by the visits that are left, and keeps its place" {
 }
 
 test "a household on a break is passed over for a new title, and is still first in line" {
-  tab = start()
+  tab = open(hamlet())
   add_new_title(tab, "Ođđa", "2026-12-01")
   give_break(tab, "Aikio", "2027-03-01", "2027-04-30")
   tab.click("Trip")
@@ -148,7 +141,7 @@ test "a household on a break is passed over for a new title, and is still first 
 }
 
 test "a last day that's before the first, or that has none, is refused with the reason" {
-  tab = start()
+  tab = open(hamlet())
   saved = tab.stored(:unsent, "register")
   for (first, reason) in [
     ("2027-03-10", "A break's last day can't be before its first."),
@@ -161,7 +154,7 @@ test "a last day that's before the first, or that has none, is refused with the 
 }
 
 test "a visit that's recorded stays on its trip, even if nobody else is left on it" {
-  tab = start()
+  tab = open(hamlet())
   tab.click("Hand over to Aikio")
   give_break(tab, "Aikio", "2027-03-01", "2027-03-31")
   tab.click("Trip")
@@ -177,7 +170,7 @@ test "a visit that's recorded stays on its trip, even if nobody else is left on 
 
 test "recording a visit doesn't forget a book that was taken out of another bag" {
   for button in ["Hand over to Aikio", "Nobody home at Aikio"] {
-    tab = start()
+    tab = open(hamlet())
     for step in ["Pack the bags", "Take out Giđđa", button] { tab.click(step) }
     expect tab.is_visible("Nothing to pack")
     tab.close()
@@ -185,7 +178,7 @@ test "recording a visit doesn't forget a book that was taken out of another bag"
 }
 
 test "a book that's due during a break is due after it, so the break needs a last day" {
-  tab = open(reserved([]))
+  tab = open(hamlet_with_a_loan())
   give_break(tab, "Aikio", "2027-03-01", "")
   expect tab.texts(css("dialog .alert")) == [
     "A book is still on loan, and the bus would have no day to collect it. Giđđa would be left with Aikio, whose break runs until further notice. Give the break a last day, which you can change later. Or bring their books aboard first.",
@@ -215,7 +208,7 @@ fn expect_correction_to_bring_it_forward(tab: BrowserTab) {
 
 test "correcting a break brings a due date forward, even after a reload or from a backup" {
   set_time_limit(2m)
-  tab = open(reserved([]))
+  tab = open(hamlet_with_a_loan())
   give_break(tab, "Aikio", "2027-03-01", "2028-03-31")
   expect on_loan(tab, "Aikio") == ["Áile, not due until Apr 3, 2028"]
   tab.click("Backups")
@@ -229,7 +222,7 @@ test "correcting a break brings a due date forward, even after a reload or from 
 }
 
 test "a book that was lent before a long break comes forward to a visit that's still to come" {
-  var tab = start()
+  var tab = open(hamlet())
   give_break(tab, "Feodoroff", "2027-03-02", "2027-12-31")
   for button in ["Trip", "Pack the bags", "Hand over to Feodoroff"] { tab.click(button) }
   expect on_loan(tab, "Feodoroff") == ["Piera, not due until Jan 3, 2028"]
@@ -239,7 +232,7 @@ test "a book that was lent before a long break comes forward to a visit that's s
 }
 
 test "a renewal outlasts a break that's cleared, and a visit that's put back" {
-  tab = start()
+  tab = open(hamlet())
   for button in ["Pack the bags", "Hand over to Feodoroff", "Feodoroff", "Renew Giđđa"] {
     tab.click(button)
   }
@@ -256,7 +249,7 @@ test "a renewal outlasts a break that's cleared, and a visit that's put back" {
 }
 
 test "a call-off that a break stands in the way of names the book, the household and the way out" {
-  var tab = open(reserved([], hamlet_records(["Geassi"])))
+  var tab = open(hamlet_with_a_loan(hamlet_records(["Geassi"])))
   give_break(tab, "Aikio", "2027-03-02", "")
   for button in ["Trip", "Pack the bags"] { tab.click(button) }
   expect bag(tab, "Feodoroff") == ["Geassi"]
@@ -274,7 +267,7 @@ test "a call-off that a break stands in the way of names the book, the household
 }
 
 test "a renewal, a change of day, a move and a removal say which book is in the way, and whose" {
-  tab = open(reserved([]))
+  tab = open(hamlet_with_a_loan())
   give_break(tab, "Aikio", "2027-03-02", "")
   way_out =
     "whose break runs until further notice. Give the break a last day, which you can change later."
@@ -304,7 +297,7 @@ test "a renewal, a change of day, a move and a removal say which book is in the 
 }
 
 test "a bag for the last visit before a break until further notice goes back on the shelf" {
-  tab = start()
+  tab = open(hamlet())
   tab.click("Pack the bags")
   give_break(tab, "Feodoroff", "2027-03-02", "2027-04-30")
   tab.click("Trip")
@@ -314,7 +307,8 @@ test "a bag for the last visit before a break until further notice goes back on 
 }
 
 test "a miss that's recorded within a break keeps its cost until it's taken back" {
-  tab = start([(piera, 1), (risten, 1)])
+  tab = open(reserved([(piera, 1), (risten, 1)]))
+  tab.click("Giđđa is aboard")
   tab.click("Pack the bags")
   tab.click("Nobody home at Feodoroff")
   give_break(tab, "Feodoroff", "2027-02-20", "2027-03-31")
@@ -326,7 +320,7 @@ test "a miss that's recorded within a break keeps its cost until it's taken back
 }
 
 test "Running low goes by the visits that are left" {
-  tab = start()
+  tab = open(hamlet())
   for (last, shown) in [
     ("2027-03-31", "Apr 5"), ("2027-06-01", "Jun 7"), ("", "Not within a year"),
   ] {
@@ -337,7 +331,7 @@ test "Running low goes by the visits that are left" {
 }
 
 test "a form that was left open doesn't clear a break that another tab has given" {
-  first = open(reserved([]), "/households/3")
+  first = open(hamlet_with_a_loan(), "/households/3")
   first.click("Edit")
   second = open_tab("/")
   give_break(second, "Magga", "2027-03-02", "")
@@ -347,7 +341,7 @@ test "a form that was left open doesn't clear a break that another tab has given
 }
 
 test "a phone shows all of a break, on the form, the household's page and the list" {
-  tab = start()
+  tab = open(hamlet())
   tab.resize(360, 740)
   give_break(tab, "Magga", "2028-12-20", "")
   for address in ["/households", "/households/3"] {

@@ -1,15 +1,11 @@
-import test_tabs { BrowserTab, css }
-import ../fixtures { open, village, village_records }
+import test_tabs { css }
+import ../fixtures { column, open, village, village_records }
 import ../rules/books { Part }
 import ../rules/helpers { add_book }
 import ../rules/ids { ReaderId }
 import ../rules/register { Register }
 
 with test_tabs
-
-fn column(tab: BrowserTab, number: Int) -> List<Text> {
-  tab.texts(css("tbody tr > :nth-child({number})"))
-}
 
 // Uulá has five books to go, Risten also reads chapter books, and Jahki lacks its third part.
 fn uneven() -> Register {

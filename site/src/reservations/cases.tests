@@ -1,7 +1,8 @@
 // The cases of the ticket that asked for reservations, played through the page.
 import test_tabs { BrowserTab, css, open_tab, wait }
 import ../fixtures {
-  bag, days_later, hamlet_records, open, piera, queue, reserve, reserved, restore, risten,
+  bag, days_later, hamlet_records, hamlet_with_a_loan, kept, open, piera, queue, reserve, reserved,
+  restore, risten,
 }
 import ../rules/books { Part }
 import ../rules/helpers { add_reader, date }
@@ -9,19 +10,18 @@ import ../rules/ids { BookId, ReaderId }
 
 with test_tabs
 
-fn kept(tab: BrowserTab) -> List<Text> { tab.texts(css(".held .note")) }
-
 fn marks(tab: BrowserTab) -> List<Text> { tab.texts(css(".portion .badge")) }
 
 fn expect_kept_for_risten(tab: BrowserTab) {
-  expect tab.is_visible("Nothing to pack") and kept(tab) == ["Kept for Risten, Mar 10"]
+  expect tab.is_visible("Nothing to pack")
+    and kept(tab) == ["Kept for a reservation", "Kept for Risten, Mar 10"]
   tab.click("Add a book for Piera")
   expect tab.texts(css("[role=option] .badge")) == ["Kept for Risten, Mar 10"]
   tab.click("Cancel")
 }
 
 test "a reserved book isn't renewed, and is kept for the first in its queue" {
-  var tab = open(reserved([]), "/households/3")
+  var tab = open(hamlet_with_a_loan(), "/households/3")
   reserve(tab, "Risten", "Giđđa")
   tab.click("Trip")
   reserve(tab, "Piera", "Giđđa")
@@ -51,7 +51,7 @@ test "a reserved book isn't renewed, and is kept for the first in its queue" {
 }
 
 test "a reader whose visit is far off is passed over, and keeps their place" {
-  tab = open(reserved([]), "/stops")
+  tab = open(hamlet_with_a_loan(), "/stops")
   for day in ["Mar 10", "Apr 14"] { tab.click("Call off Áŋŋel on Wed, {day}") }
   tab.visit("/households/3")
   reserve(tab, "Risten", "Giđđa")
@@ -78,7 +78,7 @@ test "a reserved sequel waits for its first part, which suits at any level once 
     records.books[BookId(number + 1)].part = Part { series: "Jahki", number }
   }
 
-  tab = open(reserved([], records))
+  tab = open(hamlet_with_a_loan(records))
   reserve(tab, "Piera", "Geassi")
   expect tab.is_visible("Nothing to pack")
   expect queue(tab, "Geassi") == ["Piera Feodoroff: Waiting for part 1"]
@@ -89,7 +89,8 @@ test "a reserved sequel waits for its first part, which suits at any level once 
   expect bag(tab, "Feodoroff") == ["Dálvi"] and marks(tab) == ["Reserved"] and kept(tab).is_empty()
   tab.click("Hand over to Feodoroff")
   expect bag(tab, "Feodoroff") == ["Dálvi"] and marks(tab).is_empty()
-  expect tab.texts(css(".held .title")) == ["Geassi"] and kept(tab) == ["Kept for Piera, Apr 5"]
+  expect tab.texts(css(".held .title")) == ["Geassi"]
+    and kept(tab) == ["Kept for a reservation", "Kept for Piera, Apr 5"]
 
   tab.click("Undo")
   tab.click("Dálvi")
@@ -148,7 +149,7 @@ test "nobody home costs a reservation its place, but coming after all or a call-
   tab.click("Pack the bags")
   expect bag(tab, "Feodoroff") == ["Giđđa"]
   tab.click("Nobody home at Feodoroff")
-  expect kept(tab) == ["Kept for Risten, Mar 10"]
+  expect kept(tab) == ["Kept for a reservation", "Kept for Risten, Mar 10"]
   expect queue(tab, "Giđđa")
     == ["Risten Magga: Kept for Mar 10", "Piera Feodoroff: Waiting for a copy"]
 
@@ -163,7 +164,7 @@ test "nobody home costs a reservation its place, but coming after all or a call-
   expect queue(tab, "Giđđa")
     == ["Piera Feodoroff: Kept for Apr 5", "Risten Magga: Waiting for a copy"]
   tab.visit("/trips/2027-03-10")
-  expect kept(tab) == ["Kept for Piera, Apr 5"]
+  expect kept(tab) == ["Kept for a reservation", "Kept for Piera, Apr 5"]
 }
 
 test "a reservation ends the second time that nobody is home, unless they come after all" {
@@ -172,7 +173,8 @@ test "a reservation ends the second time that nobody is home, unless they come a
     tab.click(button)
   }
 
-  expect kept(tab) == ["Kept for Piera, Apr 5"] and tab.is_visible("Nothing to pack")
+  expect kept(tab) == ["Kept for a reservation", "Kept for Piera, Apr 5"]
+    and tab.is_visible("Nothing to pack")
   expect not tab.has_text(css(".toasts"), "has ended")
 
   tab = days_later(tab, 35)

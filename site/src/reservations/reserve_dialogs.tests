@@ -1,12 +1,14 @@
 import test_tabs { BrowserTab, css, open_tab }
-import ../fixtures { hamlet_records, open, piera, queue, reserve, reserved, risten }
+import ../fixtures {
+  hamlet_records, hamlet_with_a_loan, open, piera, queue, reserve, reserved, risten,
+}
 
 with test_tabs
 
 fn refusal(tab: BrowserTab) -> List<Text> { tab.texts(css("dialog .alert")) }
 
 test "a title is reserved from the book's page, the reader's page, or a bag that's handed over" {
-  tab = open(reserved([], hamlet_records(["Beana"])), "/books/2")
+  tab = open(hamlet_with_a_loan(hamlet_records(["Beana"])), "/books/2")
   tab.click("Reserve")
   tab.type("Find a reader", "magga")
   tab.press("enter")
@@ -59,7 +61,7 @@ test "a reader's list says which titles they can't reserve, and why" {
 }
 
 test "two tabs reserve into one queue, and can't reserve a title twice" {
-  first = open(reserved([]))
+  first = open(hamlet_with_a_loan())
   second = open_tab("/")
   third = open_tab("/households/3")
   for tab in [first, second] { tab.click("Reserve a title for Piera") }

@@ -54,9 +54,16 @@ pub fn add_book(
   language: Language = :north,
   part: Part? = none,
   is_new: Bool = false,
+  title: Str? = none,
 ) {
   arrived: Date? = if is_new { date("2026-12-01") } else { none }
-  records.books[BookId(id)] = Book { title: "Book {id}", language, level: :easy, part, arrived }
+  records.books[BookId(id)] = Book {
+    title: title else "Book {id}",
+    language,
+    level: :easy,
+    part,
+    arrived,
+  }
 }
 
 pub fn mark_had(edit records: Records, reader: Int, books: [Int], days: List<Date> = []) {

@@ -1,8 +1,9 @@
 import json
 import test_tabs { BrowserTab, css, role, wait }
-import ../fixtures { bag, open, packed_village, village, village_with_a_new_title, waiting_list }
+import ../fixtures {
+  bag, open, packed_village, today, village, village_with_a_new_title, waiting_list,
+}
 import ../rules/backup { read_register }
-import ../rules/helpers { date }
 import ../rules/ids { CopyId }
 import ../rules/register { Register }
 import ../rules/worlds { after, world }
@@ -118,8 +119,6 @@ test "a tab that missed the return of a visit's last book can't call that visit 
   expect tab.has_text(css(".toasts"), "there's nothing to call off")
     and tab.stored(:unsent, "register") == json.encode(register)
 }
-
-fn today() -> Date { date("2027-03-01") }
 
 // Returns the visit that each copy is waiting for, to be handed over or collected.
 fn awaited_visits(register: Register) -> Map<CopyId, (StopId, Date)> {

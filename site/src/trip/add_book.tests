@@ -1,7 +1,7 @@
 import json
 import test_tabs { BrowserTab, css }
 import ../fixtures {
-  aile, bag, hamlet_records, open, packed_village, piera, queue, reserved, risten, village,
+  aile, bag, hamlet_records, open, packed_village, piera, queue, reserved, risten, today, village,
   village_records,
 }
 import ../rules/households { Break }
@@ -119,7 +119,6 @@ test "the list names a reservation in the same household, even with a copy to sp
   expect tab.texts(css("[role=option] .badge")) == ["Kept for Risten Feodoroff, Mar 1"]
 }
 
-// This is the next trip to stop 1 of a generated register, once the page's clock has started.
 test "nothing is offered if a break leaves no day for it to be due, and the bag says so" {
   var records = village_records()
   records.households[HouseholdId(2)].break_days = Break { first: date("2027-03-02") }
@@ -131,16 +130,16 @@ test "nothing is offered if a break leaves no day for it to be due, and the bag 
   expect tab.count(css("[role=option]")) == 0 and tab.has_text(css("dialog"), reason)
 }
 
+// This is the next trip to stop 1 of a generated register, once the page's clock has started.
 fn trip() -> Date { date("2027-03-09") }
 
 fn households_with_a_turn(register: Register) -> List<HouseholdId> {
-  turns.turns(register, trip(), date("2027-03-01"))
+  turns.turns(register, trip(), today())
     .map(turn => register.records.readers[turn.reader].household)
 }
 
 fn readers_with_a_copy(register: Register, book: BookId) -> List<ReaderId> {
-  today = date("2027-03-01")
-  queues.entries(register, book, turns.turns(register, trip(), today), trip(), today)
+  queues.entries(register, book, turns.turns(register, trip(), today()), trip(), today())
     .filter(entry => entry.standing is :kept(_))
     .map(entry => entry.reader)
 }

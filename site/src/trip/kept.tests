@@ -3,7 +3,10 @@ import json
 import random
 import test_tabs { BrowserTab, css }
 import time { Date }
-import ../fixtures { aile, bag, hamlet_records, open, piera, queue, reserve, reserved, risten }
+import ../fixtures {
+  aile, bag, hamlet_records, hamlet_with_a_loan, kept, open, piera, queue, reserve, reserved,
+  risten, today,
+}
 import ../rules/edits
 import ../rules/helpers { add_reader, date, mark_had }
 import ../rules/households { Break }
@@ -15,12 +18,6 @@ import ../rules/worlds { after, pick, world }
 
 with test_tabs
 
-// Opens the trip on that day, and returns what it says of each copy that stays aboard.
-fn kept_on(tab: BrowserTab, day: Str) -> List<Text> {
-  tab.visit("/trips/{day}")
-  tab.texts(css("aside .note"))
-}
-
 test "a new title that comes back mid-trip is shown as kept for the household that will get it" {
   var records = hamlet_records(["Ođđa"])
   records.books[BookId(2)].arrived = date("2026-12-01")
@@ -30,7 +27,11 @@ test "a new title that comes back mid-trip is shown as kept for the household th
 
   tab = open(register)
   for button in ["Giđđa is aboard", "Hand over to Aikio", "Ođđa is aboard"] { tab.click(button) }
-  for day in ["2027-03-01", "2027-03-10"] { expect kept_on(tab, day) == ["Kept for Aikio, Apr 5"] }
+  for day in ["2027-03-01", "2027-03-10"] {
+    tab.visit("/trips/{day}")
+    expect kept(tab) == ["Kept for their turn", "Kept for Aikio, Apr 5"]
+  }
+
   tab.click("Add a book for Risten")
   expect tab.texts(css("[role=option] .badge")) == ["Kept for Aikio, Apr 5"]
   tab.click("Cancel")
@@ -54,7 +55,8 @@ test "a copy is shown as kept for a reservation that will be ready by the time i
   tab = open(reserved([(risten, 1), (piera, 1)], records))
   tab.click("Giđđa is aboard")
   for day in ["2027-03-01", "2027-04-05"] {
-    expect kept_on(tab, day) == ["Kept for Risten, Apr 14"]
+    tab.visit("/trips/{day}")
+    expect kept(tab) == ["Kept for a reservation", "Kept for Risten, Apr 14"]
   }
 
   expect queue(tab, "Giđđa")
@@ -69,13 +71,14 @@ test "a copy only stays aboard if its title won't be new by the visit that it's 
   records.books[BookId(2)].arrived = date("2026-03-05")
   mark_had(edit records, Int(aile), [2])
   mark_had(edit records, Int(piera), [2])
-  tab = open(reserved([], records))
-  expect kept_on(tab, "2027-03-01") == ["Stays aboard"]
+  tab = open(hamlet_with_a_loan(records))
+  expect kept(tab) == ["Not for this trip", "Stays aboard"]
 
   // Once it's reserved, she gets it either way.
   tab.visit("/households/3")
   reserve(tab, "Risten", "Ođđa")
-  expect kept_on(tab, "2027-03-01") == ["Kept for Magga, Mar 10"]
+  tab.click("Trip")
+  expect kept(tab) == ["Kept for their turn", "Kept for Magga, Mar 10"]
 }
 
 // Once today has gone by, Piera's next visit is April 5, for which the book wasn't taken out.
@@ -84,7 +87,7 @@ test "a copy only stays aboard if who gets it depends on when that trip is packe
   add_reader(edit records, 6, household: 4, at_stop: 2)
   tab = open(reserved([(piera, 1), (risten, 1)], records))
   for button in ["Giđđa is aboard", "Pack the bags", "Take out Giđđa"] { tab.click(button) }
-  expect kept_on(tab, "2027-03-01") == ["Stays aboard"]
+  expect kept(tab) == ["Not for this trip", "Stays aboard"]
   expect queue(tab, "Giđđa")[1] == "Risten Magga: A copy stays aboard"
   tab.visit("/trips/2027-03-10")
   tab.click("Add a book for Reader 6")
@@ -93,22 +96,20 @@ test "a copy only stays aboard if who gets it depends on when that trip is packe
 
   tab.click("Trip")
   tab.click("Hand over to Feodoroff")
-  expect kept_on(tab, "2027-03-01") == ["Kept for Piera, Apr 5"]
+  expect kept(tab) == ["Kept for a reservation", "Kept for Piera, Apr 5"]
 }
 
 test "two copies that change hands are shown as kept for two households" {
   var records = hamlet_records(["Ođđa"])
   add_reader(edit records, 6, household: 4, at_stop: 2)
   records.books[BookId(2)].arrived = date("2026-12-01")
-  var register = reserved([], records)
+  var register = hamlet_with_a_loan(records)
   register.add_copy(BookId(2))
   visits.finish(edit register, HouseholdId(1), today(), :handed_over, today())
   visits.finish(edit register, HouseholdId(2), today(), :handed_over, today())
-  expect kept_on(open(register), "2027-03-01")
-    == ["Kept for Aikio, Apr 5", "Kept for Feodoroff, Apr 5"]
+  expect kept(open(register))
+    == ["Kept for their turn", "Kept for Aikio, Apr 5", "Kept for Feodoroff, Apr 5"]
 }
-
-fn today() -> Date { date("2027-03-01") }
 
 // The bus is part of the way round stop 1 today, and some households are about to take a break. So
 // who is within reach, or has been visited, differs from one trip to the next.
@@ -166,7 +167,7 @@ fn notes(tab: BrowserTab, row: Str, note: Str) -> List<(Text, Text)> {
 
 // Shows each of many registers at that address. They share a tab, since opening one is slow.
 fn try_worlds(address: Str, count: Int, read_notes: fn(BrowserTab) -> List<(Text, Text)>) {
-  tab = open(reserved([]), address)
+  tab = open(hamlet_with_a_loan(), address)
   var promises = 0
   for seed in 0..count {
     register = mid_trip(u32(seed))

@@ -1,5 +1,5 @@
 import test_tabs { css, open_tab, wait }
-import ../fixtures { bag, open, packed_village, village, village_records }
+import ../fixtures { bag, kept, open, packed_village, village, village_records }
 import ../rules/helpers { add_book }
 import ../rules/ids { StopId }
 import ../rules/stops { Season }
@@ -56,6 +56,6 @@ test "packing a later trip first doesn't take the new title of a household on an
   add_book(edit records, 5, is_new: true)
   records.stops[StopId(1)].season = Season { first: 11, last: 3 }
   tab = open(village(records), "/trips/2027-03-10")
-  expect tab.texts(css(".kept .note")) == ["Kept for Aikio, Mar 1"]
+  expect kept(tab) == ["Kept for their turn", "Kept for Aikio, Mar 1"]
   expect tab.is_visible("Nothing to pack")
 }
