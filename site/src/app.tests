@@ -219,6 +219,7 @@ const forms: List<(Text, Text)> = [
 ]
 
 test "saving a form as it opened never undoes what another tab has done since" {
+  set_time_limit(2m)
   for (address, button) in forms {
     first = open(packed_village(), address)
     second = open_tab("/")

@@ -138,6 +138,9 @@ pub fn bag(tab: BrowserTab, household: Str) -> List<Text> {
   tab.texts(css("[aria-label=\"{household}'s bag\"] .portion .title"))
 }
 
+// Returns the marks on the books in the bags, such as "New" and "Reserved".
+pub fn marks(tab: BrowserTab) -> List<Text> { tab.texts(css(".portion .badge")) }
+
 // Returns what the trip that's shown says of each copy that stays aboard, under its panel's
 // heading.
 pub fn kept(tab: BrowserTab) -> List<Text> {
@@ -179,4 +182,28 @@ pub fn queue(tab: BrowserTab, title: Str) -> List<Text> {
 pub fn reserve(tab: BrowserTab, reader: Str, title: Str) {
   tab.click("Reserve a title for {reader}")
   tab.click(css("[role=option] .title", text: title))
+}
+
+pub fn open_household(tab: BrowserTab, name: Str) {
+  tab.click("Readers")
+  tab.click(name)
+}
+
+pub fn give_break(tab: BrowserTab, household: Str, first: Str, last: Str) {
+  open_household(tab, household)
+  tab.click("Edit")
+  tab.type("First day", first)
+  tab.type("Last day, if known", last)
+  tab.click("Save")
+}
+
+pub fn clear_break(tab: BrowserTab, household: Str) {
+  open_household(tab, household)
+  for button in ["Edit", "Clear the break", "Save"] { tab.click(button) }
+}
+
+// Opens a household's page, and returns who has each book that's at home, and when it's due.
+pub fn on_loan(tab: BrowserTab, household: Str) -> List<Text> {
+  open_household(tab, household)
+  tab.texts(css(".at-home .note"))
 }

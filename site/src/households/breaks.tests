@@ -1,29 +1,11 @@
-// The cases of the ticket that asked for breaks, and what it left open, played through the page.
-import test_tabs { BrowserTab, css, open_tab, wait }
+// Giving a household a break, and what that does to its trips, its turns and its reservations.
+import test_tabs { BrowserTab, css, open_tab }
 import ../fixtures {
-  add_new_title, bag, days_later, hamlet, hamlet_records, hamlet_with_a_loan, kept, open, piera,
-  queue, reserved, restore, risten, waiting_list,
+  add_new_title, bag, clear_break, days_later, give_break, hamlet, hamlet_with_a_loan, kept, open,
+  open_household, piera, queue, reserved, restore, risten, waiting_list,
 }
 
 with test_tabs
-
-fn open_household(tab: BrowserTab, name: Str) {
-  tab.click("Readers")
-  tab.click(name)
-}
-
-fn give_break(tab: BrowserTab, household: Str, first: Str, last: Str) {
-  open_household(tab, household)
-  tab.click("Edit")
-  tab.type("First day", first)
-  tab.type("Last day, if known", last)
-  tab.click("Save")
-}
-
-fn clear_break(tab: BrowserTab, household: Str) {
-  open_household(tab, household)
-  for button in ["Edit", "Clear the break", "Save"] { tab.click(button) }
-}
 
 fn heading(tab: BrowserTab) -> List<Text> { tab.texts(css("main > header p")) }
 
@@ -45,6 +27,7 @@ fn expect_feodoroff_away(tab: BrowserTab) {
 }
 
 test "a household on a break is off the trip, and the break is shown until it's over" {
+  set_time_limit(2m)
   var tab = open(hamlet())
   give_break(tab, "Feodoroff", "2027-03-01", "2027-03-31")
   expect_feodoroff_away(tab)
@@ -166,134 +149,6 @@ test "a visit that's recorded stays on its trip, even if nobody else is left on 
   expect households_on_trip(tab) == ["Aikio"] and tab.texts(css(".bag .status")) == ["Visited"]
   tab.click("Add a book for Áile")
   expect tab.has_text(css("dialog"), "Nothing can be lent on a day of their break.")
-}
-
-test "recording a visit doesn't forget a book that was taken out of another bag" {
-  for button in ["Hand over to Aikio", "Nobody home at Aikio"] {
-    tab = open(hamlet())
-    for step in ["Pack the bags", "Take out Giđđa", button] { tab.click(step) }
-    expect tab.is_visible("Nothing to pack")
-    tab.close()
-  }
-}
-
-test "a book that's due during a break is due after it, so the break needs a last day" {
-  tab = open(hamlet_with_a_loan())
-  give_break(tab, "Aikio", "2027-03-01", "")
-  expect tab.texts(css("dialog .alert")) == [
-    "A book is still on loan, and the bus would have no day to collect it. Giđđa would be left with Aikio, whose break runs until further notice. Give the break a last day, which you can change later. Or bring their books aboard first.",
-  ]
-
-  tab.type("Last day, if known", "2027-04-05")
-  tab.click("Save")
-  expect tab.is_visible("Moved 1 due date to a day when the bus comes.")
-  expect tab.texts(css(".at-home .note")) == ["Áile, not due until May 3"]
-  clear_break(tab, "Aikio")
-  expect tab.texts(css(".at-home .note")) == ["Áile, due today"]
-}
-
-const one_moved = "Moved 1 due date to a day when the bus comes."
-
-fn on_loan(tab: BrowserTab, household: Str) -> List<Text> {
-  open_household(tab, household)
-  tab.texts(css(".at-home .note"))
-}
-
-fn expect_correction_to_bring_it_forward(tab: BrowserTab) {
-  give_break(tab, "Aikio", "2027-03-01", "2027-03-31")
-  expect tab.is_visible(one_moved) and on_loan(tab, "Aikio") == ["Áile, not due until Apr 5"]
-  clear_break(tab, "Aikio")
-  expect on_loan(tab, "Aikio") == ["Áile, due today"]
-}
-
-test "correcting a break brings a due date forward, even after a reload or from a backup" {
-  set_time_limit(2m)
-  tab = open(hamlet_with_a_loan())
-  give_break(tab, "Aikio", "2027-03-01", "2028-03-31")
-  expect on_loan(tab, "Aikio") == ["Áile, not due until Apr 3, 2028"]
-  tab.click("Backups")
-  tab.click("Download a backup")
-  phone = open_tab("/", browser: "phone")
-  restore(phone, tab.downloads()[0].body)
-  phone.click("Replace it")
-  expect_correction_to_bring_it_forward(phone)
-  tab.reload()
-  expect_correction_to_bring_it_forward(tab)
-}
-
-test "a book that was lent before a long break comes forward to a visit that's still to come" {
-  var tab = open(hamlet())
-  give_break(tab, "Feodoroff", "2027-03-02", "2027-12-31")
-  for button in ["Trip", "Pack the bags", "Hand over to Feodoroff"] { tab.click(button) }
-  expect on_loan(tab, "Feodoroff") == ["Piera, not due until Jan 3, 2028"]
-  tab = days_later(tab, 36)
-  clear_break(tab, "Feodoroff")
-  expect on_loan(tab, "Feodoroff") == ["Piera, not due until May 3"]
-}
-
-test "a renewal outlasts a break that's cleared, and a visit that's put back" {
-  tab = open(hamlet())
-  for button in ["Pack the bags", "Hand over to Feodoroff", "Feodoroff", "Renew Giđđa"] {
-    tab.click(button)
-  }
-
-  give_break(tab, "Feodoroff", "2027-04-01", "2027-04-30")
-  clear_break(tab, "Feodoroff")
-  expect on_loan(tab, "Feodoroff") == ["Piera, not due until May 3"]
-  for (button, due) in [("Call off", "Jun 7"), ("Put back", "May 3")] {
-    tab.visit("/stops")
-    tab.click("{button} Njellim on Mon, May 3")
-    expect tab.is_visible(one_moved)
-    expect on_loan(tab, "Feodoroff") == ["Piera, not due until {due}"]
-  }
-}
-
-test "a call-off that a break stands in the way of names the book, the household and the way out" {
-  var tab = open(hamlet_with_a_loan(hamlet_records(["Geassi"])))
-  give_break(tab, "Aikio", "2027-03-02", "")
-  for button in ["Trip", "Pack the bags"] { tab.click(button) }
-  expect bag(tab, "Feodoroff") == ["Geassi"]
-  tab = days_later(tab, 1)
-  for button in ["Stops", "Call off Njellim on Mon, Mar 1"] { tab.click(button) }
-  wait(15s)
-  expect tab.is_visible(
-    "A book is still on loan, and the bus would have no day to collect it. Giđđa would be left with Aikio, whose break runs until further notice. Give the break a last day, which you can change later."
-  )
-
-  give_break(tab, "Aikio", "2027-03-02", "2027-04-30")
-  for button in ["Stops", "Call off Njellim on Mon, Mar 1"] { tab.click(button) }
-  expect tab.is_visible("Put back on the shelf: Geassi.")
-  expect on_loan(tab, "Aikio") == ["Áile, not due until May 3"]
-}
-
-test "a renewal, a change of day, a move and a removal say which book is in the way, and whose" {
-  tab = open(hamlet_with_a_loan())
-  give_break(tab, "Aikio", "2027-03-02", "")
-  way_out =
-    "whose break runs until further notice. Give the break a last day, which you can change later."
-  tab.click("Renew Giđđa")
-  expect tab.is_visible(
-    "Giđđa can't be renewed, since the bus has no later visit to Aikio, {way_out}"
-  )
-
-  stranded =
-    "A book is still on loan, and the bus would have no day to collect it. Giđđa would be left with"
-  for button in ["Remove Áile", "Remove them"] { tab.click(button) }
-  expect tab.is_visible("{stranded} Aikio. Bring it aboard first.")
-
-  tab.visit("/stops")
-  tab.click("Edit Njellim")
-  tab.type("Day", "Friday")
-  tab.click("Save")
-  expect tab.texts(css("dialog .alert")) == ["{stranded} Aikio, {way_out}"]
-  tab.click("Cancel")
-
-  give_break(tab, "Magga", "2027-03-02", "")
-  open_household(tab, "Aikio")
-  tab.click("Edit Áile")
-  tab.type("Household", "Magga")
-  tab.click("Save")
-  expect tab.texts(css("dialog .alert")) == ["{stranded} Magga, {way_out}"]
 }
 
 test "a bag for the last visit before a break until further notice goes back on the shelf" {

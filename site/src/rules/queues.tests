@@ -72,7 +72,7 @@ test "a later trip doesn't pack a second copy for a household that has one kept 
   }
 }
 
-// The model below is written from the ticket. It shares only `is_visited`, `queue` and the turns
+// The model below is written from README.md. It shares only `is_visited`, `queue` and the turns
 // with the code, and those are proved.
 fn plain_ready_visit(
   register: Register,

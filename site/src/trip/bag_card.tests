@@ -1,6 +1,6 @@
 import test_tabs { BrowserTab, css, open_tab, wait }
 import ../fixtures {
-  bag, open, packed_village, restore, village, village_records, village_with_a_new_title,
+  bag, hamlet, open, packed_village, restore, village, village_records, village_with_a_new_title,
   waiting_list,
 }
 import ../rules/helpers { add_book }
@@ -180,4 +180,13 @@ test "a missed turn outlasts the household's form, even one that was already ope
   tab.type("Name", "Aikio-Magga")
   tab.click("Save")
   expect waiting_list(tab, "Ođđa")[2] == "Aikio-Magga: Missed turn Mar 1"
+}
+
+test "recording a visit doesn't forget a book that was taken out of another bag" {
+  for button in ["Hand over to Aikio", "Nobody home at Aikio"] {
+    tab = open(hamlet())
+    for step in ["Pack the bags", "Take out Giđđa", button] { tab.click(step) }
+    expect tab.is_visible("Nothing to pack")
+    tab.close()
+  }
 }
