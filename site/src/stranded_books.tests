@@ -2,8 +2,11 @@
 import test_tabs { css, wait }
 import ./fixtures {
   bag, clear_break, days_later, give_break, hamlet_records, hamlet_with_a_loan, on_loan, open,
-  open_household,
+  open_household, piera,
 }
+import ./rules/helpers { date }
+import ./rules/ids { BookId, HouseholdId }
+import ./rules/visits
 
 with test_tabs
 
@@ -68,4 +71,20 @@ test "a renewal, a change of day, a move and a removal say which book is in the 
   tab.type("Household", "Magga")
   tab.click("Save")
   expect tab.texts(css("dialog .alert")) == ["{stranded} Magga, {way_out}"]
+}
+
+test "a call-off that would strand two households' books names each, and changes neither" {
+  var register = hamlet_with_a_loan(hamlet_records(["Geassi"]))
+  last_trip = date("2027-02-01")
+  visits.put_in(edit register, BookId(2), piera, last_trip)
+  visits.finish(edit register, HouseholdId(2), last_trip, :handed_over, last_trip)
+  tab = open(register)
+  for household in ["Aikio", "Feodoroff"] { give_break(tab, household, "2027-03-02", "") }
+  for button in ["Stops", "Call off Njellim on Mon, Mar 1"] { tab.click(button) }
+  expect tab.is_visible(
+    "Books are still on loan, and the bus would have no day to collect them. Giđđa would be left with Aikio, whose break runs until further notice. Give the break a last day, which you can change later. Geassi would be left with Feodoroff, whose break runs until further notice. Give the break a last day, which you can change later."
+  )
+
+  expect on_loan(tab, "Aikio") == ["Áile, due today"]
+  expect on_loan(tab, "Feodoroff") == ["Piera, due today"]
 }

@@ -56,3 +56,26 @@ test "a renewal outlasts a break that's cleared, and a visit that's put back" {
     expect on_loan(tab, "Feodoroff") == ["Piera, not due until {due}"]
   }
 }
+
+test "a due date follows a break that's moved off its day, and back again" {
+  tab = open(hamlet_with_a_loan())
+  for (first, last, note) in [
+    ("2027-03-01", "2027-04-30", "Áile, not due until May 3"),
+    ("2027-04-01", "2027-04-30", "Áile, due today"),
+    ("2027-03-01", "2027-03-31", "Áile, not due until Apr 5"),
+  ] {
+    give_break(tab, "Aikio", first, last)
+    expect on_loan(tab, "Aikio") == [note]
+  }
+}
+
+test "a due date doesn't come forward to a visit that's already recorded" {
+  tab = open(hamlet_with_a_loan())
+  tab.click("Hand over to Aikio")
+  give_break(tab, "Aikio", "2027-03-01", "2027-04-30")
+  expect on_loan(tab, "Aikio") == ["Áile, not due until May 3"]
+  tab.reload()
+  expect not tab.is_visible(one_moved)
+  clear_break(tab, "Aikio")
+  expect tab.is_visible(one_moved) and on_loan(tab, "Aikio") == ["Áile, not due until Apr 5"]
+}

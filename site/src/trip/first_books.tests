@@ -47,3 +47,15 @@ test "a reader leaves their sequel to one who has read everything else" {
   mark_had(edit records, 6, [1, 3])
   expect packed(records) == ["Áile: Dolla", "Piera: Giđđa", "Elle: Geassi"]
 }
+
+test "two readers of two languages each leave a book to the next, so that all four get one" {
+  var records = hamlet_records(["Geassi", "Puásui", "Toll"])
+  records.books[BookId(3)].language = :inari
+  records.books[BookId(4)].language = :skolt
+  records.readers[aile].skills.push(Skill { language: :inari, easiest: :easy, hardest: :easy })
+  add_reader(edit records, 2, household: 1, languages: [:inari, :skolt])
+  add_reader(edit records, 3, household: 2, languages: [:skolt])
+  records.readers[ReaderId(2)].name = "Uulá"
+  records.readers[ReaderId(3)].name = "Näskk"
+  expect packed(records) == ["Áile: Geassi", "Piera: Giđđa", "Uulá: Puásui", "Näskk: Toll"]
+}

@@ -10,13 +10,68 @@ import ../fixtures {
 import ../rules/edits
 import ../rules/helpers { add_reader, date, mark_had }
 import ../rules/households { Break }
-import ../rules/ids { BookId, CopyId, HouseholdId, StopId }
+import ../rules/ids { BookId, CopyId, HouseholdId, ReaderId, StopId }
 import ../rules/packing { pack_trip }
+import ../rules/records { Records }
 import ../rules/register { Register }
 import ../rules/visits
 import ../rules/worlds { after, pick, world }
 
 with test_tabs
+
+// Returns the title and the note of each row that has a note.
+fn notes(tab: BrowserTab, row: Str, note: Str) -> List<(Text, Text)> {
+  (titles, texts) = (tab.texts(css("{row}:has({note}) .title")), tab.texts(css("{row} {note}")))
+  List.filled_by(titles.size, i => (titles[i], texts[i]))
+}
+
+// Ođđa is new, and Risten is the only one of the three who hasn't had it.
+fn new_to_risten_alone() -> Records {
+  var records = hamlet_records(["Ođđa"])
+  records.books[BookId(2)].arrived = date("2026-12-01")
+  for reader in [aile, piera] { mark_had(edit records, Int(reader), [2]) }
+  records
+}
+
+test "a reserved turn is the household's on the trip, and the reader's in the list to add by hand" {
+  var records = new_to_risten_alone()
+  add_reader(edit records, 6, household: 1)
+  records.readers[ReaderId(6)].name = "Elle"
+  tab = open(reserved([(risten, 2)], records))
+  tab.click("Giđđa is aboard")
+  expect kept(tab) == ["Kept for their turn", "Kept for Magga, Mar 10"]
+  expect tab.texts(css("aside .title")) == ["Ođđa"]
+
+  tab.click("Add a book for Elle")
+  expect tab.texts(css("[role=option] .title")) == ["Giđđa", "Ođđa"]
+  expect notes(tab, "[role=option]", ".badge") == [("Ođđa", "Kept for Risten, Mar 10")]
+  tab.click("Cancel")
+  expect queue(tab, "Ođđa") == ["Risten Magga: Kept for Mar 10"]
+}
+
+test "a turn is listed above a reservation, and one reader gets both" {
+  tab = open(reserved([(risten, 1)], new_to_risten_alone()))
+  tab.click("Giđđa is aboard")
+  expect tab.is_visible("Nothing to pack") and tab.texts(css("aside .title")) == ["Ođđa", "Giđđa"]
+  expect kept(tab) == [
+    "Kept for their turn", "Kept for Magga, Mar 10",
+    "Kept for a reservation", "Kept for Risten, Mar 10",
+  ]
+
+  for button in ["Wed Mar 10", "Pack the bags"] { tab.click(button) }
+  expect bag(tab, "Magga") == ["Giđđa", "Ođđa"]
+  expect notes(tab, ".portion li", ".badge") == [("Giđđa", "Reserved"), ("Ođđa", "New")]
+}
+
+test "a reader who shares a name is told apart by their household" {
+  var records = hamlet_records()
+  records.readers[risten].name = "Piera"
+  tab = open(reserved([(risten, 1)], records))
+  tab.click("Giđđa is aboard")
+  expect kept(tab) == ["Kept for a reservation", "Kept for Piera Magga, Mar 10"]
+  tab.click(css("[aria-label=\"Feodoroff's bag\"] [aria-label=\"Add a book for Piera\"]"))
+  expect notes(tab, "[role=option]", ".badge") == [("Giđđa", "Kept for Piera Magga, Mar 10")]
+}
 
 test "a new title that comes back mid-trip is shown as kept for the household that will get it" {
   var records = hamlet_records(["Ođđa"])
@@ -157,12 +212,6 @@ fn expect_promises_kept(register: Register, notes: [(Text, Text)]) -> Int {
   }
 
   promises
-}
-
-// Returns the title and the note of each row that has a note.
-fn notes(tab: BrowserTab, row: Str, note: Str) -> List<(Text, Text)> {
-  (titles, texts) = (tab.texts(css("{row}:has({note}) .title")), tab.texts(css("{row} {note}")))
-  List.filled_by(titles.size, i => (titles[i], texts[i]))
 }
 
 // Shows each of many registers at that address. They share a tab, since opening one is slow.
