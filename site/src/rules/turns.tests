@@ -5,7 +5,7 @@ import ./ids { StopId }
 import ./packing { pack_trip }
 import ./reservations
 import ./stops { Season }
-import ./worlds { after, comes_again, world }
+import ./worlds { after, comes_again, is_under_a_year_old, world }
 
 // Book 1 is new. Reader 1 had a new title in December, reader 2 in November, and reader 3, whose
 // stop is on another trip, has only had one that was no longer new.
@@ -113,9 +113,6 @@ test "once a book is marked as unread, its next loan is a turn, even on the day 
 
 // The model below is written from README.md. It shares only `is_visited`, `may_have` and `queue`
 // with the code, and those are proved.
-fn is_under_a_year_old(records: Records, book: BookId, day: Date) -> Bool {
-  records.books[book].arrived is some(arrived) and day < after(arrived, 365)
-}
 
 // Returns the day of their last turn, as text that sorts by date, or "" if they've had none.
 fn plain_last_turn(records: Records, readers: [ReaderId]) -> Text {

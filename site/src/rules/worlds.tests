@@ -30,6 +30,15 @@ pub fn comes_again(records: Records, household: Household, day: Date, wait: Int 
   false
 }
 
+pub fn is_under_a_year_old(records: Records, book: BookId, day: Date) -> Bool {
+  records.books[book].arrived is some(arrived) and day < after(arrived, 365)
+}
+
+pub fn reads(records: Records, reader: ReaderId, book: BookId) -> Bool {
+  records.readers.get(reader) is some(it)
+    and it.skills.any(skill => skill.language == records.books.get(book)?.language)
+}
+
 pub fn some_book(edit rng: random.Rng, title: Str) -> Book {
   is_part = rng.below(2) == 0
   part = Part { series: pick(edit rng, ["Fox", "Fox", "Owl"]), number: rng.below(4) + 1 }
