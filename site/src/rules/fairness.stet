@@ -3,11 +3,12 @@
 import time { Date }
 import ./books { Book, Catalog }
 import ./calendar { is_next_open_visit }
+import ./dealing { DealtCopy }
 import ./ids { BookId, CopyId, HouseholdId, ReaderId }
 import ./readers { Reader, is_first_loan }
 import ./records { Records }
 import ./register { Register }
-import ./turns { Turn, Waiting }
+import ./turns { Waiting }
 
 pub spec fn is_new_on(day: Date, book: Book) -> Bool {
   book.arrived is some(arrived) and day.day_number() < arrived.day_number() + 365
@@ -149,7 +150,7 @@ pub spec fn holds(household: HouseholdId, book: BookId, register: Register) -> B
 }
 
 // The turn gives the household a copy that it could take, at its next visit.
-pub spec fn is_offer(turn: Turn, waiting: Waiting, register: Register) -> Bool {
+pub spec fn is_offer(turn: DealtCopy, waiting: Waiting, register: Register) -> Bool {
   register.copies.get(turn.item)?.book == turn.book
     and could_take(waiting, turn.book, register)
     and register.records.lives_in(turn.reader, waiting.household)
@@ -161,7 +162,7 @@ pub spec fn is_offer(turn: Turn, waiting: Waiting, register: Register) -> Bool {
 pub spec fn was_outranked(
   waiting: Waiting,
   line: [Waiting],
-  turns: [Turn],
+  turns: [DealtCopy],
   register: Register,
   day: Date,
 ) -> Bool {
@@ -176,7 +177,7 @@ pub spec fn went_ahead(
   id: CopyId,
   waiting: Waiting,
   line: [Waiting],
-  turns: [Turn],
+  turns: [DealtCopy],
   register: Register,
 ) -> Bool {
   any turn in turns {

@@ -2,76 +2,74 @@
 // weeks or has been visited differs between them. So a copy that one trip leaves aboard for a
 // household may go to another when that day comes.
 import time { Date }
+import ./dealing { DealtCopy }
 import ./ids { BookId, CopyId, ReaderId }
 import ./queues { Entry, Standing }
 import ./records { Records }
 import ./register { Register }
-import ./turns { Dealer, Turn }
-
-// A copy that a trip deals to a reader, as their household's turn or else for their reservation.
-pub data Share { item: CopyId, book: BookId, reader: ReaderId, visit: Date, is_turn: Bool }
+import ./turns { Dealer }
 
 // `promise` says who really gets the title and when, or is none if that can't be told.
-pub data Kept { dealt: Share, promise: Share? }
+pub data Kept { dealt: DealtCopy, promise: DealtCopy? }
 
 // Dealing a trip's turns is slow, so they're remembered by the trip and the day when it's packed.
-type Forecast {
+type Lookahead {
   register: read Register,
   dealer: Dealer,
-  known: Map<(Date, Date), List<Turn>> = Map(),
+  known: Map<(Date, Date), List<DealtCopy>> = Map(),
 }
 
-fn Forecast.shares(edit self, book: BookId, day: Date, today: Date) -> List<Share> {
-  var dealt = List<Turn>()
+// Returns the copies of a title that the trip on `day` deals, if it's packed on `packed_on`.
+fn Lookahead.deal(edit self, book: BookId, day: Date, packed_on: Date) -> List<DealtCopy> {
+  var turns = List<DealtCopy>()
   if @register.records.books[book].is_new(day) {
-    if not @known.has((day, today)) { @known[(day, today)] = @dealer.turns(day, today) }
-    dealt = @known[(day, today)].filter(it => it.book == book)
+    if not @known.has((day, packed_on)) { @known[(day, packed_on)] = @dealer.turns(day, packed_on) }
+    turns = @known[(day, packed_on)].filter(it => it.book == book)
   }
 
-  dealt.map(it => Share { item: it.item, book, reader: it.reader, visit: it.visit, is_turn: true })
-    + queues.holds_on(@register, book, dealt, day, today)
-      .map(it => Share { item: it.item, book, reader: it.reader, visit: it.visit, is_turn: false })
+  turns + queues.deal_title(@register, book, turns, day, packed_on)
 }
 
 // The trip of that visit deals them the title too, whether it's packed today or on the day.
-fn Forecast.is_sure(edit self, share: Share, today: Date) -> Bool {
-  for packed_on in [today, share.visit] {
-    there = @shares(share.book, share.visit, packed_on)
-    if not there.any(it => it.reader == share.reader and it.visit == share.visit) { return false }
+fn Lookahead.is_sure(edit self, one: DealtCopy, today: Date) -> Bool {
+  for packed_on in [today, one.visit] {
+    there = @deal(one.book, one.visit, packed_on)
+    if not there.any(it => it.reader == one.reader and it.visit == one.visit) { return false }
   }
 
   true
 }
 
-// Where a share isn't sure, this looks at whom the trip of its visit deals the title to, and so on.
-fn Forecast.follow(edit self, book: BookId, day: Date, today: Date) -> List<Kept> {
+// Where a dealt copy isn't sure, this looks at whom the trip of its visit deals the title to, and
+// so on.
+fn Lookahead.follow(edit self, book: BookId, day: Date, today: Date) -> List<Kept> {
   records = @register.records
-  dealt = @shares(book, day, today)
-  var candidates = Deque<Share>(), sure = List<Share>(), days_seen = Set.of([day])
-  for share in dealt { candidates.push_back(share) }
-  while sure.size < dealt.size and candidates.pop_front() is some(share) {
-    household = records.readers[share.reader].household
+  dealt = @deal(book, day, today)
+  var candidates = Deque<DealtCopy>(), sure = List<DealtCopy>(), days_seen = Set.of([day])
+  for one in dealt { candidates.push_back(one) }
+  while sure.size < dealt.size and candidates.pop_front() is some(one) {
+    household = records.readers[one.reader].household
     if sure.any(it => records.lives_in(it.reader, household)) { continue }
-    if @is_sure(share, today) {
-      sure.push(share)
-    } else if not days_seen.has(share.visit) {
-      days_seen.add(share.visit)
-      for other in @shares(book, share.visit, today) { candidates.push_back(other) }
+    if @is_sure(one, today) {
+      sure.push(one)
+    } else if not days_seen.has(one.visit) {
+      days_seen.add(one.visit)
+      for other in @deal(book, one.visit, today) { candidates.push_back(other) }
     }
   }
 
   // Copies of a title are alike, so those whose readers won't get them go to the others in order.
   var others = sure.filter(it => not dealt.has(it)).reversed(), found = List<Kept>()
-  for share in dealt {
-    promise: Share? = if sure.has(share) {
-      share
-    } else if share.visit == day {
+  for one in dealt {
+    promise: DealtCopy? = if sure.has(one) {
+      one
+    } else if one.visit == day {
       none
     } else {
       others.pop()
     }
 
-    found.push(Kept { dealt: share, promise })
+    found.push(Kept { dealt: one, promise })
   }
 
   found
@@ -81,10 +79,10 @@ fn Forecast.follow(edit self, book: BookId, day: Date, today: Date) -> List<Kept
 pub fn on_trip(register: Register, day: Date, today: Date) -> List<Kept> {
   dealer = Dealer(register, if day < today { day } else { today })
   dealt = dealer.turns(day, today)
-  var forecast = Forecast { register, dealer }, found = List<Kept>()
-  forecast.known[(day, today)] = copy dealt
+  var lookahead = Lookahead { register, dealer }, found = List<Kept>()
+  lookahead.known[(day, today)] = copy dealt
   for book in Set.of(dealt.map(it => it.book) + queues.reserved_titles(register.records)) {
-    found.extend(forecast.follow(book, day, today))
+    found.extend(lookahead.follow(book, day, today))
   }
 
   found.sorted_by(it => dealt.find_where(turn => turn.item == it.dealt.item) else dealt.size)

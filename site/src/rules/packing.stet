@@ -1,14 +1,15 @@
 // Chooses what goes in each bag. This only proposes, and Register.pack decides.
 import time { Date }
 import ./books { Catalog }
+import ./dealing { DealtCopy }
 import ./ids { BookId, CopyId, ReaderId }
 import ./languages { Language }
 import ./priority { jumps_no_queue }
-import ./queues { Hold }
+import ./queues
 import ./readers { Reader }
 import ./register { Register }
 import ./sharing { Seeker }
-import ./turns { Turn }
+import ./turns
 import ./visits
 
 pub data Pick { item: CopyId, reader: ReaderId }
@@ -55,7 +56,7 @@ pub fn pack_trip(edit register: Register, day: Date, today: Date) -> Int {
 
   // Each copy that's dealt to a reservation is packed for it, or is left aboard for its visit.
   claim if succeeds {
-    every it in queues.holds(before, turns.turns(before, day, today), day, today) {
+    every it in queues.deal(before, turns.turns(before, day, today), day, today) {
       if it.visit == day {
         is_packed(Pick { item: it.item, reader: it.reader }, day, register)
       } else {
@@ -87,27 +88,32 @@ spec fn is_packed(pick: Pick, day: Date, register: Register) -> Bool {
 // Returns what could be added to the bags. What's in them already stays there.
 pub fn plan(register: Register, day: Date, today: Date) -> List<Pick> {
   spec all_turns = turns.turns(register, day, today)
-  claim follows_the_deal(result, all_turns, queues.holds(register, all_turns, day, today), day)
+  claim follows_the_deal(result, all_turns, queues.deal(register, all_turns, day, today), day)
 
   var packer = Packer.new(register, day)
-  dealt = turns.turns(register, day, today)
-  packer.give_all(dealt, queues.holds(register, dealt, day, today), day)
+  for_turns = turns.turns(register, day, today)
+  packer.give_all(for_turns + queues.deal(register, for_turns, day, today), day)
   packer.fill_up()
   packer.picks
 }
 
 // The copies that are dealt to reservations for this trip are picked for them. No other pick takes
 // a copy that's dealt to one, unless it's a turn.
-spec fn follows_the_deal(picks: [Pick], dealt: [Turn], held: [Hold], day: Date) -> Bool {
-  (every it in held {
+spec fn follows_the_deal(
+  picks: [Pick],
+  for_turns: [DealtCopy],
+  reserved: [DealtCopy],
+  day: Date,
+) -> Bool {
+  (every it in reserved {
     it.visit != day or picks.has(Pick { item: it.item, reader: it.reader })
   })
     and every pick in picks {
-      (any it in dealt { it.item == pick.item })
-        or (any it in held {
+      (any it in for_turns { it.item == pick.item })
+        or (any it in reserved {
           it.item == pick.item and it.reader == pick.reader and it.visit == day
         })
-        or every it in held { it.item != pick.item }
+        or every it in reserved { it.item != pick.item }
     }
 }
 
@@ -183,16 +189,20 @@ fn Packer.add(edit self, pick: Pick) {
   @picks.push(pick)
 }
 
-fn Packer.give_all(edit self, dealt: [Turn], held: [Hold], day: Date) {
+fn Packer.give_all(edit self, dealt: [DealtCopy], day: Date) {
   proved require @picks.is_empty()
-  claim follows_the_deal(@picks, dealt, held, day)
-  claim every it in held { @taken.has(it.item) }
-
-  for it in dealt {
-    @give(Pick { item: it.item, reader: it.reader }, it.visit == day)
+  claim every it in dealt {
+    @taken.has(it.item)
+      and (it.visit != day or @picks.has(Pick { item: it.item, reader: it.reader }))
   }
 
-  for it in held {
+  claim every pick in @picks {
+    any it in dealt {
+      it.item == pick.item and it.reader == pick.reader and it.visit == day
+    }
+  }
+
+  for it in dealt {
     @give(Pick { item: it.item, reader: it.reader }, it.visit == day)
   }
 }

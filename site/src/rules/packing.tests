@@ -222,9 +222,8 @@ test "a household that has a new title waits until one with nothing has a book" 
 // for later gone.
 fn after_dealing(take register: Register) -> Register {
   dealt = turns.turns(register, trip_day(), trip_day())
-  held = queues.holds(register, dealt, trip_day(), trip_day())
-  for (item, reader, visit) in dealt.map(it => (it.item, it.reader, it.visit))
-      + held.map(it => (it.item, it.reader, it.visit)) {
+  reserved = queues.deal(register, dealt, trip_day(), trip_day())
+  for DealtCopy { item, reader, visit, .. } in dealt + reserved {
     if visit == trip_day() { register.pack(item, reader, visit) } else { register.withdraw(item) }
   }
 

@@ -1,14 +1,15 @@
 // What it means to serve a title's reservations in order. Only claims use this file, and it calls
 // none of the code that deals them.
 import time { Date }
+import ./dealing { DealtCopy }
 import ./fairness { holds }
 import ./ids { BookId, CopyId, HouseholdId, ReaderId }
-import ./queues { Hold }
+import ./queues
 import ./readers { is_in_order }
 import ./records { Records }
 import ./register { Register }
 import ./reservations { Reservation }
-import ./turns { Turn }
+import ./turns
 
 // A reservation joins the back of its queue when it's made, and again when it's missed.
 pub spec fn joined(it: Reservation) -> Int {
@@ -48,8 +49,8 @@ pub spec fn live_together(a: ReaderId, b: ReaderId, records: Records) -> Bool {
   records.readers.get(a) is some(reader) and records.lives_in(b, reader.household)
 }
 
-pub spec fn gets_a_turn(id: ReaderId, book: BookId, dealt: [Turn], records: Records) -> Bool {
-  any turn in dealt {
+pub spec fn gets_a_turn(id: ReaderId, book: BookId, turns: [DealtCopy], records: Records) -> Bool {
+  any turn in turns {
     turn.book == book and live_together(id, turn.reader, records)
   }
 }
@@ -58,51 +59,51 @@ pub spec fn gets_a_turn(id: ReaderId, book: BookId, dealt: [Turn], records: Reco
 pub spec fn goes_without(
   id: ReaderId,
   book: BookId,
-  dealt: [Turn],
-  held: [Hold],
+  turns: [DealtCopy],
+  reserved: [DealtCopy],
   register: Register,
   day: Date,
   today: Date,
 ) -> Bool {
   ready_visit(id, book, register, day, today) is not none
-    and not gets_a_turn(id, book, dealt, register.records)
-    and not any it in held {
+    and not gets_a_turn(id, book, turns, register.records)
+    and not any it in reserved {
       it.book == book and live_together(id, it.reader, register.records)
     }
 }
 
 // It's a copy of the title that the turns leave aboard.
-pub spec fn is_spare(id: CopyId, book: BookId, dealt: [Turn], register: Register) -> Bool {
+pub spec fn is_spare(id: CopyId, book: BookId, turns: [DealtCopy], register: Register) -> Bool {
   register.copies.get(id) is some(item)
     and item.book == book
     and item.place is :aboard
-    and every turn in dealt { turn.item != id }
+    and every turn in turns { turn.item != id }
 }
 
 // A spare copy goes to a ready reservation, for the reader's next open visit.
-pub spec fn is_fair_hold(
-  it: Hold,
-  dealt: [Turn],
+pub spec fn serves_a_reservation(
+  it: DealtCopy,
+  turns: [DealtCopy],
   register: Register,
   day: Date,
   today: Date,
 ) -> Bool {
-  is_spare(it.item, it.book, dealt, register)
+  is_spare(it.item, it.book, turns, register)
     and ready_visit(it.reader, it.book, register, day, today) == it.visit
-    and not gets_a_turn(it.reader, it.book, dealt, register.records)
+    and not gets_a_turn(it.reader, it.book, turns, register.records)
 }
 
 // Every spare copy of the title is dealt to a reservation that isn't behind this reader's.
 pub spec fn is_outranked(
   id: ReaderId,
   book: BookId,
-  dealt: [Turn],
-  held: [Hold],
+  turns: [DealtCopy],
+  reserved: [DealtCopy],
   register: Register,
 ) -> Bool {
   every item: CopyId {
-    if is_spare(item, book, dealt, register) {
-      any it in held {
+    if is_spare(item, book, turns, register) {
+      any it in reserved {
         it.item == item and not is_before(id, it.reader, book, register.records)
       }
     }
@@ -117,12 +118,12 @@ pub spec fn jumps_no_queue(
   day: Date,
   today: Date,
 ) -> Bool {
-  dealt = turns.turns(register, day, today)
-  held = queues.holds(register, dealt, day, today)
+  for_turns = turns.turns(register, day, today)
+  reserved = queues.deal(register, for_turns, day, today)
   book = register.copies[item].book
-  (any turn in dealt { turn.item == item }) or every other: ReaderId {
+  (any turn in for_turns { turn.item == item }) or every other: ReaderId {
     not (is_before(other, reader, book, register.records)
-      and goes_without(other, book, dealt, held, register, day, today))
+      and goes_without(other, book, for_turns, reserved, register, day, today))
   }
 }
 

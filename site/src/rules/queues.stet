@@ -1,23 +1,20 @@
-// Which reservations get the copies that are aboard, and what the others are waiting for. `dealt`
+// Which reservations get the copies that are aboard, and what the others are waiting for. `turns`
 // is always the trip's turns for new titles, which come first.
 import time { Date }
+import ./dealing { DealtCopy, most_days_kept }
 import ./ids { BookId, CopyId, HouseholdId, ReaderId }
 import ./priority {
-  goes_without, is_fair_hold, is_needed_back, is_outranked, live_together, ready_visit,
+  goes_without, serves_a_reservation, is_needed_back, is_outranked, live_together, ready_visit,
 }
 import ./records { Records }
 import ./register { Register }
 import ./reservations { queue }
-import ./turns { Turn, longest_hold }
 import ./visits
 
 // Why a reservation isn't ready for a trip.
 pub type Delay = earlier_part(Int) | far_visit | no_due_date | in_household | taken_out(Date)
 
 type Readiness = ready(visit: Date) | delayed(Delay)
-
-// A copy that goes to a reservation on this trip, or that's kept aboard until `visit`.
-pub data Hold { key item: CopyId, book: BookId, reader: ReaderId, visit: Date }
 
 // This leaves out whether someone in the household is being dealt a copy.
 fn readiness(register: Register, id: ReaderId, book: BookId, day: Date, today: Date) -> Readiness {
@@ -37,7 +34,7 @@ fn readiness(register: Register, id: ReaderId, book: BookId, day: Date, today: D
 
   if visits.titles_held(register, reader.household).has(book) { return :delayed(:in_household) }
   visit = household.next_open_visit(records.stops, today) else return :delayed(:far_visit)
-  if visit.day_number() - day.day_number() > longest_hold { return :delayed(:far_visit) }
+  if visit.day_number() - day.day_number() > most_days_kept { return :delayed(:far_visit) }
   if household.due_date(records.stops, visit) is none { return :delayed(:no_due_date) }
   if reader.has_declined(book, visit) { :delayed(:taken_out(visit)) } else { :ready(visit) }
 }
@@ -45,24 +42,24 @@ fn readiness(register: Register, id: ReaderId, book: BookId, day: Date, today: D
 fn is_dealt_to(
   household: HouseholdId,
   book: BookId,
-  dealt: [Turn],
-  held: [Hold],
+  turns: [DealtCopy],
+  reserved: [DealtCopy],
   records: Records,
 ) -> Bool {
-  dealt.any(it => it.book == book and records.lives_in(it.reader, household))
-    or held.any(it => records.lives_in(it.reader, household))
+  turns.any(it => it.book == book and records.lives_in(it.reader, household))
+    or reserved.any(it => records.lives_in(it.reader, household))
 }
 
 // Deals the copies of one title that the turns leave aboard, going down its queue.
-pub fn holds_on(
+pub fn deal_title(
   register: Register,
   book: BookId,
-  dealt: [Turn],
+  turns: [DealtCopy],
   day: Date,
   today: Date,
-) -> List<Hold> {
+) -> List<DealtCopy> {
   claim every it in result {
-    it.book == book and is_fair_hold(it, dealt, register, day, today)
+    it.book == book and serves_a_reservation(it, turns, register, day, today)
   }
 
   // No copy is dealt twice, and no household gets two.
@@ -74,51 +71,51 @@ pub fn holds_on(
   }
 
   claim every id: ReaderId {
-    if goes_without(id, book, dealt, result, register, day, today) {
-      is_outranked(id, book, dealt, result, register)
+    if goes_without(id, book, turns, result, register, day, today) {
+      is_outranked(id, book, turns, result, register)
     }
   }
 
   records = register.records
-  spare = visits.copies_aboard(register, book).filter(id => not dealt.any(turn => turn.item == id))
-  var held = List<Hold>()
+  spare = visits.copies_aboard(register, book).filter(id => not turns.any(turn => turn.item == id))
+  var reserved = List<DealtCopy>()
   line = queue(records, book)
   for at, reader in line {
-    invariant every it in held {
+    invariant every it in reserved {
       it.book == book
-        and is_fair_hold(it, dealt, register, day, today)
+        and serves_a_reservation(it, turns, register, day, today)
         and line[..at].has(it.reader)
     }
 
     invariant every id in line[..at] {
-      not goes_without(id, book, dealt, held, register, day, today)
+      not goes_without(id, book, turns, reserved, register, day, today)
     }
 
-    item = spare.first_where(id => not held.any(it => it.item == id)) else break
-    if is_dealt_to(records.readers[reader].household, book, dealt, held, records) { continue }
+    item = spare.first_where(id => not reserved.any(it => it.item == id)) else break
+    if is_dealt_to(records.readers[reader].household, book, turns, reserved, records) { continue }
     :ready(visit) = readiness(register, reader, book, day, today) else continue
-    held.push(Hold { item, book, reader, visit })
+    reserved.push(DealtCopy { item, book, reader, visit, purpose: :reservation })
   }
 
-  held
+  reserved
 }
 
 // Deals every reserved title, for the trip on `day`.
-pub fn holds(register: Register, dealt: [Turn], day: Date, today: Date) -> List<Hold> {
-  claim every it in result { is_fair_hold(it, dealt, register, day, today) }
+pub fn deal(register: Register, turns: [DealtCopy], day: Date, today: Date) -> List<DealtCopy> {
+  claim every it in result { serves_a_reservation(it, turns, register, day, today) }
   claim every a in result {
     every b in result { a.item != b.item or a == b }
   }
 
   claim every id: ReaderId {
     every book: BookId {
-      if goes_without(id, book, dealt, result, register, day, today) {
-        is_outranked(id, book, dealt, result, register)
+      if goes_without(id, book, turns, result, register, day, today) {
+        is_outranked(id, book, turns, result, register)
       }
     }
   }
 
-  reserved_titles(register.records).flat_map(book => holds_on(register, book, dealt, day, today))
+  reserved_titles(register.records).flat_map(book => deal_title(register, book, turns, day, today))
 }
 
 pub fn reserved_titles(records: Records) -> List<BookId> {
@@ -151,7 +148,7 @@ pub data Entry { key reader: ReaderId, standing: Standing }
 pub fn entries(
   register: Register,
   book: BookId,
-  dealt: [Turn],
+  turns: [DealtCopy],
   day: Date,
   today: Date,
 ) -> List<Entry> {
@@ -163,17 +160,17 @@ pub fn entries(
 
   claim if visits.copies_aboard(register, book).is_empty() {
     every id: ReaderId {
-      if goes_without(id, book, dealt, [], register, day, today) {
+      if goes_without(id, book, turns, [], register, day, today) {
         result.has(Entry { reader: id, standing: :no_copy })
       }
     }
   }
 
-  held = holds_on(register, book, dealt, day, today)
-  prove if held.first() is some(it) { visits.copies_aboard(register, book).has(it.item) }
+  reserved = deal_title(register, book, turns, day, today)
+  prove if reserved.first() is some(it) { visits.copies_aboard(register, book).has(it.item) }
   queue(register.records, book).map(reader => Entry {
     reader,
-    standing: standing(register, reader, book, dealt, held, day, today),
+    standing: standing(register, reader, book, turns, reserved, day, today),
   })
 }
 
@@ -181,8 +178,8 @@ fn standing(
   register: Register,
   id: ReaderId,
   book: BookId,
-  dealt: [Turn],
-  held: [Hold],
+  turns: [DealtCopy],
+  reserved: [DealtCopy],
   day: Date,
   today: Date,
 ) -> Standing {
@@ -190,7 +187,7 @@ fn standing(
     ready_visit(id, book, register, day, today) is not none
   }
 
-  claim if goes_without(id, book, dealt, held, register, day, today) and held.is_empty() {
+  claim if goes_without(id, book, turns, reserved, register, day, today) and reserved.is_empty() {
     result is :no_copy
   }
 
@@ -204,9 +201,10 @@ fn standing(
     :delayed(delay) => :delayed(delay)
     :ready(visit) => {
       records = register.records
-      if dealt.any(it => it.book == book and it.reader == id) or held.any(it => it.reader == id) {
+      if turns.any(it => it.book == book and it.reader == id)
+          or reserved.any(it => it.reader == id) {
         :kept(visit)
-      } else if is_dealt_to(records.readers[id].household, book, dealt, held, records) {
+      } else if is_dealt_to(records.readers[id].household, book, turns, reserved, records) {
         :delayed(:in_household)
       } else {
         :no_copy
@@ -217,14 +215,19 @@ fn standing(
 
 // Returns the first ready reader, if a title has more reservations ready than copies aboard.
 // Its lent copies then can't be renewed.
-pub fn first_in_need(register: Register, book: BookId, dealt: [Turn], today: Date) -> ReaderId? {
+pub fn first_in_need(
+  register: Register,
+  book: BookId,
+  turns: [DealtCopy],
+  today: Date,
+) -> ReaderId? {
   claim if result is some(id) { ready_visit(id, book, register, today, today) is not none }
-  claim if dealt.all(turn => turn.book != book) and is_needed_back(book, register, today) {
+  claim if turns.all(turn => turn.book != book) and is_needed_back(book, register, today) {
     result is not none
   }
 
   ready =
-    entries(register, book, dealt, today, today).filter(it => it.standing is :kept(_) | :no_copy)
+    entries(register, book, turns, today, today).filter(it => it.standing is :kept(_) | :no_copy)
   aboard = visits.copies_aboard(register, book)
   prove if is_needed_back(book, register, today) { aboard.first() is none }
   if ready.size > aboard.size { ready[0].reader } else { none }

@@ -5,6 +5,7 @@ import ./refusals { Refusal }
 import ./reservations { reserve }
 import ./stops { Season }
 import ./worlds { after, comes_again, world }
+import ./turns
 
 const wanted = BookId(1)
 
@@ -22,9 +23,9 @@ fn reserved_by(readers: [Int]) -> Records {
   records
 }
 
-fn held_for(register: Register) -> List<Text> {
-  holds(register, turns.turns(register, trip_day(), trip_day()), trip_day(), trip_day())
-    .map(hold => "{Int(hold.reader)} on {hold.visit}")
+fn dealt_to(register: Register) -> List<Text> {
+  deal(register, turns.turns(register, trip_day(), trip_day()), trip_day(), trip_day())
+    .map(it => "{Int(it.reader)} on {it.visit}")
 }
 
 fn packed_for(register: Register, day: Date = trip_day()) -> List<Int> {
@@ -33,16 +34,16 @@ fn packed_for(register: Register, day: Date = trip_day()) -> List<Int> {
 
 test "copies go down the queue, one to a household, and are kept for another trip" {
   register = stocked(reserved_by([2, 1, 4, 3]), spares: [1])
-  expect held_for(register) == ["2 on 2027-01-12", "4 on 2027-01-28"]
+  expect dealt_to(register) == ["2 on 2027-01-12", "4 on 2027-01-28"]
   expect packed_for(register) == [2]
 }
 
 test "a reserved copy is kept for five weeks, and not a day more" {
   var records = reserved_by([4, 3])
   records.stops[StopId(2)].season = Season { first: 6, last: 8 }
-  for (extra, hold) in [("2027-02-16", "4 on 2027-02-16"), ("2027-02-17", "3 on 2027-01-12")] {
+  for (extra, dealt) in [("2027-02-16", "4 on 2027-02-16"), ("2027-02-17", "3 on 2027-01-12")] {
     records.stops[StopId(2)].extra = [date(extra)]
-    expect held_for(stocked(records)) == [hold]
+    expect dealt_to(stocked(records)) == [dealt]
   }
 }
 
@@ -154,10 +155,9 @@ test "a copy is kept for just the reservations that a plain model serves" (seed:
   register = world(seed)
   for day in [trip_day(), after(trip_day(), 16)] {
     dealt = turns.turns(register, day, trip_day())
-    held = holds(register, dealt, day, trip_day())
+    reserved = deal(register, dealt, day, trip_day())
     for book, _ in register.records.books {
-      found = dealt.filter(it => it.book == book).map(it => (it.reader, it.visit))
-        + held.filter(it => it.book == book).map(it => (it.reader, it.visit))
+      found = (dealt + reserved).filter(it => it.book == book).map(it => (it.reader, it.visit))
       expect found == plain_deal(register, book, day, trip_day()).0
     }
   }

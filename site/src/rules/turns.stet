@@ -2,6 +2,7 @@
 import time { Date }
 import ./books { Catalog }
 import ./copies { BookCopy }
+import ./dealing { DealtCopy, most_days_kept }
 import ./fairness {
   could_take, had_turn_on, holds, is_ahead, is_last_turn, is_new_and_aboard, is_offer,
   is_owed_a_turn, is_true_entry, is_turn, was_outranked, went_ahead,
@@ -14,16 +15,8 @@ import ./records { Records }
 import ./register { Register }
 import ./visits
 
-// A copy is kept aboard for a household that the bus will reach within this many days, which takes
-// in every monthly stop. Otherwise the stops that it calls at most often would get everything
-// first.
-pub const longest_hold = 35
-
 // A household in line, with its next visit and the day of its last turn, taken or missed.
 pub data Waiting { key household: HouseholdId, visit: Date, last_turn: Date? }
-
-// A new copy that goes to a reader on this trip, or that's kept aboard until `visit`.
-pub data Turn { key item: CopyId, book: BookId, reader: ReaderId, visit: Date }
 
 fn last_turn(reader: Reader, catalog: Catalog) -> Date? {
   claim if result is some(last) { is_turn(last, reader, catalog) }
@@ -297,7 +290,7 @@ spec fn suits(household: HouseholdId, book: BookId, register: Register) -> Bool 
     }
 }
 
-spec fn is_fair_deal(dealt: [Turn], register: Register, day: Date, today: Date) -> Bool {
+spec fn is_fair_deal(dealt: [DealtCopy], register: Register, day: Date, today: Date) -> Bool {
   records = register.records
   all = line(records, today)
   (every turn in dealt {
@@ -321,7 +314,7 @@ spec fn is_fair_deal(dealt: [Turn], register: Register, day: Date, today: Date) 
     }
 }
 
-pub fn turns(register: Register, day: Date, today: Date) -> List<Turn> {
+pub fn turns(register: Register, day: Date, today: Date) -> List<DealtCopy> {
   claim is_fair_deal(result, register, day, today)
 
   Dealer(register, day).turns(day, today)
@@ -329,7 +322,7 @@ pub fn turns(register: Register, day: Date, today: Date) -> List<Turn> {
 
 // Deals the new titles that are aboard for the trip on `day`, one to a household, going down the
 // line. That's the line as it stands today, since trips may be packed in any order.
-pub fn Dealer.turns(self, day: Date, today: Date) -> List<Turn> {
+pub fn Dealer.turns(self, day: Date, today: Date) -> List<DealtCopy> {
   require @since <= day
   spec register = @register
   spec records = register.records
@@ -345,7 +338,7 @@ pub fn Dealer.turns(self, day: Date, today: Date) -> List<Turn> {
     every i in 0..j { is_ahead(ready[i], ready[j]) }
   }
 
-  var turns = List<Turn>()
+  var turns = List<DealtCopy>()
   for at, share in dealt {
     invariant every turn in turns {
       any i in 0..at { dealt[i] == turn }
@@ -391,7 +384,7 @@ pub fn Dealer.turns(self, day: Date, today: Date) -> List<Turn> {
 }
 
 // Returns each household's turn, or none if it goes without.
-fn Dealer.deal_to(self, ready: [Waiting], copies: [CopyId]) -> List<Turn?> {
+fn Dealer.deal_to(self, ready: [Waiting], copies: [CopyId]) -> List<DealtCopy?> {
   proved require every it in ready { @register.records.households.has(it.household) }
   proved require every id in copies { is_new_and_aboard(id, @register, @since) }
   claim result.size == ready.size
@@ -408,7 +401,7 @@ fn Dealer.deal_to(self, ready: [Waiting], copies: [CopyId]) -> List<Turn?> {
     }
   }
 
-  var dealt = List<Turn?>(), taken = Set<CopyId>()
+  var dealt = List<DealtCopy?>(), taken = Set<CopyId>()
   for waiting in ready {
     invariant every id: CopyId {
       taken.has(id) == any i in 0..dealt.size { dealt[i]?.item == id }
@@ -422,7 +415,7 @@ fn Dealer.deal_to(self, ready: [Waiting], copies: [CopyId]) -> List<Turn?> {
   dealt
 }
 
-fn Dealer.first_offer(self, waiting: Waiting, copies: [CopyId], taken: Set<CopyId>) -> Turn? {
+fn Dealer.first_offer(self, waiting: Waiting, copies: [CopyId], taken: Set<CopyId>) -> DealtCopy? {
   proved require @register.records.households.has(waiting.household)
   proved require every id in copies { is_new_and_aboard(id, @register, @since) }
   claim match result {
@@ -440,7 +433,7 @@ fn Dealer.first_offer(self, waiting: Waiting, copies: [CopyId], taken: Set<CopyI
     prove titles.has(book) == suits(waiting.household, book, @register)
     if not titles.has(book) { continue }
     reader = taker(@register.records, members, book, waiting.visit) else continue
-    return Turn { item, book, reader, visit: waiting.visit }
+    return DealtCopy { item, book, reader, visit: waiting.visit, purpose: :turn }
   }
 
   none
@@ -461,7 +454,7 @@ fn new_copies_aboard(register: Register, day: Date) -> List<CopyId> {
 fn Dealer.is_ready(self, waiting: Waiting, day: Date) -> Bool {
   claim result == is_owed_a_turn(waiting, @register, day)
 
-  waiting.visit.day_number() - day.day_number() <= longest_hold
+  waiting.visit.day_number() - day.day_number() <= most_days_kept
     and not @register.records.households[waiting.household].outcomes.has(day)
     and not @claimants[waiting.household].has_turn_packed
 }

@@ -148,14 +148,14 @@ fn plain_line(records: Records, day: Date) -> List<(Text, Int, Date)> {
   found.sorted()
 }
 
-fn plain_turns(register: Register, day: Date, today: Date) -> List<Turn> {
+fn plain_turns(register: Register, day: Date, today: Date) -> List<DealtCopy> {
   records = register.records
   var shelf = register.copies.keys()
     .filter(id => register.copies[id].place is :aboard)
     .filter(id => is_under_a_year_old(records, register.copies[id].book, day))
     .sorted_by(id => "{records.books[register.copies[id].book].arrived else day}")
 
-  var found = List<Turn>()
+  var found = List<DealtCopy>()
   for (_, number, visit) in plain_line(records, today) {
     household = HouseholdId(number)
     if visit > after(day, 35) or records.households[household].outcomes.has(day) { continue }
@@ -179,7 +179,7 @@ fn plain_turns(register: Register, day: Date, today: Date) -> List<Turn> {
       reader = (reservers + readers).first_where(
         id => records.may_have(id, book) and not records.readers[id].declined.has((book, visit))
       ) else continue
-      found.push(Turn { item, book, reader, visit })
+      found.push(DealtCopy { item, book, reader, visit, purpose: :turn })
       _ = shelf.remove(i)
       break
     }

@@ -4,9 +4,9 @@ import ../desk
 import ../parts/book_picker { BookPicker, Choice }
 import ../rules/edits
 import ../rules/ids { BookId, ReaderId }
-import ../rules/kept { Kept, Share }
+import ../rules/kept { Kept }
 import ../rules/visits
-import ./panels { kept_for }
+import ./kept_notes { mark }
 
 // Lets the librarian choose a book by hand, from those that the rules allow.
 pub view AddBookDialog(id: ReaderId, day: Date, on.close) {
@@ -107,13 +107,4 @@ fn warning(book: BookId, id: ReaderId, served: [Kept], trip: Date) -> Text {
   if served.size < visits.copies_aboard(desk.register, book).size { return "" }
   last = served.last() else return ""
   mark(if records.has_reserved(last.dealt.reader, book) { last } else { served[0] }, trip)
-}
-
-// A reader who has reserved their household's turn is named.
-fn mark(item: Kept, trip: Date) -> Text {
-  if item.promise is none and item.dealt.visit == trip { return "Wanted on this trip" }
-  kept_for(item.promise.map(it => Share {
-    ..it,
-    is_turn: not desk.records.has_reserved(it.reader, it.book),
-  }))
 }

@@ -3,10 +3,10 @@ import time { Date }
 import ../desk
 import ../parts/book_line { BookLine }
 import ../parts/cover { LanguageTag }
-import ../parts/words
-import ../rules/kept { Kept, Share }
+import ../rules/kept { Kept }
 import ../rules/packing { Pick }
 import ../rules/trips { Call }
+import ./kept_notes
 
 const most_listed = 5
 
@@ -48,8 +48,8 @@ pub view PackingPanel(day: Date, calls: [Call], plan: [Pick]) {
 // The copies that are aboard, but are waiting for a turn or a reservation on another trip.
 pub view KeptPanels(day: Date) {
   live copies = kept.on_trip(desk.register, day, desk.today).filter(it => it.dealt.visit != day)
-  live for_turns = @copies.filter(it => it.promise?.is_turn == true)
-  live for_reservations = @copies.filter(it => it.promise?.is_turn == false)
+  live for_turns = @copies.filter(it => it.promise?.purpose == :turn)
+  live for_reservations = @copies.filter(it => it.promise?.purpose == :reservation)
   live for_others = @copies.filter(it => it.promise is none)
 
   if not @for_turns.is_empty() {
@@ -79,24 +79,9 @@ pub view KeptPanels(day: Date) {
 view KeptList(copies: [Kept]) {
   <ul class="books">
     for it in copies key it.dealt.item {
-      <BookLine id={it.dealt.book} note={kept_for(it.promise)}/>
+      <BookLine id={it.dealt.book} note={kept_notes.note(it)}/>
     }
   </ul>
-}
-
-// A turn is a household's. A reader's household is named only if another has the same name.
-pub fn kept_for(promise: Share?) -> Text {
-  Share { reader: id, visit, is_turn, .. } = promise else return "Stays aboard"
-  reader = desk.records.readers.get(id) else return ""
-  name = if is_turn {
-    desk.records.household_of(id)?.name else ""
-  } else if desk.records.readers.any((other, it) => other != id and it.name == reader.name) {
-    desk.records.full_name(reader)
-  } else {
-    reader.name
-  }
-
-  "Kept for {name}, {words.day(visit, desk.today)}"
 }
 
 // The readers on this trip who are short of books.
