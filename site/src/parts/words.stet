@@ -5,7 +5,7 @@ import ../rules/books { Book }
 import ../rules/households { Break }
 import ../rules/languages { Skill }
 import ../rules/outlook { Supply }
-import ../rules/queues { Standing }
+import ../rules/standings { Standing }
 import ../rules/stops { Season, Stop, Week }
 
 // The year is left out if it's the current one.
@@ -60,10 +60,11 @@ pub fn standing(now: Standing, today: Date) -> Text {
     :kept(visit) => "Kept for {day(visit, today)}"
     :stays_aboard => "A copy stays aboard"
     :no_copy => "Waiting for a copy"
-    :delayed(:earlier_part(number)) => "Waiting for part {number}"
-    :delayed(:far_visit) => "Waiting for a visit within five weeks"
-    :delayed(:no_due_date) => "Waiting for a visit at which it could be due"
-    :delayed(:in_household) => "Waiting for someone else in the household to finish it"
-    :delayed(:taken_out(visit)) => "Taken out for {day(visit, today)}, so waiting for a later visit"
+    :not_ready(:earlier_part(number)) => "Waiting for part {number}"
+    :not_ready(:far_visit) => "Waiting for a visit within five weeks"
+    :not_ready(:no_due_date) => "Waiting for a visit at which it could be due"
+    :not_ready(:in_household) => "Waiting for someone else in the household to finish it"
+    :not_ready(:taken_out(visit)) =>
+      "Taken out for {day(visit, today)}, so waiting for a later visit"
   }
 }

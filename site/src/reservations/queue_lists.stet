@@ -3,10 +3,9 @@ import ../desk
 import ../parts/book_line { BookLine }
 import ../parts/words
 import ../rules/ids { BookId, ReaderId }
-import ../rules/kept
-import ../rules/queues { Entry, Standing }
 import ../rules/readers { Reader }
 import ../rules/reservations
+import ../rules/standings { Entry, Standing }
 import ./reserve_dialogs { ReserveForReader, ReserveTitle }
 
 pub view QueueCard(book: BookId) {
@@ -80,11 +79,7 @@ view CancelButton(id: ReaderId, book: BookId) {
 
 fn entries_today(book: BookId) -> List<Entry> {
   if reservations.queue(desk.records, book).is_empty() { return [] }
-  kept.standings(
-    queues.entries(desk.register, book, desk.turns_today, desk.today, desk.today),
-    desk.kept_today.filter(it => it.dealt.book == book),
-    desk.records,
-  )
+  standings.entries(desk.register, book, desk.kept_today, desk.today)
 }
 
 fn describe(reader: Reader, book: BookId, standing: Standing) -> Text {

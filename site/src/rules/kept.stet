@@ -3,9 +3,8 @@
 // household may go to another when that day comes.
 import time { Date }
 import ./dealing { DealtCopy }
-import ./ids { BookId, CopyId, ReaderId }
-import ./queues { Entry, Standing }
-import ./records { Records }
+import ./ids { BookId }
+import ./queues
 import ./register { Register }
 import ./turns { Dealer }
 
@@ -86,26 +85,4 @@ pub fn on_trip(register: Register, day: Date, today: Date) -> List<Kept> {
   }
 
   found.sorted_by(it => dealt.find_where(turn => turn.item == it.dealt.item) else dealt.size)
-}
-
-// Corrects how a title's reservations stand today, so that one is kept only if it's promised the
-// title. `kept` has that title's copies, as dealt for today's trip.
-pub fn standings(entries: [Entry], kept: [Kept], records: Records) -> List<Entry> {
-  promises = kept.filter_map(it => it.promise)
-  entries.map(entry => {
-    household = records.readers[entry.reader].household
-    standing: Standing = if promises.first_where(it => it.reader == entry.reader) is some(it) {
-      :kept(it.visit)
-    } else if entry.standing is not :kept(_) {
-      entry.standing
-    } else if promises.any(it => records.lives_in(it.reader, household)) {
-      :delayed(:in_household)
-    } else if kept.any(it => it.dealt.reader == entry.reader and it.promise is none) {
-      :stays_aboard
-    } else {
-      :no_copy
-    }
-
-    Entry { ..entry, standing }
-  })
 }

@@ -4,7 +4,7 @@ import time { Date }
 import ./dealing { DealtCopy, most_days_kept }
 import ./ids { BookId, CopyId, HouseholdId, ReaderId }
 import ./priority {
-  goes_without, serves_a_reservation, is_needed_back, is_outranked, live_together, ready_visit,
+  goes_without, is_needed_back, is_outranked, live_together, ready_visit, serves_a_reservation,
 }
 import ./records { Records }
 import ./register { Register }
@@ -12,16 +12,22 @@ import ./reservations { queue }
 import ./visits
 
 // Why a reservation isn't ready for a trip.
-pub type Delay = earlier_part(Int) | far_visit | no_due_date | in_household | taken_out(Date)
+pub type Snag = earlier_part(Int) | far_visit | no_due_date | in_household | taken_out(Date)
 
-type Readiness = ready(visit: Date) | delayed(Delay)
+pub type Readiness = ready(visit: Date) | not_ready(Snag)
 
 // This leaves out whether someone in the household is being dealt a copy.
-fn readiness(register: Register, id: ReaderId, book: BookId, day: Date, today: Date) -> Readiness {
+fn own_readiness(
+  register: Register,
+  id: ReaderId,
+  book: BookId,
+  day: Date,
+  today: Date,
+) -> Readiness {
   claim if register.records.has_reserved(id, book) {
     match result {
       :ready(visit) => ready_visit(id, book, register, day, today) == visit
-      :delayed(_) => ready_visit(id, book, register, day, today) is none
+      :not_ready(_) => ready_visit(id, book, register, day, today) is none
     }
   }
 
@@ -29,14 +35,37 @@ fn readiness(register: Register, id: ReaderId, book: BookId, day: Date, today: D
   reader = records.readers[id]
   household = records.households[reader.household]
   if reader.skipped_part(records.books, records.books[book]) is some(number) {
-    return :delayed(:earlier_part(number))
+    return :not_ready(:earlier_part(number))
   }
 
-  if visits.titles_held(register, reader.household).has(book) { return :delayed(:in_household) }
-  visit = household.next_open_visit(records.stops, today) else return :delayed(:far_visit)
-  if visit.day_number() - day.day_number() > most_days_kept { return :delayed(:far_visit) }
-  if household.due_date(records.stops, visit) is none { return :delayed(:no_due_date) }
-  if reader.has_declined(book, visit) { :delayed(:taken_out(visit)) } else { :ready(visit) }
+  if visits.titles_held(register, reader.household).has(book) { return :not_ready(:in_household) }
+  visit = household.next_open_visit(records.stops, today) else return :not_ready(:far_visit)
+  if visit.day_number() - day.day_number() > most_days_kept { return :not_ready(:far_visit) }
+  if household.due_date(records.stops, visit) is none { return :not_ready(:no_due_date) }
+  if reader.has_declined(book, visit) { :not_ready(:taken_out(visit)) } else { :ready(visit) }
+}
+
+// Says whether a reservation is ready for the trip on `day`, which deals the copies in `dealt`.
+pub fn readiness(
+  register: Register,
+  id: ReaderId,
+  book: BookId,
+  dealt: [DealtCopy],
+  day: Date,
+  today: Date,
+) -> Readiness {
+  claim if register.records.has_reserved(id, book) and result is :ready(visit) {
+    ready_visit(id, book, register, day, today) == visit
+  }
+
+  claim if goes_without(id, book, dealt, [], register, day, today) { result is :ready(_) }
+
+  records = register.records
+  household = records.readers[id].household
+  own = own_readiness(register, id, book, day, today)
+  goes_to_housemate =
+    dealt.any(it => it.book == book and it.reader != id and records.lives_in(it.reader, household))
+  if own is :ready(_) and goes_to_housemate { :not_ready(:in_household) } else { own }
 }
 
 fn is_dealt_to(
@@ -93,7 +122,7 @@ pub fn deal_title(
 
     item = spare.first_where(id => not reserved.any(it => it.item == id)) else break
     if is_dealt_to(records.readers[reader].household, book, turns, reserved, records) { continue }
-    :ready(visit) = readiness(register, reader, book, day, today) else continue
+    :ready(visit) = own_readiness(register, reader, book, day, today) else continue
     reserved.push(DealtCopy { item, book, reader, visit, purpose: :reservation })
   }
 
@@ -137,80 +166,26 @@ pub fn reserved_titles(records: Records) -> List<BookId> {
   titles.keys()
 }
 
-// A reservation that's ready is `kept` if it's dealt a copy, and otherwise has `no_copy`. Before
-// it's shown, kept.stet checks that against the trip of its visit, and says `stays_aboard` if it
-// can't tell who will get the copy.
-pub type Standing = packed(day: Date) | kept(visit: Date) | stays_aboard | no_copy | delayed(Delay)
-
-pub data Entry { key reader: ReaderId, standing: Standing }
-
-// Returns a title's queue, with how each reservation stands for the trip on `day`.
-pub fn entries(
+// Returns those in a title's queue who are ready for the trip on `day`, with a copy or without.
+pub fn ready_readers(
   register: Register,
   book: BookId,
   turns: [DealtCopy],
   day: Date,
   today: Date,
-) -> List<Entry> {
-  claim every it in result {
-    if it.standing is :kept(_) | :no_copy {
-      ready_visit(it.reader, book, register, day, today) is not none
-    }
-  }
-
+) -> List<ReaderId> {
+  claim every id in result { ready_visit(id, book, register, day, today) is not none }
   claim if visits.copies_aboard(register, book).is_empty() {
     every id: ReaderId {
-      if goes_without(id, book, turns, [], register, day, today) {
-        result.has(Entry { reader: id, standing: :no_copy })
-      }
+      if goes_without(id, book, turns, [], register, day, today) { result.has(id) }
     }
   }
 
   reserved = deal_title(register, book, turns, day, today)
   prove if reserved.first() is some(it) { visits.copies_aboard(register, book).has(it.item) }
-  queue(register.records, book).map(reader => Entry {
-    reader,
-    standing: standing(register, reader, book, turns, reserved, day, today),
-  })
-}
-
-fn standing(
-  register: Register,
-  id: ReaderId,
-  book: BookId,
-  turns: [DealtCopy],
-  reserved: [DealtCopy],
-  day: Date,
-  today: Date,
-) -> Standing {
-  claim if register.records.has_reserved(id, book) and result is :kept(_) | :no_copy {
-    ready_visit(id, book, register, day, today) is not none
-  }
-
-  claim if goes_without(id, book, turns, reserved, register, day, today) and reserved.is_empty() {
-    result is :no_copy
-  }
-
-  for _, item in register.copies {
-    if item.book == book and item.place is :bagged(loan) and loan.reader == id {
-      return :packed(loan.day)
-    }
-  }
-
-  match readiness(register, id, book, day, today) {
-    :delayed(delay) => :delayed(delay)
-    :ready(visit) => {
-      records = register.records
-      if turns.any(it => it.book == book and it.reader == id)
-          or reserved.any(it => it.reader == id) {
-        :kept(visit)
-      } else if is_dealt_to(records.readers[id].household, book, turns, reserved, records) {
-        :delayed(:in_household)
-      } else {
-        :no_copy
-      }
-    }
-  }
+  dealt = turns + reserved
+  queue(register.records, book)
+    .filter(id => readiness(register, id, book, dealt, day, today) is :ready(_))
 }
 
 // Returns the first ready reader, if a title has more reservations ready than copies aboard.
@@ -226,9 +201,8 @@ pub fn first_in_need(
     result is not none
   }
 
-  ready =
-    entries(register, book, turns, today, today).filter(it => it.standing is :kept(_) | :no_copy)
+  ready = ready_readers(register, book, turns, today, today)
   aboard = visits.copies_aboard(register, book)
   prove if is_needed_back(book, register, today) { aboard.first() is none }
-  if ready.size > aboard.size { ready[0].reader } else { none }
+  if ready.size > aboard.size { ready[0] } else { none }
 }

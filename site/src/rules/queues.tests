@@ -7,11 +7,11 @@ import ./stops { Season }
 import ./worlds { after, comes_again, world }
 import ./turns
 
-const wanted = BookId(1)
+pub const wanted = BookId(1)
 
 // Readers 1 and 2 share a household, and reader 3 is their neighbor. Reader 4's stop is on another
 // trip. These readers have reserved the only book, in this order.
-fn reserved_by(readers: [Int]) -> Records {
+pub fn reserved_by(readers: [Int]) -> Records {
   var records = two_stops()
   for (id, household) in [(1, 1), (2, 1), (3, 2)] {
     add_reader(edit records, id, household: household)
@@ -110,7 +110,7 @@ fn plain_ready_visit(
 }
 
 // Returns who is dealt each copy of a title, turns included, and the ready readers who go without.
-fn plain_deal(
+pub fn plain_deal(
   register: Register,
   book: BookId,
   day: Date,
@@ -163,35 +163,19 @@ test "a copy is kept for just the reservations that a plain model serves" (seed:
   }
 }
 
-fn standings(register: Register) -> List<Standing> {
-  dealt = turns.turns(register, trip_day(), trip_day())
-  entries(register, wanted, dealt, trip_day(), trip_day()).map(entry => entry.standing)
-}
-
-test "each reservation says how it stands" {
-  var register = stocked(reserved_by([2, 1, 3]))
-  expect standings(register) == [:kept(trip_day()), :delayed(:in_household), :no_copy]
-  _ = pack_trip(edit register, trip_day(), trip_day())
-  expect standings(register) == [:packed(trip_day()), :delayed(:in_household), :no_copy]
-  visits.take_out(edit register, CopyId(1004), trip_day())
-  expect standings(register) == [:delayed(:taken_out(trip_day())), :kept(trip_day()), :no_copy]
-
-  var records = reserved_by([4])
-  records.stops[StopId(2)].weeks = []
-  expect standings(stocked(records)) == [:delayed(:far_visit)]
-  records.stops[StopId(2)].extra = [trip_day()]
-  expect standings(stocked(records)) == [:delayed(:no_due_date)]
-}
-
-test "a reservation is shown as kept, or as short of a copy, as in a plain model" (seed: u32) {
+test "a reservation is ready, with a copy or without, as in a plain model" (seed: u32) {
   (register, day) = (world(seed), trip_day())
-  dealt = turns.turns(register, day, day)
+  for_turns = turns.turns(register, day, day)
+  dealt = for_turns + deal(register, for_turns, day, day)
   for book, _ in register.records.books {
     (served, without) = plain_deal(register, book, day, day)
-    for entry in entries(register, book, dealt, day, day) {
-      visit = served.first_where(it => it.0 == entry.reader)?.1
-      expect if entry.standing is :kept(kept) { visit == kept } else { visit is none }
-      expect (entry.standing is :no_copy) == without.has(entry.reader)
+    for id in queue(register.records, book) {
+      found = readiness(register, id, book, dealt, day, day)
+      if served.first_where(it => it.0 == id) is some((_, visit)) {
+        expect found == :ready(visit)
+      } else {
+        expect (found is :ready(_)) == without.has(id)
+      }
     }
   }
 }

@@ -139,9 +139,10 @@ fn households_with_a_turn(register: Register) -> List<HouseholdId> {
 }
 
 fn readers_with_a_copy(register: Register, book: BookId) -> List<ReaderId> {
-  queues.entries(register, book, turns.turns(register, trip(), today()), trip(), today())
-    .filter(entry => entry.standing is :kept(_))
-    .map(entry => entry.reader)
+  for_turns = turns.turns(register, trip(), today())
+  (for_turns + queues.deal_title(register, book, for_turns, trip(), today()))
+    .filter(it => it.book == book and register.records.has_reserved(it.reader, book))
+    .map(it => it.reader)
 }
 
 fn try_each_unmarked_book(tab: BrowserTab, register: Register) {
