@@ -2,7 +2,7 @@ import ./helpers { add_reader, stocked, trip_day, two_stops }
 import ./copies { Place }
 import ./ids { CopyId, HouseholdId }
 import ./sample { sample }
-import ./turns
+import ./waiting { line }
 
 test "a register reads back as it was written" {
   register = sample(trip_day())
@@ -73,7 +73,7 @@ const second_version = """
 
 test "a visit that was recorded before missed turns were kept costs nothing" {
   register = read_register(second_version) else panic("it's read")
-  expect turns.line(register.records, trip_day()).map(it => it.last_turn) == [none]
+  expect line(register.records, trip_day()).map(it => it.last_turn) == [none]
 }
 
 test "nobody in an older register is on a break" {

@@ -4,11 +4,12 @@ import time { Date }
 import ./books { Book, Catalog }
 import ./calendar { is_next_open_visit }
 import ./dealing { DealtCopy }
+import ./households { Household }
 import ./ids { BookId, CopyId, HouseholdId, ReaderId }
 import ./readers { Reader, is_first_loan }
 import ./records { Records }
 import ./register { Register }
-import ./turns { Waiting }
+import ./waiting { Waiting }
 
 pub spec fn is_new_on(day: Date, book: Book) -> Bool {
   book.arrived is some(arrived) and day.day_number() < arrived.day_number() + 365
@@ -90,6 +91,12 @@ pub spec fn is_last_turn(last: Date?, records: Records, household: HouseholdId) 
   }
 }
 
+pub spec fn are_last_turns(days: Map<HouseholdId, Date?>, records: Records) -> Bool {
+  every id, _ in records.households {
+    days.get(id) is some(last) and is_last_turn(last, records, id)
+  }
+}
+
 // The entry has its household's next visit and last turn right.
 pub spec fn is_true_entry(waiting: Waiting, records: Records, day: Date) -> Bool {
   records.households.get(waiting.household) is some(household)
@@ -103,6 +110,23 @@ pub spec fn is_ahead(a: Waiting, b: Waiting) -> Bool {
   later = b.last_turn else return false
   earlier = a.last_turn else return true
   earlier < later
+}
+
+pub spec fn is_true_line(waiting: [Waiting], records: Records, day: Date) -> Bool {
+  (every it in waiting { is_true_entry(it, records, day) })
+    and (every j in 0..waiting.size {
+      every i in 0..j { is_ahead(waiting[i], waiting[j]) }
+    })
+    and every id, household in records.households {
+      if can_borrow(household, records, day) {
+        any it in waiting { it.household == id }
+      }
+    }
+}
+
+spec fn can_borrow(household: Household, records: Records, day: Date) -> Bool {
+  household.next_open_visit(records.stops, day) is some(visit)
+    and household.due_date(records.stops, visit) is not none
 }
 
 // The household's visit is within five weeks, the bus hasn't already been there on `day`, and no
@@ -138,15 +162,57 @@ pub spec fn could_take(waiting: Waiting, book: BookId, register: Register) -> Bo
     and (every id: ReaderId {
       if records.lives_in(id, waiting.household) { not records.has_had(id, book) }
     })
-    and not holds(waiting.household, book, register)
+    and not has_a_copy(waiting.household, book, register)
 }
 
-pub spec fn holds(household: HouseholdId, book: BookId, register: Register) -> Bool {
+// This is `could_take`, whether or not the title has been taken out of a bag.
+pub spec fn suits(household: HouseholdId, book: BookId, register: Register) -> Bool {
+  records = register.records
+  not has_a_copy(household, book, register)
+    and (any id: ReaderId {
+      records.lives_in(id, household) and records.may_have(id, book)
+    })
+    and every id: ReaderId {
+      if records.lives_in(id, household) { not records.has_had(id, book) }
+    }
+}
+
+// Someone in the household has the title packed or at home.
+pub spec fn has_a_copy(household: HouseholdId, book: BookId, register: Register) -> Bool {
   any _, item in register.copies {
     item.book == book
       and item.loan() is some(loan)
       and register.records.lives_in(loan.reader, household)
   }
+}
+
+// These are the turns for the trip on `day`, if `line` is today's.
+pub spec fn is_fair_deal(
+  turns: [DealtCopy],
+  line: [Waiting],
+  register: Register,
+  day: Date,
+) -> Bool {
+  records = register.records
+  (every turn in turns {
+    is_new_and_aboard(turn.item, register, day) and any it in line {
+      is_owed_a_turn(it, register, day) and is_offer(turn, it, register)
+    }
+  })
+    // No copy is dealt twice, and no household gets two.
+    and (every j in 0..turns.size {
+      every i in 0..j {
+        turns[i].item != turns[j].item
+          and records.readers[turns[i].reader].household
+            != records.readers[turns[j].reader].household
+      }
+    })
+    // Nobody jumps the line.
+    and every it in line {
+      not is_owed_a_turn(it, register, day)
+        or (any turn in turns { records.lives_in(turn.reader, it.household) })
+        or was_outranked(it, line, turns, register, day)
+    }
 }
 
 // The turn gives the household a copy that it could take, at its next visit.

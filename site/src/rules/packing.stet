@@ -11,6 +11,7 @@ import ./register { Register }
 import ./sharing { Seeker }
 import ./turns
 import ./visits
+import ./waiting { line }
 
 pub data Pick { item: CopyId, reader: ReaderId }
 
@@ -152,7 +153,7 @@ fn Packer.new(register: Register, day: Date) -> Packer {
 
   records = register.records
   var bags = List<Bag>(), demand = Map<CopyId, Int>()
-  for waiting in turns.line(records, day) {
+  for waiting in line(records, day) {
     if waiting.visit != day { continue }
     members = records.members(waiting.household).map(id => Member.new(register, id, day))
     for item in members.flat_map(member => member.options) { demand.get_or_insert(item, 0) += 1 }

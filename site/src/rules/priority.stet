@@ -2,7 +2,7 @@
 // none of the code that deals them.
 import time { Date }
 import ./dealing { DealtCopy }
-import ./fairness { holds }
+import ./fairness { has_a_copy }
 import ./ids { BookId, CopyId, HouseholdId, ReaderId }
 import ./queues
 import ./readers { is_in_order }
@@ -40,7 +40,7 @@ pub spec fn ready_visit(
     and is_in_order(reader, records.books, try records.books.get(book))
     and visit.day_number() <= day.day_number() + 35
     and household.due_date(records.stops, visit) is not none
-    and not holds(reader.household, book, register)
+    and not has_a_copy(reader.household, book, register)
     and not reader.declined.has((book, visit))
   if is_ready { visit } else { none }
 }

@@ -2,7 +2,7 @@
 import time { Date }
 import ./calendar { is_break_day }
 import ./copies { BookCopy, keeps_loans }
-import ./fairness { had_turn_on, has_turn_in_bag, holds, keeps_missed_turns, sets_missed_turn }
+import ./fairness { had_turn_on, has_a_copy, has_turn_in_bag, keeps_missed_turns, sets_missed_turn }
 import ./histories {
   is_same_about, keeps_histories, keeps_reservation, keeps_the_rest, records_loan,
 }
@@ -39,7 +39,7 @@ pub fn at_home(register: Register, household: HouseholdId) -> List<CopyId> {
 
 // Returns the titles that a household has at home or in a bag.
 pub fn titles_held(register: Register, household: HouseholdId) -> Set<BookId> {
-  claim every book: BookId { result.has(book) == holds(household, book, register) }
+  claim every book: BookId { result.has(book) == has_a_copy(household, book, register) }
 
   held = register.copies_where(
     item => item.loan() is some(loan) and register.records.lives_in(loan.reader, household)
@@ -102,7 +102,9 @@ pub fn finish(
   prove every reader: ReaderId {
     every book: BookId {
       if has_copy_in_bag(reader, book, household, day, register) {
-        any id in bag(register, household, day) { holds_for(register.copies.get(id), book, reader) }
+        any id in bag(register, household, day) {
+          is_packed_for(register.copies.get(id), book, reader)
+        }
       }
     }
   }
@@ -146,7 +148,7 @@ fn close(
     pays_for_absence(household, day, before, register.records)
   }
 
-  misses_turn = outcome is :nobody_home and holds_a_turn(register, household, day)
+  misses_turn = outcome is :nobody_home and packed_turns(register, household).has(day)
   missed = if outcome is :nobody_home { reserved_in(register, household, day) } else { [] }
   register.revise(today, (edit records) => {
     reservations.record_miss(edit records, missed, household, day)
@@ -171,15 +173,22 @@ fn reserved_in(register: Register, household: HouseholdId, day: Date) -> List<(R
   })
 }
 
-fn holds_a_turn(register: Register, household: HouseholdId, day: Date) -> Bool {
-  claim result == has_turn_in_bag(register, household, day)
+// Returns the days for which the household's bag has a new title, other than a repeat.
+pub fn packed_turns(register: Register, household: HouseholdId) -> List<Date> {
+  claim every day: Date { result.has(day) == has_turn_in_bag(register, household, day) }
 
-  bag(register, household, day).any(id => {
-    item = register.copies[id]
-    register.records.books[item.book].is_new(day)
-      and item.loan() is some(loan)
-      and not register.records.has_had(loan.reader, item.book)
-  })
+  records = register.records
+  var days = List<Date>()
+  for _, item in register.copies {
+    :bagged(loan) = item.place else continue
+    if records.lives_in(loan.reader, household)
+        and records.books[item.book].is_new(loan.day)
+        and not records.has_had(loan.reader, item.book) {
+      days.push(loan.day)
+    }
+  }
+
+  days
 }
 
 fn lend_all(edit register: Register, packed: [CopyId]) {
@@ -197,7 +206,7 @@ fn lend_all(edit register: Register, packed: [CopyId]) {
     spec was = register
     register.lend(id)
     prove was.copies[id].loan() is some(loan)
-      and holds_for(before.copies.get(id), was.copies[id].book, loan.reader)
+      and is_packed_for(before.copies.get(id), was.copies[id].book, loan.reader)
     prove is_lent_as_packed(before.copies[id], register.copies[id])
   }
 }
@@ -227,7 +236,7 @@ spec fn changes_only_for(packed: [CopyId], before: Register, after: Records) -> 
     and every reader, was in before.records.readers {
       after.readers.get(reader) is some(now) and keeps_the_rest(was, now) and every book: BookId {
         is_same_about(book, was, now) and keeps_reservation(book, was, now)
-          or any id in packed { holds_for(before.copies.get(id), book, reader) }
+          or any id in packed { is_packed_for(before.copies.get(id), book, reader) }
       }
     }
 }
@@ -248,7 +257,7 @@ spec fn changes_only_missed(
     }
 }
 
-spec fn holds_for(item: BookCopy?, book: BookId, reader: ReaderId) -> Bool {
+spec fn is_packed_for(item: BookCopy?, book: BookId, reader: ReaderId) -> Bool {
   item is some(it) and it.book == book and it.place is :bagged(loan) and loan.reader == reader
 }
 

@@ -8,7 +8,7 @@ import ../backup { read_register }
 import ../helpers { trip_day }
 import ../register { Register }
 import ../trips
-import ../turns
+import ../waiting { line }
 import ../worlds { after, comes_again, pick, world }
 import ./history_model { notebook_of }
 import ./queue_model { diary_of }
@@ -109,7 +109,7 @@ fn work_for_months(seed: u32, usual: [Step]) {
     notebook.note(step, subject, register, changed)
     expect notebook_of(changed) == notebook
     log.note(step, subject, register, changed)
-    for it in turns.line(changed.records, today) {
+    for it in line(changed.records, today) {
       expect it.last_turn == log.last_turn(changed.records, it.household)
     }
 
