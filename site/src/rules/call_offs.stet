@@ -1,9 +1,10 @@
 // Calling off a stop's visit, whether it's still to come or the bus never came.
 import time { Date }
 import ./calendar { calls_at }
-import ./copies { BookCopy, is_due_at_first_visit, keeps_loans }
+import ./copies { BookCopy }
 import ./edits
 import ./ids { StopId }
+import ./lending { is_due_at_first_visit, no_loan_ends_or_shortens }
 import ./records { Records }
 import ./refusals { Refusal }
 import ./register { Register }
@@ -62,7 +63,7 @@ pub fn call_off(edit register: Register, stop: StopId, day: Date, today: Date) {
 
   // Nobody misses a turn, and no reader's history changes.
   claim identical(register.records, Records { ..before.records, stops: register.records.stops })
-  claim keeps_loans(before.copies, register.copies)
+  claim no_loan_ends_or_shortens(before.copies, register.copies)
 
   // Its bags are unpacked, and what was due at it is due at the first visit that's still to come.
   claim if succeeds {

@@ -1,10 +1,12 @@
 // Where a copy is, and where it's allowed to be.
 import json { Json }
 import time { Date }
-import ./calendar { comes_to, is_due_date, stays_away }
-import ./delays { Delay, corrects }
+import ./delays { Delay }
 import ./households { shortest_loan }
-import ./ids { BookId, CopyId, ReaderId }
+import ./ids { BookId, ReaderId }
+import ./lending {
+  due_date_moves_for_cause, has_usual_length, is_renewal, stays_put_or_is_unpacked,
+}
 import ./records { Records }
 
 // `day` is that of the visit at which the copy is handed over. Only a lent copy has a `delay`,
@@ -99,12 +101,6 @@ pub fn BookCopy.is_lent_but_unread(self, records: Records) -> Bool {
     and not reader.had.has(@book)
 }
 
-pub spec fn has_usual_length(loan: Loan, records: Records) -> Bool {
-  records.readers.get(loan.reader) is some(reader)
-    and records.households.get(reader.household) is some(household)
-    and is_due_date(loan.due, household, records.stops, loan.day)
-}
-
 // Returns the loan of a book to a reader on that day, if the rules allow that.
 pub fn loan_for(records: Records, book: BookId, reader: ReaderId, day: Date) -> Loan? {
   if not records.may_have(reader, book) or not records.bus_visits(reader, day) { return none }
@@ -131,8 +127,8 @@ pub fn bag_for(records: Records, book: BookId, reader: ReaderId, day: Date) -> P
 pub fn BookCopy.mended(self, before: Records, records: Records, today: Date) -> BookCopy? {
   claim if result is some(now) {
     now.is_well_placed(records)
-      and now.is_same_or_unpacked(self)
-      and now.keeps_a_good_loan(self, before, records, today)
+      and stays_put_or_is_unpacked(self, now)
+      and due_date_moves_for_cause(self, now, before, records, today)
   }
 
   match @place {
@@ -145,82 +141,5 @@ pub fn BookCopy.mended(self, before: Records, records: Records, today: Date) -> 
       if not records.has_had(loan.reader, @book) { return none }
       BookCopy { ..self, place: :lent(try loan.rescheduled(before, records, today)) }
     }
-  }
-}
-
-pub spec fn BookCopy.is_same_or_unpacked(self, before: BookCopy) -> Bool {
-  @book == before.book and match before.place {
-    :aboard => @place is :aboard
-    :bagged(was) => @place is :aboard
-      or @place is :bagged(now) and now.reader == was.reader and now.day == was.day
-    :lent(was) => @place is :lent(now) and now.reader == was.reader and now.day == was.day
-  }
-}
-
-// Every copy that was at someone's home is still there.
-pub spec fn stays_lent(before: Map<CopyId, BookCopy>, after: Map<CopyId, BookCopy>) -> Bool {
-  every id, was in before {
-    if was.place is :lent(_) { after.get(id) is some(now) and now.is_same_or_unpacked(was) }
-  }
-}
-
-// They're all still there, and none is due sooner.
-pub spec fn keeps_loans(before: Map<CopyId, BookCopy>, after: Map<CopyId, BookCopy>) -> Bool {
-  every id, was in before {
-    if was.place is :lent(loan) {
-      after.get(id) is some(now)
-        and now.is_same_or_unpacked(was)
-        and now.place is :lent(kept)
-        and kept.due >= loan.due
-    }
-  }
-}
-
-// A renewal runs to the first visit that's after both the due date and today.
-pub spec fn is_renewal(was: Loan, now: Loan, records: Records, today: Date) -> Bool {
-  from = max(was.due.day_number(), today.day_number()) + 1
-  now.reader == was.reader
-    and now.day == was.day
-    and now.due.day_number() >= from
-    and records.readers.get(was.reader) is some(reader)
-    and records.households.get(reader.household) is some(household)
-    and stays_away(household, records.stops, from, now.due.day_number())
-}
-
-// The copy is due at the reader's first visit from the loan's due date on, or from today if later.
-pub spec fn is_due_at_first_visit(
-  item: BookCopy,
-  was: Loan,
-  records: Records,
-  today: Date,
-) -> Bool {
-  from = max(was.due.day_number(), today.day_number())
-  item.place is :lent(now)
-    and records.readers.get(was.reader) is some(reader)
-    and records.households.get(reader.household) is some(household)
-    and now.due.day_number() >= from
-    and comes_to(household, records.stops, now.due)
-    and stays_away(household, records.stops, from, now.due.day_number())
-}
-
-// A lent copy's due date comes forward only by a correction, and only to an open visit from today
-// on. It moves later only if the bus no longer comes on that day.
-pub spec fn BookCopy.keeps_a_good_loan(
-  self,
-  before: BookCopy,
-  earlier: Records,
-  records: Records,
-  today: Date,
-) -> Bool {
-  :lent(loan) = before.place else return true
-  :lent(now) = @place else return false
-  if now.due < loan.due {
-    corrects(earlier, records)
-      and now.due >= today
-      and not records.visit_is_over(loan.reader, now.due)
-  } else if records.bus_visits(loan.reader, loan.due) {
-    now.due == loan.due
-  } else {
-    is_due_at_first_visit(self, loan, records, today)
   }
 }

@@ -2,9 +2,9 @@
 // work out the due date again, step by step, as if that had never been there.
 import json { Json }
 import time { Date }
-import ./calendar { calls_at }
 import ./households { Break, Household, Timetable }
 import ./ids { HouseholdId, ReaderId, StopId }
+import ./lending { corrects }
 import ./records { Records }
 
 // When the bus visited the reader, as the records had it at one time. Going by today's instead
@@ -121,18 +121,4 @@ fn overlap(one: Break?, other: Break?) -> Break? {
   first = if a.first < b.first { b.first } else { a.first }
   last = [a.last, b.last].filter_map(day => day).min()
   if last is some(day) and day < first { none } else { Break { first, last } }
-}
-
-// The edit changes a household's break, or adds a single visit or puts one back.
-pub spec fn corrects(before: Records, after: Records) -> Bool {
-  (any id, was in before.households {
-    after.households.get(id) is some(now) and now.break_days != was.break_days
-  })
-    or any id, was in before.stops {
-      after.stops.get(id) is some(now) and any day: Date {
-        calls_at(now, day)
-          and not calls_at(was, day)
-          and (was.canceled.has(day) or now.extra.has(day))
-      }
-    }
 }

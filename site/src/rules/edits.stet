@@ -4,11 +4,11 @@ import time { Date }
 import unicode
 import ./books { Book }
 import ./calendar { calls_at }
-import ./copies { keeps_loans }
 import ./fairness { had_turn_on, keeps_missed_turns }
 import ./histories { changes_only, keeps_histories }
 import ./households { Household }
 import ./ids { BookId, HouseholdId, ReaderId, StopId }
+import ./lending { no_loan_ends_or_shortens }
 import ./readers { Reader }
 import ./records { Records }
 import ./refusals { Refusal }
@@ -274,7 +274,7 @@ pub fn save_book(edit records: Records, id: BookId?, book: Book, today: Date) ->
 
 pub fn add_book(edit register: Register, book: Book, copies: Int, today: Date) {
   claim keeps_histories(old register.records, register.records)
-  claim keeps_loans(old register.copies, register.copies)
+  claim no_loan_ends_or_shortens(old register.copies, register.copies)
 
   var id = BookId(0)
   register.revise(today, (edit records) => id = save_book(edit records, none, book, today))
@@ -290,7 +290,7 @@ fn spelling_of(series: Str, books: [Book]) -> Text {
 // A book that someone has had stays on record, so that a replacement isn't taken for a new title.
 pub fn remove_book(edit register: Register, id: BookId, today: Date) {
   claim keeps_histories(old register.records, register.records)
-  claim keeps_loans(old register.copies, register.copies)
+  claim no_loan_ends_or_shortens(old register.copies, register.copies)
 
   if register.records.readers.any((_, reader) => reader.had.has(id)) { fail Refusal.book_in_use }
   for item in register.copies_of(id) { register.withdraw(item) }

@@ -1,13 +1,14 @@
 // The register holds the records and the copies together, and keeps them true to each other.
 import json { Json }
 import time { Date }
-import ./copies {
-  BookCopy, Loan, bag_for, has_usual_length, is_renewal, keeps_loans, loan_for, stays_lent,
-}
-import ./delays { corrects }
+import ./copies { BookCopy, Loan, bag_for, loan_for }
 import ./fairness { repeat_is_no_turn }
 import ./histories { records_loan }
 import ./ids { BookId, CopyId, HouseholdId, ReaderId }
+import ./lending {
+  corrects, due_date_moves_for_cause, has_usual_length, is_renewal, no_loan_ends,
+  no_loan_ends_or_shortens, stays_put_or_is_unpacked,
+}
 import ./priority { is_needed_back }
 import ./queues
 import ./records { Records }
@@ -23,10 +24,10 @@ pub type Register { pub readonly records: Records, pub readonly copies: Map<Copy
     identical(@records.readers, old @records.readers)
   }
   // A lent copy stays lent until it's shelved or withdrawn.
-  claim every pub method except [shelve, withdraw] { stays_lent(old @copies, @copies) }
+  claim every pub method except [shelve, withdraw] { no_loan_ends(old @copies, @copies) }
   // Nothing but a correction brings its due date forward.
   claim every pub method except [shelve, withdraw] {
-    keeps_loans(old @copies, @copies) or corrects(old @records, @records)
+    no_loan_ends_or_shortens(old @copies, @copies) or corrects(old @records, @records)
   }
 
 pub Register is Json {
@@ -92,8 +93,8 @@ pub fn Register.amend(edit self, take records: Records, today: Date) {
   claim if succeeds {
     every id, before in old @copies {
       @copies.get(id) is some(now)
-        and now.is_same_or_unpacked(before)
-        and now.keeps_a_good_loan(before, old @records, records, today)
+        and stays_put_or_is_unpacked(before, now)
+        and due_date_moves_for_cause(before, now, old @records, records, today)
     }
   }
 
@@ -120,8 +121,8 @@ fn mend_all(
   claim if result is some(mended) {
     every id, before in copies {
       mended.get(id) is some(now)
-        and now.is_same_or_unpacked(before)
-        and now.keeps_a_good_loan(before, earlier, records, today)
+        and stays_put_or_is_unpacked(before, now)
+        and due_date_moves_for_cause(before, now, earlier, records, today)
     }
   }
 
@@ -219,10 +220,10 @@ pub fn Register.lend(edit self, id: CopyId) {
       and (lent.reader, lent.day, lent.due) == (loan.reader, loan.day, loan.due)
   }
 
-  claim keeps_loans(old @copies, @copies)
+  claim no_loan_ends_or_shortens(old @copies, @copies)
   claim every other: CopyId { @copies.has(other) == old @copies.has(other) }
   claim every other, was in old @copies {
-    other == id or @copies.get(other) is some(now) and now.is_same_or_unpacked(was)
+    other == id or @copies.get(other) is some(now) and stays_put_or_is_unpacked(was, now)
   }
 
   item = @copies.get(id) else fail Refusal.gone
@@ -267,10 +268,10 @@ fn Register.record_loan(edit self, id: CopyId, book: BookId, loan: Loan) {
       and (lent.reader, lent.day, lent.due) == (loan.reader, loan.day, loan.due)
   }
 
-  claim keeps_loans(old @copies, @copies)
+  claim no_loan_ends_or_shortens(old @copies, @copies)
   claim every other: CopyId { @copies.has(other) == old @copies.has(other) }
   claim every other, was in old @copies {
-    other == id or @copies.get(other) is some(now) and now.is_same_or_unpacked(was)
+    other == id or @copies.get(other) is some(now) and stays_put_or_is_unpacked(was, now)
   }
 
   var records = copy @records, copies = copy @copies

@@ -1,9 +1,9 @@
 // Making and ending a reservation, and what it costs to be out when its copy comes.
 import json { Json }
 import time { Date }
-import ./copies { keeps_loans }
 import ./histories { keeps_histories, keeps_reservation }
 import ./ids { BookId, CopyId, HouseholdId, ReaderId }
+import ./lending { no_loan_ends_or_shortens }
 import ./priority { is_before, joined }
 import ./readers { Reader }
 import ./records { Records }
@@ -98,7 +98,7 @@ pub fn reserve(edit records: Records, id: ReaderId, book: BookId, today: Date) {
 // Its packed copy goes back on the shelf, even if the book would suit the reader anyway.
 pub fn cancel(edit register: Register, id: ReaderId, book: BookId, today: Date) {
   claim keeps_histories(old register.records, register.records)
-  claim keeps_loans(old register.copies, register.copies)
+  claim no_loan_ends_or_shortens(old register.copies, register.copies)
   claim if succeeds {
     not register.records.has_reserved(id, book) and not register.has_packed(book, id)
   }

@@ -1,13 +1,14 @@
 // What the librarian does with one household's bag.
 import time { Date }
 import ./calendar { is_break_day }
-import ./copies { BookCopy, keeps_loans }
+import ./copies { BookCopy }
 import ./fairness { had_turn_on, has_a_copy, has_turn_in_bag, keeps_missed_turns, sets_missed_turn }
 import ./histories {
   is_same_about, keeps_histories, keeps_reservation, keeps_the_rest, records_loan,
 }
 import ./households { Outcome }
 import ./ids { BookId, CopyId, HouseholdId, ReaderId }
+import ./lending { no_loan_ends_or_shortens, stays_put_or_is_unpacked }
 import ./priority { has_copy_in_bag, pays_for_absence }
 import ./refusals { Refusal }
 import ./register { Register }
@@ -91,7 +92,7 @@ pub fn finish(
     changes_only_missed(household, day, old register, register.records)
   }
 
-  claim keeps_loans(old register.copies, register.copies)
+  claim no_loan_ends_or_shortens(old register.copies, register.copies)
 
   if today < day { fail Refusal.too_early }
   visited = register.records.households.get(household) else fail Refusal.gone
@@ -129,7 +130,7 @@ fn close(
     identical(register.records.readers, before.records.readers)
   }
 
-  claim keeps_loans(before.copies, register.copies)
+  claim no_loan_ends_or_shortens(before.copies, register.copies)
   claim if succeeds {
     every id, was in before.copies {
       if is_in_bag(was, before.records, household, day) {
@@ -195,7 +196,7 @@ fn lend_all(edit register: Register, packed: [CopyId]) {
   spec before = old register
   claim changes_only_for(packed, before, register.records)
   claim identical(register.records.households, before.records.households)
-  claim keeps_loans(before.copies, register.copies)
+  claim no_loan_ends_or_shortens(before.copies, register.copies)
   claim if succeeds { are_lent(packed, before, register) }
 
   for at, id in packed {
@@ -214,7 +215,11 @@ fn lend_all(edit register: Register, packed: [CopyId]) {
 spec fn are_lent(lent: [CopyId], before: Register, after: Register) -> Bool {
   every id, was in before.copies {
     after.copies.get(id) is some(now)
-      and if lent.has(id) { is_lent_as_packed(was, now) } else { now.is_same_or_unpacked(was) }
+      and if lent.has(id) {
+        is_lent_as_packed(was, now)
+      } else {
+        stays_put_or_is_unpacked(was, now)
+      }
   }
 }
 
@@ -264,7 +269,7 @@ spec fn is_packed_for(item: BookCopy?, book: BookId, reader: ReaderId) -> Bool {
 // For a household that turns up after all.
 pub fn reopen(edit register: Register, household: HouseholdId, day: Date, today: Date) {
   claim keeps_histories(old register.records, register.records)
-  claim keeps_loans(old register.copies, register.copies)
+  claim no_loan_ends_or_shortens(old register.copies, register.copies)
   claim if succeeds {
     sets_missed_turn(household, day, false, old register.records, register.records)
   }
@@ -292,7 +297,7 @@ pub fn put_in(edit register: Register, book: BookId, reader: ReaderId, day: Date
     keeps_histories(before, register.records)
   }
 
-  claim keeps_loans(old register.copies, register.copies)
+  claim no_loan_ends_or_shortens(old register.copies, register.copies)
 
   id = copy (copies_aboard(register, book).first() else fail Refusal.not_aboard)
   household = register.records.household_of(reader) else fail Refusal.gone
@@ -306,7 +311,7 @@ pub fn put_in(edit register: Register, book: BookId, reader: ReaderId, day: Date
 // The title is remembered, so that topping up the bag doesn't put it straight back.
 pub fn take_out(edit register: Register, id: CopyId, today: Date) {
   claim keeps_histories(old register.records, register.records)
-  claim keeps_loans(old register.copies, register.copies)
+  claim no_loan_ends_or_shortens(old register.copies, register.copies)
 
   item = copy (register.copies.get(id) else fail Refusal.gone)
   :bagged(loan) = item.place else fail Refusal.gone
