@@ -2,7 +2,7 @@
 import json { Json }
 import time { Date }
 import ./delays { Delay }
-import ./households { shortest_loan }
+import ./households { Household, Timetable, shortest_loan }
 import ./ids { BookId, ReaderId }
 import ./lending {
   due_date_moves_for_cause, has_usual_length, is_renewal, stays_put_or_is_unpacked,
@@ -30,16 +30,14 @@ pub fn BookCopy.loan(self) -> Loan? {
 }
 
 // Returns the due date, or today if that has passed.
-pub fn Loan.due_or(self, today: Date) -> Date {
-  if today < @due { @due } else { today }
-}
+pub fn Loan.due_or(self, today: Date) -> Date { max(@due, today) }
 
 // Returns the loan as it's handed over, with any break or call-off that has made it longer.
 pub fn Loan.begun(self, records: Records) -> Loan {
   claim result == Loan { ..self, delay: result.delay }
 
   from = @day.plus_days(shortest_loan) else panic("its due date is no earlier")
-  Loan { ..self, delay: Delay { from }.then(:changed, @day, records, @reader).explaining(@due) }
+  @with_due_date(@due, Delay { from }.with_step(:changed, @day, records, @reader))
 }
 
 // Returns the loan with one more visit, or none if the bus has no later one.
@@ -49,39 +47,58 @@ pub fn Loan.renewed(self, records: Records, today: Date) -> Loan? {
   }
 
   due = try records.household_of(@reader)?.next_visit(records.stops, @due_or(today), wait: 1)
-  delay = (@delay else Delay { from: @due }).then(:renewed, today, records, @reader)
-  Loan { ..self, due, delay: delay.explaining(due) }
+  so_far = @delay else Delay { from: @due }
+  @with_due_date(due, so_far.with_step(:renewed, today, records, @reader))
 }
 
 // Returns the loan as it stands after an edit, or none if it could never be collected.
 fn Loan.rescheduled(self, before: Records, after: Records, today: Date) -> Loan? {
   household = try after.household_of(@reader)
-  stays = household.is_visited(after.stops, @due)
-  if stays and @delay is none { return self }
 
-  var delay = @delay else Delay { from: @due }.then(:changed, today, before, @reader)
-  var sooner: Date? = none
-  if delay.corrected(before, after) is some(corrected) {
-    delay = corrected
-    if delay.due() is some(day) and day < @due {
-      // It never comes forward to a visit that has gone by or been recorded.
-      from = if household.outcomes.has(today) { today.plus_days(1) else today } else { today }
-      delay = delay.then(:corrected, from, after, @reader)
-      sooner = household.next_open_visit(after.stops, if day < today { today } else { day })
-    }
+  // With no delay there's nothing to take back, so only losing its visit could move the date.
+  if @delay is none and household.is_visited(after.stops, @due) { return self }
+
+  so_far = @delay else Delay { from: @due }.with_step(:changed, today, before, @reader)
+  (soonest, corrected) = match so_far.corrected(before, after) {
+    some(it) => @brought_forward(it, household, after, today)
+    none => (@due, so_far)
   }
 
-  delay = delay.then(:changed, today, after, @reader)
-  if stays and @delay == delay { return self }
-  due = if sooner is some(day) and @day < day < @due {
-    day
-  } else if stays {
-    @due
-  } else {
-    try household.next_visit(after.stops, @due_or(today))
-  }
+  due = try pushed_to_a_visit(soonest, household, after.stops, today)
+  @with_due_date(due, corrected.with_step(:changed, today, after, @reader))
+}
 
-  Loan { ..self, due, delay: delay.explaining(due) }
+// Returns the due date, which is sooner if the corrected delay leads to an earlier open visit. The
+// delay comes back with a step for that.
+fn Loan.brought_forward(
+  self,
+  take corrected: Delay,
+  household: Household,
+  records: Records,
+  today: Date,
+) -> (Date, Delay) {
+  earliest = corrected.due() else @due
+  if earliest >= @due { return (@due, corrected) }
+
+  // It never comes forward to a visit that has gone by or been recorded.
+  visit = household.next_open_visit(records.stops, max(earliest, today))
+  due = if visit is some(day) and @day < day < @due { day } else { @due }
+  first_open_day = if household.outcomes.has(today) { today.plus_days(1) else today } else { today }
+  (due, corrected.with_step(:corrected, first_open_day, records, @reader))
+}
+
+// Returns `due` if the bus comes that day, and otherwise its first visit after that, from today on.
+fn pushed_to_a_visit(due: Date, household: Household, stops: Timetable, today: Date) -> Date? {
+  if household.is_visited(stops, due) { due } else { household.next_visit(stops, max(due, today)) }
+}
+
+// Returns the loan with that due date, and with the delay that led to it if that's worth keeping.
+fn Loan.with_due_date(self, due: Date, delay: Delay) -> Loan {
+  proved require @day < due
+
+  // Judging a delay means replaying it twice, and most edits leave it as it was.
+  if due == @due and @delay == delay { return self }
+  Loan { ..self, due, delay: delay.if_worth_keeping(due) }
 }
 
 pub fn BookCopy.is_well_placed(self, records: Records) -> Bool {

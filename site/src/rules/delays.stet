@@ -11,6 +11,7 @@ import ./records { Records }
 // would let a move or an extra visit bring the date forward.
 data Route { id: HouseholdId, household: Household, stops: Timetable }
 
+// A step is a loan or an edit (`changed`), a renewal, or a correction that brings the date forward.
 pub type Reason = changed | renewed | corrected
 
 data Step { day: Date, reason: Reason, route: Route }
@@ -29,14 +30,14 @@ pub fn Delay.due(self) -> Date? {
   for Step { day, reason, route } in @steps {
     if reason is :changed and route.household.is_visited(route.stops, due) { continue }
     wait: u16 = if reason is :renewed { 1 } else { 0 }
-    due = try route.household.next_visit(route.stops, if due < day { day } else { due }, wait: wait)
+    due = try route.household.next_visit(route.stops, max(due, day), wait: wait)
   }
 
   due
 }
 
-// Adds a step that goes by these records, unless it would only repeat the last.
-pub fn Delay.then(
+// Returns the delay with a step that goes by these records, unless that would only repeat the last.
+pub fn Delay.with_step(
   take self,
   reason: Reason,
   day: Date,
@@ -67,9 +68,9 @@ fn Delay.route(self, records: Records, id: HouseholdId) -> Route {
   Route { id, household: Household { name: "", home, away, break_days }, stops }
 }
 
-// Returns the delay if it's worth keeping, which is while a break or a call-off is why the book is
-// due on that day and no sooner.
-pub fn Delay.explaining(self, due: Date) -> Delay? {
+// A delay is worth keeping while a break or a call-off is why the book is due on that day and no
+// sooner. Otherwise this returns none.
+pub fn Delay.if_worth_keeping(self, due: Date) -> Delay? {
   var unhindered = copy self
   for edit step in unhindered.steps {
     step.route.household.break_days = none
@@ -118,7 +119,7 @@ fn is_put_back(id: StopId, day: Date, before: Records, after: Records) -> Bool {
 
 fn overlap(one: Break?, other: Break?) -> Break? {
   (a, b) = (try one, try other)
-  first = if a.first < b.first { b.first } else { a.first }
+  first = max(a.first, b.first)
   last = [a.last, b.last].filter_map(day => day).min()
   if last is some(day) and day < first { none } else { Break { first, last } }
 }

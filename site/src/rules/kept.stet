@@ -76,7 +76,7 @@ fn Lookahead.follow(edit self, book: BookId, day: Date, today: Date) -> List<Kep
 
 // Returns each copy that's dealt for the trip on `day`, with the turns first, in their order.
 pub fn on_trip(register: Register, day: Date, today: Date) -> List<Kept> {
-  dealer = Dealer(register, if day < today { day } else { today })
+  dealer = Dealer(register, min(day, today))
   dealt = dealer.turns(day, today)
   var lookahead = Lookahead { register, dealer }, found = List<Kept>()
   lookahead.known[(day, today)] = copy dealt

@@ -84,7 +84,7 @@ fn unread(id: ReaderId) -> List<BookId> {
 }
 
 fn with_warnings(books: [BookId], id: ReaderId, day: Date) -> List<Choice> {
-  trip = if day < desk.today { desk.today } else { day }
+  trip = max(day, desk.today)
   copies = kept.on_trip(desk.register, trip, desk.today)
   books.map(book => Choice {
     book,
