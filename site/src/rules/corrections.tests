@@ -243,3 +243,13 @@ test "a loan remembers nothing once nothing holds it up" {
 
   expect register == lent
 }
+
+// An earlier release has to read this too, and it needs the household's blank name.
+test "a delay's route is saved as it always has been" {
+  var register = Twins().right
+  for change in [:lend, break_until("2027-02-28")] { make(edit register, change, trip_day()) }
+  expect json.encode(register).contains(
+    `"route":{"id":1,"household":{"name":"","home":1,"outcomes":{},"missed_turns":[],`
+      + `"break_days":{"first":"2027-02-01","last":"2027-02-28"}},"stops":[[1,{"name":"Njellim",`
+  )
+}

@@ -8,7 +8,8 @@ import ./lending { corrects }
 import ./records { Records }
 
 // When the bus visited the reader, as the records had it at one time. Going by today's instead
-// would let a move or an extra visit bring the date forward.
+// would let a move or an extra visit bring the date forward. Only the stops and the break of
+// `household` are set or read. It's a Household because that's how registers and backups have it.
 data Route { id: HouseholdId, household: Household, stops: Timetable }
 
 // A step is a loan or an edit (`changed`), a renewal, or a correction that brings the date forward.
@@ -28,9 +29,9 @@ pub Delay is Json
 pub fn Delay.due(self) -> Date? {
   var due = @from
   for Step { day, reason, route } in @steps {
-    if reason is :changed and route.household.is_visited(route.stops, due) { continue }
+    if reason is :changed and route.is_visited(due) { continue }
     wait: u16 = if reason is :renewed { 1 } else { 0 }
-    due = try route.household.next_visit(route.stops, max(due, day), wait: wait)
+    due = try route.next_visit(max(due, day), wait)
   }
 
   due
@@ -44,39 +45,17 @@ pub fn Delay.with_step(
   records: Records,
   reader: ReaderId,
 ) -> Delay {
-  route = @route(records, records.readers[reader].household)
+  route = Route(records, records.readers[reader].household, self)
   if reason is :changed and @steps.last()?.route == route { return self }
   @steps.push(Step { day, reason, route })
   self
-}
-
-fn Delay.route(self, records: Records, id: HouseholdId) -> Route {
-  Household { home, away, break_days, .. } = records.households[id]
-  var stops = Timetable()
-  for stop_id in [home, away?.stop else home] {
-    var stop = copy (records.stops.get(stop_id) else continue)
-
-    // An extra visit that's called off leaves the timetable, but here it can still be put back.
-    dropped = Set.of(@steps.flat_map(step => step.route.stops.get(stop_id)?.extra else []))
-      .keys()
-      .filter(day => not stop.is_scheduled(day) and not stop.canceled.has(day))
-    stop.extra = (stop.extra + dropped).filter(day => day >= @from).sorted()
-    stop.canceled = (stop.canceled + dropped).filter(day => day >= @from).sorted()
-    stops[stop_id] = stop
-  }
-
-  Route { id, household: Household { name: "", home, away, break_days }, stops }
 }
 
 // A delay is worth keeping while a break or a call-off is why the book is due on that day and no
 // sooner. Otherwise this returns none.
 pub fn Delay.if_worth_keeping(self, due: Date) -> Delay? {
   var unhindered = copy self
-  for edit step in unhindered.steps {
-    step.route.household.break_days = none
-    for _, edit stop in step.route.stops { stop.canceled.clear() }
-  }
-
+  for edit step in unhindered.steps { step.route.unhinder() }
   if @due() == due and unhindered.due() != due { self } else { none }
 }
 
@@ -87,18 +66,50 @@ pub fn Delay.corrected(self, before: Records, after: Records) -> Delay? {
   if not @steps.any(step => step.route.is_corrected(before, after)) { return none }
 
   var delay = copy self
-  for edit step in delay.steps {
-    edit route = step.route
-    if after.households.get(route.id) is some(now) {
-      route.household.break_days = overlap(route.household.break_days, now.break_days)
-    }
+  for edit step in delay.steps { step.route.correct(before, after) }
+  delay
+}
 
-    for id, edit stop in route.stops {
-      stop.canceled.retain(day => not is_put_back(id, day, before, after))
-    }
+// Returns a household's route as the records have it now, for the next step of that delay.
+fn Route.new(records: Records, id: HouseholdId, delay: Delay) -> Route {
+  Household { home, away, break_days, .. } = records.households[id]
+  var stops = Timetable()
+  for stop_id in [home, away?.stop else home] {
+    var stop = copy (records.stops.get(stop_id) else continue)
+
+    // An extra visit that's called off leaves the timetable, but here it can still be put back.
+    dropped = Set.of(delay.steps.flat_map(step => step.route.stops.get(stop_id)?.extra else []))
+      .keys()
+      .filter(day => not stop.is_scheduled(day) and not stop.canceled.has(day))
+    stop.extra = (stop.extra + dropped).filter(day => day >= delay.from).sorted()
+    stop.canceled = (stop.canceled + dropped).filter(day => day >= delay.from).sorted()
+    stops[stop_id] = stop
   }
 
-  delay
+  Route { id, household: Household { name: "", home, away, break_days }, stops }
+}
+
+fn Route.is_visited(self, day: Date) -> Bool { @household.is_visited(@stops, day) }
+
+fn Route.next_visit(self, day: Date, wait: u16) -> Date? {
+  @household.next_visit(@stops, day, wait: wait)
+}
+
+// Takes away its break, and puts back every visit that's called off.
+fn Route.unhinder(edit self) {
+  @household.break_days = none
+  for _, edit stop in @stops { stop.canceled.clear() }
+}
+
+// Takes away the days of its break that the edit leaves out, and the call-offs that it takes back.
+fn Route.correct(edit self, before: Records, after: Records) {
+  if after.households.get(@id) is some(now) {
+    @household.break_days = overlap(@household.break_days, now.break_days)
+  }
+
+  for id, edit stop in @stops {
+    stop.canceled.retain(day => not is_put_back(id, day, before, after))
+  }
 }
 
 fn Route.is_corrected(self, before: Records, after: Records) -> Bool {
