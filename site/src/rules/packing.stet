@@ -2,18 +2,17 @@
 import time { Date }
 import ./books { Catalog }
 import ./dealing { DealtCopy }
-import ./ids { BookId, CopyId, ReaderId }
+import ./first_books
+import ./ids { BookId, CopyId, HouseholdId, ReaderId }
 import ./languages { Language }
 import ./priority { jumps_no_queue }
 import ./queues
 import ./readers { Reader }
 import ./register { Register }
-import ./sharing { Seeker }
+import ./sharing { Pick }
 import ./turns
 import ./visits
 import ./waiting { line }
-
-pub data Pick { item: CopyId, reader: ReaderId }
 
 // A reader on this trip. `options` are the copies aboard that they may have, and `unread` are the
 // books that are in their bag so far, apart from repeats. `last_read` has the number of the day
@@ -21,13 +20,13 @@ pub data Pick { item: CopyId, reader: ReaderId }
 type Member {
   id: ReaderId,
   appetite: Int,
-  options: List<CopyId>,
+  options: List<Pick>,
   unread: List<BookId>,
   last_read: Map<Language, Int>,
 }
 
 // `titles` are those that are in the bag or at home, so that a household never holds two of one.
-type Bag { members: List<Member>, titles: Set<BookId> }
+type Bag { household: HouseholdId, members: List<Member>, titles: Set<BookId> }
 
 type Packer {
   register: read Register,
@@ -59,7 +58,7 @@ pub fn pack_trip(edit register: Register, day: Date, today: Date) -> Int {
   claim if succeeds {
     every it in queues.deal(before, turns.turns(before, day, today), day, today) {
       if it.visit == day {
-        is_packed(Pick { item: it.item, reader: it.reader }, day, register)
+        is_packed(it.item, it.reader, day, register)
       } else {
         register.copies.get(it.item)?.place == :aboard
       }
@@ -68,7 +67,7 @@ pub fn pack_trip(edit register: Register, day: Date, today: Date) -> Int {
 
   picks = plan(register, day, today)
   for at, pick in picks {
-    invariant every done in picks[..at] { is_packed(done, day, register) }
+    invariant every done in picks[..at] { is_packed(done.item, done.reader, day, register) }
     invariant every id, was in before.copies {
       register.copies.get(id) == was
         or was.place is :aboard and any done in picks[..at] { done.item == id }
@@ -80,9 +79,9 @@ pub fn pack_trip(edit register: Register, day: Date, today: Date) -> Int {
   picks.size
 }
 
-spec fn is_packed(pick: Pick, day: Date, register: Register) -> Bool {
-  register.copies.get(pick.item)?.place is some(:bagged(loan))
-    and loan.reader == pick.reader
+spec fn is_packed(item: CopyId, reader: ReaderId, day: Date, register: Register) -> Bool {
+  register.copies.get(item)?.place is some(:bagged(loan))
+    and loan.reader == reader
     and loan.day == day
 }
 
@@ -106,25 +105,37 @@ spec fn follows_the_deal(
   reserved: [DealtCopy],
   day: Date,
 ) -> Bool {
-  (every it in reserved {
-    it.visit != day or picks.has(Pick { item: it.item, reader: it.reader })
-  })
-    and every pick in picks {
-      (any it in for_turns { it.item == pick.item })
-        or (any it in reserved {
-          it.item == pick.item and it.reader == pick.reader and it.visit == day
-        })
-        or every it in reserved { it.item != pick.item }
-    }
+  (every it in reserved { it.visit != day or is_picked(it, picks) }) and every pick in picks {
+    (any it in for_turns { it.item == pick.item })
+      or (any it in reserved {
+        it.item == pick.item and it.reader == pick.reader and it.visit == day
+      })
+      or every it in reserved { it.item != pick.item }
+  }
+}
+
+spec fn is_picked(dealt: DealtCopy, picks: [Pick]) -> Bool {
+  any pick in picks { pick.item == dealt.item and pick.reader == dealt.reader }
+}
+
+fn pick_for(register: Register, item: CopyId, reader: ReaderId) -> Pick {
+  Pick {
+    item,
+    book: register.copies[item].book,
+    reader,
+    household: register.records.readers[reader].household,
+  }
 }
 
 // Returns the copies aboard that a reader may have at this visit.
-fn options(register: Register, reader: ReaderId, day: Date) -> List<CopyId> {
-  register.copies_where(
-    item => item.place is :aboard
-      and register.records.may_have(reader, item.book)
-      and not register.records.readers[reader].has_declined(item.book, day)
-  )
+fn options(register: Register, reader: ReaderId, day: Date) -> List<Pick> {
+  register
+    .copies_where(
+      item => item.place is :aboard
+        and register.records.may_have(reader, item.book)
+        and not register.records.readers[reader].has_declined(item.book, day)
+    )
+    .map(item => pick_for(register, item, reader))
 }
 
 fn Member.new(register: Register, id: ReaderId, day: Date) -> Member {
@@ -148,6 +159,8 @@ fn last_read_by_language(reader: Reader, catalog: Catalog) -> Map<Language, Int>
   latest
 }
 
+fn Bag.has_unread(self) -> Bool { @members.any(member => not member.unread.is_empty()) }
+
 fn Packer.new(register: Register, day: Date) -> Packer {
   claim result.picks.is_empty()
 
@@ -156,21 +169,24 @@ fn Packer.new(register: Register, day: Date) -> Packer {
   for waiting in line(records, day) {
     if waiting.visit != day { continue }
     members = records.members(waiting.household).map(id => Member.new(register, id, day))
-    for item in members.flat_map(member => member.options) { demand.get_or_insert(item, 0) += 1 }
-    bags.push(Bag { members, titles: visits.titles_held(register, waiting.household) })
+    for member in members {
+      for pick in member.options { demand.get_or_insert(pick.item, 0) += 1 }
+    }
+
+    bags.push(Bag {
+      household: waiting.household,
+      members,
+      titles: visits.titles_held(register, waiting.household),
+    })
   }
 
   Packer { register, bags, demand }
 }
 
-fn Packer.book_of(self, item: CopyId) -> BookId { @register.copies[item].book }
+fn Packer.is_repeat(self, pick: Pick) -> Bool { @register.records.has_had(pick.reader, pick.book) }
 
-fn Packer.is_repeat(self, pick: Pick) -> Bool {
-  @register.records.has_had(pick.reader, @book_of(pick.item))
-}
-
-fn Packer.is_free(self, bag: Bag, item: CopyId) -> Bool {
-  not @taken.has(item) and not bag.titles.has(@book_of(item))
+fn Packer.is_free(self, bag: Bag, pick: Pick) -> Bool {
+  not @taken.has(pick.item) and not bag.titles.has(pick.book)
 }
 
 fn Packer.add(edit self, pick: Pick) {
@@ -179,11 +195,11 @@ fn Packer.add(edit self, pick: Pick) {
     @taken.has(item) == (item == pick.item or old @taken.has(item))
   }
 
-  (book, is_repeat) = (@book_of(pick.item), @is_repeat(pick))
+  is_repeat = @is_repeat(pick)
   for edit bag in @bags {
     edit member = bag.members.first_where(it => it.id == pick.reader) else continue
-    if not is_repeat { member.unread.push(book) }
-    bag.titles.add(book)
+    if not is_repeat { member.unread.push(pick.book) }
+    bag.titles.add(pick.book)
   }
 
   @taken.add(pick.item)
@@ -193,8 +209,7 @@ fn Packer.add(edit self, pick: Pick) {
 fn Packer.give_all(edit self, dealt: [DealtCopy], day: Date) {
   proved require @picks.is_empty()
   claim every it in dealt {
-    @taken.has(it.item)
-      and (it.visit != day or @picks.has(Pick { item: it.item, reader: it.reader }))
+    @taken.has(it.item) and (it.visit != day or is_picked(it, @picks))
   }
 
   claim every pick in @picks {
@@ -204,7 +219,7 @@ fn Packer.give_all(edit self, dealt: [DealtCopy], day: Date) {
   }
 
   for it in dealt {
-    @give(Pick { item: it.item, reader: it.reader }, it.visit == day)
+    @give(pick_for(@register, it.item, it.reader), it.visit == day)
   }
 }
 
@@ -220,10 +235,9 @@ fn Packer.give(edit self, pick: Pick, is_on_trip: Bool) {
 
   // That visit may be before this trip, and a second copy in this bag would cost a reservation the
   // one that's kept.
-  book = @book_of(pick.item)
-  if not @register.records.has_reserved(pick.reader, book) { return }
+  if not @register.records.has_reserved(pick.reader, pick.book) { return }
   for edit bag in @bags {
-    if bag.members.any(it => it.id == pick.reader) { bag.titles.add(book) }
+    if bag.household == pick.household { bag.titles.add(pick.book) }
   }
 }
 
@@ -237,35 +251,12 @@ spec fn adds_free_copies(before: Packer, after: Packer) -> Bool {
 fn Packer.fill_up(edit self) {
   claim adds_free_copies(old self, self)
 
-  for pick in @first_books() { @add(pick) }
+  served = @bags.filter_map(bag => if bag.has_unread() { bag.household } else { none })
+  wishes = @wishes(member => member.unread.is_empty())
+  for pick in first_books.choose(wishes, Set.of(served)) { @add(pick) }
   @add_repeats()
   most = @bags.flat_map(bag => bag.members.map(member => member.appetite)).max() else 0
   for size in 2..=most { @fill_to(size) }
-}
-
-// Returns a first book for as many households as possible, and then for as many readers. The rounds
-// follow what each reader prefers, and are only a draft, since an early one may take the only book
-// that suits a reader in a later one.
-fn Packer.first_books(self) -> List<Pick> {
-  claim every pick in result { not @taken.has(pick.item) }
-
-  var draft = copy self
-  _ = draft.add_round((bag, _) => bag.members.all(member => member.unread.is_empty()))
-  draft.fill_to(1)
-  var takers = Map.of(draft.picks[@picks.size..], it => (it.item, (it.reader, @book_of(it.item))))
-
-  var seekers = Map<ReaderId, Seeker>(), wanted = List<Pick>()
-  for i, bag in @bags {
-    for member in bag.members {
-      if not member.unread.is_empty() { continue }
-      picks = @wishes_of(bag, member)
-      seekers[member.id] = Seeker { bag: i, wishes: picks.map(it => (it.item, @book_of(it.item))) }
-      wanted.extend(picks)
-    }
-  }
-
-  sharing.serve_the_rest(seekers, edit takers)
-  wanted.filter(pick => takers.get(pick.item)?.0 == pick.reader)
 }
 
 // A repeat goes on top of the unread books, and never takes their place.
@@ -278,37 +269,39 @@ fn Packer.add_repeats(edit self) {
     for member in copy @bags[i].members {
       invariant adds_free_copies(old self, self)
 
-      for item in member.options {
+      for pick in member.options {
         invariant adds_free_copies(old self, self)
 
-        pick = Pick { item, reader: member.id }
-        if @is_repeat(pick) and @is_free(@bags[i], item) { @add(pick) }
+        if @is_repeat(pick) and @is_free(@bags[i], pick) { @add(pick) }
       }
     }
   }
 }
 
+// Goes round, adding one unread book to each bag, until no reader with room for `size` can get one.
 fn Packer.fill_to(edit self, size: Int) {
   claim adds_free_copies(old self, self)
 
-  while @add_round((_, member) => member.unread.size < min(size, member.appetite)) {}
+  loop {
+    round =
+      sharing.among_households(@wishes(member => member.unread.size < min(size, member.appetite)))
+    if round.is_empty() { return }
+    for pick in round { @add(pick) }
+  }
 }
 
-// Adds at most one unread book to each bag, and returns whether there was any to add.
-fn Packer.add_round(edit self, has_room: fn(Bag, Member) -> Bool) -> Bool {
-  claim adds_free_copies(old self, self)
+// Returns the wishes of each reader who has room, bag by bag in the order of the line.
+fn Packer.wishes(self, has_room: fn(Member) -> Bool) -> List<Pick> {
+  claim every pick in result { not @taken.has(pick.item) }
 
-  wishes = @bags.map(
-    bag => bag.members
-      .filter(member => has_room(bag, member))
-      .flat_map(member => @wishes_of(bag, member))
-  )
-  shares = sharing.spread(wishes.map(picks => picks.map(pick => pick.item)))
-  for i, share in shares {
-    if wishes[i].first_where(pick => pick.item == share) is some(pick) { @add(pick) }
+  var wishes = List<Pick>()
+  for bag in @bags {
+    for member in bag.members {
+      if has_room(member) { wishes.extend(@wishes_of(bag, member)) }
+    }
   }
 
-  shares.any(share => share is not none)
+  wishes
 }
 
 // A reader's languages take turns. Within one, the next part of a series comes first, and then the
@@ -317,14 +310,11 @@ fn Packer.wishes_of(self, bag: Bag, member: Member) -> List<Pick> {
   claim every pick in result { not @taken.has(pick.item) }
 
   books = @register.records.books
-  member.options
-    .map(item => Pick { item, reader: member.id })
-    .filter(pick => @is_free(bag, pick.item) and not @is_repeat(pick))
-    .sorted_by(pick => {
-      book = books[@book_of(pick.item)]
-      in_same_language = member.unread.count(id => books[id].language == book.language)
-      is_sequel = book.part is some(part) and part.number > 1
-      last_read = member.last_read.get(book.language) else Int.min_value()
-      (in_same_language, last_read, not is_sequel, @demand[pick.item])
-    })
+  member.options.filter(pick => @is_free(bag, pick) and not @is_repeat(pick)).sorted_by(pick => {
+    book = books[pick.book]
+    in_same_language = member.unread.count(id => books[id].language == book.language)
+    is_sequel = book.part is some(part) and part.number > 1
+    last_read = member.last_read.get(book.language) else Int.min_value()
+    (in_same_language, last_read, not is_sequel, @demand[pick.item])
+  })
 }

@@ -7,7 +7,7 @@ import ../parts/words
 import ../reservations/reserve_dialogs { ReserveForReader }
 import ../rules/households { Outcome }
 import ../rules/ids { ReaderId }
-import ../rules/packing { Pick }
+import ../rules/sharing { Pick }
 import ../rules/trips { Bag, Packed, Portion }
 import ../rules/visits
 import ./add_book { AddBookDialog, why_no_loan }

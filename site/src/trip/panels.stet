@@ -4,7 +4,8 @@ import ../desk
 import ../parts/book_line { BookLine }
 import ../parts/cover { LanguageTag }
 import ../rules/kept { Kept }
-import ../rules/packing { Pick }
+import ../rules/packing
+import ../rules/sharing { Pick }
 import ../rules/trips { Call }
 import ./kept_notes
 

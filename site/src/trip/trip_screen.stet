@@ -5,7 +5,8 @@ import ../desk
 import ../layout { Layout }
 import ../parts/words
 import ../rules/call_offs
-import ../rules/packing { Pick }
+import ../rules/packing
+import ../rules/sharing { Pick }
 import ../rules/trips { Call }
 import ./bag_card { BagCard }
 import ./landscape { Landscape }
