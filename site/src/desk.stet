@@ -130,10 +130,8 @@ fn report_ending(ending: Ending, after: Records) {
   toasts.show(text, kind: :warning, duration: 0s)
 }
 
-// One that names books and households takes longer to read.
 pub fn show_refusal(refusal: Refusal) {
-  is_long = refusal is :strands_a_loan(_) | :no_later_visit(_)
-  toasts.show(refusal.message(), kind: :error, duration: if is_long { 20s } else { 5s })
+  toasts.show(refusal.message(), kind: :error, duration: if refusal.is_long() { 20s } else { 5s })
 }
 
 // These three are for a button, which has no form to show a refusal in.

@@ -6,7 +6,6 @@ import router
 import uploads
 import widgets/dialog
 import widgets/menus
-import widgets/toasts
 import ./desk
 import ./rules/backup { read_register }
 import ./rules/register { Register }
@@ -40,10 +39,7 @@ action restore(file: File) {
 
   text = (await Files.read_text(file)) else ""
   register = read_register(text) else {
-    toasts.show(
-      "That file isn't a backup of a register, or it's damaged. Nothing was changed.",
-      kind: :error,
-    )
+    desk.show_refusal(:not_a_backup)
     return
   }
 

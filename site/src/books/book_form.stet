@@ -7,6 +7,7 @@ import ../rules/books { Book, Part, PartNumber }
 import ../rules/edits
 import ../rules/ids { BookId }
 import ../rules/languages { Language, Level }
+import ../rules/refusals { Refusal }
 
 type CopyCount = Int where 0 <= it <= 99, "Add from 0 to 99 copies."
 
@@ -64,7 +65,7 @@ pub view BookForm(id: BookId?, on.close) {
 
   fn save() {
     book = @entry.book() else {
-      @problem = "Choose the book's language."
+      @problem = Refusal.no_book_language.message()
       return
     }
 

@@ -43,12 +43,7 @@ pub view HouseholdForm(id: HouseholdId?, on.close) {
       if id is not none { check_unchanged(@opened, starting_values(id)) }
       saved = edits.save_household(edit records, id, entered)
     }) catch refusal {
-      @problem = if refusal is :strands_a_loan(all) and all.any(it => it.needs_last_day) {
-        "{refusal.message()} Or bring their books aboard first."
-      } else {
-        refusal.message()
-      }
-
+      @problem = refusal.message_on_household_form()
       return
     }
 

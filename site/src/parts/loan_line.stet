@@ -1,6 +1,5 @@
 import icons { Icon }
 import time { Date }
-import widgets/toasts
 import ../desk
 import ../rules/ids { BookId, CopyId }
 import ../rules/queues
@@ -28,13 +27,13 @@ pub view LoanLine(id: CopyId, day: Date) {
   }
 
   <BookLine id={item.book} note="{reader.name}, {note}" is_late={loan.due < desk.today}>
-    if wanted_by(item.book) is not none { <span class="badge primary">"Reserved"</span> }
+    if is_wanted(item.book) { <span class="badge primary">"Reserved"</span> }
     <button
       class="ghost icon small"
       aria-label="Renew {book.title}"
       data-tip="Renew until the next visit"
       on.click={
-        renew(id, item.book, book.title)
+        desk.try_change("{book.title} is renewed.", (edit it) => it.renew(id, desk.today))
         await ignore_double_tap()
       }
     >
@@ -53,19 +52,8 @@ pub view LoanLine(id: CopyId, day: Date) {
   </BookLine>
 }
 
-fn renew(id: CopyId, book: BookId, title: Str) {
-  desk.change("{title} is renewed.", (edit it) => it.renew(id, desk.today)) catch refusal {
-    if refusal is :reserved and wanted_by(book) is some(name) {
-      toasts.show("{title} can't be renewed, since {name} has reserved it.", kind: :error)
-    } else {
-      desk.show_refusal(refusal)
-    }
-  }
-}
-
-// Names the reader whose reservation keeps the title from being renewed.
-fn wanted_by(book: BookId) -> Text? {
-  if reservations.queue(desk.records, book).is_empty() { return none }
-  id = try queues.first_in_need(desk.register, book, desk.turns_today, desk.today)
-  desk.records.full_name(desk.records.readers[id])
+// Whether a reservation keeps the title from being renewed.
+fn is_wanted(book: BookId) -> Bool {
+  not reservations.queue(desk.records, book).is_empty()
+    and queues.first_in_need(desk.register, book, desk.turns_today, desk.today) is not none
 }

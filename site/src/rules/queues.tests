@@ -207,7 +207,7 @@ test "a renewal is refused only while the copies aboard can't serve the ready re
     if named is none {
       expect register.renew(CopyId(1001), trip_day()) succeeds
     } else {
-      expect register.renew(CopyId(1001), trip_day()) fails Refusal.reserved
+      expect register.renew(CopyId(1001), trip_day()) fails Refusal.reserved(..)
       expect register == lent_out(readers, aboard)
     }
   }
@@ -223,7 +223,7 @@ test "a renewal is refused as in a plain model" (seed: u32) {
       .filter(reader => without.has(reader) or served.any(it => it.0 == reader))
     var renewed = copy register
     if ready.size > visits.copies_aboard(register, item.book).size {
-      expect renewed.renew(id, day) fails Refusal.reserved
+      expect renewed.renew(id, day) fails Refusal.reserved(..)
       expect first_in_need(register, item.book, turns.turns(register, day, day), day) == ready[0]
     } else if comes_again(register.records, household, loan.due_or(day), wait: 1) {
       expect renewed.renew(id, day) succeeds

@@ -8,6 +8,7 @@ pub type Refusal =
   | gone
   | out_of_date
   | unreadable
+  | not_a_backup
   | too_early
   | visit_is_over
   | nothing_left
@@ -22,6 +23,7 @@ pub type Refusal =
   | no_first_day
   | ends_too_soon
   | no_language
+  | no_book_language
   | language_twice
   | no_such_day
   | odd_year
@@ -35,7 +37,7 @@ pub type Refusal =
   | already_had
   | reserved_twice
   | too_many
-  | reserved
+  | reserved(title: Text, by: Text)
 
 pub fn Refusal.message(self) -> Text {
   match self {
@@ -44,14 +46,14 @@ pub fn Refusal.message(self) -> Text {
       "That has been removed or changed, perhaps in another tab. Cancel, and see how it stands now."
     :unreadable =>
       "The saved register can't be read, so nothing can be changed until it's replaced."
+    :not_a_backup => "That file isn't a backup of a register, or it's damaged. Nothing was changed."
     :too_early => "The bus hasn't been there yet."
     :visit_is_over => "That visit has already been recorded."
     :nothing_left => "That visit has no bag packed and no book due, so there's nothing to call off."
     :not_aboard => "That copy isn't aboard, so it can't go in a bag."
     :not_allowed => "That book can't go to this reader at this visit."
-    :no_later_visit(it) =>
-      "{it.titles.join(", ")} can't be renewed, since the bus has no later visit to {it.whom()}"
-    :strands_a_loan(all) => strands(all)
+    :no_later_visit(it) => not_renewed(it)
+    :strands_a_loan(all) => not_collected(all)
     :still_on_loan => "That book is still on loan. Bring it aboard first."
     :no_name => "A name or a title can't be blank."
     :name_taken => "That name is already in use. Add something to tell the two apart."
@@ -59,6 +61,7 @@ pub fn Refusal.message(self) -> Text {
     :no_first_day => "A break that has a last day needs a first day too."
     :ends_too_soon => "A break's last day can't be before its first."
     :no_language => "Add at least one language."
+    :no_book_language => "Choose the book's language."
     :language_twice => "A language is listed twice."
     :no_such_day =>
       "That date is incomplete, or there's no such day. Correct it, or leave all of it blank."
@@ -73,17 +76,31 @@ pub fn Refusal.message(self) -> Text {
     :already_had => "They've already had that book. It can be asked for again, but not reserved."
     :reserved_twice => "They've already reserved that book."
     :too_many => "They already have five reservations. Cancel one first."
-    :reserved => "That book is reserved, so it can't be renewed."
+    :reserved(title, by) => "{title} can't be renewed, since {by} has reserved it."
   }
 }
 
-// Ends a sentence with the household, and says what to do if its break is the cause.
-fn Stranded.whom(self) -> Text {
-  if not @needs_last_day { return "{@household}." }
-  "{@household}, whose break runs until further notice. Give the break a last day, which you can change later."
+// The household's form is where a break is given, so there it can also wait until the books are
+// back.
+pub fn Refusal.message_on_household_form(self) -> Text {
+  if self is :strands_a_loan(all) and all.any(it => it.needs_last_day) {
+    "{@message()} Or bring their books aboard first."
+  } else {
+    @message()
+  }
 }
 
-fn strands(all: [Stranded]) -> Text {
+// One that names books and households takes longer to read.
+pub fn Refusal.is_long(self) -> Bool { self is :strands_a_loan(_) | :no_later_visit(_) }
+
+const give_a_last_day = "Give the break a last day, which you can change later."
+
+fn not_renewed(it: Stranded) -> Text {
+  reason = "{it.books()} can't be renewed, since the bus has no later visit to {it.whom()}."
+  if it.needs_last_day { "{reason} {give_a_last_day}" } else { reason }
+}
+
+fn not_collected(all: [Stranded]) -> Text {
   var text: Text = if all.sum(it => it.titles.size) == 1 {
     "A book is still on loan, and the bus would have no day to collect it."
   } else {
@@ -91,11 +108,19 @@ fn strands(all: [Stranded]) -> Text {
   }
 
   for it in all {
-    text.add(" {it.titles.join(", ")} would be left with {it.whom()}")
-    if not it.needs_last_day {
-      text.add(" Bring {if it.titles.size == 1 { "it" } else { "them" }} aboard first.")
-    }
+    text.add(" {it.books()} would be left with {it.whom()}. {it.way_out()}")
   }
 
   text
+}
+
+fn Stranded.books(self) -> Text { @titles.join(", ") }
+
+fn Stranded.whom(self) -> Text {
+  if @needs_last_day { "{@household}, whose break runs until further notice" } else { @household }
+}
+
+fn Stranded.way_out(self) -> Text {
+  if @needs_last_day { return give_a_last_day }
+  "Bring {if @titles.size == 1 { "it" } else { "them" }} aboard first."
 }

@@ -100,7 +100,7 @@ pub fn Register.amend(edit self, take records: Records, today: Date) {
 
   if @copies.any((_, item) => item.is_lent_but_unread(records)) { fail Refusal.still_on_loan }
   copies = mend_all(@copies, @records, records, today)
-    else fail Refusal.strands_a_loan(@stranded(records, today))
+    else fail Refusal.strands_a_loan(@uncollected(records, today))
   if not is_whole(records, copies) { fail Refusal.gone }
   self = Register { records, copies }
 }
@@ -135,19 +135,32 @@ fn mend_all(
   mended
 }
 
-// Returns the lent books that couldn't be collected with these records, by household. A reader who
-// is being removed counts as in the household that they're leaving.
-fn Register.stranded(self, records: Records, today: Date) -> List<Stranded> {
+// Returns the lent books that couldn't be collected with these records, by household.
+fn Register.uncollected(self, records: Records, today: Date) -> List<Stranded> {
+  lost =
+    @copies_where(item => item.place is :lent(_) and item.mended(@records, records, today) is none)
+  @stranded(lost, records, today)
+}
+
+// Describes lent copies that have no visit with these records, once `wait` days have gone by after
+// they're due. A reader who is being removed counts as in the household that they're leaving.
+fn Register.stranded(
+  self,
+  ids: [CopyId],
+  records: Records,
+  today: Date,
+  wait: u16 = 0,
+) -> List<Stranded> {
   var found = Map<HouseholdId, Stranded>()
-  for _, item in @copies {
-    :lent(loan) = item.place else continue
-    if item.mended(@records, records, today) is not none { continue }
+  for item in ids.map(id => @copies[id]) {
+    loan = item.loan() else panic("it's lent")
     now = records.household_of(loan.reader)
     id = (if now is none { @records } else { records }).readers[loan.reader].household
     edit entry = found.get_or_insert(id, Stranded {
       household: now?.name else @records.households[id].name,
       titles: [],
-      needs_last_day: now is some(it) and it.needs_last_day(records.stops, loan.due_or(today)),
+      needs_last_day: now is some(it)
+        and it.needs_last_day(records.stops, loan.due_or(today), wait: wait),
     })
 
     entry.titles.push(@records.books[item.book].title)
@@ -286,7 +299,7 @@ fn Register.record_loan(edit self, id: CopyId, book: BookId, loan: Loan) {
   copies[id] = BookCopy { book, place: :lent(loan.begun(@records)) }
 
   mended = mend_all(copies, @records, records, loan.day)
-    else fail Refusal.strands_a_loan(@stranded(records, loan.day))
+    else fail Refusal.strands_a_loan(@uncollected(records, loan.day))
   prove every other, item in mended { @copies.get(other)?.book == item.book }
   prove records.has_no_loose_ends() and records.has_no_future_ids()
   self = Register { records, copies: mended }
@@ -309,14 +322,14 @@ pub fn Register.renew(edit self, id: CopyId, today: Date) {
   :lent(loan) = item.place else fail Refusal.gone
   dealt = turns.turns(self, today, today)
   prove if is_needed_back(item.book, self, today) { dealt.all(turn => turn.book != item.book) }
-  if queues.first_in_need(self, item.book, dealt, today) is not none { fail Refusal.reserved }
+  if queues.first_in_need(self, item.book, dealt, today) is some(reader) {
+    fail Refusal.reserved(
+      @records.books[item.book].title,
+      @records.full_name(@records.readers[reader]),
+    )
+  }
 
-  household = @records.household_of(loan.reader) else fail Refusal.gone
-  renewed = loan.renewed(@records, today) else fail Refusal.no_later_visit(Stranded {
-    household: household.name,
-    titles: [@records.books[item.book].title],
-    needs_last_day: household.needs_last_day(@records.stops, loan.due_or(today), wait: 1),
-  })
-
+  renewed = loan.renewed(@records, today)
+    else fail Refusal.no_later_visit(@stranded([id], @records, today, wait: 1)[0])
   @copies[id] = BookCopy { book: item.book, place: :lent(renewed) }
 }

@@ -53,7 +53,7 @@ fn is_fair_refusal(
       or not comes_again(records, records.households[household], day)
     (:take_out, :gone) => place is not :bagged(_)
     (:take_back | :renew, :gone) => place is not :lent(_)
-    (:renew, :reserved) =>
+    (:renew, :reserved(..)) =>
       records.readers.any((_, it) => it.reservations.has(register.copies[item].book))
     (:renew, :no_later_visit(_)) => place is :lent(loan)
       and records.household_of(loan.reader) is some(borrower)
