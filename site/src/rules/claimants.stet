@@ -23,10 +23,12 @@ pub fn claimants_of(register: Register, since: Date) -> Map<HouseholdId, Claiman
     }
 
     members = by_wait(register.records, id)
+    packed = visits.packed_turns(register, id)
+    prove if packed.first() is some(day) { has_turn_in_bag(register, id, day) }
     claimants[id] = Claimant {
       members,
       titles: suiting(register, id, members, books),
-      has_turn_packed: not visits.packed_turns(register, id).is_empty(),
+      has_turn_packed: not packed.is_empty(),
     }
   }
 

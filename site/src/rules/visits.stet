@@ -179,17 +179,13 @@ pub fn packed_turns(register: Register, household: HouseholdId) -> List<Date> {
   claim every day: Date { result.has(day) == has_turn_in_bag(register, household, day) }
 
   records = register.records
-  var days = List<Date>()
-  for _, item in register.copies {
-    :bagged(loan) = item.place else continue
-    if records.lives_in(loan.reader, household)
-        and records.books[item.book].is_new(loan.day)
-        and not records.has_had(loan.reader, item.book) {
-      days.push(loan.day)
-    }
-  }
-
-  days
+  packed = register.copies_where(
+    item => item.place is :bagged(loan)
+      and records.lives_in(loan.reader, household)
+      and records.books[item.book].is_new(loan.day)
+      and not records.has_had(loan.reader, item.book)
+  )
+  packed.filter_map(id => register.copies[id].loan()?.day)
 }
 
 fn lend_all(edit register: Register, packed: [CopyId]) {
