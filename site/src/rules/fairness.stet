@@ -3,6 +3,7 @@
 import time { Date }
 import ./books { Book, Catalog }
 import ./calendar { is_next_open_visit }
+import ./copies { BookCopy }
 import ./dealing { DealtCopy }
 import ./households { Household }
 import ./ids { BookId, CopyId, HouseholdId, ReaderId }
@@ -76,13 +77,20 @@ pub spec fn sets_missed_turn(
 
 // The household's bag for that day has a new title, other than a repeat.
 pub spec fn has_turn_in_bag(register: Register, household: HouseholdId, day: Date) -> Bool {
-  any _, item in register.copies {
-    item.place is :bagged(loan)
-      and loan.day == day
-      and register.records.lives_in(loan.reader, household)
-      and is_new_on(day, register.records.books[item.book])
-      and not register.records.has_had(loan.reader, item.book)
-  }
+  any _, item in register.copies { is_packed_turn(item, household, day, register.records) }
+}
+
+pub spec fn is_packed_turn(
+  item: BookCopy,
+  household: HouseholdId,
+  day: Date,
+  records: Records,
+) -> Bool {
+  item.place is :bagged(loan)
+    and loan.day == day
+    and records.lives_in(loan.reader, household)
+    and is_new_on(day, records.books[item.book])
+    and not records.has_had(loan.reader, item.book)
 }
 
 pub spec fn is_last_turn(last: Date?, records: Records, household: HouseholdId) -> Bool {

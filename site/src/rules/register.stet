@@ -137,8 +137,8 @@ fn mend_all(
 
 // Returns the lent books that couldn't be collected with these records, by household.
 fn Register.uncollected(self, records: Records, today: Date) -> List<Stranded> {
-  lost =
-    @copies_where(item => item.place is :lent(_) and item.mended(@records, records, today) is none)
+  lost = @copies.values()
+    .filter(item => item.place is :lent(_) and item.mended(@records, records, today) is none)
   @stranded(lost, records, today)
 }
 
@@ -146,13 +146,13 @@ fn Register.uncollected(self, records: Records, today: Date) -> List<Stranded> {
 // they're due. A reader who is being removed counts as in the household that they're leaving.
 fn Register.stranded(
   self,
-  ids: [CopyId],
+  lent: [BookCopy],
   records: Records,
   today: Date,
   wait: u16 = 0,
 ) -> List<Stranded> {
   var found = Map<HouseholdId, Stranded>()
-  for item in ids.map(id => @copies[id]) {
+  for item in lent {
     loan = item.loan() else panic("it's lent")
     now = records.household_of(loan.reader)
     id = (if now is none { @records } else { records }).readers[loan.reader].household
@@ -330,6 +330,6 @@ pub fn Register.renew(edit self, id: CopyId, today: Date) {
   }
 
   renewed = loan.renewed(@records, today)
-    else fail Refusal.no_later_visit(@stranded([id], @records, today, wait: 1)[0])
+    else fail Refusal.no_later_visit(@stranded([copy item], @records, today, wait: 1)[0])
   @copies[id] = BookCopy { book: item.book, place: :lent(renewed) }
 }

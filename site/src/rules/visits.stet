@@ -2,7 +2,9 @@
 import time { Date }
 import ./calendar { is_break_day }
 import ./copies { BookCopy }
-import ./fairness { had_turn_on, has_a_copy, has_turn_in_bag, keeps_missed_turns, sets_missed_turn }
+import ./fairness {
+  had_turn_on, has_a_copy, has_turn_in_bag, is_packed_turn, keeps_missed_turns, sets_missed_turn,
+}
 import ./histories {
   is_same_about, keeps_histories, keeps_reservation, keeps_the_rest, records_loan,
 }
@@ -179,13 +181,23 @@ pub fn packed_turns(register: Register, household: HouseholdId) -> List<Date> {
   claim every day: Date { result.has(day) == has_turn_in_bag(register, household, day) }
 
   records = register.records
-  packed = register.copies_where(
-    item => item.place is :bagged(loan)
-      and records.lives_in(loan.reader, household)
-      and records.books[item.book].is_new(loan.day)
-      and not records.has_had(loan.reader, item.book)
-  )
-  packed.filter_map(id => register.copies[id].loan()?.day)
+  var days = List<Date>()
+  for _, item in register.copies {
+    invariant every day: Date {
+      days.has(day) == any id, it in register.copies {
+        not _rest.has(id) and is_packed_turn(it, household, day, records)
+      }
+    }
+
+    :bagged(loan) = item.place else continue
+    if records.lives_in(loan.reader, household)
+        and records.books[item.book].is_new(loan.day)
+        and not records.has_had(loan.reader, item.book) {
+      days.push(loan.day)
+    }
+  }
+
+  days
 }
 
 fn lend_all(edit register: Register, packed: [CopyId]) {
