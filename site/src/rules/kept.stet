@@ -30,10 +30,10 @@ fn Lookahead.deal(edit self, book: BookId, day: Date, packed_on: Date) -> List<D
 }
 
 // The trip of that visit deals them the title too, whether it's packed today or on the day.
-fn Lookahead.is_sure(edit self, one: DealtCopy, today: Date) -> Bool {
-  for packed_on in [today, one.visit] {
-    there = @deal(one.book, one.visit, packed_on)
-    if not there.any(it => it.reader == one.reader and it.visit == one.visit) { return false }
+fn Lookahead.is_sure(edit self, offer: DealtCopy, today: Date) -> Bool {
+  for packed_on in [today, offer.visit] {
+    there = @deal(offer.book, offer.visit, packed_on)
+    if not there.any(it => it.reader == offer.reader and it.visit == offer.visit) { return false }
   }
 
   true
@@ -45,30 +45,30 @@ fn Lookahead.follow(edit self, book: BookId, day: Date, today: Date) -> List<Kep
   records = @register.records
   dealt = @deal(book, day, today)
   var candidates = Deque<DealtCopy>(), sure = List<DealtCopy>(), days_seen = Set.of([day])
-  for one in dealt { candidates.push_back(one) }
-  while sure.size < dealt.size and candidates.pop_front() is some(one) {
-    household = records.readers[one.reader].household
+  for offer in dealt { candidates.push_back(offer) }
+  while sure.size < dealt.size and candidates.pop_front() is some(offer) {
+    household = records.readers[offer.reader].household
     if sure.any(it => records.lives_in(it.reader, household)) { continue }
-    if @is_sure(one, today) {
-      sure.push(one)
-    } else if not days_seen.has(one.visit) {
-      days_seen.add(one.visit)
-      for other in @deal(book, one.visit, today) { candidates.push_back(other) }
+    if @is_sure(offer, today) {
+      sure.push(offer)
+    } else if not days_seen.has(offer.visit) {
+      days_seen.add(offer.visit)
+      for other in @deal(book, offer.visit, today) { candidates.push_back(other) }
     }
   }
 
   // Copies of a title are alike, so those whose readers won't get them go to the others in order.
   var others = sure.filter(it => not dealt.has(it)).reversed(), found = List<Kept>()
-  for one in dealt {
-    promise: DealtCopy? = if sure.has(one) {
-      one
-    } else if one.visit == day {
+  for offer in dealt {
+    promise: DealtCopy? = if sure.has(offer) {
+      offer
+    } else if offer.visit == day {
       none
     } else {
       others.pop()
     }
 
-    found.push(Kept { dealt: one, promise })
+    found.push(Kept { dealt: offer, promise })
   }
 
   found
